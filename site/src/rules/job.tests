@@ -1,0 +1,51 @@
+import ./helpers { at, loads, stacked }
+
+test "a mark can't be listed twice" {
+  var job = stacked(2, [])
+  expect job.add_piece("B2", 50, 4) fails :mark_taken("B2")
+  expect job.pieces.size == 2
+}
+
+test "a job holds 600 pieces, and no more" {
+  pieces = List.filled_by(599, i => Piece { mark: "B{i}", weight: 1, length: 1 })
+  var job = Job { ..Job("Large"), pieces }
+  job.add_piece("Last", 50, 4)
+  expect job.add_piece("X", 50, 4) fails :too_many_pieces
+}
+
+test "moving a piece to another trailer takes it off the first" {
+  var job = stacked(4, ["1 | 2 3", "4"])
+  job.move(1, at(2, 2))
+  expect loads(job) == ["1 | 3", "2 | 4"]
+}
+
+test "the layers come down when one is emptied" {
+  var job = stacked(3, ["1 | 2 | 3"])
+  job.move(2, at(1, 4))
+  expect job.pieces.map(piece => piece.layer()) == [2, 1, 3]
+  job.move(1, none)
+  expect job.pieces.map(piece => piece.layer()) == [1, 0, 2]
+}
+
+test "a piece can go under a load, even its own" {
+  var job = stacked(4, ["1 | 2 3"])
+  job.move_under(3, 1)
+  expect loads(job) == ["1 | 2 3 | 4"]
+  job.move_under(0, 1)
+  expect loads(job) == ["2 3 | 4 | 1"]
+}
+
+test "a piece can't go in the air, or on a trailer that isn't there" {
+  var job = stacked(2, ["1"])
+  for place in [at(1, 3), at(1, 0), at(2, 1)] { expect job.move(1, place) fails :no_such_place }
+  expect job.move_under(1, 2) fails :no_such_place
+}
+
+test "a saved job reads back, unless it breaks a rule" {
+  job = stacked(2, ["1 | 2"])
+  saved = json.encode(job)
+  expect json.try_decode<Job>(saved) == job
+  for (good, bad) in [("B2", "B1"), (`"trailer":1`, `"trailer":7`), (`"layer":2`, `"layer":3`)] {
+    expect saved.contains(good) and json.try_decode<Job>(saved.replace(good, bad)) is none
+  }
+}
