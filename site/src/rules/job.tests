@@ -49,3 +49,30 @@ test "a saved job reads back, unless it breaks a rule" {
     expect saved.contains(good) and json.try_decode<Job>(saved.replace(good, bad)) is none
   }
 }
+
+test "a piece can keep its own mark, but can't take another's" {
+  var job = stacked(2, ["1 | 2"])
+  job.change_piece(0, "B1", 75, 4)
+  expect job.pieces[0] == Piece { mark: "B1", weight: 75, length: 4, place: at(1, 2) }
+  expect job.change_piece(0, "B2", 75, 4) fails :mark_taken("B2")
+}
+
+test "a piece keeps its place when its turn changes" {
+  var job = stacked(3, ["1 | 2 | 3"])
+  job.reorder(0, 2)
+  expect job.pieces.map(piece => piece.mark) == ["B2", "B3", "B1"]
+  expect loads(job) == ["3 | 1 | 2"]
+}
+
+test "removing a piece leaves no gap in its load" {
+  var job = stacked(3, ["1 | 2 | 3"])
+  job.remove_piece(1)
+  expect job.pieces.map(piece => (piece.mark, piece.layer())) == [("B1", 2), ("B3", 1)]
+}
+
+test "a removed trailer's pieces are unloaded, and the other trailers keep their numbers" {
+  var job = stacked(3, ["1 | 2", "3"])
+  job.remove_trailer(1)
+  expect job.pieces.map(piece => piece.place) == [none, none, at(2, 1)]
+  expect job.add_trailer(Trailer {}) == 1
+}

@@ -22,3 +22,51 @@ pub fn Job.add_trailer(edit self, trailer: Trailer) -> ignorable Int {
   @trailers[number] = trailer
   number
 }
+
+// Corrects a piece's mark, weight and length, and leaves it where it is.
+pub fn Job.change_piece(edit self, index: Size, mark: Str, weight: Weight, length: Length) {
+  require index < @pieces.size
+  claim if fails { identical(self, old self) }
+  claim if succeeds {
+    @pieces[index] == Piece { mark, weight, length, place: old @pieces[index].place }
+      and @pieces.without(index) == (old @pieces).without(index)
+  }
+
+  if @find(mark) is some(other) and other != index { fail Refusal.mark_taken(mark) }
+  @pieces[index] = Piece { mark, weight, length, place: @pieces[index].place }
+}
+
+// Moves a piece to another turn in the lifting order. The others keep their order.
+pub fn Job.reorder(edit self, from: Size, to: Size) {
+  require from < @pieces.size and to < @pieces.size
+  claim @pieces[to] == old @pieces[from] and @pieces.without(to) == (old @pieces).without(from)
+
+  piece = @pieces.remove(from)
+  @pieces.insert(to, piece)
+}
+
+pub fn Job.remove_piece(edit self, index: Size) {
+  require index < @pieces.size
+  claim @pieces.size == old @pieces.size - 1
+
+  @move(index, none) catch _ { panic("a piece can always be taken off") }
+  @pieces.remove(index)
+}
+
+// The limits may be lowered under what the trailer carries, which is then flagged.
+pub fn Job.change_trailer(edit self, number: Int, trailer: Trailer) {
+  if not @trailers.has(number) { fail Refusal.no_such_place }
+  @trailers[number] = trailer
+}
+
+// What the trailer carried is left unloaded.
+pub fn Job.remove_trailer(edit self, number: Int) {
+  claim is_same_steel(@pieces, old @pieces) and not @trailers.has(number)
+  claim every i in 0..@pieces.size {
+    @pieces[i].place == if old @pieces[i].is_on(number) { none } else { old @pieces[i].place }
+  }
+
+  @pieces =
+    @pieces.map(piece => if piece.is_on(number) { Piece { ..piece, place: none } } else { piece })
+  @trailers.retain((other, _) => other != number)
+}
