@@ -39,3 +39,11 @@ pub fn loads(job: Job) -> List<Text> {
     layers.join(" | ")
   })
 }
+
+// Gives the first pieces these lengths.
+pub fn set_lengths(edit job: Job, lengths: [Length]) {
+  for index, length in lengths {
+    piece = copy job.pieces[index]
+    job.change_piece(index, piece.mark, piece.weight, length)
+  }
+}

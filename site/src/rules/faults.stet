@@ -1,0 +1,108 @@
+// What can be wrong with a load before it leaves the shop. The foreman is free to load a trailer
+// badly on the way to loading it well, so these are flagged and not refused.
+import ./job { Job }
+import ./loads
+import ./steel { Meters, Piece, Place }
+
+pub type Fault =
+  | overweight(trailer: Int)
+  | too_long(piece: Size)
+  | crowded(layer: Place)
+  | long_on_short(piece: Size, support: Meters)
+
+// Returns a job's faults, with the gravest kinds first.
+pub fn find_all(job: Job) -> List<Fault> {
+  overweight_trailers(job) + too_long_pieces(job) + crowded_layers(job) + long_on_short(job)
+}
+
+fn overweight_trailers(job: Job) -> List<Fault> {
+  claim every number, trailer in job.trailers {
+    result.has(:overweight(number)) == (loads.weight_on(job, number) > trailer.max_weight)
+  }
+
+  var found = List<Fault>()
+  for number, trailer in job.trailers {
+    if loads.weight_on(job, number) > trailer.max_weight { found.push(:overweight(number)) }
+  }
+
+  found
+}
+
+fn too_long_pieces(job: Job) -> List<Fault> {
+  claim every index, piece in job.pieces {
+    result.has(:too_long(index))
+      == (piece.place is some(place) and piece.length > job.trailers[place.trailer].max_length)
+  }
+
+  var found = List<Fault>()
+  for index, piece in job.pieces {
+    place = piece.place else continue
+    if piece.length > job.trailers[place.trailer].max_length { found.push(:too_long(index)) }
+  }
+
+  found
+}
+
+fn crowded_layers(job: Job) -> List<Fault> {
+  var counts = Map<Place, Int>(), found = List<Fault>()
+  for piece in job.pieces {
+    if piece.place is some(place) { counts.get_or_insert(place, 0) += 1 }
+  }
+
+  for place, count in counts {
+    if count > job.trailers[place.trailer].across { found.push(:crowded(place)) }
+  }
+
+  found
+}
+
+// Whether a piece is longer than every piece in the layer under it, by more than the site allows.
+spec fn rests_on_short(job: Job, piece: Piece) -> Bool {
+  piece.place is some(place) and place.layer > 1 and every other in job.pieces {
+    if other.is_on(place.trailer) and other.layer() == place.layer - 1 {
+      piece.length - other.length > job.site.overhang
+    }
+  }
+}
+
+fn long_on_short(job: Job) -> List<Fault> {
+  claim every index, piece in job.pieces {
+    rests_on_short(job, piece)
+      == any fault in result { fault is :long_on_short(flagged, _) and flagged == index }
+  }
+
+  longest = longest_by_layer(job.pieces)
+  var found = List<Fault>()
+  for index, piece in job.pieces {
+    place = piece.place else continue
+    support = longest.get(Place { ..place, layer: place.layer - 1 }) else continue
+    if piece.length - support > job.site.overhang { found.push(:long_on_short(index, support)) }
+  }
+
+  found
+}
+
+fn longest_by_layer(pieces: [Piece]) -> Map<Place, Meters> {
+  claim every piece in pieces {
+    if piece.place is some(place) { result.get(place) is some(length) and piece.length <= length }
+  }
+
+  claim every place, length in result {
+    any piece in pieces { piece.place == place and piece.length == length }
+  }
+
+  var longest = Map<Place, Meters>()
+  for piece in pieces {
+    place = piece.place else continue
+    if piece.length > (longest.get(place) else 0) { longest[place] = piece.length }
+  }
+
+  longest
+}
+
+// Whether a trailer carries no more weight than it may, and no piece that's too long for it.
+pub fn is_within_limits(job: Job, number: Int) -> Bool {
+  trailer = job.trailers.get(number) else return false
+  loads.weight_on(job, number) <= trailer.max_weight
+    and job.pieces.all(piece => not piece.is_on(number) or piece.length <= trailer.max_length)
+}
