@@ -1,0 +1,114 @@
+// The crane's work, a turn at a time.
+part of unloading
+
+// `bays` has the trailers that are on site, in the order that they came, and `is_off` says which
+// pieces have come off their trailers.
+type Crane {
+  pieces: [Piece],
+  stacks: Map<Int, List<Size>>,
+  bays: List<Int> = [],
+  steps: List<Step> = [],
+  is_off: List<Bool>,
+}
+  claim every piece in @pieces {
+    if piece.place is some(place) { @stacks.has(place.trailer) }
+  }
+  claim every trailer, stack in @stacks { is_stack(stack, trailer, @pieces) }
+  claim @is_off.size == @pieces.size
+  claim every index in 0..@pieces.size { @is_off[index] == taken_off(@steps).has(index) }
+  claim every index in 0..@pieces.size {
+    if @is_off[index] { @pieces[index].place is not none }
+  }
+  claim clears_from_the_top(taken_off(@steps), @pieces)
+
+fn Crane.new(pieces: [Piece]) -> Crane {
+  Crane { pieces, stacks: stacks_of(pieces), is_off: List.filled(pieces.size, false) }
+}
+
+// Does all that it takes to erect the piece that's due.
+fn Crane.take_turn(edit self, due: Size, bay_count: Int) {
+  require due < @pieces.size
+  spec is_loaded = (old @pieces)[due].place is not none
+  claim @pieces == old @pieces and @is_off[due] == is_loaded
+  claim every index in 0..@pieces.size {
+    if old @is_off[index] { @is_off[index] }
+  }
+
+  claim erected(@steps)
+    == if is_loaded { erected(old @steps) + [Int(due)] } else { erected(old @steps) }
+
+  place = @pieces[due].place else return @steps.push(:skip(due))
+  if @is_off[due] { return @steps.push(:erect_from_ground(due)) }
+  if not @bays.has(place.trailer) { @call_in(place.trailer, due, bay_count) }
+  if @count_above(place.trailer, place.layer) > 0 {
+    @steps.push(:find_buried(due))
+    @clear_above(place.trailer, place.layer)
+  }
+
+  prove erected(@steps) == erected(old @steps)
+  @take_off(due, :erect_from_trailer(due))
+  prove erected(@steps) == erected(old @steps) + [Int(due)]
+  if @count_above(place.trailer, 0) == 0 { @send_away(place.trailer) }
+}
+
+// Every lift off a trailer is made here, and each caller has to prove that the way is clear.
+fn Crane.take_off(edit self, index: Size, step: Step) {
+  proved require step.takes_off() == index and index < @pieces.size
+  proved require @pieces[index].place is not none and not @is_off[index]
+  proved require every other, piece in @pieces {
+    if piece.is_above(@pieces[index]) { @is_off[other] }
+  }
+
+  @steps.push(step)
+  @is_off[index] = true
+}
+
+// How many pieces are left on a trailer above this layer.
+fn Crane.count_above(self, trailer: Int, layer: Int) -> Size {
+  @stacks[trailer].count(index => @pieces[index].layer() > layer and not @is_off[index])
+}
+
+// Sets down all that's left on a trailer above this layer, from the top down.
+fn Crane.clear_above(edit self, trailer: Int, layer: Int) {
+  claim @pieces == old @pieces and erected(@steps) == erected(old @steps)
+  claim every index, piece in @pieces {
+    @is_off[index] == (old @is_off[index] or piece.is_on(trailer) and piece.layer() > layer)
+  }
+
+  stack = copy @stacks[trailer]
+  for at, index in stack {
+    invariant @pieces == old @pieces and erected(@steps) == erected(old @steps)
+    invariant every other, piece in @pieces {
+      @is_off[other] == (old @is_off[other] or stack[..at].has(other) and piece.layer() > layer)
+    }
+
+    if @pieces[index].layer() > layer and not @is_off[index] { @take_off(index, :set_down(index)) }
+  }
+}
+
+// Brings a trailer under the crane. If the bays are full, the trailer with the fewest pieces left
+// is emptied first, or the earliest to have come if they tie.
+fn Crane.call_in(edit self, trailer: Int, due: Size, bay_count: Int) {
+  require not @bays.has(trailer)
+  claim @pieces == old @pieces and erected(@steps) == erected(old @steps)
+  claim every index, piece in @pieces {
+    @is_off[index] == old @is_off[index] or @is_off[index] and not piece.is_on(trailer)
+  }
+
+  if @bays.size == bay_count {
+    leaving = copy @bays.min_by(number => @count_above(number, 0)) else panic("a site has a bay")
+    @steps.push(:need_bay(due, leaving))
+    @clear_above(leaving, 0)
+    @send_away(leaving)
+  }
+
+  @bays.push(trailer)
+  @steps.push(:arrive(trailer))
+}
+
+fn Crane.send_away(edit self, trailer: Int) {
+  claim erected(@steps) == erected(old @steps)
+
+  @bays.retain(number => number != trailer)
+  @steps.push(:leave(trailer))
+}

@@ -1,0 +1,31 @@
+// The things that can happen while a job is unloaded.
+
+// A piece is given by its index in the lifting order, and a trailer by its number.
+pub type Step =
+  | arrive(trailer: Int)
+  | leave(trailer: Int)
+  // The piece is due, and has others over it.
+  | find_buried(piece: Size)
+  // The piece is due and every bay is taken, so this trailer has to be emptied.
+  | need_bay(piece: Size, trailer: Int)
+  | set_down(piece: Size)
+  | erect_from_trailer(piece: Size)
+  | erect_from_ground(piece: Size)
+  // The piece is due, but isn't on any trailer.
+  | skip(piece: Size)
+
+// The piece that this step lifts off a trailer, if any.
+pub fn Step.takes_off(self) -> Size? {
+  match self {
+    :set_down(piece) | :erect_from_trailer(piece) => piece
+    else => none
+  }
+}
+
+// The piece that this step puts in the stadium, if any.
+pub fn Step.erects(self) -> Size? {
+  match self {
+    :erect_from_trailer(piece) | :erect_from_ground(piece) => piece
+    else => none
+  }
+}
