@@ -1,6 +1,6 @@
 // Short ways to write the jobs that tests use.
 import ./job { Job }
-import ./steel { Kg, Length, Meters, Place, Trailer, Weight }
+import ./steel { Bays, Kg, Length, Meters, Place, Trailer, Weight }
 
 pub fn at(trailer: Int, layer: Int) -> Place { Place { trailer, layer } }
 
@@ -46,4 +46,29 @@ pub fn set_lengths(edit job: Job, lengths: [Length]) {
     piece = copy job.pieces[index]
     job.change_piece(index, piece.mark, piece.weight, length)
   }
+}
+
+// The ranges are small, so that generated pieces often share a layer or meet a limit exactly.
+pub data Draw {
+  tonnes: Int where 1 <= it <= 4,
+  meters: Int where 4 <= it <= 9,
+  trailer: Int where 0 <= it <= 3,
+  layer: Int where 1 <= it <= 4,
+}
+
+// Makes a job of three unlike trailers from generated values. Trailer 0 stands for unloaded.
+pub fn drawn(draws: [Draw], bays: Bays) -> Job {
+  var job = Job("Drawn")
+  job.site.bays = bays
+  job.add_trailer(Trailer { max_weight: 9000, max_length: 9 })
+  job.add_trailer(Trailer { max_weight: 6000, max_length: 8, across: 2 })
+  job.add_trailer(Trailer { max_weight: 12_000, max_length: 7 })
+  for index, draw in draws[..min(draws.size, 12)] {
+    job.add_piece("B{index + 1}", Weight(Kg(draw.tonnes * 1000)), Length(Meters(draw.meters)))
+    if draw.trailer == 0 { continue }
+    height = job.pieces.filter(piece => piece.is_on(draw.trailer)).map(piece => piece.layer()).max()
+    job.move(index, at(draw.trailer, min(draw.layer, (height else 0) + 1)))
+  }
+
+  job
 }
