@@ -11,7 +11,7 @@
   --timber: light-dark(#c99a5b, #96703f);
 }
 
-body { background: light-dark(#eef1f5, #10151b) }
+html, body { background: light-dark(#eef1f5, #10151b) }
 
 .masthead {
   display: flex;
@@ -53,6 +53,39 @@ main {
   gap: 0.9rem;
   padding: 0.9rem max(1.25rem, 50vw - 750px) 3rem;
 }
+
+.panel {
+  display: flex;
+  flex-direction: column;
+  gap: 0.6rem;
+  padding: 0.75rem 0.9rem 0.9rem;
+  border: 1px solid var(--border);
+  border-radius: var(--radius);
+  background: var(--card);
+}
+
+.panel > header { display: flex; align-items: center; gap: 0.5rem; min-height: 1.9rem }
+.panel > header .muted { font-size: 0.85rem }
+.panel h2 { flex: 1; margin: 0; font-size: 1rem }
+
+/* A piece's turn in the lifting order. */
+.lift {
+  flex: none;
+  min-width: 1.25rem;
+  padding: 0 0.2rem;
+  border-radius: 1rem;
+  background: var(--foreground);
+  color: var(--background);
+  font-size: 0.7rem;
+  font-weight: 700;
+  line-height: 1.25rem;
+  text-align: center;
+}
+
+/* Each kind of trouble has one color, wherever it's shown. */
+[data-flag="buried"], [data-flag="too_long"] { --tone: light-dark(#c22a1e, #ff8a7e) }
+[data-flag="set_down"] { --tone: light-dark(#9a6200, #f0b63f) }
+[data-flag="long_on_short"] { --tone: light-dark(#8a3bc4, #d0a0ff) }
 
 @media (max-width: 700px) {
   .masthead, main { padding-inline: 0.75rem }

@@ -1,20 +1,60 @@
 // A page for planning how a stadium's steel is loaded, so that it comes off in the order it goes
 // up.
 import icons { Icon }
+import widgets/shortcuts
+import widgets/toasts
+import widgets/tooltips
 import ./state/desk
+import ./views/board { Board }
 import ./views/scoreboard { Scoreboard }
 
+type Shortcut = undo | redo
+
+const commands = [
+  shortcuts.Command { id: Shortcut.undo, label: "Undo", keys: "mod+z" },
+  shortcuts.Command { id: Shortcut.redo, label: "Redo", keys: "mod+shift+z" },
+]
+
 view Page() {
-  <div class="app">
-    <header class="masthead">
+  var listener = shortcuts.Listener()
+
+  <div
+    class="app"
+    on.keydown={match @listener.press(event, commands) else return {
+      :undo => desk.undo_change()
+      :redo => desk.redo_change()
+    }}
+  >
+    <header class="masthead dark">
       <span class="logo"><Icon name={icons.layers}/></span>
       <hgroup>
         <h1>"Steel Delivery Load Order"</h1>
         <p>{desk.job.name}</p>
       </hgroup>
+      <button
+        class="ghost icon"
+        aria-label="Undo"
+        data-tip="Undo"
+        disabled={not desk.can_undo}
+        on.click={desk.undo_change()}
+      >
+        <Icon name={icons.undo_2}/>
+      </button>
+      <button
+        class="ghost icon"
+        aria-label="Redo"
+        data-tip="Redo"
+        disabled={not desk.can_redo}
+        on.click={desk.redo_change()}
+      >
+        <Icon name={icons.redo_2}/>
+      </button>
     </header>
     <main>
       <Scoreboard/>
+      <Board/>
     </main>
+    <toasts.ToastList/>
+    <tooltips.Tooltips/>
   </div>
 }

@@ -12,3 +12,13 @@ pub fn open_job(job: Job) -> BrowserTab {
 
 // The buried pieces, extra lifts, ground space, long beams on short ones and unloaded pieces.
 pub fn figures(tab: BrowserTab) -> List<Text> { tab.texts(css(".scoreboard .figure")) }
+
+// The marks on a trailer's card from the top down, as in "B1 | B2 B3".
+pub fn layers(tab: BrowserTab, trailer: Int) -> Text {
+  var rows = List<Text>()
+  for layer in reverse 1..=tab.count(css("#trailer-{trailer} .layer-number")) {
+    rows.push(tab.texts(css("[aria-label='Trailer {trailer}, layer {layer}'] strong")).join(" "))
+  }
+
+  rows.join(" | ")
+}

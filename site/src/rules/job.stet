@@ -48,11 +48,13 @@ fn is_supported(pieces: [Piece], place: Place) -> Bool {
   place.layer == 1 or (place.layer > 1 and is_occupied(pieces, place.trailer, place.layer - 1))
 }
 
-pub type Refusal = mark_taken(Text) | too_many_pieces | no_such_place
+pub type Refusal = mark_taken(Text) | too_many_pieces | no_such_piece | no_such_place
 
 pub fn Job.new(name: Str) -> Job { Job { name, site: Site {}, pieces: [], trailers: Map() } }
 
 // Returns where the piece with this mark comes in the lifting order, counting from 0.
 pub fn Job.find(self, mark: Str) -> Size? { @pieces.find_where(piece => piece.mark == mark) }
+
+pub fn Job.index_of(self, mark: Str) -> Size { @find(mark) else fail Refusal.no_such_piece }
 
 pub fn Job.trailer_numbers(self) -> List<Int> { @trailers.keys().sorted() }

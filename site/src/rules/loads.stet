@@ -49,7 +49,7 @@ spec fn lists_exactly(indexes: [Size], pieces: [Piece], place: Place?) -> Bool {
     == range_list(0, pieces.size).filter(i => pieces[i].place == place)
 }
 
-fn pieces_at(job: Job, place: Place?) -> List<Size> {
+pub fn pieces_at(job: Job, place: Place?) -> List<Size> {
   claim lists_exactly(result, job.pieces, place)
 
   var found = List<Size>()

@@ -1,12 +1,18 @@
 // The job that's open, which is saved in the browser, and all that follows from it.
 import storage
+import extra/undo
 import ../rules/example
 import ../rules/faults
+import ../rules/flags
+import ../rules/job { Job }
 import ../rules/loads
 import ../rules/tally
 import ../rules/unloading
 
-live store = storage.slot("job", example.north_stand)
+var history = undo.History<Job>.new(max_steps: 200)
+
+// Undo would erase what another tab has done, so a change from there ends the history.
+live store = storage.slot("job", example.north_stand, on.outside_change: @history.clear())
 
 pub live job = @store.value
 pub live trailer_loads = loads.all_loads(@job)
@@ -15,3 +21,27 @@ pub live unloaded_weight = loads.unloaded_weight(@job)
 pub live found_faults = faults.find_all(@job)
 pub live steps = unloading.play(@job)
 pub live totals = tally.count(@steps, @job.pieces)
+pub live piece_flags = flags.by_piece(@job.pieces.size, @found_faults, @steps)
+pub live can_undo = @history.can_undo()
+pub live can_redo = @history.can_redo()
+
+// Makes a change that Undo takes back as one. If it fails, nothing is changed.
+pub fn change<E>(make_change: pure fn(edit Job) fails E) {
+  before = @store.change(job => {
+    was = copy job
+    make_change(edit job)
+    was
+  })
+
+  if before != @job { @history.record(before) }
+}
+
+pub fn undo_change() {
+  var restored = copy @job
+  if @history.undo(edit restored) { @store.set(restored) }
+}
+
+pub fn redo_change() {
+  var restored = copy @job
+  if @history.redo(edit restored) { @store.set(restored) }
+}

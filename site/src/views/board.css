@@ -1,0 +1,86 @@
+.board {
+  display: grid;
+  grid-template-columns: minmax(0, 1fr) 19rem;
+  align-items: start;
+  gap: 0.9rem;
+}
+
+.trailers {
+  display: grid;
+  grid-template-columns: repeat(auto-fill, minmax(min(20rem, 100%), 1fr));
+  gap: 0.9rem;
+}
+
+aside { display: grid; grid-template-columns: minmax(0, 1fr); gap: 0.9rem }
+
+.weight p { margin: 0; color: var(--muted-foreground); font-size: 0.85rem }
+.weight strong { color: var(--foreground); font-size: 1rem }
+.weight progress { display: block; width: 100%; margin-top: 0.25rem }
+.weight.over strong { color: var(--destructive) }
+.weight.over progress { --primary: var(--destructive); --ring: var(--destructive) }
+
+.layers { display: grid; gap: 0.25rem; margin-top: auto }
+
+/* The timber under each layer. */
+.layer {
+  position: relative;
+  padding-bottom: 2px;
+  border-bottom: 5px solid var(--timber);
+}
+
+.layer-number {
+  position: absolute;
+  inset: auto 100% 0 auto;
+  width: 0.8rem;
+  color: var(--muted-foreground);
+  font-size: 0.7rem;
+  text-align: center;
+}
+
+.slot { position: relative }
+
+.slot :global(ul.sortable) {
+  display: grid;
+  grid-template-columns: repeat(var(--across, 2), minmax(0, 1fr));
+  gap: 4px;
+  min-height: 1.6rem;
+  margin: 0;
+  padding: 0;
+}
+
+.layer :global(ul.sortable) { min-height: 3rem }
+.slot :global(li) { position: relative; display: grid; align-items: stretch; min-width: 0; padding: 0; border: 0 }
+
+/* The piece's number is its handle, which leaves its figures the whole width. */
+.slot :global(li > button) {
+  position: absolute;
+  inset: 0 auto auto 0;
+  z-index: 1;
+  width: 2rem;
+  min-width: 0;
+  height: 2rem;
+  min-height: 0;
+  margin: 0;
+  padding: 0;
+  background: none;
+}
+
+.slot :global(li > button::before) { content: none }
+
+.hint {
+  position: absolute;
+  inset: 0;
+  display: grid;
+  place-items: center;
+  border: 1px dashed var(--input);
+  border-radius: 5px;
+  color: var(--muted-foreground);
+  font-size: 0.75rem;
+  pointer-events: none;
+}
+
+.slot:has(:global(li)) .hint { display: none }
+
+@media (max-width: 1000px) {
+  .board { grid-template-columns: minmax(0, 1fr) }
+}

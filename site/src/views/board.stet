@@ -1,0 +1,87 @@
+// The trailers, seen from behind, with pieces to drag between their layers.
+import extra/sortable
+import ../rules/figures
+import ../rules/loads { Load }
+import ../rules/slots { Slot }
+import ../state/desk
+import ./chip { Chip, ChipFacts }
+
+live all_slots = slots.all(desk.trailer_loads)
+live chips = @all_slots.map(slot => slot.pieces(desk.job).map(index => facts_of(index)))
+
+fn facts_of(index: Size) -> ChipFacts {
+  ChipFacts { lift: index + 1, piece: desk.job.pieces[index], flags: desk.piece_flags[index] }
+}
+
+fn drop_piece(mark: Str, slot: Slot) { desk.change(job => slot.put(edit job, job.index_of(mark))) }
+
+pub view Board() {
+  live board = sortable.board(
+    @chips,
+    chip => chip.piece.mark,
+    chip => chip.piece.mark,
+    flow: :across,
+    on.move: drop_piece(value.id, @all_slots[value.to.list]),
+  )
+
+  <div class="board">
+    <div class="trailers">
+      for load in desk.trailer_loads { <TrailerCard load={load} board={@board}/> }
+    </div>
+    <aside>
+      <section class="panel" id="unloaded">
+        <header>
+          <h2>"Unloaded"</h2>
+          <span class="muted">{figures.kg(desk.unloaded_weight)}</span>
+        </header>
+        <Layer slot={:unloaded} board={@board} hint="Every piece is on a trailer."/>
+      </section>
+    </aside>
+  </div>
+}
+
+view TrailerCard(load: Load, board: sortable.board<ChipFacts, Text>) {
+  live limit = load.trailer.max_weight
+
+  <section class="panel trailer" id="trailer-{load.number}">
+    <header>
+      <h2>"Trailer {load.number}"</h2>
+      <span class="muted">"{figures.meters(load.trailer.max_length)} deck"</span>
+    </header>
+    <div class="weight" class.over={load.weight > @limit}>
+      <p><strong>{figures.kg(load.weight)}</strong>" of {figures.kg(@limit)}"</p>
+      <progress
+        aria-label="Weight on trailer {load.number}"
+        value={F64(load.weight)}
+        max={F64(@limit)}
+      ></progress>
+    </div>
+    <div class="layers" style.--across="{min(load.trailer.across, 4)}">
+      for slot in slots.of_load(load) key slot {
+        match slot {
+          :in_layer(place) => <div class="layer">
+            <span class="layer-number" aria-hidden="true">"{place.layer}"</span>
+            <Layer slot={slot} board={board}/>
+          </div>
+          :on_top(_) if load.layers.is_empty() => <div class="layer">
+            <Layer slot={slot} board={board} hint="Drag a piece here."/>
+          </div>
+          :on_top(_) => <Layer slot={slot} board={board} hint="New top layer"/>
+          else => <Layer slot={slot} board={board} hint="New bottom layer"/>
+        }
+      }
+    </div>
+  </section>
+}
+
+// `hint` shows while there's nothing in it.
+view Layer(slot: Slot, board: sortable.board<ChipFacts, Text>, hint: Str = "") {
+  index = @all_slots.find(slot) else return
+
+  <div class="slot">
+    <sortable.Column board={board} index={index} label={slot.label()}>
+      view row(facts) { <Chip facts={facts}/> }
+    </sortable.Column>
+    <span class="hint">{hint}</span>
+  </div>
+}

@@ -1,0 +1,66 @@
+import test_tabs { css, open_tab }
+import ../browsing { figures, layers, open_job }
+import ../rules/helpers { set_lengths, stacked }
+
+with test_tabs
+
+fn slot(label: Str) -> Text { css(`ul[aria-label="` + label + `"]`) }
+
+test "a trailer shows its weight, and its layers from the top down" {
+  var job = stacked(5, ["2 | 1 3", "4"])
+  set_lengths(edit job, [10, 14])
+  tab = open_job(job)
+  expect tab.texts(css(".weight p")) == ["600 kg of 22,000 kg", "400 kg of 22,000 kg"]
+  expect tab.texts(css("#trailer-1 .piece")) == [
+    "2 B2 14 m 200 kg Too long Long on short Set down",
+    "1 B1 10 m 100 kg Buried",
+    "3 B3 10 m 300 kg",
+  ]
+  expect tab.texts(css("#unloaded .piece")) == ["5 B5 10 m 500 kg"]
+  expect tab.texts(css("#unloaded header .muted")) == ["500 kg"]
+}
+
+test "dragging a piece moves it, and the figures follow" {
+  tab = open_job(stacked(4, ["2 | 1", ""]))
+  tab.drag("Move B1", slot("Trailer 1, new top layer"))
+  expect layers(tab, 1) == "B1 | B2" and figures(tab) == ["0", "0", "0 m", "0", "2"]
+  tab.drag("Move B4", slot("Trailer 1, new bottom layer"))
+  tab.drag("Move B3", slot("Trailer 1, layer 2"))
+  expect layers(tab, 1) == "B1 | B2 B3 | B4"
+  tab.drag("Move B2", slot("Trailer 2, on the deck"))
+  tab.drag("Move B1", slot("Unloaded"))
+  expect layers(tab, 1) == "B3 | B4" and layers(tab, 2) == "B2"
+  expect tab.texts(css(".weight strong")) == ["700 kg", "200 kg"]
+}
+
+test "a drag that's given up changes nothing" {
+  tab = open_job(stacked(2, ["2 | 1", ""]))
+  tab.point_at("Move B1", 5.0, 5.0)
+  tab.pointer_down()
+  tab.point_at(slot("Trailer 2, on the deck"), 20.0, 10.0)
+  tab.press("escape")
+  tab.pointer_up()
+  expect layers(tab, 1) == "B2 | B1" and tab.is_disabled("Undo")
+}
+
+test "a move by the keys can be undone and redone, and is kept after a reload" {
+  tab = open_job(stacked(2, ["2 | 1"]))
+  tab.press_in("Move B2", "space")
+  tab.press("down")
+  tab.press("space")
+  expect layers(tab, 1) == "B1 B2"
+  tab.press("ctrl+z")
+  expect layers(tab, 1) == "B2 | B1"
+  tab.click("Redo")
+  tab.reload()
+  expect layers(tab, 1) == "B1 B2"
+}
+
+test "two tabs keep each other's moves, and neither can undo the other's" {
+  first = open_job(stacked(2, [""]))
+  second = open_tab("/")
+  first.drag("Move B1", slot("Trailer 1, on the deck"))
+  expect first.is_enabled("Undo")
+  second.drag("Move B2", slot("Trailer 1, new bottom layer"))
+  expect layers(first, 1) == "B1 | B2" and first.is_disabled("Undo")
+}

@@ -1,0 +1,31 @@
+// One piece, as it's shown in a layer.
+import icons { Icon }
+import ../rules/figures
+import ../rules/flags { Flag }
+import ../rules/steel { Piece }
+
+pub data ChipFacts { lift: Int, piece: Piece, flags: List<Flag> }
+
+pub view Chip(facts: ChipFacts) {
+  piece = facts.piece
+
+  <div class="piece" data-flag={facts.flags.first()}>
+    <div class="name"><span class="lift">"{facts.lift}"</span>" "<strong>{piece.mark}</strong></div>
+    <div class="sizes">
+      <span>{figures.meters(piece.length)}</span>" "<span>{figures.kg(piece.weight)}</span>
+    </div>
+    for flag in facts.flags { <FlagLabel flag={flag}/> }
+  </div>
+}
+
+pub view FlagLabel(flag: Flag) {
+  <span class="flag" data-flag={flag}>
+    match flag {
+      :too_long => <Icon name={icons.ruler}/>
+      :long_on_short => <Icon name={icons.triangle_alert}/>
+      :buried => <Icon name={icons.layers}/>
+      :set_down => <Icon name={icons.arrow_down_to_line}/>
+    }
+    {flag.label}
+  </span>
+}
