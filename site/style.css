@@ -83,7 +83,7 @@ main {
 }
 
 /* Each kind of trouble has one color, wherever it's shown. */
-[data-flag="buried"], [data-flag="too_long"] { --tone: light-dark(#c22a1e, #ff8a7e) }
+[data-flag="buried"], [data-flag="too_long"], [data-flag="over_limit"] { --tone: light-dark(#c22a1e, #ff8a7e) }
 [data-flag="set_down"] { --tone: light-dark(#9a6200, #f0b63f) }
 [data-flag="long_on_short"] { --tone: light-dark(#8a3bc4, #d0a0ff) }
 

@@ -19,7 +19,7 @@ aside { display: grid; grid-template-columns: minmax(0, 1fr); gap: 0.9rem }
 .weight.over strong { color: var(--destructive) }
 .weight.over progress { --primary: var(--destructive); --ring: var(--destructive) }
 
-.layers { display: grid; gap: 0.25rem; margin-top: auto }
+.layers { display: grid; gap: 0.25rem }
 
 /* The timber under each layer. */
 .layer {

@@ -5,6 +5,8 @@ import ../rules/loads { Load }
 import ../rules/slots { Slot }
 import ../state/desk
 import ./chip { Chip, ChipFacts }
+import ./fault_list { FaultList }
+import ./side_view { SideView }
 
 live all_slots = slots.all(desk.trailer_loads)
 live chips = @all_slots.map(slot => slot.pieces(desk.job).map(index => facts_of(index)))
@@ -48,6 +50,7 @@ view TrailerCard(load: Load, board: sortable.board<ChipFacts, Text>) {
       <h2>"Trailer {load.number}"</h2>
       <span class="muted">"{figures.meters(load.trailer.max_length)} deck"</span>
     </header>
+    <SideView load={load}/>
     <div class="weight" class.over={load.weight > @limit}>
       <p><strong>{figures.kg(load.weight)}</strong>" of {figures.kg(@limit)}"</p>
       <progress
@@ -71,6 +74,7 @@ view TrailerCard(load: Load, board: sortable.board<ChipFacts, Text>) {
         }
       }
     </div>
+    <FaultList trailer={load.number}/>
   </section>
 }
 

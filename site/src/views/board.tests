@@ -1,6 +1,7 @@
 import test_tabs { css, open_tab }
 import ../browsing { figures, layers, open_job }
 import ../rules/helpers { set_lengths, stacked }
+import ../rules/steel { Trailer }
 
 with test_tabs
 
@@ -63,4 +64,29 @@ test "two tabs keep each other's moves, and neither can undo the other's" {
   expect first.is_enabled("Undo")
   second.drag("Move B2", slot("Trailer 1, new bottom layer"))
   expect layers(first, 1) == "B1 | B2" and first.is_disabled("Undo")
+}
+
+test "each fault is explained under its own trailer" {
+  var job = stacked(6, ["6", "1 | 2 3 4 5"])
+  job.change_trailer(2, Trailer { max_weight: 1449.5, max_length: 12 })
+  set_lengths(edit job, [12.25, 4])
+  tab = open_job(job)
+  expect tab.count(css("#trailer-1 .faults")) == 0
+  expect tab.texts(css("#trailer-2 .faults li")) == [
+    "Trailer 2 is 50.5 kg over its limit of 1,449.5 kg.",
+    "B1 is 12.25 m long, and trailer 2 takes 12 m.",
+    "Layer 1 of trailer 2 has 4 pieces, and room for 3.",
+    "B1 is 12.25 m long, and rests on 10 m at most, on trailer 2.",
+  ]
+  expect tab.texts(css(".weight.over strong")) == ["1,500 kg"]
+}
+
+test "the side view draws each beam to scale, with the top layer highest" {
+  var job = stacked(2, ["2 | 1"])
+  job.change_trailer(1, Trailer { max_length: 13 })
+  set_lengths(edit job, [6.5, 13])
+  tab = open_job(job)
+  (under, over) = (css(".beam[data-flag=buried]"), css(".beam[data-flag=long_on_short]"))
+  expect tab.attribute(under, "width") == "130" and tab.attribute(under, "y") == "62"
+  expect tab.attribute(over, "width") == "260" and tab.attribute(over, "y") == "50"
 }
