@@ -10,6 +10,14 @@ pub type Fault =
   | crowded(layer: Place)
   | long_on_short(piece: Size, support: Meters)
 
+pub fn Fault.trailer(self, job: Job) -> Int {
+  match self {
+    :overweight(trailer) | :crowded(Place { trailer, .. }) => trailer
+    :too_long(index) | :long_on_short(index, _) =>
+      job.pieces[index].place?.trailer else panic("only a loaded piece has a fault")
+  }
+}
+
 // Returns a job's faults, with the gravest kinds first.
 pub fn find_all(job: Job) -> List<Fault> {
   overweight_trailers(job) + too_long_pieces(job) + crowded_layers(job) + long_on_short(job)

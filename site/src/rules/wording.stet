@@ -3,10 +3,9 @@ import ./faults { Fault }
 import ./figures { kg, meters }
 import ./job { Job }
 import ./loads
-import ./steel { Place }
 
 pub fn of_fault(fault: Fault, job: Job) -> Text {
-  trailer = trailer_of(fault, job)
+  trailer = fault.trailer(job)
   limits = job.trailers[trailer]
   match fault {
     :overweight(_) => {
@@ -25,13 +24,5 @@ pub fn of_fault(fault: Fault, job: Job) -> Text {
       piece = job.pieces[index]
       "{piece.mark} is {meters(piece.length)} long, and rests on {meters(support)} at most, on trailer {trailer}."
     }
-  }
-}
-
-pub fn trailer_of(fault: Fault, job: Job) -> Int {
-  match fault {
-    :overweight(trailer) | :crowded(Place { trailer, .. }) => trailer
-    :too_long(index) | :long_on_short(index, _) =>
-      job.pieces[index].place?.trailer else panic("only a loaded piece has a fault")
   }
 }

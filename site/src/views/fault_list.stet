@@ -4,7 +4,7 @@ import ../rules/wording
 import ../state/desk
 
 pub view FaultList(trailer: Int) {
-  live faults = desk.found_faults.filter(fault => wording.trailer_of(fault, desk.job) == trailer)
+  live faults = desk.found_faults.filter(fault => fault.trailer(desk.job) == trailer)
 
   if not @faults.is_empty() {
     <ul class="faults">

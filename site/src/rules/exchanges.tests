@@ -1,0 +1,66 @@
+import ./helpers { Draw, drawn, loads, set_lengths, stacked }
+import ./steel { Bays, Trailer }
+
+fn partner(job: Job, first: Size) -> Size? { best_for(job, first)?.second }
+
+test "a buried piece is exchanged with the one that helps most" {
+  job = stacked(3, ["3 | 2 | 1"])
+  expect partner(job, 0) == 2
+  expect exchanged(job, 0, 2).map(loads) == ["1 | 2 | 3"]
+}
+
+test "an exchange that helps is held back by either limit, however slightly" {
+  var job = stacked(3, ["3 | 2", "1"])
+  set_lengths(edit job, [9, 10, 10])
+  job.change_trailer(2, Trailer { max_weight: 300, max_length: 10 })
+  expect exchanged(job, 2, 0) is not none
+  for trailer in [Trailer { max_weight: 299.99 }, Trailer { max_length: 9.999 }] {
+    job.change_trailer(2, trailer)
+    expect exchanged(job, 2, 0) is none and exchanged(job, 0, 2) is none
+  }
+}
+
+test "an overweight trailer is only offered an exchange that cures it" {
+  var job = stacked(4, ["4 | 3", "1 2"])
+  job.change_trailer(1, Trailer { max_weight: 450 })
+  expect partner(job, 3) == 0 and partner(job, 2) is none
+}
+
+test "a lift is never saved by putting a long beam on a short one" {
+  var job = stacked(2, ["2 | 1"])
+  set_lengths(edit job, [12, 6])
+  expect partner(job, 0) is none
+}
+
+test "a load with nothing wrong has no suspects" {
+  expect suspects(stacked(5, ["1 | 2", "4 | 3"])) == [2, 3]
+}
+
+test "the shortlist has the best first, and names no piece twice" {
+  found = [(0, 1, 5), (1, 2, 3), (3, 4, 4), (5, 6, 9)].map(((first, second, extra_lifts)) => {
+    Exchange { first, second, after: Score { ..score.of_job(Job("Empty")), extra_lifts } }
+  })
+
+  expect shortlist(found, 2).map(it => (it.first, it.second)) == [(1, 2), (3, 4)]
+  expect shortlist(found, 4).map(it => (it.first, it.second)) == [(1, 2), (3, 4), (5, 6)]
+}
+
+test "if any exchange in a small job is legal and helps, one is found" (
+  draws: List<Draw>,
+  bays: Bays,
+) {
+  job = drawn(draws[..min(draws.size, 8)], bays)
+  var helps = false
+  for first, one in job.pieces {
+    for second, other in job.pieces[..first] {
+      trailers = [one.place?.trailer else continue, other.place?.trailer else continue]
+      var after = copy job
+      after.exchange(first, second)
+      is_over = faults.find_all(after)
+        .any(fault => fault is :overweight(_) | :too_long(_) and trailers.has(fault.trailer(after)))
+      if not is_over and score.of_job(after) < score.of_job(job) { helps = true }
+    }
+  }
+
+  expect suspects(job).any(index => best_for(job, index) is not none) == helps
+}
