@@ -36,6 +36,8 @@ pub fn change<E>(make_change: pure fn(edit Job) fails E) {
   if before != @job { @history.record(before) }
 }
 
+pub fn replace_job(next: Job) { change(job => job = copy next) }
+
 pub fn undo_change() {
   var restored = copy @job
   if @history.undo(edit restored) { @store.set(restored) }

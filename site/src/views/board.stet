@@ -7,6 +7,7 @@ import ../state/desk
 import ./chip { Chip, ChipFacts }
 import ./fault_list { FaultList }
 import ./side_view { SideView }
+import ./suggestions { Suggestions }
 
 live all_slots = slots.all(desk.trailer_loads)
 live chips = @all_slots.map(slot => slot.pieces(desk.job).map(index => facts_of(index)))
@@ -38,6 +39,7 @@ pub view Board() {
         </header>
         <Layer slot={:unloaded} board={@board} hint="Every piece is on a trailer."/>
       </section>
+      <Suggestions/>
     </aside>
   </div>
 }

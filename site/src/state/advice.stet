@@ -1,0 +1,79 @@
+// Keeps the suggested exchanges up to date, and makes them.
+import widgets/toasts
+import ../rules/exchanges { Exchange }
+import ../rules/job { Job }
+import ../rules/score
+import ./desk
+
+const shown_count = 3
+
+// A search stops once it has this many to choose from, so that a large job gets its advice soon.
+const enough = 24
+
+// The last search's results, which only make sense for the job that it searched.
+var finished: (Job, List<Exchange>)? = none
+
+// This is none while the search is going on.
+pub live suggestions: List<Exchange>? = if @finished is some((searched, found))
+    and searched == desk.job {
+  found
+} else {
+  none
+}
+
+pub live present_score = score.of_job(desk.job)
+
+task search {
+  restart on desk.job
+
+  job = copy desk.job
+  var found = List<Exchange>()
+  for tried, index in exchanges.suspects(job) {
+    if found.size == enough { break }
+    await give_way(tried, job)
+    if exchanges.best_for(job, index) is some(exchange) { found.push(exchange) }
+  }
+
+  @finished = (job, exchanges.shortlist(found, shown_count))
+}
+
+// Lets the page draw and hear its events between pieces. The larger the job, the longer each piece
+// takes to try, so the more often this waits.
+fn give_way(tried: Size, job: Job) {
+  batch = max(1, 20_000 / (job.pieces.size * job.pieces.size))
+  if (tried + 1) % batch == 0 { await sleep(1ms) }
+}
+
+pub fn make(exchange: Exchange) {
+  if @suggestions is some(offered) and offered.has(exchange) {
+    if exchanges.exchanged(desk.job, exchange.first, exchange.second) is some(after) {
+      desk.replace_job(after)
+    }
+  }
+}
+
+// Goes on making exchanges until it finds no more that help. Undo takes them all back at once.
+pub action make_all() {
+  skip if running
+
+  start = copy desk.job
+  var job = copy start, count = 0
+  loop {
+    count_before = count
+    for tried, index in exchanges.suspects(job) {
+      await give_way(tried, job)
+      if desk.job != start {
+        return toasts.show("The job changed, so no exchanges were made.")
+      }
+
+      exchange = exchanges.best_for(job, index) else continue
+      job = exchanges.exchanged(job, exchange.first, exchange.second) else continue
+      count += 1
+    }
+
+    if count == count_before { break }
+  }
+
+  desk.replace_job(job)
+  toasts.show("Made {count.with_noun("exchange", "exchanges")}.", kind: :success)
+}

@@ -1,0 +1,45 @@
+import test_tabs { css, open_tab, wait }
+import ../browsing { figures, layers, open_job }
+import ../rules/helpers { set_lengths, stacked }
+
+with test_tabs
+
+test "an exchange does what its card says" {
+  tab = open_job(stacked(3, ["3 | 2 | 1"]))
+  expect tab.texts(css("#suggestions li:first-child .pair p"))
+    == ["1 B1 Trailer 1, layer 1", "3 B3 Trailer 1, layer 3"]
+  expect tab.texts(css("#suggestions li:first-child .badge"))
+    == ["Extra lifts 2 → 0", "Buried 1 → 0", "Ground 20 m → 0 m"]
+  tab.click("Exchange B1 and B3")
+  expect layers(tab, 1) == "B1 | B2 | B3" and figures(tab) == ["0", "0", "0 m", "0", "0"]
+  expect tab.has_text(css("#suggestions"), "None needed.")
+}
+
+test "an exchange that costs a lift to make a load safe says so" {
+  var job = stacked(2, ["1 | 2"])
+  set_lengths(edit job, [12, 6])
+  tab = open_job(job)
+  expect tab.texts(css(".badge.success")) == ["Long on short 1 → 0"]
+  expect tab.texts(css(".badge.warning"))
+    == ["Extra lifts 0 → 1", "Buried 0 → 1", "Ground 0 m → 6 m"]
+  tab.click("Exchange B1 and B2")
+  expect tab.has_text(css("#suggestions"), "No exchange was found")
+}
+
+test "a double click doesn't also make the suggestion that takes the first one's place" {
+  tab = open_job(stacked(6, ["2 | 1", "4 | 3", "6 | 5"]))
+  tab.double_click(css("#suggestions li:first-child button"))
+  expect figures(tab)[1] == "1"
+}
+
+test "the example can be cured by exchanges, which one Undo takes back" {
+  tab = open_tab("/")
+  wait(1s)
+  expect figures(tab) == ["4", "10", "36.6 m", "1", "2"]
+  tab.click("Keep exchanging until none helps")
+  wait(1s)
+  expect figures(tab) == ["0", "0", "0 m", "0", "2"]
+  expect tab.count(css(".faults")) == 0
+  tab.click("Undo")
+  expect figures(tab) == ["4", "10", "36.6 m", "1", "2"]
+}
