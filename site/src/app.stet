@@ -2,10 +2,13 @@
 // up.
 import icons { Icon }
 import widgets/shortcuts
+import widgets/tabs
 import widgets/toasts
 import widgets/tooltips
 import ./state/desk
+import ./state/screen { Stage }
 import ./views/board { Board }
+import ./views/piece_list { PieceList }
 import ./views/scoreboard { Scoreboard }
 
 type Shortcut = undo | redo
@@ -52,7 +55,21 @@ view Page() {
     </header>
     <main>
       <Scoreboard/>
-      <Board/>
+      <tabs.Tabs
+        id="stages"
+        aria-label="Stages"
+        items={Stage.all}
+        selected={screen.stage}
+        on.select={screen.show(value)}
+      >
+        view label(stage) { {stage.label} }
+      </tabs.Tabs>
+      <tabs.Panel id="stages">
+        match screen.stage {
+          :pieces => <PieceList/>
+          :loading => <Board/>
+        }
+      </tabs.Panel>
     </main>
     <toasts.ToastList/>
     <tooltips.Tooltips/>

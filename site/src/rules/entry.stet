@@ -1,0 +1,80 @@
+// Reads what the foreman types. Anything that could be read in two ways is refused.
+import unicode
+import ./job { Refusal, max_pieces }
+import ./steel { Kg, Length, Meters, Piece, Weight }
+
+const longest_mark = 20
+
+// `message` is a sentence to show beside the form.
+pub data Mistake { message: Text }
+
+pub fn piece(mark_text: Str, weight_text: Str, length_text: Str) -> Piece {
+  Piece {
+    mark: mark(mark_text),
+    weight: weight(weight_text, "The weight"),
+    length: length(length_text, "The length"),
+  }
+}
+
+// Marks are painted in capitals, so "b1" and "B1" are the same piece.
+fn mark(text: Str) -> Text {
+  painted = unicode.upper(unicode.trim(text))
+  if painted.is_empty() {
+    fail Mistake { message: "Give the piece a mark, such as B-12." }
+  }
+
+  if painted.char_count() > longest_mark {
+    fail Mistake { message: "A mark can have at most {longest_mark} characters." }
+  }
+
+  painted
+}
+
+pub fn weight(text: Str, subject: Str) -> Weight {
+  if Kg.read(plain_number(text, "kg", 2)) is some(number) and Weight.of(number) is some(valid) {
+    return valid
+  }
+
+  fail Mistake { message: "{subject} has to be from 0.01 to 500,000 kg, written like 1,840.5." }
+}
+
+pub fn length(text: Str, subject: Str) -> Length {
+  if Meters.read(plain_number(text, "m", 3)) is some(number) and Length.of(number) is some(valid) {
+    return valid
+  }
+
+  fail Mistake { message: "{subject} has to be from 0.001 to 100 m, written like 11.5." }
+}
+
+// Returns the number without its unit and its thousands' commas, or "" if it has a comma elsewhere
+// or too many decimals. So a weight of "1.840" or "18,40" isn't taken for some other weight.
+fn plain_number(text: Str, unit: Str, places: Int) -> Text {
+  lower = unicode.trim(text).lower_ascii()
+  (whole, fraction) = unicode.trim(lower.strip_suffix(unit) else lower).cut('.')
+  (digits, decimals) = (whole.replace(",", ""), fraction else "0")
+  if not "{digits}{decimals}".bytes.all(byte => byte.is_digit()) { return "" }
+  if whole.has(',') and digits.to_int().map(number => number.with_commas()) != whole { return "" }
+  if decimals.size > places { "" } else { "0{digits}.{decimals}" }
+}
+
+// Does some work with what was typed, and returns a sentence about what went wrong, if anything
+// did.
+pub fn problem_in(work: fn() fails Mistake | Refusal) -> Text? {
+  work() catch problem {
+    return match problem {
+      Mistake(mistake) => mistake.message
+      Refusal(refusal) => explain(refusal)
+    }
+  }
+
+  none
+}
+
+fn explain(refusal: Refusal) -> Text {
+  match refusal {
+    :mark_taken(taken) => "There's already a piece marked {taken}."
+    :too_many_pieces => "A job can have at most {max_pieces} pieces. Start another for the rest."
+    :no_such_piece => "That piece has been removed."
+    :no_such_place => "That trailer or layer is no longer there."
+  }
+}
