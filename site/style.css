@@ -68,6 +68,11 @@ main {
 .panel > header .muted { font-size: 0.85rem }
 .panel h2 { flex: 1; margin: 0; font-size: 1rem }
 
+.form-dialog { width: min(30rem, 100vw - 1.5rem) }
+.form-dialog h2 { margin: 0; overflow-wrap: anywhere }
+.form-dialog footer .ghost { margin-inline-end: auto }
+.fields { display: grid; grid-template-columns: repeat(2, minmax(0, 1fr)); align-items: start; gap: 1rem }
+
 /* A piece's turn in the lifting order. */
 .lift {
   flex: none;

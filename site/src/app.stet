@@ -8,6 +8,7 @@ import widgets/tooltips
 import ./state/desk
 import ./state/screen { Stage }
 import ./views/board { Board }
+import ./views/piece_form { PieceForm }
 import ./views/piece_list { PieceList }
 import ./views/scoreboard { Scoreboard }
 
@@ -71,6 +72,11 @@ view Page() {
         }
       </tabs.Panel>
     </main>
+    if screen.form is some(form) {
+      match form {
+        :piece(piece, lift) => <PieceForm piece={piece} lift={lift}/>
+      }
+    }
     <toasts.ToastList/>
     <tooltips.Tooltips/>
   </div>

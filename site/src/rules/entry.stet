@@ -46,6 +46,12 @@ pub fn length(text: Str, subject: Str) -> Length {
   fail Mistake { message: "{subject} has to be from 0.001 to 100 m, written like 11.5." }
 }
 
+// Reads a lift number, and returns it as an index among `count` pieces.
+pub fn turn(text: Str, count: Size) -> Size {
+  if text.trim().to_int() is some(number) and 1 <= number <= count { return number - 1 }
+  fail Mistake { message: "The lift number has to be from 1 to {count}." }
+}
+
 // Returns the number without its unit and its thousands' commas, or "" if it has a comma elsewhere
 // or too many decimals. So a weight of "1.840" or "18,40" isn't taken for some other weight.
 fn plain_number(text: Str, unit: Str, places: Int) -> Text {

@@ -1,13 +1,14 @@
 // How weights and lengths are written.
 import ./steel { Kg, Meters }
 
-pub fn kg(weight: Kg) -> Text { "{grouped("{weight}")} kg" }
+pub fn kg(weight: Kg) -> Text { "{plain(weight)} kg" }
 
-pub fn meters(length: Meters) -> Text { "{grouped("{length}")} m" }
+pub fn meters(length: Meters) -> Text { "{plain(length)} m" }
 
-// Turns "1840.50" into "1,840.5". Nothing is rounded.
-fn grouped(decimal: Str) -> Text {
-  (whole, fraction) = decimal.cut('.')
+// Writes 1840.50 as "1,840.5". Nothing is rounded.
+pub fn plain<T: Decimal>(number: T) -> Text {
+  written = number.text()
+  (whole, fraction) = written.cut('.')
   var digits: Text = fraction else ""
   while digits.ends_with("0") { digits.truncate(digits.size - 1) }
   units = whole.to_int() else panic("a decimal begins with a whole number")

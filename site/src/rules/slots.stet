@@ -1,7 +1,7 @@
 // The places that a piece can be dropped in.
 import ./job { Job }
 import ./loads { Load }
-import ./steel { Place }
+import ./steel { Piece, Place }
 
 pub type Slot = unloaded | on_top(Place) | in_layer(Place) | underneath(trailer: Int)
 
@@ -18,6 +18,10 @@ pub fn all(loads: [Load]) -> List<Slot> {
   var slots: List<Slot> = [:unloaded]
   for load in loads { slots.append(of_load(load)) }
   slots
+}
+
+pub fn holding(piece: Piece) -> Slot {
+  if piece.place is some(place) { :in_layer(place) } else { :unloaded }
 }
 
 pub fn Slot.label(self) -> Text {

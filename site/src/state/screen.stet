@@ -1,4 +1,6 @@
 // Which part of the page is showing.
+import ../rules/steel { Piece }
+import ./desk
 
 pub table Stage | label: Str {
   pieces        | "Pieces"
@@ -8,3 +10,15 @@ pub table Stage | label: Str {
 pub var stage = Stage.loading
 
 pub fn show(next: Stage) { @stage = next }
+
+// A form that's open in a dialog, with what it was opened for.
+pub type Form = piece(Piece, lift: Int)
+
+pub var form: Form? = none
+
+pub fn edit_piece(mark: Str) {
+  index = desk.job.find(mark) else return
+  @form = :piece(desk.job.pieces[index], index + 1)
+}
+
+pub fn close_form() { @form = none }

@@ -3,13 +3,14 @@ import icons { Icon }
 import ../rules/figures
 import ../rules/flags { Flag }
 import ../rules/steel { Piece }
+import ../state/screen
 
 pub data ChipFacts { lift: Int, piece: Piece, flags: List<Flag> }
 
 pub view Chip(facts: ChipFacts) {
   piece = facts.piece
 
-  <div class="piece" data-flag={facts.flags.first()}>
+  <div class="piece" data-flag={facts.flags.first()} on.dblclick={screen.edit_piece(piece.mark)}>
     <div class="name"><span class="lift">"{facts.lift}"</span>" "<strong>{piece.mark}</strong></div>
     <div class="sizes">
       <span>{figures.meters(piece.length)}</span>" "<span>{figures.kg(piece.weight)}</span>

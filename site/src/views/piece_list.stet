@@ -6,6 +6,7 @@ import ../rules/entry
 import ../rules/figures
 import ../rules/steel { Kg, Meters }
 import ../state/desk
+import ../state/screen
 import ./chip { FlagLabel }
 
 data Row { lift: Int, mark: Text, weight: Kg, length: Meters, trailer: Int?, layer: Int? }
@@ -35,6 +36,7 @@ pub view PieceList() {
     data_table.column("trailer", "Trailer"),
     data_table.column("layer", "Layer"),
     data_table.column("flags", "Flags", has_data: false),
+    data_table.actions_column("Edit"),
   ]
   live table =
     data_table.table(@rows, row => row.mark, @columns, default_sort: "lift", is_paged: false)
@@ -63,6 +65,13 @@ pub view PieceList() {
             "flags" => <span class="flags">
               for flag in desk.piece_flags.get(row.lift - 1) else [] { <FlagLabel flag={flag}/> }
             </span>
+            "actions" => <button
+              class="ghost icon small"
+              aria-label="Edit {row.mark}"
+              on.click={screen.edit_piece(row.mark)}
+            >
+              <Icon name={icons.pencil}/>
+            </button>
             else => "{@table.cell_text(row, field)}"
           }
         }

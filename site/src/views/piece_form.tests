@@ -1,0 +1,60 @@
+import test_tabs { BrowserTab, css, open_tab }
+import ../browsing { figures, layers, open_job }
+import ../rules/helpers { stacked }
+
+with test_tabs
+
+fn open_form(tab: BrowserTab, mark: Str) {
+  tab.click("Pieces")
+  tab.click("Edit {mark}")
+}
+
+test "a piece's mark, size, turn and place change together, as one step" {
+  tab = open_job(stacked(3, ["1 | 2", ""]))
+  open_form(tab, "B1")
+  expect tab.value(css("#weight")) == "100" and tab.value("Place") == "Trailer 1, layer 2"
+  tab.type(css("#mark"), "c9")
+  tab.type(css("#weight"), "150.25")
+  tab.type(css("#length"), "4")
+  tab.type("Lift number", "3")
+  tab.type("Place", "Trailer 2, on the deck")
+  tab.click("Save")
+  expect tab.texts(css("tbody tr"))
+    == ["B2 1 200 kg 10 m 1 1", "B3 2 300 kg 10 m Unloaded", "C9 3 150.25 kg 4 m 2 1"]
+  tab.click("Undo")
+  expect tab.texts(css("tbody tr"))[0] == "B1 1 100 kg 10 m 1 2" and tab.is_disabled("Undo")
+}
+
+test "a form with a mistake saves none of itself, and Cancel forgets it" {
+  tab = open_job(stacked(2, ["1 | 2"]))
+  open_form(tab, "B1")
+  tab.type(css("#weight"), "999")
+  tab.type("Lift number", "3")
+  tab.click("Save")
+  expect tab.is_visible("The lift number has to be from 1 to 2.")
+  tab.type("Lift number", "2")
+  tab.type(css("#mark"), "B2")
+  tab.click("Save")
+  expect tab.is_visible("There's already a piece marked B2.")
+  tab.click("Cancel")
+  expect tab.is_visible("2 pieces, 300 kg") and tab.is_disabled("Undo")
+  tab.click("Edit B1")
+  expect tab.value(css("#weight")) == "100"
+}
+
+test "a double click on a trailer's piece opens its form, where it can be removed" {
+  tab = open_job(stacked(3, ["1 | 2 | 3"]))
+  tab.double_click(css(".piece strong", text: "B2"))
+  tab.click("Remove piece")
+  expect layers(tab, 1) == "B1 | B3" and figures(tab)[4] == "0"
+}
+
+test "a form says so if another tab has removed its piece" {
+  first = open_job(stacked(2, ["1 | 2"]))
+  second = open_tab("/")
+  open_form(first, "B1")
+  open_form(second, "B1")
+  second.click("Remove piece")
+  first.click("Save")
+  expect first.is_visible("That piece has been removed.")
+}
