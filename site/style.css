@@ -54,6 +54,9 @@ main {
   padding: 0.9rem max(1.25rem, 50vw - 750px) 3rem;
 }
 
+.toolbar { display: flex; flex-wrap: wrap; align-items: center; gap: 0.5rem; margin-bottom: 0.75rem }
+.toolbar > p { flex: 1 1 20rem; margin: 0; font-size: 0.9rem }
+
 .panel {
   display: flex;
   flex-direction: column;

@@ -11,6 +11,8 @@ import ./views/board { Board }
 import ./views/piece_form { PieceForm }
 import ./views/piece_list { PieceList }
 import ./views/scoreboard { Scoreboard }
+import ./views/site_form { SiteForm }
+import ./views/trailer_form { TrailerForm }
 
 type Shortcut = undo | redo
 
@@ -53,6 +55,9 @@ view Page() {
       >
         <Icon name={icons.redo_2}/>
       </button>
+      <button class="ghost" aria-label="Job and site" on.click={screen.open_form(:site)}>
+        <Icon name={icons.settings_2}/><span class="wide-only">"Job and site"</span>
+      </button>
     </header>
     <main>
       <Scoreboard/>
@@ -75,6 +80,8 @@ view Page() {
     if screen.form is some(form) {
       match form {
         :piece(piece, lift) => <PieceForm piece={piece} lift={lift}/>
+        :trailer(number, trailer) => <TrailerForm number={number} trailer={trailer}/>
+        :site => <SiteForm/>
       }
     }
     <toasts.ToastList/>

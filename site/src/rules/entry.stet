@@ -1,7 +1,7 @@
 // Reads what the foreman types. Anything that could be read in two ways is refused.
 import unicode
 import ./job { Refusal, max_pieces }
-import ./steel { Kg, Length, Meters, Piece, Weight }
+import ./steel { Kg, Length, Meters, Piece, Room, Weight }
 
 const longest_mark = 20
 
@@ -46,6 +46,14 @@ pub fn length(text: Str, subject: Str) -> Length {
   fail Mistake { message: "{subject} has to be from 0.001 to 100 m, written like 11.5." }
 }
 
+pub fn room(text: Str, subject: Str) -> Room {
+  if Meters.read(plain_number(text, "m", 3)) is some(number) and Room.of(number) is some(valid) {
+    return valid
+  }
+
+  fail Mistake { message: "{subject} has to be from 0 to 100,000 m, written like 11.5." }
+}
+
 // Reads a lift number, and returns it as an index among `count` pieces.
 pub fn turn(text: Str, count: Size) -> Size {
   if text.trim().to_int() is some(number) and 1 <= number <= count { return number - 1 }
@@ -57,10 +65,11 @@ pub fn turn(text: Str, count: Size) -> Size {
 fn plain_number(text: Str, unit: Str, places: Int) -> Text {
   lower = unicode.trim(text).lower_ascii()
   (whole, fraction) = unicode.trim(lower.strip_suffix(unit) else lower).cut('.')
-  (digits, decimals) = (whole.replace(",", ""), fraction else "0")
+  (digits, decimals) = (whole.replace(",", ""), fraction else "")
+  if digits.is_empty() and decimals.is_empty() { return "" }
   if not "{digits}{decimals}".bytes.all(byte => byte.is_digit()) { return "" }
   if whole.has(',') and digits.to_int().map(number => number.with_commas()) != whole { return "" }
-  if decimals.size > places { "" } else { "0{digits}.{decimals}" }
+  if decimals.size > places { "" } else { "0{digits}.{decimals.pad_end(places, fill: '0')}" }
 }
 
 // Does some work with what was typed, and returns a sentence about what went wrong, if anything

@@ -20,6 +20,11 @@ test "a length in millimeters isn't taken for meters" {
   }
 }
 
+test "a site may have no room, but a blank doesn't say so" {
+  expect room("0", "It") == 0
+  for text in ["", ".", "m"] { expect room(text, "It") fails Mistake { .. } }
+}
+
 test "a mark can't be blank or very long" {
   for text in ["", "\u{a0} ", "B".repeat(21)] { expect mark(text) fails Mistake { .. } }
 }

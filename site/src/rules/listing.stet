@@ -23,6 +23,12 @@ pub fn Job.add_trailer(edit self, trailer: Trailer) -> ignorable Int {
   number
 }
 
+// The limits that a new trailer starts with, which are those of the one with the highest number.
+pub fn Job.usual_trailer(self) -> Trailer {
+  last = @trailers.keys().max() else return Trailer {}
+  @trailers[last]
+}
+
 // Corrects a piece's mark, weight and length, and leaves it where it is.
 pub fn Job.change_piece(edit self, index: Size, mark: Str, weight: Weight, length: Length) {
   require index < @pieces.size

@@ -11,6 +11,8 @@
   gap: 0.9rem;
 }
 
+.empty { grid-column: 1 / -1 }
+
 aside { display: grid; grid-template-columns: minmax(0, 1fr); gap: 0.9rem }
 
 .weight p { margin: 0; color: var(--muted-foreground); font-size: 0.85rem }

@@ -1,9 +1,11 @@
 // The trailers, seen from behind, with pieces to drag between their layers.
+import icons { Icon }
 import extra/sortable
 import ../rules/figures
 import ../rules/loads { Load }
 import ../rules/slots { Slot }
 import ../state/desk
+import ../state/screen
 import ./chip { Chip, ChipFacts }
 import ./fault_list { FaultList }
 import ./side_view { SideView }
@@ -27,9 +29,20 @@ pub view Board() {
     on.move: drop_piece(value.id, @all_slots[value.to.list]),
   )
 
+  <div class="toolbar">
+    <p class="muted">
+      "Drag pieces between layers. The lowest lift numbers belong on top. Double-click a piece to edit it."
+    </p>
+    <button on.click={desk.change(job => job.add_trailer(job.usual_trailer()))}>
+      <Icon name={icons.truck}/>"Add a trailer"
+    </button>
+  </div>
   <div class="board">
     <div class="trailers">
       for load in desk.trailer_loads { <TrailerCard load={load} board={@board}/> }
+      if desk.trailer_loads.is_empty() {
+        <p class="empty">"There are no trailers yet. Add one, and drag pieces onto it."</p>
+      }
     </div>
     <aside>
       <section class="panel" id="unloaded">
@@ -51,6 +64,14 @@ view TrailerCard(load: Load, board: sortable.board<ChipFacts, Text>) {
     <header>
       <h2>"Trailer {load.number}"</h2>
       <span class="muted">"{figures.meters(load.trailer.max_length)} deck"</span>
+      <button
+        class="ghost icon small"
+        aria-label="Edit trailer {load.number}"
+        data-tip="Limits"
+        on.click={screen.open_form(:trailer(load.number, load.trailer))}
+      >
+        <Icon name={icons.pencil}/>
+      </button>
     </header>
     <SideView load={load}/>
     <div class="weight" class.over={load.weight > @limit}>

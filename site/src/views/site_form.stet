@@ -1,0 +1,55 @@
+// Sets the job's name, and how much room its site has.
+import unicode
+import ../rules/entry
+import ../rules/figures
+import ../rules/steel { Bays, Site }
+import ../state/desk
+import ../state/screen
+import ./form_dialog { FormDialog }
+
+pub view SiteForm() {
+  var name = desk.job.name
+  var bays: Bays = desk.job.site.bays
+  var ground = figures.plain(desk.job.site.ground)
+  var overhang = figures.plain(desk.job.site.overhang)
+  var problem: Text? = none
+
+  fn save() {
+    site = Site {
+      bays: @bays,
+      ground: entry.room(@ground, "The ground space"),
+      overhang: entry.room(@overhang, "The overhang"),
+    }
+
+    title = Text(if @name.is_blank() { "Untitled job" } else { unicode.trim(@name) })
+    desk.change(job => (job.name, job.site) = (title, site))
+    screen.close_form()
+  }
+
+  <FormDialog
+    title="Job and site"
+    problem={@problem}
+    on.save={@problem = entry.problem_in(() => save())}
+  >
+    <label>"Job name" <input maxlength="80" value={edit @name}/></label>
+    <label>
+      "Trailers that fit under the crane"
+      <select id="bays" value={edit @bays}>
+        for count in 1..=4 { <option value="{count}">"{count}"</option> }
+      </select>
+      <small>
+        "If one more is needed, the trailer with the fewest pieces left is emptied onto the ground."
+      </small>
+    </label>
+    <label>
+      "Ground space in m"
+      <input id="ground" inputmode="decimal" value={edit @ground}/>
+      <small>"How much steel can lie on the ground at once, as the sum of its lengths."</small>
+    </label>
+    <label>
+      "Overhang allowed in m"
+      <input id="overhang" inputmode="decimal" value={edit @overhang}/>
+      <small>"How much longer a beam may be than the longest one in the layer under it."</small>
+    </label>
+  </FormDialog>
+}
