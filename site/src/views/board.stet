@@ -1,8 +1,10 @@
 // The trailers, seen from behind, with pieces to drag between their layers.
 import icons { Icon }
 import extra/sortable
+import widgets/toasts
 import ../rules/figures
 import ../rules/loads { Load }
+import ../rules/packing
 import ../rules/slots { Slot }
 import ../state/desk
 import ../state/screen
@@ -20,6 +22,20 @@ fn facts_of(index: Size) -> ChipFacts {
 
 fn drop_piece(mark: Str, slot: Slot) { desk.change(job => slot.put(edit job, job.index_of(mark))) }
 
+fn load_in_order() {
+  trailers_before = desk.job.trailers.size
+  desk.change(job => packing.load_in_order(edit job))
+  var report = "Loaded in lifting order."
+  added = desk.job.trailers.size - trailers_before
+  if added > 0 { report += " Added {added.with_noun("trailer", "trailers")}." }
+  left = desk.unloaded.size
+  if left > 0 {
+    report += " No free trailer could take {left.with_noun("piece", "pieces")}."
+  }
+
+  toasts.show(report, kind: if left > 0 { :warning } else { :success })
+}
+
 pub view Board() {
   live board = sortable.board(
     @chips,
@@ -35,6 +51,13 @@ pub view Board() {
     </p>
     <button on.click={desk.change(job => job.add_trailer(job.usual_trailer()))}>
       <Icon name={icons.truck}/>"Add a trailer"
+    </button>
+    <button
+      disabled={desk.job.pieces.is_empty()}
+      data-tip="Starts the loading over. Undo takes it back."
+      on.click={load_in_order()}
+    >
+      <Icon name={icons.list_ordered}/>"Load all in lifting order"
     </button>
   </div>
   <div class="board">

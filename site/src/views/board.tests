@@ -90,3 +90,16 @@ test "the side view draws each beam to scale, with the top layer highest" {
   expect tab.attribute(under, "width") == "130" and tab.attribute(under, "y") == "62"
   expect tab.attribute(over, "width") == "260" and tab.attribute(over, "y") == "50"
 }
+
+test "loading in lifting order says what it added and what it left, and can be undone" {
+  var job = stacked(4, ["2 | 1"])
+  job.change_trailer(1, Trailer { max_weight: 300, across: 1 })
+  tab = open_job(job)
+  tab.click("Load all in lifting order")
+  expect layers(tab, 1) == "B1 | B2" and layers(tab, 2) == "B3"
+  expect tab.is_visible(
+    "Loaded in lifting order. Added 1 trailer. No free trailer could take 1 piece."
+  )
+  tab.click("Undo")
+  expect layers(tab, 1) == "B2 | B1" and tab.count(css(".trailer")) == 1
+}
