@@ -8,6 +8,8 @@
   --crane: #f7b918;
   --night: #16222f;
   --steel: light-dark(#5b7189, #8ba2ba);
+  --buried: #e0463a;
+  --set-down: #f39a1e;
   --timber: light-dark(#c99a5b, #96703f);
 }
 
@@ -92,7 +94,7 @@ main {
 
 /* Each kind of trouble has one color, wherever it's shown. */
 [data-flag="buried"], [data-flag="too_long"], [data-flag="over_limit"] { --tone: light-dark(#c22a1e, #ff8a7e) }
-[data-flag="set_down"] { --tone: light-dark(#9a6200, #f0b63f) }
+[data-flag="set_down"] { --tone: light-dark(#a85400, #f8b04c); --paint: var(--set-down) }
 [data-flag="long_on_short"] { --tone: light-dark(#8a3bc4, #d0a0ff) }
 
 @media (max-width: 700px) {

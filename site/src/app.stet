@@ -10,6 +10,7 @@ import ./state/screen { Stage }
 import ./views/board { Board }
 import ./views/piece_form { PieceForm }
 import ./views/piece_list { PieceList }
+import ./views/player { Player }
 import ./views/scoreboard { Scoreboard }
 import ./views/site_form { SiteForm }
 import ./views/trailer_form { TrailerForm }
@@ -74,6 +75,7 @@ view Page() {
         match screen.stage {
           :pieces => <PieceList/>
           :loading => <Board/>
+          :unloading => <Player/>
         }
       </tabs.Panel>
     </main>

@@ -29,3 +29,8 @@ pub fn Step.erects(self) -> Size? {
     else => none
   }
 }
+
+// The piece that's on the hook during this step, if any.
+pub fn Step.lifts(self) -> Size? {
+  if self is :set_down(piece) { piece } else { @erects() }
+}

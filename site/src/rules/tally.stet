@@ -23,7 +23,18 @@ pub fn count(steps: [Step], pieces: [Piece]) -> Tally {
   tally
 }
 
-pub fn Tally.add(edit self, step: Step, pieces: [Piece]) {
+// Returns the length of the steel that's on the ground after each step.
+pub fn ground_by_step(steps: [Step], pieces: [Piece]) -> List<Meters> {
+  var tally = Tally {}, lengths = List<Meters>()
+  for step in steps {
+    tally.add(step, pieces)
+    lengths.push(tally.ground)
+  }
+
+  lengths
+}
+
+fn Tally.add(edit self, step: Step, pieces: [Piece]) {
   match step {
     :find_buried(_) => @buried += 1
     :set_down(index) => {

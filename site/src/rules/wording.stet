@@ -1,8 +1,10 @@
-// Says what's wrong with a load, in the words that the page and the loading sheets use.
+// Says what's wrong with a load and what happens on site, in the words that the page and the
+// loading sheets use.
 import ./faults { Fault }
 import ./figures { kg, meters }
 import ./job { Job }
 import ./loads
+import ./steps { Step }
 
 pub fn of_fault(fault: Fault, job: Job) -> Text {
   trailer = fault.trailer(job)
@@ -26,3 +28,18 @@ pub fn of_fault(fault: Fault, job: Job) -> Text {
     }
   }
 }
+
+pub fn of_step(step: Step, job: Job) -> Text {
+  match step {
+    :arrive(trailer) => "Trailer {trailer} backs in under the crane."
+    :leave(trailer) => "Trailer {trailer} is empty, and pulls out."
+    :find_buried(index) => "{named(index, job)} is next, but it's buried."
+    :need_bay(index, trailer) => "{named(index, job)} is next, but there's no room for its trailer. Trailer {trailer} has to be emptied."
+    :set_down(index) => "{named(index, job)} is in the way, and goes on the ground."
+    :erect_from_trailer(index) => "{named(index, job)} goes straight up from its trailer."
+    :erect_from_ground(index) => "{named(index, job)} is picked up again, and goes up."
+    :skip(index) => "{named(index, job)} is next, but it isn't on any trailer."
+  }
+}
+
+fn named(index: Size, job: Job) -> Text { "{job.pieces[index].mark} (lift {index + 1})" }

@@ -5,6 +5,7 @@ import ./desk
 pub table Stage | label: Str {
   pieces        | "Pieces"
   loading       | "Loading"
+  unloading     | "Unloading"
 }
 
 pub var stage = Stage.loading

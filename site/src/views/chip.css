@@ -5,9 +5,9 @@
   gap: 1px;
   min-width: 0;
   padding: 0.3rem;
-  border: 1px solid color-mix(in srgb, var(--tone, var(--steel)) 55%, transparent);
+  border: 1px solid color-mix(in srgb, var(--paint, var(--tone, var(--steel))) 55%, transparent);
   border-radius: 5px;
-  background: color-mix(in srgb, var(--tone, var(--steel)) 11%, var(--card));
+  background: color-mix(in srgb, var(--paint, var(--tone, var(--steel))) 11%, var(--card));
 }
 
 .name { display: flex; align-items: center; gap: 0.25rem; font-size: 0.8rem }

@@ -5,4 +5,4 @@
 .glass { fill: #d7ebf8 }
 .wheel { fill: #b9c3cd; stroke: light-dark(#1b242e, #4a5663); stroke-width: 5 }
 .timber { fill: var(--timber) }
-.beam { fill: var(--tone, var(--steel)); stroke: var(--card); stroke-width: 0.8 }
+.beam { fill: var(--paint, var(--tone, var(--steel))); stroke: var(--card); stroke-width: 0.8 }
