@@ -10,6 +10,8 @@
   --steel: light-dark(#5b7189, #8ba2ba);
   --buried: #e0463a;
   --set-down: #f39a1e;
+  --sky-high: light-dark(#b5d8f5, #0e1826);
+  --sky-low: light-dark(#eef6fc, #1c2a3c);
   --timber: light-dark(#c99a5b, #96703f);
 }
 

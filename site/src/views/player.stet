@@ -5,6 +5,7 @@ import ../rules/tally
 import ../rules/wording
 import ../state/desk
 import ../state/playback { Speed }
+import ./scene { Scene }
 
 pub view Player() {
   if desk.totals.erected == 0 {
@@ -29,6 +30,7 @@ pub view Player() {
         </div>
       </dl>
     </header>
+    <Scene/>
     <div class="transport">
       <Controls/>
       <Timeline/>

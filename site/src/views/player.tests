@@ -47,6 +47,24 @@ test "each step is told, and counted" {
   expect tab.is_disabled("Next step")
 }
 
+test "the picture has each piece where the steps have left it" {
+  tab = open_player()
+  expect tab.count(css(".scene .piece")) == 0
+  tab.type("Step", "2")
+  expect tab.texts(css(".scene .aboard")) == ["3", "4"]
+    and tab.texts(css(".scene .buried")) == ["1"]
+
+  // Piece 3 lies alone in the middle of the second layer, and 1 is on the left of the first.
+  expect tab.attribute(css(".scene .aboard", text: "3"), "transform") == "translate(327 300.06)"
+  expect tab.attribute(css(".scene .buried"), "transform") == "translate(303 342.06)"
+  tab.type("Step", "8")
+  expect tab.texts(css(".scene .aboard")) == ["2"] and tab.texts(css(".scene .down")) == ["3", "4"]
+  expect tab.count(css(".scene .erected")) == 1 and tab.is_visible("Trailer 2")
+  expect tab.attribute(css(".scene .down:nth-last-child(2) .web"), "width") == "180"
+  tab.type("Step", "13")
+  expect tab.count(css(".scene .piece")) == 4 and tab.count(css(".scene .erected")) == 4
+}
+
 test "the chart has the steel on the ground, and marks the steps at which it doesn't fit" {
   tab = open_player()
   heights = List.filled_by(
@@ -65,6 +83,7 @@ test "it plays, pauses partway through a lift, and plays again from the end" {
   tab.click("Pause")
   wait(10s)
   expect tab.is_visible("Step 3 of 13") and so_far(tab) == "0 of 5, 1, 0, 0 m"
+  expect tab.texts(css(".scene .down")) == ["3"] and tab.texts(css(".scene .aboard")) == ["4"]
   tab.click("Next step")
   expect tab.is_visible("Step 3 of 13") and so_far(tab) == "0 of 5, 1, 1, 7.5 m"
   tab.click("10×")
