@@ -62,6 +62,7 @@ main {
 .toolbar > p { flex: 1 1 20rem; margin: 0; font-size: 0.9rem }
 
 .panel {
+  --background: var(--card);
   display: flex;
   flex-direction: column;
   gap: 0.6rem;
@@ -103,4 +104,10 @@ main {
   .masthead, main { padding-inline: 0.75rem }
   .masthead h1 { font-size: 0.95rem }
   .logo { display: none }
+}
+
+@media print {
+  html, body { background: white }
+  main { display: block; padding: 0 }
+  .masthead, .toolbar, [role="tablist"] { display: none }
 }

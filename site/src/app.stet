@@ -12,6 +12,7 @@ import ./views/piece_form { PieceForm }
 import ./views/piece_list { PieceList }
 import ./views/player { Player }
 import ./views/scoreboard { Scoreboard }
+import ./views/sheets { Sheets }
 import ./views/site_form { SiteForm }
 import ./views/trailer_form { TrailerForm }
 
@@ -76,6 +77,7 @@ view Page() {
           :pieces => <PieceList/>
           :loading => <Board/>
           :unloading => <Player/>
+          :sheets => <Sheets/>
         }
       </tabs.Panel>
     </main>

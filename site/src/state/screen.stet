@@ -3,9 +3,10 @@ import ../rules/steel { Piece, Trailer }
 import ./desk
 
 pub table Stage | label: Str {
-  pieces        | "Pieces"
-  loading       | "Loading"
-  unloading     | "Unloading"
+  pieces        | "List pieces"
+  loading       | "Load trailers"
+  unloading     | "Play unloading"
+  sheets        | "Print sheets"
 }
 
 pub var stage = Stage.loading

@@ -5,7 +5,7 @@ import ../rules/helpers { stacked }
 with test_tabs
 
 fn open_form(tab: BrowserTab, mark: Str) {
-  tab.click("Pieces")
+  tab.click("List pieces")
   tab.click("Edit {mark}")
 }
 

@@ -13,7 +13,7 @@ fn add(tab: BrowserTab, mark: Str, weight: Str, length: Str) {
 
 test "the list shows each piece, where it rides, and the total weight" {
   tab = open_job(stacked(3, ["", "2 | 1"]))
-  tab.click("Pieces")
+  tab.click("List pieces")
   expect tab.texts(css("tbody tr"))
     == ["B1 1 100 kg 10 m 2 1 Buried", "B2 2 200 kg 10 m 2 2 Set down", "B3 3 300 kg 10 m Unloaded"]
   expect tab.is_visible("3 pieces, 600 kg")
@@ -21,7 +21,7 @@ test "the list shows each piece, where it rides, and the total weight" {
 
 test "a new piece is lifted last, and is unloaded" {
   tab = open_job(stacked(1, ["1"]))
-  tab.click("Pieces")
+  tab.click("List pieces")
   add(tab, "r-7", "1,840.5", "11.5")
   expect tab.texts(css("tbody tr"))[1] == "R-7 2 1,840.5 kg 11.5 m Unloaded"
   expect figures(tab)[4] == "1" and tab.is_focused("Piece mark") and tab.value("Piece mark") == ""
@@ -29,7 +29,7 @@ test "a new piece is lifted last, and is unloaded" {
 
 test "a mistake is explained, and what was typed stays" {
   tab = open_job(stacked(1, []))
-  tab.click("Pieces")
+  tab.click("List pieces")
   add(tab, "b1", "100", "5")
   expect tab.is_visible("There's already a piece marked B1.")
   add(tab, "B2", "", "5")

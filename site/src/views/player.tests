@@ -10,7 +10,7 @@ fn open_player() -> BrowserTab {
   set_lengths(edit job, [10, 10, 7.5, 9])
   (job.site.bays, job.site.ground) = (1, 12)
   tab = open_job(job)
-  tab.click("Unloading")
+  tab.click("Play unloading")
   tab
 }
 
@@ -96,9 +96,9 @@ test "it plays, pauses partway through a lift, and plays again from the end" {
 
 test "a change to the job stops the play, and rewinds it" {
   tab = open_player()
-  tab.click("Loading")
+  tab.click("Load trailers")
   tab.click("Load all in lifting order")
-  tab.click("Unloading")
+  tab.click("Play unloading")
   tab.type("Step", "5")
   tab.click("Previous step")
   expect so_far(tab) == "3 of 5, 0, 0, 0 m"
@@ -110,6 +110,6 @@ test "a change to the job stops the play, and rewinds it" {
 
 test "a job with nothing loaded has nothing to play" {
   tab = open_job(stacked(1, []))
-  tab.click("Unloading")
+  tab.click("Play unloading")
   expect tab.has_text(css(".empty"), "There's nothing to unload yet.")
 }

@@ -126,7 +126,13 @@ view Beam(index: Size, at: Pose, kind: Kind) {
       <rect x={left} y={-top - flange} width={at.length} height={flange}/>
     </g>
     if kind is :aboard | :buried {
-      <rect class="timber" x={left * 1.17} y={-top} width={at.length * 1.17} height={at.depth * 0.16}/>
+      <rect
+        class="timber"
+        x={left * 1.17}
+        y={-top}
+        width={at.length * 1.17}
+        height={at.depth * 0.16}
+      />
     }
     if kind != :erected {
       <circle r="10"/>

@@ -49,3 +49,7 @@ dd { margin: 0 }
   .figure { font-size: 1.1rem }
   .note { display: none }
 }
+
+@media print {
+  .scoreboard { display: none }
+}

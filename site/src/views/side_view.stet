@@ -3,7 +3,7 @@ import ../drawing/elevation { center, deck }
 import ../rules/loads { Load }
 import ../state/desk
 
-pub view SideView(load: Load) {
+pub view SideView(load: Load, shows_flags: Bool = true) {
   live drawn = elevation.lay_out(load, desk.job.pieces)
   live front = center - @drawn.deck_width / 2.0
   live back = center + @drawn.deck_width / 2.0
@@ -33,7 +33,7 @@ pub view SideView(load: Load) {
     for (index, box) in @drawn.beams key index {
       <rect
         class="beam"
-        data-flag={desk.piece_flags[index].first()}
+        data-flag={if shows_flags { desk.piece_flags[index].first() } else { none }}
         x={box.x}
         y={box.y}
         width={box.width}
