@@ -79,6 +79,7 @@ main {
 .form-dialog { width: min(30rem, 100vw - 1.5rem) }
 .form-dialog h2 { margin: 0; overflow-wrap: anywhere }
 .form-dialog footer .ghost { margin-inline-end: auto }
+.form-dialog textarea { min-height: 9rem; max-height: 40dvh }
 .fields { display: grid; grid-template-columns: repeat(2, minmax(0, 1fr)); align-items: start; gap: 1rem }
 
 /* A piece's turn in the lifting order. */

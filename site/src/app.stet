@@ -8,6 +8,7 @@ import widgets/tooltips
 import ./state/desk
 import ./state/screen { Stage }
 import ./views/board { Board }
+import ./views/paste_form { PasteForm }
 import ./views/piece_form { PieceForm }
 import ./views/piece_list { PieceList }
 import ./views/player { Player }
@@ -86,6 +87,7 @@ view Page() {
         :piece(piece, lift) => <PieceForm piece={piece} lift={lift}/>
         :trailer(number, trailer) => <TrailerForm number={number} trailer={trailer}/>
         :site => <SiteForm/>
+        :paste => <PasteForm/>
       }
     }
     <toasts.ToastList/>

@@ -93,7 +93,12 @@ view NewPiece() {
   }
 
   <section class="panel">
-    <header><h2>"Add a piece"</h2></header>
+    <header>
+      <h2>"Add a piece"</h2>
+      <button class="small" on.click={screen.open_form(:paste)}>
+        <Icon name={icons.clipboard_paste}/>"Paste a list"
+      </button>
+    </header>
     <form on.submit={@problem = entry.problem_in(() => add())}>
       <label>
         "Piece mark" <input id="new-mark" autocomplete="off" placeholder="B-12" value={edit @mark}/>

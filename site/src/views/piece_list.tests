@@ -38,3 +38,17 @@ test "a mistake is explained, and what was typed stays" {
     and tab.is_visible("1 piece, 100 kg")
     and tab.is_disabled("Undo")
 }
+
+test "a pasted list is added after its mistake is mended, as one step" {
+  tab = open_job(stacked(1, []))
+  tab.click("List pieces")
+  tab.click("Paste a list")
+  tab.type(css("textarea"), "C1\t250\t6\nC2\t75")
+  tab.click("Add pieces")
+  expect tab.has_text(css("[role=alert]"), "Line 2:")
+  tab.type(css("textarea"), "C1\t250\t6\nC2\t75\t3")
+  tab.click("Add pieces")
+  expect tab.texts(css("tbody tr"))[1..] == ["C1 2 250 kg 6 m Unloaded", "C2 3 75 kg 3 m Unloaded"]
+  tab.click("Undo")
+  expect tab.is_visible("1 piece, 100 kg")
+}

@@ -1,0 +1,46 @@
+// Reads a list of pieces that was copied from a spreadsheet or a CSV file.
+import csv
+import ./entry { Mistake }
+import ./job { Job }
+
+// Adds each line's piece to the end of the lifting order. If any line is wrong, none is added.
+pub fn add_pieces(edit job: Job, text: Str) {
+  var longer = copy job
+  separator = separator_of(text)
+  for index, line in text.lines() {
+    if line.is_blank() { continue }
+    if entry.problem_in(() => add_line(edit longer, line, separator)) is some(problem) {
+      fail Mistake { message: "Line {index + 1}: {problem}" }
+    }
+  }
+
+  if longer.pieces.size == job.pieces.size {
+    fail Mistake { message: "There are no pieces here to add." }
+  }
+
+  job = longer
+}
+
+// A weight may have a comma in it, so commas only separate the cells when nothing else does.
+fn separator_of(text: Str) -> csv.Separator {
+  if text.has('\t') { '\t' } else if text.has(';') { ';' } else { ',' }
+}
+
+fn add_line(edit job: Job, line: Str, separator: csv.Separator) {
+  rows = csv.rows(line, separator) catch _ {
+    fail Mistake { message: "A quotation mark is out of place." }
+  }
+
+  cells = rows.flat_map(row => row)
+  if cells.all(cell => cell.is_blank()) { return }
+  [mark, weight, length] = cells
+    else fail Mistake { message: "It needs a mark, a weight and a length, and nothing else." }
+  if is_heading(weight, "weight", "kg") and is_heading(length, "length", "m") { return }
+  piece = entry.piece(mark, weight, length)
+  job.add_piece(piece.mark, piece.weight, piece.length)
+}
+
+// A heading in another order or with other units isn't skipped, so that its list is refused.
+fn is_heading(cell: Str, name: Str, unit: Str) -> Bool {
+  ["{name}", "{name} {unit}", "{name} ({unit})", "{name} in {unit}"].has(cell.trim().lower_ascii())
+}

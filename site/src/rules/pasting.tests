@@ -1,0 +1,37 @@
+import ./helpers { stacked }
+import ./steel { Piece }
+
+fn problem_with(text: Str) -> Text? {
+  var job = stacked(1, [])
+  problem = entry.problem_in(() => add_pieces(edit job, text))
+  expect job == stacked(1, [])
+  problem
+}
+
+test "tabs, semicolons and commas all separate, and a heading is skipped" {
+  for text in [
+    "Mark\tWeight (kg)\tLength (m)\r\nc1\t1,840.5\t11.5\r\n\t\t\r\nC2\t90\t4\r\n",
+    "c1; 1,840.5; 11.5\n\nC2;90;4",
+    "c1,\"1,840.5\",11.5\nC2, 90 kg, 4 m",
+  ] {
+    var job = stacked(1, [])
+    add_pieces(edit job, text)
+    expect job.pieces[1..] == [
+      Piece { mark: "C1", weight: 1840.5, length: 11.5 },
+      Piece { mark: "C2", weight: 90, length: 4 },
+    ]
+  }
+}
+
+test "a bad line is named, and nothing is added" {
+  expect problem_with("C1,90,4\n\nc1,90,4") == "Line 3: There's already a piece marked C1."
+  expect problem_with("C1,1,840,11.5")
+    == "Line 1: It needs a mark, a weight and a length, and nothing else."
+  expect problem_with("C1,\"90,4") == "Line 1: A quotation mark is out of place."
+  expect problem_with(" \n") == "There are no pieces here to add."
+}
+
+test "a list in another order or in other units is refused" {
+  expect problem_with("Mark,Length,Weight\nC1,12,90") is not none
+  expect problem_with("Mark,Weight (lb),Length (ft)\nC1,900,40") is not none
+}
