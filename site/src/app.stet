@@ -1,6 +1,6 @@
 // A page for planning how a stadium's steel is loaded, so that it comes off in the order it goes
 // up.
-import icons { Icon }
+import widgets/dialog
 import widgets/shortcuts
 import widgets/tabs
 import widgets/toasts
@@ -8,6 +8,8 @@ import widgets/tooltips
 import ./state/desk
 import ./state/screen { Stage }
 import ./views/board { Board }
+import ./views/file_menu { OpenFile }
+import ./views/masthead { Masthead }
 import ./views/paste_form { PasteForm }
 import ./views/piece_form { PieceForm }
 import ./views/piece_list { PieceList }
@@ -34,35 +36,13 @@ view Page() {
       :redo => desk.redo_change()
     }}
   >
-    <header class="masthead dark">
-      <span class="logo"><Icon name={icons.layers}/></span>
-      <hgroup>
-        <h1>"Steel Delivery Load Order"</h1>
-        <p>{desk.job.name}</p>
-      </hgroup>
-      <button
-        class="ghost icon"
-        aria-label="Undo"
-        data-tip="Undo"
-        disabled={not desk.can_undo}
-        on.click={desk.undo_change()}
-      >
-        <Icon name={icons.undo_2}/>
-      </button>
-      <button
-        class="ghost icon"
-        aria-label="Redo"
-        data-tip="Redo"
-        disabled={not desk.can_redo}
-        on.click={desk.redo_change()}
-      >
-        <Icon name={icons.redo_2}/>
-      </button>
-      <button class="ghost" aria-label="Job and site" on.click={screen.open_form(:site)}>
-        <Icon name={icons.settings_2}/><span class="wide-only">"Job and site"</span>
-      </button>
-    </header>
+    <Masthead/>
     <main>
+      if desk.is_save_unreadable {
+        <p class="alert warning" role="alert">
+          "The job that was saved in this browser can't be read, so this is the example."
+        </p>
+      }
       <Scoreboard/>
       <tabs.Tabs
         id="stages"
@@ -88,8 +68,10 @@ view Page() {
         :trailer(number, trailer) => <TrailerForm number={number} trailer={trailer}/>
         :site => <SiteForm/>
         :paste => <PasteForm/>
+        :open_file => <OpenFile/>
       }
     }
+    <dialog.ConfirmDialog/>
     <toasts.ToastList/>
     <tooltips.Tooltips/>
   </div>

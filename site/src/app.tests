@@ -26,3 +26,12 @@ test "ground space that just fits isn't marked as bad" {
   expect figures(tab) == ["1", "3", "30 m", "3", "0"] and tab.is_visible("of 30 m on site")
   expect tab.texts(css(".scoreboard .bad dt")) == ["Buried pieces", "Extra lifts", "Long on short"]
 }
+
+test "a saved job that can't be read isn't passed over in silence" {
+  tab = open_tab("/")
+  expect tab.count(css(".alert")) == 0
+  tab.store(:local, "job", `{"pieces": [`)
+  tab.reload()
+  expect tab.texts(css(".alert"))
+    == ["The job that was saved in this browser can't be read, so this is the example."]
+}

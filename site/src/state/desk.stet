@@ -15,6 +15,7 @@ var history = undo.History<Job>.new(max_steps: 200)
 live store = storage.slot("job", example.north_stand, on.outside_change: @history.clear())
 
 pub live job = @store.value
+pub live is_save_unreadable = @store.is_unreadable
 pub live trailer_loads = loads.all_loads(@job)
 pub live unloaded = loads.unloaded(@job)
 pub live unloaded_weight = loads.unloaded_weight(@job)

@@ -14,7 +14,7 @@ pub var stage = Stage.loading
 pub fn show(next: Stage) { @stage = next }
 
 // A form that's open in a dialog, with what it was opened for.
-pub type Form = piece(Piece, lift: Int) | trailer(number: Int, Trailer) | site | paste
+pub type Form = piece(Piece, lift: Int) | trailer(number: Int, Trailer) | site | paste | open_file
 
 pub var form: Form? = none
 

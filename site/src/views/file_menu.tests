@@ -1,0 +1,50 @@
+import test_tabs { BrowserTab, css, open_tab }
+import ../browsing { figures, layers, open_job }
+import ../rules/helpers { stacked }
+
+with test_tabs
+
+fn pick(tab: BrowserTab, item: Str) {
+  tab.click("File")
+  tab.click(item)
+}
+
+fn open_file(tab: BrowserTab, contents: [u8]) {
+  tab.add_file("job.json", "application/json", contents)
+  pick(tab, "Open a file…")
+  tab.drop_files(css(".drop-zone"), ["job.json"])
+}
+
+test "a new job asks before it replaces someone's work, and starts with nothing on any screen" {
+  tab = open_job(stacked(2, ["2 | 1"]))
+  pick(tab, "New job")
+  tab.click("Cancel")
+  expect layers(tab, 1) == "B2 | B1"
+  pick(tab, "New job")
+  tab.click("Replace")
+  expect figures(tab) == ["0", "0", "0 m", "0", "0"] and tab.is_visible("0 pieces, 0 kg")
+  tab.click("Load trailers")
+  expect tab.is_visible("Put some pieces on a trailer first.")
+  tab.click("Print sheets")
+  expect tab.has_text(css(".empty"), "There are no sheets yet.")
+  pick(tab, "Open the example")
+  expect tab.is_visible("North stand")
+}
+
+test "a saved file opens in another browser" {
+  office = open_job(stacked(3, ["3 | 1 2"]))
+  pick(office, "Save to a file")
+  saved = office.downloads()[0]
+  expect saved.name == "Test.json"
+  site = open_tab("/", browser: "site")
+  open_file(site, saved.body)
+  expect layers(site, 1) == "B3 | B1 B2" and site.count(css(".trailer")) == 1
+}
+
+test "a file that isn't a job changes nothing" {
+  tab = open_job(stacked(1, ["1"]))
+  open_file(tab, `{"name": "Half a job"}`)
+  expect tab.is_visible("That file isn't a job, or it has been damaged.")
+  tab.click("Cancel")
+  expect layers(tab, 1) == "B1"
+}
