@@ -2,11 +2,11 @@
 import ./faults { Fault }
 import ./steps { Step }
 
-pub table Flag  | label: Str {
-  too_long      | "Too long"
-  long_on_short | "Long on short"
-  buried        | "Buried"
-  set_down      | "Set down"
+pub table Flag  | label: Str      | meaning: Str {
+  too_long      | "Too long"      | "It's longer than its trailer may carry."
+  long_on_short | "Long on short" | "It's longer than every piece in the layer under it."
+  buried        | "Buried"        | "Other pieces are still over it when its turn comes."
+  set_down      | "Set down"      | "It's in the way, so it waits on the ground and is lifted twice."
 }
 
 // Returns the flags of each of `count` pieces.

@@ -23,6 +23,18 @@ pub live suggestions: List<Exchange>? = if @finished is some((searched, found))
 
 pub live present_score = score.of_job(desk.job)
 
+// The suggestion that the pointer or the focus is on, by its rank, and so the pieces to light up.
+var pointed_rank: Size? = none
+
+pub live pointed_at: List<Size> = if @pointed_rank is some(rank)
+    and @suggestions?.get(rank) is some(exchange) {
+  [exchange.first, exchange.second]
+} else {
+  []
+}
+
+pub fn point_at(rank: Size?) { @pointed_rank = rank }
+
 task search {
   restart on desk.job
 
@@ -45,6 +57,7 @@ fn give_way(tried: Size, job: Job) {
 }
 
 pub fn make(exchange: Exchange) {
+  @pointed_rank = none
   if @suggestions is some(offered) and offered.has(exchange) {
     if exchanges.exchanged(desk.job, exchange.first, exchange.second) is some(after) {
       desk.replace_job(after)
@@ -52,14 +65,18 @@ pub fn make(exchange: Exchange) {
   }
 }
 
+// How many exchanges `make_all` has found so far.
+pub var made_count = 0
+
 // Goes on making exchanges until it finds no more that help. Undo takes them all back at once.
 pub action make_all() {
   skip if running
 
   start = copy desk.job
-  var job = copy start, count = 0
+  var job = copy start
+  @made_count = 0
   loop {
-    count_before = count
+    count_before = @made_count
     for tried, index in exchanges.suspects(job) {
       await give_way(tried, job)
       if desk.job != start {
@@ -68,12 +85,12 @@ pub action make_all() {
 
       exchange = exchanges.best_for(job, index) else continue
       job = exchanges.exchanged(job, exchange.first, exchange.second) else continue
-      count += 1
+      @made_count += 1
     }
 
-    if count == count_before { break }
+    if @made_count == count_before { break }
   }
 
   desk.replace_job(job)
-  toasts.show("Made {count.with_noun("exchange", "exchanges")}.", kind: :success)
+  toasts.show("Made {@made_count.with_noun("exchange", "exchanges")}.", kind: :success)
 }

@@ -47,7 +47,7 @@ pub view Board() {
 
   <div class="toolbar">
     <p class="muted">
-      "Drag pieces between layers. The lowest lift numbers belong on top. Double-click a piece to edit it."
+      "Drag the pieces so that each is on top when the crane comes to its number. Double-click one to edit it."
     </p>
     <button on.click={desk.change(job => job.add_trailer(job.usual_trailer()))}>
       <Icon name={icons.truck}/>"Add a trailer"

@@ -10,6 +10,8 @@
   background: color-mix(in srgb, var(--paint, var(--tone, var(--steel))) 11%, var(--card));
 }
 
+.piece.pointed-at { outline: 3px solid var(--ring); outline-offset: -1px }
+
 .name { display: flex; align-items: center; gap: 0.25rem; font-size: 0.8rem }
 .name strong { min-width: 0; line-height: 1.15; overflow-wrap: anywhere }
 

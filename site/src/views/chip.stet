@@ -3,6 +3,7 @@ import icons { Icon }
 import ../rules/figures
 import ../rules/flags { Flag }
 import ../rules/steel { Piece }
+import ../state/advice
 import ../state/screen
 
 pub data ChipFacts { lift: Int, piece: Piece, flags: List<Flag> }
@@ -10,7 +11,12 @@ pub data ChipFacts { lift: Int, piece: Piece, flags: List<Flag> }
 pub view Chip(facts: ChipFacts) {
   piece = facts.piece
 
-  <div class="piece" data-flag={facts.flags.first()} on.dblclick={screen.edit_piece(piece.mark)}>
+  <div
+    class="piece"
+    class.pointed-at={advice.pointed_at.has(facts.lift - 1)}
+    data-flag={facts.flags.first()}
+    on.dblclick={screen.edit_piece(piece.mark)}
+  >
     <div class="name"><span class="lift">"{facts.lift}"</span>" "<strong>{piece.mark}</strong></div>
     <div class="sizes">
       <span>{figures.meters(piece.length)}</span>" "<span>{figures.kg(piece.weight)}</span>
@@ -20,7 +26,7 @@ pub view Chip(facts: ChipFacts) {
 }
 
 pub view FlagLabel(flag: Flag) {
-  <span class="flag" data-flag={flag}>
+  <span class="flag" data-flag={flag} data-tip={flag.meaning}>
     match flag {
       :too_long => <Icon name={icons.ruler}/>
       :long_on_short => <Icon name={icons.triangle_alert}/>

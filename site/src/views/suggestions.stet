@@ -10,7 +10,9 @@ pub view Suggestions() {
   <section class="panel" id="suggestions" tabindex="-1">
     <header><h2>"Suggested exchanges"</h2></header>
     if advice.make_all.running {
-      <p class="muted" role="status">"Making exchanges…"</p>
+      <p class="muted" role="status">
+        "Found {advice.made_count.with_noun("exchange", "exchanges")} so far…"
+      </p>
       <button on.click={advice.make_all.stop()}>"Cancel"</button>
     } else if advice.suggestions is some(offered) {
       if offered.is_empty() {
@@ -18,7 +20,7 @@ pub view Suggestions() {
       } else {
         <ol>
           for rank, exchange in offered key rank {
-            <Suggestion exchange={exchange} is_best={rank == 0}/>
+            <Suggestion exchange={exchange} rank={rank}/>
           }
         </ol>
         <button on.click={advice.make_all()}>
@@ -43,17 +45,22 @@ fn why_none() -> Str {
 
 // The next suggestion takes this one's place at once, so the second half of a double click is
 // ignored.
-view Suggestion(exchange: Exchange, is_best: Bool) {
+view Suggestion(exchange: Exchange, rank: Size) {
   first = desk.job.pieces.get(exchange.first) else return
   second = desk.job.pieces.get(exchange.second) else return
 
-  <li>
+  <li
+    on.pointerenter={advice.point_at(rank)}
+    on.pointerleave={advice.point_at(none)}
+    on.focusin={advice.point_at(rank)}
+    on.focusout={advice.point_at(none)}
+  >
     <div class="pair">
       for index in [exchange.first, exchange.second] { <Half index={index}/> }
     </div>
     <button
       class="small"
-      class.primary={is_best}
+      class.primary={rank == 0}
       aria-label="Exchange {first.mark} and {second.mark}"
       on.click={if event.click_count < 2 { advice.make(exchange) }}
     >

@@ -1,4 +1,4 @@
-import test_tabs { css, open_tab, wait }
+import test_tabs { BrowserTab, css, open_tab, wait }
 import ../browsing { figures, layers, open_job }
 import ../rules/helpers { set_lengths, stacked }
 
@@ -42,4 +42,36 @@ test "the example can be cured by exchanges, which one Undo takes back" {
   expect tab.count(css(".faults")) == 0
   tab.click("Undo")
   expect figures(tab) == ["4", "10", "36.6 m", "1", "2"]
+}
+
+test "pointing at a suggestion lights up its two pieces" {
+  tab = open_job(stacked(3, ["3 | 2 | 1"]))
+  tab.hover("Exchange B1 and B3")
+  expect tab.texts(css(".pointed-at strong")) == ["B3", "B1"]
+  tab.hover(css("h1"))
+  expect tab.count(css(".pointed-at")) == 0
+}
+
+// This job is large enough that the search gives way to the page before it's done.
+fn begin_long_search() -> BrowserTab {
+  tab = open_job(stacked(100, ["2 | 1", "4 | 3", "6 | 5"]))
+  wait(1s)
+  tab.click("Keep exchanging until none helps")
+  expect tab.has_text(css("#suggestions"), "so far…")
+  tab
+}
+
+test "exchanging can be canceled, and then changes nothing" {
+  tab = begin_long_search()
+  tab.click("Cancel")
+  wait(1s)
+  expect figures(tab)[1] == "3" and tab.is_disabled("Undo")
+}
+
+test "exchanging doesn't erase a change that's made meanwhile" {
+  tab = begin_long_search()
+  tab.click("Add a trailer")
+  wait(1s)
+  expect tab.is_visible("The job changed, so no exchanges were made.")
+  expect figures(tab)[1] == "3" and tab.count(css(".trailer")) == 4
 }
