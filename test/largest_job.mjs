@@ -83,7 +83,7 @@ try {
   await step("first visit", () => {}, ".trailer");
   const open = `localStorage.job = ${JSON.stringify(JSON.stringify(job))}; location.reload()`;
   await step("opening", () => run(open), "#trailer-50");
-  assert.deepEqual(await texts(".figure"), ["50", "450", "90 m", "0", "0"]);
+  assert.deepEqual(await texts(".figure"), ["50", "450", "90 m", "0", "0", "0"]);
   assert.deepEqual(await texts(".weight strong"), Array(50).fill("12,001.2 kg"));
 
   await step("suggestions", () => {}, "#suggestions li");
@@ -94,7 +94,7 @@ try {
 
   await step("trailers", () => click("Load trailers"), "#trailer-50");
   await step("loading in order", () => click("Load all in lifting order"), ".toast");
-  assert.deepEqual(await texts(".figure"), ["0", "0", "0 m", "0", "0"]);
+  assert.deepEqual(await texts(".figure"), ["0", "0", "0 m", "0", "0", "0"]);
 } finally {
   send("Browser.close");
   await closed;

@@ -1,6 +1,7 @@
 import test_tabs { css, open_tab }
 import ./browsing { figures, open_job }
 import ./rules/helpers { set_lengths, stacked }
+import ./rules/steel { Trailer }
 
 with test_tabs
 
@@ -34,4 +35,13 @@ test "a saved job that can't be read isn't passed over in silence" {
   tab.reload()
   expect tab.texts(css(".alert"))
     == ["The job that was saved in this browser can't be read, so this is the example."]
+}
+
+test "an overweight trailer and a piece that's too long are counted on every screen" {
+  var job = stacked(3, ["1 2", "3"])
+  job.change_trailer(1, Trailer { max_weight: 299 })
+  set_lengths(edit job, [10, 10, 14])
+  tab = open_job(job)
+  tab.click("Play unloading")
+  expect tab.texts(css(".scoreboard .bad")) == ["Over limits 2 too heavy or too long"]
 }

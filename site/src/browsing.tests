@@ -11,7 +11,7 @@ pub fn open_job(job: Job) -> BrowserTab {
 }
 
 // The buried pieces, extra lifts, ground space, long beams on short ones and unloaded pieces.
-pub fn figures(tab: BrowserTab) -> List<Text> { tab.texts(css(".scoreboard .figure")) }
+pub fn figures(tab: BrowserTab) -> List<Text> { tab.texts(css(".scoreboard .figure"))[..5] }
 
 // The marks on a trailer's card from the top down, as in "B1 | B2 B3".
 pub fn layers(tab: BrowserTab, trailer: Int) -> Text {

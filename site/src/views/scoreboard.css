@@ -1,6 +1,6 @@
 .scoreboard {
   display: grid;
-  grid-template-columns: repeat(5, 1fr);
+  grid-template-columns: repeat(6, auto);
   gap: 1px;
   margin: 0;
   overflow: hidden;
@@ -43,7 +43,7 @@ dd { margin: 0 }
 }
 
 @media (max-width: 700px) {
-  .scoreboard { grid-template-columns: repeat(5, auto) }
+  .scoreboard { grid-template-columns: repeat(3, 1fr) }
   .scoreboard > div { padding: 0.5rem }
   dt { font-size: 0.7rem; line-height: 1.2 }
   .figure { font-size: 1.1rem }

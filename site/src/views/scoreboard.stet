@@ -6,6 +6,7 @@ pub view Scoreboard() {
   live totals = desk.totals
   live room = desk.job.site.ground
   live long_on_short = desk.found_faults.count(fault => fault is :long_on_short(_, _))
+  live over_limits = desk.found_faults.count(fault => fault is :overweight(_) | :too_long(_))
   live lifts = @totals.erected + @totals.extra_lifts
 
   <dl class="scoreboard" aria-label="How the plan unloads">
@@ -32,6 +33,7 @@ pub view Scoreboard() {
     <Figure name="Unloaded" value="{desk.unloaded.size}" is_bad={not desk.unloaded.is_empty()}>
       "not on any trailer"
     </Figure>
+    <Figure name="Over limits" value="{@over_limits}" is_bad={@over_limits > 0}>"too heavy or too long"</Figure>
   </dl>
 }
 
