@@ -31,7 +31,9 @@ const server = createServer((request, response) => {
   } catch {
     response.writeHead(404).end();
   }
-}).listen(process.env.PORT, "127.0.0.1");
+});
+await new Promise((resolve) => server.listen(0, "127.0.0.1", resolve));
+const url = `http://127.0.0.1:${server.address().port}/`;
 
 const profile = mkdtempSync(join(tmpdir(), "largest-job-"));
 const browser = spawn(
@@ -58,7 +60,7 @@ function send(method, params, sessionId) {
   return Promise.race([reply, closed.then(() => ({ isClosed: true }))]);
 }
 
-const { targetId } = await send("Target.createTarget", { url: `http://127.0.0.1:${process.env.PORT}/` });
+const { targetId } = await send("Target.createTarget", { url: "about:blank" });
 const { sessionId } = await send("Target.attachToTarget", { targetId, flatten: true });
 
 async function run(expression) {
@@ -67,6 +69,7 @@ async function run(expression) {
   return reply?.result.value;
 }
 
+const visit = () => send("Page.navigate", { url }, sessionId);
 const texts = (selector) => run(`[...document.querySelectorAll("${selector}")].map(e => e.innerText)`);
 const click = (label) =>
   run(`[...document.querySelectorAll("button")].find(e => e.innerText.trim() == "${label}").click()`);
@@ -75,14 +78,18 @@ const click = (label) =>
 async function step(name, act, selector) {
   const start = Date.now();
   await act();
-  while (!(await texts(selector))?.length) await new Promise((resolve) => setTimeout(resolve, 20));
+  while (!(await texts(selector))?.length) {
+    if (Date.now() - start > 60_000) assert.fail(`${name} never finished: ${await texts("body")}`);
+    await new Promise((resolve) => setTimeout(resolve, 20));
+  }
+
   console.log(`${name}: ${Date.now() - start} ms`);
 }
 
 try {
-  await step("first visit", () => {}, ".trailer");
-  const open = `localStorage.job = ${JSON.stringify(JSON.stringify(job))}; location.reload()`;
-  await step("opening", () => run(open), "#trailer-50");
+  await step("first visit", visit, ".trailer");
+  await run(`localStorage.job = ${JSON.stringify(JSON.stringify(job))}`);
+  await step("opening", visit, "#trailer-50");
   assert.deepEqual(await texts(".figure"), ["50", "450", "90 m", "0", "0", "0"]);
   assert.deepEqual(await texts(".weight strong"), Array(50).fill("12,001.2 kg"));
 
@@ -91,6 +98,8 @@ try {
   await step("first lift", () => click("Play"), ".scene .down");
   await step("sheets", () => click("Print sheets"), "#sheet-50");
   assert.equal((await texts(".sheet tbody tr")).length, 600);
+  const { data } = await send("Page.printToPDF", {}, sessionId);
+  assert.equal(atob(data).match(/\/Type \/Page\b/g).length, 50, "each trailer prints on one page");
 
   await step("trailers", () => click("Load trailers"), "#trailer-50");
   await step("loading in order", () => click("Load all in lifting order"), ".toast");
