@@ -58,11 +58,14 @@ main {
   padding: 0.9rem max(1.25rem, 50vw - 750px) 3rem;
 }
 
+[role="tab"] { gap: 0.4rem; font-weight: 600 }
+
 .toolbar { display: flex; flex-wrap: wrap; align-items: center; gap: 0.5rem; margin-bottom: 0.75rem }
+.toolbar button:not(.primary) { border: 1px solid var(--border); background: var(--card) }
+.toolbar button:not(.primary):hover { background: var(--accent) }
 .toolbar > p { flex: 1 1 20rem; margin: 0; font-size: 0.9rem }
 
 .panel {
-  --background: var(--card);
   display: flex;
   flex-direction: column;
   gap: 0.6rem;
@@ -104,7 +107,10 @@ main {
 @media (max-width: 700px) {
   .masthead, main { padding-inline: 0.75rem }
   .masthead h1 { font-size: 0.95rem }
-  .logo { display: none }
+  .masthead { gap: 0.1rem }
+  .logo, [role="tab"] svg { display: none }
+  [role="tablist"] { justify-content: space-between; gap: 0 }
+  [role="tab"] { font-size: 0.85rem }
 }
 
 @media print {

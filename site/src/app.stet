@@ -1,5 +1,6 @@
 // A page for planning how a stadium's steel is loaded, so that it comes off in the order it goes
 // up.
+import icons { Icon }
 import widgets/dialog
 import widgets/shortcuts
 import widgets/tabs
@@ -51,7 +52,15 @@ view Page() {
         selected={screen.stage}
         on.select={screen.show(value)}
       >
-        view label(stage) { {stage.label} }
+        view label(stage) {
+          match stage {
+            :pieces => <Icon name={icons.clipboard_list}/>
+            :loading => <Icon name={icons.truck}/>
+            :unloading => <Icon name={icons.circle_play}/>
+            :sheets => <Icon name={icons.printer}/>
+          }
+          {stage.label}
+        }
       </tabs.Tabs>
       <tabs.Panel id="stages">
         match screen.stage {

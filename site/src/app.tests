@@ -45,3 +45,19 @@ test "an overweight trailer and a piece that's too long are counted on every scr
   tab.click("Play unloading")
   expect tab.texts(css(".scoreboard .bad")) == ["Over limits 2 too heavy or too long"]
 }
+
+test "every screen fits a phone" {
+  tab = open_tab("/")
+  tab.resize(390, 800)
+  for stage in Stage.all {
+    tab.click(stage.label)
+    expect not tab.overflows_horizontally(css("html"))
+  }
+}
+
+test "clicking and typing at random never breaks the page" {
+  set_time_limit(3m)
+  tab = open_job(stacked(6, ["2 | 1 4", "5 | 3"]))
+  tab.set_frame_rate(4)
+  tab.run_random_steps(150)
+}

@@ -1,19 +1,30 @@
 .board {
   display: grid;
-  grid-template-columns: minmax(0, 1fr) 19rem;
+  grid-template-columns: minmax(0, 1fr) 18rem;
   align-items: start;
   gap: 0.9rem;
 }
 
 .trailers {
   display: grid;
-  grid-template-columns: repeat(auto-fill, minmax(min(20rem, 100%), 1fr));
+  grid-template-columns: repeat(auto-fill, minmax(min(18.25rem, 100%), 1fr));
   gap: 0.9rem;
 }
 
 .empty { grid-column: 1 / -1 }
 
-aside { display: grid; grid-template-columns: minmax(0, 1fr); gap: 0.9rem }
+/* The unloaded pieces stay in reach, however far down the trailer is. */
+aside {
+  position: sticky;
+  top: 0.5rem;
+  display: grid;
+  grid-template-columns: minmax(0, 1fr);
+  gap: 0.9rem;
+  max-height: calc(100dvh - 1rem);
+  overflow-y: auto;
+}
+
+#unloaded :global(ul.sortable) { max-height: 45dvh; min-height: 3rem; overflow-y: auto }
 
 .weight p { margin: 0; color: var(--muted-foreground); font-size: 0.85rem }
 .weight strong { color: var(--foreground); font-size: 1rem }
@@ -85,4 +96,5 @@ aside { display: grid; grid-template-columns: minmax(0, 1fr); gap: 0.9rem }
 
 @media (max-width: 1000px) {
   .board { grid-template-columns: minmax(0, 1fr) }
+  aside { position: static; max-height: none }
 }

@@ -50,7 +50,7 @@ pub view Board() {
       "Drag the pieces so that each is on top when the crane comes to its number. Double-click one to edit it."
     </p>
     <button on.click={desk.change(job => job.add_trailer(job.usual_trailer()))}>
-      <Icon name={icons.truck}/>"Add a trailer"
+      <Icon name={icons.plus}/>"Add a trailer"
     </button>
     <button
       disabled={desk.job.pieces.is_empty()}
@@ -73,7 +73,17 @@ pub view Board() {
           <h2>"Unloaded"</h2>
           <span class="muted">{figures.kg(desk.unloaded_weight)}</span>
         </header>
-        <Layer slot={:unloaded} board={@board} hint="Every piece is on a trailer."/>
+        <Layer
+          slot={:unloaded}
+          board={@board}
+          hint={
+            if desk.job.pieces.is_empty() {
+              "List some pieces first."
+            } else {
+              "Every piece is on a trailer."
+            }
+          }
+        />
       </section>
       <Suggestions/>
     </aside>

@@ -1,4 +1,5 @@
 .piece {
+  container-type: inline-size;
   display: grid;
   align-content: start;
   grid-template-columns: minmax(0, 1fr);
@@ -35,3 +36,8 @@
 }
 
 .flag :global(svg) { flex: none; width: 1em; height: 1em }
+
+@container (max-width: 84px) {
+  .sizes { font-size: 0.66rem; letter-spacing: -0.03em }
+  .flag :global(svg) { display: none }
+}

@@ -25,6 +25,7 @@ test "a new job asks before it replaces someone's work, and starts with nothing 
   expect figures(tab) == ["0", "0", "0 m", "0", "0"] and tab.is_visible("0 pieces, 0 kg")
   tab.click("Load trailers")
   expect tab.is_visible("Put some pieces on a trailer first.")
+    and tab.is_visible("List some pieces first.")
   tab.click("Print sheets")
   expect tab.has_text(css(".empty"), "There are no sheets yet.")
   pick(tab, "Open the example")

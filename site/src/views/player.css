@@ -31,4 +31,7 @@ dd { margin: 0; font-variant-numeric: tabular-nums; font-weight: 700 }
 @media (max-width: 700px) {
   /* The caption keeps its height, so that the controls don't move as it changes. */
   .caption { min-height: 3lh; font-size: 0.95rem }
+
+  /* This leaves a strip under the scene for the zoom buttons, which would cover the stadium. */
+  .picture :global(.scene) { margin-bottom: 3rem }
 }

@@ -1,5 +1,6 @@
 // Plays through the unloading, and counts as it goes.
 import icons { Icon }
+import extra/zoomable { Zoomable }
 import ../rules/figures
 import ../rules/tally
 import ../rules/wording
@@ -30,7 +31,7 @@ pub view Player() {
         </div>
       </dl>
     </header>
-    <Scene/>
+    <Zoomable label="The site" class="picture"><Scene/></Zoomable>
     <div class="transport">
       <Controls/>
       <Timeline/>

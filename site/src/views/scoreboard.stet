@@ -33,7 +33,9 @@ pub view Scoreboard() {
     <Figure name="Unloaded" value="{desk.unloaded.size}" is_bad={not desk.unloaded.is_empty()}>
       "not on any trailer"
     </Figure>
-    <Figure name="Over limits" value="{@over_limits}" is_bad={@over_limits > 0}>"too heavy or too long"</Figure>
+    <Figure name="Over limits" value="{@over_limits}" is_bad={@over_limits > 0}>
+      "too heavy or too long"
+    </Figure>
   </dl>
 }
 

@@ -7,7 +7,6 @@
 }
 
 .sheet {
-  --background: white;
   display: flex;
   flex-direction: column;
   gap: 0.9rem;
@@ -40,6 +39,7 @@ dd { font-weight: 700 }
 
 .picture { align-self: center; width: min(24rem, 100%) }
 .sheet :global(td), .sheet :global(th) { height: auto; padding-block: 0.35rem }
+.sheet :global(tr) { --row-background: white }
 .tick-box { display: inline-block; width: 1rem; height: 1rem; border: 1.5px solid; vertical-align: middle }
 
 footer { display: flex; gap: 1.5rem; margin-top: auto; padding-top: 2rem; break-inside: avoid }

@@ -1,4 +1,4 @@
-.side-view { display: block; width: 100% }
+.side-view { display: block; width: 100%; max-height: 7rem }
 .road { stroke: var(--border); stroke-width: 2 }
 .frame { fill: light-dark(#2b3948, #607286) }
 .cab { fill: var(--crane) }

@@ -24,7 +24,7 @@ pub view Suggestions() {
           }
         </ol>
         <button on.click={advice.make_all()}>
-          <Icon name={icons.sparkles}/>"Keep exchanging until none helps"
+          <Icon name={icons.sparkles}/>"Make all that help"
         </button>
       }
     } else {

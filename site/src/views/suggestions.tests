@@ -36,7 +36,7 @@ test "the example can be cured by exchanges, which one Undo takes back" {
   tab = open_tab("/")
   wait(1s)
   expect figures(tab) == ["4", "10", "36.6 m", "1", "2"]
-  tab.click("Keep exchanging until none helps")
+  tab.click("Make all that help")
   wait(1s)
   expect figures(tab) == ["0", "0", "0 m", "0", "2"]
   expect tab.count(css(".faults")) == 0
@@ -56,7 +56,7 @@ test "pointing at a suggestion lights up its two pieces" {
 fn begin_long_search() -> BrowserTab {
   tab = open_job(stacked(100, ["2 | 1", "4 | 3", "6 | 5"]))
   wait(1s)
-  tab.click("Keep exchanging until none helps")
+  tab.click("Make all that help")
   expect tab.has_text(css("#suggestions"), "so far…")
   tab
 }
