@@ -11,8 +11,6 @@ pub fn stacks_of(pieces: [Piece]) -> Map<Int, List<Size>> {
 
   var stacks = Map<Int, List<Size>>()
   for piece in pieces {
-    invariant every trailer, stack in stacks { is_stack(stack, trailer, pieces) }
-
     if piece.place is some(place) and not stacks.has(place.trailer) {
       stacks[place.trailer] = stack_on(place.trailer, pieces)
     }

@@ -17,7 +17,7 @@ live all_slots = slots.all(desk.trailer_loads)
 live chips = @all_slots.map(slot => slot.pieces(desk.job).map(index => facts_of(index)))
 
 fn facts_of(index: Size) -> ChipFacts {
-  ChipFacts { lift: index + 1, piece: desk.job.pieces[index], flags: desk.piece_flags[index] }
+  ChipFacts { index, piece: desk.job.pieces[index], flags: desk.piece_flags[index] }
 }
 
 fn drop_piece(mark: Str, slot: Slot) { desk.change(job => slot.put(edit job, job.index_of(mark))) }

@@ -6,18 +6,20 @@ import ../rules/steel { Piece }
 import ../state/advice
 import ../state/screen
 
-pub data ChipFacts { lift: Int, piece: Piece, flags: List<Flag> }
+pub data ChipFacts { index: Size, piece: Piece, flags: List<Flag> }
 
 pub view Chip(facts: ChipFacts) {
   piece = facts.piece
 
   <div
     class="piece"
-    class.pointed-at={advice.pointed_at.has(facts.lift - 1)}
+    class.pointed-at={advice.pointed_at.has(facts.index)}
     data-flag={facts.flags.first()}
     on.dblclick={screen.edit_piece(piece.mark)}
   >
-    <div class="name"><span class="lift">"{facts.lift}"</span>" "<strong>{piece.mark}</strong></div>
+    <div class="name">
+      <span class="lift">"{facts.index + 1}"</span>" "<strong>{piece.mark}</strong>
+    </div>
     <div class="sizes">
       <span>{figures.meters(piece.length)}</span>" "<span>{figures.kg(piece.weight)}</span>
     </div>

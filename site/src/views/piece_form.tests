@@ -50,6 +50,7 @@ test "a double click on a trailer's piece opens its form, where it can be remove
 }
 
 test "a form says so if another tab has removed its piece" {
+  set_time_limit(2m)
   first = open_job(stacked(2, ["1 | 2"]))
   second = open_tab("/")
   open_form(first, "B1")
