@@ -103,3 +103,12 @@ test "loading in lifting order says what it added and what it left, and can be u
   tab.click("Undo")
   expect layers(tab, 1) == "B2 | B1" and tab.count(css(".trailer")) == 1
 }
+
+test "the weight bar fills with the load, and a full trailer isn't marked as over" {
+  var job = stacked(3, ["1 2", "3"])
+  job.change_trailer(2, Trailer { max_weight: 300 })
+  tab = open_job(job)
+  expect tab.attribute(css("#trailer-1 progress"), "value") == "300"
+  expect tab.attribute(css("#trailer-1 progress"), "max") == "22000"
+  expect tab.count(css(".weight")) == 2 and tab.count(css(".weight.over")) == 0
+}

@@ -113,3 +113,24 @@ test "a job with nothing loaded has nothing to play" {
   tab.click("Play unloading")
   expect tab.has_text(css(".empty"), "There's nothing to unload yet.")
 }
+
+fn number_in(tab: BrowserTab, selector: Str, attribute: Str) -> F64 {
+  tab.attribute(css(selector), attribute)?.to_float() else panic("that attribute is a number")
+}
+
+test "the chart's dashed line is at the height of the room on site" {
+  tab = open_player()
+  floor = number_in(tab, ".timeline rect:first-of-type", "y")
+  expect (floor - number_in(tab, ".timeline line", "y1") - 12.0).abs() < 0.001
+  expect (floor - number_in(tab, ".timeline line", "y2") - 12.0).abs() < 0.001
+}
+
+test "a piece waits on its trailer until the hook comes, and ends on the ground" {
+  tab = open_player()
+  tab.type("Step", "2")
+  tab.click("Play")
+  wait(300ms)
+  expect tab.attribute(css(".scene .down"), "transform") == "translate(327 300.06)"
+  wait(1800ms)
+  expect tab.attribute(css(".scene .down"), "transform") == "translate(660 420)"
+}

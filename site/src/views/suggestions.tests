@@ -1,6 +1,7 @@
 import test_tabs { BrowserTab, css, open_tab, wait }
 import ../browsing { figures, layers, open_job }
 import ../rules/helpers { set_lengths, stacked }
+import ../rules/steel { Trailer }
 
 with test_tabs
 
@@ -74,4 +75,12 @@ test "exchanging doesn't erase a change that's made meanwhile" {
   wait(1s)
   expect tab.is_visible("The job changed, so no exchanges were made.")
   expect figures(tab)[1] == "3" and tab.count(css(".trailer")) == 4
+}
+
+test "a piece that's too long is offered a place on a longer trailer" {
+  var job = stacked(2, ["1", "2"])
+  job.change_trailer(2, Trailer { max_length: 16 })
+  set_lengths(edit job, [15])
+  tab = open_job(job)
+  expect tab.texts(css("#suggestions .badge")) == ["Over limits 1 → 0"]
 }
