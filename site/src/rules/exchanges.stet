@@ -1,7 +1,8 @@
 // Finds pairs of loaded pieces that would be better off in each other's places.
 import ./faults
-import ./job { Job }
+import ./job { Job, is_same_setup }
 import ./score { Score }
+import ./steel { Piece }
 import ./unloading
 
 // A piece is tried against all those on its own trailer, and against those on other trailers that
@@ -13,19 +14,41 @@ pub data Exchange { first: Size, second: Size, after: Score }
 
 // Whether a trailer's load meets both of its limits. This is kept apart from the check that the
 // code makes, so that one slip can't change both.
-pub spec fn is_legal(job: Job, number: Int) -> Bool {
+pub spec fn is_legal(job: Job, number: Int) -> Bool { can_carry(job, number, job.pieces) }
+
+// Whether one of the job's trailers would meet both of its limits, were the pieces loaded like
+// this.
+spec fn can_carry(job: Job, number: Int, pieces: [Piece]) -> Bool {
   job.trailers.get(number) is some(trailer)
-    and job.pieces.filter(piece => piece.is_on(number)).sum(piece => piece.weight)
-      <= trailer.max_weight
-    and every piece in job.pieces {
+    and pieces.filter(piece => piece.is_on(number)).sum(piece => piece.weight) <= trailer.max_weight
+    and every piece in pieces {
       if piece.is_on(number) { piece.length <= trailer.max_length }
     }
+}
+
+// The same pieces, with two of them in each other's places.
+spec fn traded(pieces: [Piece], first: Size, second: Size) -> [Piece] {
+  pieces
+    .with_item_at(first, Piece { ..pieces[first], place: pieces[second].place })
+    .with_item_at(second, Piece { ..pieces[second], place: pieces[first].place })
 }
 
 // Returns the job with two pieces exchanged, unless either trailer would then be over a limit.
 // Every suggestion is both found and made through this.
 pub fn exchanged(job: Job, first: Size, second: Size) -> Job? {
   require first < job.pieces.size and second < job.pieces.size
+
+  // The two pieces trade places, and nothing else changes.
+  claim if result is some(after) {
+    after.pieces == traded(job.pieces, first, second) and is_same_setup(after, job)
+  }
+
+  // Every legal exchange of two loaded pieces is accepted, and no other is.
+  claim (result is not none) == every index in [first, second] {
+    job.pieces[index].place is some(place)
+      and can_carry(job, place.trailer, traded(job.pieces, first, second))
+  }
+
   claim if result is some(after) {
     every index in [first, second] {
       after.pieces[index].place is some(place) and is_legal(after, place.trailer)
@@ -56,19 +79,47 @@ spec fn is_sound(exchange: Exchange, job: Job) -> Bool {
     and exchange.after < score.of_job(job)
 }
 
+// Whether two pieces are a pair to try. The 24 is README.md's, and not `reach`, which it checks.
+spec fn is_candidate(job: Job, first: Size, second: Size) -> Bool {
+  job.pieces[first].place is some(one)
+    and job.pieces[second].place is some(other)
+    and one != other
+    and (one.trailer == other.trailer or first - 24 <= second <= first + 24)
+}
+
+// Whether a piece has no legal exchange with this candidate that would beat a score.
+spec fn cannot_beat(to_beat: Score, job: Job, first: Size, second: Size) -> Bool {
+  if is_candidate(job, first, second) and exchanged(job, first, second) is some(after) {
+    not (score.of_job(after) < to_beat)
+  }
+}
+
 // Returns the exchange that helps most, among those that move this piece.
 pub fn best_for(job: Job, first: Size) -> Exchange? {
   require first < job.pieces.size
   claim if result is some(found) { is_sound(found, job) }
+  claim if result is some(found) {
+    found.first == first and is_candidate(job, first, found.second)
+  }
+
+  // No candidate does better, and if nothing is found then none helps.
+  claim every second in 0..job.pieces.size {
+    cannot_beat(result?.after else score.of_job(job), job, first, second)
+  }
 
   place = try job.pieces[first].place
   var best: Exchange? = none, to_beat = score.of_job(job)
   for second, piece in job.pieces {
     invariant if best is some(found) {
-      is_sound(found, job) and to_beat == found.after
+      is_sound(found, job)
+        and to_beat == found.after
+        and found.first == first
+        and is_candidate(job, first, found.second)
     } else {
       to_beat == score.of_job(job)
     }
+
+    invariant every tried in 0..second { cannot_beat(to_beat, job, first, tried) }
 
     if piece.place == place { continue }
     if not piece.is_on(place.trailer) and (Int(second) - first).abs() > reach { continue }

@@ -32,6 +32,23 @@ test "a lift is never saved by putting a long beam on a short one" {
   expect partner(job, 0) is none
 }
 
+// The only cure for the piece that's too long is the one on the longer trailer, `gap` lifts later.
+fn far_apart(gap: Size) -> Job {
+  var job = stacked(gap + 1, ["1", "{gap + 1}"])
+  job.change_trailer(2, Trailer { max_length: 16 })
+  set_lengths(edit job, [15])
+  job
+}
+
+test "pieces on different trailers are tried up to 24 lifts apart, in either direction" {
+  expect partner(far_apart(24), 0) == 24 and partner(far_apart(24), 24) == 0
+  expect partner(far_apart(25), 0) is none and partner(far_apart(25), 25) is none
+}
+
+test "pieces on one trailer are tried however far apart they're lifted" {
+  expect partner(stacked(60, ["60 | 1"]), 0) == 59
+}
+
 test "a load with nothing wrong has no suspects" {
   expect suspects(stacked(5, ["1 | 2", "4 | 3"])) == [2, 3]
 }

@@ -6,6 +6,11 @@ pub spec fn is_same_steel(a: [Piece], b: [Piece]) -> Bool {
   a.size == b.size and every i in 0..a.size { a[i] == Piece { ..b[i], place: a[i].place } }
 }
 
+// Whether two jobs are alike in all but their pieces.
+pub spec fn is_same_setup(a: Job, b: Job) -> Bool {
+  a.name == b.name and a.site == b.site and identical(a.trailers, b.trailers)
+}
+
 // Whether every piece but one is on the trailer that it was on, over the same pieces.
 spec fn are_others_undisturbed(now: [Piece], was: [Piece], moved: Int) -> Bool {
   now.size == was.size and every i in 0..now.size {
@@ -22,7 +27,7 @@ pub fn Job.move(edit self, index: Size, to: Place?) {
   require index < @pieces.size
   claim succeeds == if to is some(place) { old @can_take(place) } else { true }
   claim if fails { identical(self, old self) } else { @pieces[index].place?.trailer == to?.trailer }
-  claim is_same_steel(@pieces, old @pieces) and identical(@trailers, old @trailers)
+  claim is_same_steel(@pieces, old @pieces) and is_same_setup(self, old self)
   claim are_others_undisturbed(@pieces, old @pieces, index)
 
   if to is some(place) and not @can_take(place) { fail Refusal.no_such_place }
@@ -41,7 +46,8 @@ pub fn Job.move_under(edit self, index: Size, trailer: Int) {
   require index < @pieces.size
   claim succeeds == @trailers.has(trailer)
   claim if succeeds { @pieces[index].place == Place { trailer, layer: 1 } }
-  claim is_same_steel(@pieces, old @pieces)
+  claim if fails { identical(self, old self) }
+  claim is_same_steel(@pieces, old @pieces) and is_same_setup(self, old self)
   claim are_others_undisturbed(@pieces, old @pieces, index)
 
   if not @trailers.has(trailer) { fail Refusal.no_such_place }
@@ -59,7 +65,7 @@ fn shifted(piece: Piece, over: Place, layers: Int) -> Piece {
 // Two pieces trade places.
 pub fn Job.exchange(edit self, first: Size, second: Size) {
   require first < @pieces.size and second < @pieces.size
-  claim is_same_steel(@pieces, old @pieces) and identical(@trailers, old @trailers)
+  claim is_same_steel(@pieces, old @pieces) and is_same_setup(self, old self)
   claim @pieces[first].place == old @pieces[second].place
   claim @pieces[second].place == old @pieces[first].place
   claim every i in 0..@pieces.size { i == first or i == second or @pieces[i] == old @pieces[i] }
