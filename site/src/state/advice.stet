@@ -3,6 +3,7 @@ import widgets/toasts
 import ../rules/exchanges { Exchange }
 import ../rules/job { Job }
 import ../rules/score
+import ../rules/series { Series }
 import ./desk
 
 const shown_count = 3
@@ -72,25 +73,23 @@ pub var made_count = 0
 pub action make_all() {
   skip if running
 
-  start = copy desk.job
-  var job = copy start
+  var series = Series(desk.job)
   @made_count = 0
   loop {
-    count_before = @made_count
-    for tried, index in exchanges.suspects(job) {
-      await give_way(tried, job)
-      if desk.job != start {
+    count_before = series.count
+    for tried, index in exchanges.suspects(series.job) {
+      await give_way(tried, series.job)
+      if desk.job != series.start {
         return toasts.show("The job changed, so no exchanges were made.")
       }
 
-      exchange = exchanges.best_for(job, index) else continue
-      job = exchanges.exchanged(job, exchange.first, exchange.second) else continue
-      @made_count += 1
+      series.improve(index)
+      @made_count = series.count
     }
 
-    if @made_count == count_before { break }
+    if series.count == count_before { break }
   }
 
-  desk.replace_job(job)
+  desk.replace_job(series.job)
   toasts.show("Made {@made_count.with_noun("exchange", "exchanges")}.", kind: :success)
 }

@@ -1,7 +1,7 @@
 import test_tabs { BrowserTab, css, open_tab, wait }
 import ../browsing { figures, layers, open_job }
 import ../rules/helpers { set_lengths, stacked }
-import ../rules/steel { Trailer }
+import ../rules/steel { Trailer, Weight }
 
 with test_tabs
 
@@ -27,6 +27,15 @@ test "an exchange that costs a lift to make a load safe says so" {
   expect tab.has_text(css("#suggestions"), "No exchange was found")
 }
 
+test "making all that help says how many were made" {
+  var job = stacked(4, ["2 | 1", "4 | 3"])
+  job.site.bays = 1
+  tab = open_job(job)
+  tab.click("Make all that help")
+  expect tab.is_visible("Made 2 exchanges.")
+  expect layers(tab, 1) == "B3 | B4" and layers(tab, 2) == "B1 | B2"
+}
+
 test "a double click doesn't also make the suggestion that takes the first one's place" {
   tab = open_job(stacked(6, ["2 | 1", "4 | 3", "6 | 5"]))
   tab.double_click(css("#suggestions li:first-child button"))
@@ -43,6 +52,29 @@ test "the example can be cured by exchanges, which one Undo takes back" {
   expect tab.count(css(".faults")) == 0
   tab.click("Undo")
   expect figures(tab) == ["4", "10", "36.6 m", "1", "2"]
+}
+
+// With one bay, the last extra lift can only be saved by putting B3 and B4, 700 kg, on one trailer.
+fn make_all_within(max_weight: Weight) -> BrowserTab {
+  var job = stacked(4, ["3 | 1", "4 | 2"])
+  job.site.bays = 1
+  for number in [1, 2] { job.change_trailer(number, Trailer { max_weight }) }
+  tab = open_job(job)
+  tab.click("Make all that help")
+  wait(1s)
+  tab
+}
+
+test "making all that help may fill a trailer to its limit" {
+  tab = make_all_within(700)
+  expect figures(tab)[1] == "0"
+    and tab.texts(css(".weight strong")).sorted() == ["300 kg", "700 kg"]
+}
+
+test "making all that help never saves a lift by overloading a trailer" {
+  tab = make_all_within(699.99)
+  expect figures(tab)[1] == "1" and tab.count(css(".weight.over")) == 0
+  expect tab.has_text(css("#suggestions"), "No exchange was found")
 }
 
 test "pointing at a suggestion lights up its two pieces" {
