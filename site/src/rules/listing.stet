@@ -6,16 +6,25 @@ pub fn Job.add_piece(edit self, mark: Str, weight: Weight, length: Length) {
   claim succeeds == (old @find(mark) is none and old @pieces.size < max_pieces)
   claim if succeeds { @pieces == old @pieces + [Piece { mark, weight, length }] }
   claim if fails { identical(self, old self) }
+  claim is_same_setup(self, old self)
 
   if @find(mark) is not none { fail Refusal.mark_taken(mark) }
   if @pieces.size == max_pieces { fail Refusal.too_many_pieces }
   @pieces.push(Piece { mark, weight, length })
 }
 
+// Whether two jobs have the same name, site and trailers, leaving aside the one with this number.
+spec fn is_same_but_for_trailer(number: Int, a: Job, b: Job) -> Bool {
+  a.name == b.name and a.site == b.site and every other: Int {
+    other == number or a.trailers.get(other) == b.trailers.get(other)
+  }
+}
+
 // Returns the new trailer's number, which is the lowest that's free.
 pub fn Job.add_trailer(edit self, trailer: Trailer) -> ignorable Int {
   claim not (old @trailers).has(result) and @trailers.get(result) == trailer
-  claim @pieces == old @pieces
+  claim result >= 1 and every lower in 1..result { (old @trailers).has(lower) }
+  claim @pieces == old @pieces and is_same_but_for_trailer(result, self, old self)
 
   var number = 1
   while @trailers.has(number) { number += 1 }
@@ -32,7 +41,9 @@ pub fn Job.usual_trailer(self) -> Trailer {
 // Corrects a piece's mark, weight and length, and leaves it where it is.
 pub fn Job.change_piece(edit self, index: Size, mark: Str, weight: Weight, length: Length) {
   require index < @pieces.size
+  claim succeeds == every other, piece in old @pieces { other == index or piece.mark != mark }
   claim if fails { identical(self, old self) }
+  claim is_same_setup(self, old self)
   claim if succeeds {
     @pieces[index] == Piece { mark, weight, length, place: old @pieces[index].place }
       and @pieces.without(index) == (old @pieces).without(index)
@@ -46,14 +57,18 @@ pub fn Job.change_piece(edit self, index: Size, mark: Str, weight: Weight, lengt
 pub fn Job.reorder(edit self, from: Size, to: Size) {
   require from < @pieces.size and to < @pieces.size
   claim @pieces[to] == old @pieces[from] and @pieces.without(to) == (old @pieces).without(from)
+  claim is_same_setup(self, old self)
 
   piece = @pieces.remove(from)
   @pieces.insert(to, piece)
 }
 
+// The others keep their order, their trailers and what they lie over.
 pub fn Job.remove_piece(edit self, index: Size) {
   require index < @pieces.size
   claim @pieces.size == old @pieces.size - 1
+  claim is_same_steel(@pieces, (old @pieces).without(index)) and is_same_setup(self, old self)
+  claim are_others_undisturbed(@pieces, (old @pieces).without(index), none)
 
   @move(index, none) catch _ { panic("a piece can always be taken off") }
   @pieces.remove(index)
@@ -61,6 +76,10 @@ pub fn Job.remove_piece(edit self, index: Size) {
 
 // The limits may be lowered under what the trailer carries, which is then flagged.
 pub fn Job.change_trailer(edit self, number: Int, trailer: Trailer) {
+  claim succeeds == (old @trailers).has(number)
+  claim if fails { identical(self, old self) } else { @trailers.get(number) == trailer }
+  claim @pieces == old @pieces and is_same_but_for_trailer(number, self, old self)
+
   if not @trailers.has(number) { fail Refusal.no_such_place }
   @trailers[number] = trailer
 }
@@ -68,6 +87,7 @@ pub fn Job.change_trailer(edit self, number: Int, trailer: Trailer) {
 // What the trailer carried is left unloaded.
 pub fn Job.remove_trailer(edit self, number: Int) {
   claim is_same_steel(@pieces, old @pieces) and not @trailers.has(number)
+  claim is_same_but_for_trailer(number, self, old self)
   claim every i in 0..@pieces.size {
     @pieces[i].place == if old @pieces[i].is_on(number) { none } else { old @pieces[i].place }
   }

@@ -11,8 +11,9 @@ pub spec fn is_same_setup(a: Job, b: Job) -> Bool {
   a.name == b.name and a.site == b.site and identical(a.trailers, b.trailers)
 }
 
-// Whether every piece but one is on the trailer that it was on, over the same pieces.
-spec fn are_others_undisturbed(now: [Piece], was: [Piece], moved: Int) -> Bool {
+// Whether every piece but the one that was moved, if any, is on the trailer that it was on, over
+// the same pieces.
+spec fn are_others_undisturbed(now: [Piece], was: [Piece], moved: Int?) -> Bool {
   now.size == was.size and every i in 0..now.size {
     i == moved
       or now[i].place?.trailer == was[i].place?.trailer and every j in 0..now.size {
@@ -30,6 +31,16 @@ pub fn Job.move(edit self, index: Size, to: Place?) {
   claim is_same_steel(@pieces, old @pieces) and is_same_setup(self, old self)
   claim are_others_undisturbed(@pieces, old @pieces, index)
 
+  // It goes above just the pieces that were in lower layers there, and under those in higher ones.
+  claim if succeeds and to is some(place) {
+    every other, was in old @pieces {
+      if other != index and was.is_on(place.trailer) {
+        @pieces[index].is_above(@pieces[other]) == (place.layer > was.layer())
+          and @pieces[other].is_above(@pieces[index]) == (place.layer < was.layer())
+      }
+    }
+  }
+
   if to is some(place) and not @can_take(place) { fail Refusal.no_such_place }
   from = replace(edit @pieces[index].place, to)
   if from is some(left) and not is_occupied(@pieces, left.trailer, left.layer) {
@@ -46,6 +57,12 @@ pub fn Job.move_under(edit self, index: Size, trailer: Int) {
   require index < @pieces.size
   claim succeeds == @trailers.has(trailer)
   claim if succeeds { @pieces[index].place == Place { trailer, layer: 1 } }
+  claim if succeeds {
+    every other, piece in @pieces {
+      if other != index and piece.is_on(trailer) { piece.layer() > 1 }
+    }
+  }
+
   claim if fails { identical(self, old self) }
   claim is_same_steel(@pieces, old @pieces) and is_same_setup(self, old self)
   claim are_others_undisturbed(@pieces, old @pieces, index)

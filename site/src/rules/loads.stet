@@ -67,6 +67,8 @@ pub fn weight_on(job: Job, trailer: Int) -> Kg {
 }
 
 pub fn unloaded_weight(job: Job) -> Kg {
+  claim result == job.pieces.filter(piece => piece.place is none).sum(piece => piece.weight)
+
   job.pieces.sum(piece => if piece.place is none { piece.weight } else { Kg(0) })
 }
 
