@@ -31,6 +31,10 @@ pub fn Job.move(edit self, index: Size, to: Place?) {
   claim is_same_steel(@pieces, old @pieces) and is_same_setup(self, old self)
   claim are_others_undisturbed(@pieces, old @pieces, index)
 
+  claim if succeeds and old @pieces[index].place is none {
+    @pieces == (old @pieces).with_item_at(index, Piece { ..old @pieces[index], place: to })
+  }
+
   // It goes above just the pieces that were in lower layers there, and under those in higher ones.
   claim if succeeds and to is some(place) {
     every other, was in old @pieces {

@@ -1,7 +1,10 @@
 // Makes a first loading plan, in which every piece is on top when its turn comes. It takes no
 // account of long beams on short ones, which the exchanges can then mend.
-import ./job { Job }
+import ./exchanges { is_legal }
+import ./job { Job, is_same_setup, is_same_steel }
 import ./steel { Kg, Piece, Place, Trailer }
+
+part packing_lemmas
 
 // Light pieces would otherwise be stacked as high as the weight limit lets them go.
 const most_layers = 5
@@ -15,22 +18,152 @@ fn Batch.has_room_for(self, piece: Piece) -> Bool {
     and @pieces.size < @trailer.across * most_layers
 }
 
-// Loads the whole job afresh, and adds trailers if it needs more. A piece that none of those can
-// take is left unloaded.
-pub fn load_in_order(edit job: Job) {
-  for index in 0..job.pieces.size { job.move(index, none) }
-  for batch in batches(edit job) {
-    for loaded, index in batch.pieces.reversed() {
-      job.move(index, Place { trailer: batch.number, layer: loaded / batch.trailer.across + 1 })
+// Whether a job has its name, its site and its trailers' limits as they were, with perhaps more
+// trailers.
+spec fn keeps_its_trailers(now: Job, was: Job) -> Bool {
+  now.name == was.name
+    and now.site == was.site
+    and every number, trailer in was.trailers { now.trailers.get(number) == trailer }
+}
+
+spec fn can_take(trailer: Trailer, piece: Piece) -> Bool {
+  piece.weight <= trailer.max_weight and piece.length <= trailer.max_length
+}
+
+// Whether every piece is lifted before all those that it lies over.
+spec fn has_nothing_buried(pieces: [Piece]) -> Bool {
+  every upper, piece in pieces {
+    every lower, other in pieces {
+      if piece.is_above(other) { upper < lower }
     }
   }
 }
 
+// Loads the whole job afresh, and adds trailers if it needs more. A piece that none of those can
+// take is left unloaded.
+pub fn load_in_order(edit job: Job) {
+  claim succeeds
+  claim is_same_steel(job.pieces, old job.pieces) and keeps_its_trailers(job, old job)
+  claim every number, _ in job.trailers { is_legal(job, number) }
+  claim has_nothing_buried(job.pieces)
+
+  // A piece is only left behind if it's too much for a new trailer, even by itself.
+  claim every piece in job.pieces {
+    if can_take((old job).usual_trailer(), piece) { piece.place is not none }
+  }
+
+  unload_all(edit job)
+  planned = batches(edit job)
+  spec empty = job
+  for at, batch in planned {
+    invariant is_same_steel(job.pieces, empty.pieces) and is_same_setup(job, empty)
+    invariant every number, _ in job.trailers { is_legal(job, number) }
+    invariant has_nothing_buried(job.pieces)
+    invariant every done in 0..at {
+      every index in planned[done].pieces { job.pieces[index].place is not none }
+    }
+
+    invariant every later in at..planned.size { is_waiting(planned[later], job.pieces) }
+
+    proof sum_same(
+      batch.pieces,
+      index => job.pieces[index].weight.units,
+      index => empty.pieces[index].weight.units,
+    )
+    spec before = job
+    load_batch(edit job, batch)
+    prove every number, _ in job.trailers {
+      if number != batch.number { is_legal(job, number) }
+    } by {
+      stays_legal(job, before, number)
+    }
+  }
+}
+
+fn unload_all(edit job: Job) {
+  claim succeeds and job.pieces.all(piece => piece.place is none)
+  claim is_same_steel(job.pieces, old job.pieces) and is_same_setup(job, old job)
+
+  for index in 0..job.pieces.size {
+    invariant is_same_steel(job.pieces, old job.pieces) and is_same_setup(job, old job)
+    invariant every done in 0..index { job.pieces[done].place is none }
+
+    job.move(index, none)
+  }
+}
+
+// The last piece to be lifted goes on the deck.
+fn load_batch(edit job: Job, batch: Batch) {
+  proved require job.trailers.get(batch.number) == batch.trailer
+  proved require fits(batch, job.pieces) and is_waiting(batch, job.pieces)
+  claim succeeds and is_legal(job, batch.number)
+  claim is_same_steel(job.pieces, old job.pieces) and is_same_setup(job, old job)
+  claim every index, piece in job.pieces {
+    if batch.pieces.has(index) { piece.is_on(batch.number) } else { piece == old job.pieces[index] }
+  }
+
+  claim if has_nothing_buried(old job.pieces) { has_nothing_buried(job.pieces) }
+
+  order = batch.pieces.reversed()
+  for loaded, index in order {
+    invariant is_same_steel(job.pieces, old job.pieces) and is_same_setup(job, old job)
+    invariant every done in 0..loaded {
+      job.pieces[order[done]].place
+        == Place { trailer: batch.number, layer: done / batch.trailer.across + 1 }
+    }
+
+    invariant every other, piece in job.pieces {
+      order[..loaded].has(other) or piece == old job.pieces[other]
+    }
+
+    invariant job.pieces.sum(piece => if piece.is_on(batch.number) { piece.weight } else { Kg(0) })
+      == order[..loaded].sum(done => old job.pieces[done].weight)
+
+    prove if loaded >= batch.trailer.across {
+      job.pieces[order[loaded - batch.trailer.across]].layer() == loaded / batch.trailer.across
+    }
+
+    job.move(index, Place { trailer: batch.number, layer: loaded / batch.trailer.across + 1 })
+  }
+}
+
 fn batches(edit job: Job) -> List<Batch> {
+  claim job.pieces == old job.pieces and keeps_its_trailers(job, old job)
+  claim every batch in result {
+    job.trailers.get(batch.number) == batch.trailer and fits(batch, job.pieces)
+  }
+
+  claim are_in_turn(result)
+  claim every index, piece in job.pieces {
+    if can_take((old job).usual_trailer(), piece) { result.any(batch => batch.pieces.has(index)) }
+  }
+
   usual = job.usual_trailer()
   var spare = job.trailer_numbers().map(number => Batch { number, trailer: job.trailers[number] })
   var filled = List<Batch>()
   for index, piece in copy job.pieces {
+    invariant job.pieces == old job.pieces and keeps_its_trailers(job, old job)
+    invariant every batch in spare {
+      job.trailers.get(batch.number) == batch.trailer
+        and batch.pieces.is_empty()
+        and batch.weight == 0
+    }
+
+    invariant are_in_turn(spare) and are_in_turn(filled)
+    invariant every batch in filled {
+      every other in spare { batch.number != other.number }
+    }
+
+    invariant every batch in filled {
+      job.trailers.get(batch.number) == batch.trailer
+        and fits(batch, job.pieces)
+        and batch.pieces.all(done => done < index)
+    }
+
+    invariant every done in 0..index {
+      if can_take(usual, job.pieces[done]) { filled.any(batch => batch.pieces.has(done)) }
+    }
+
     if not (filled.last() is some(current) and current.has_room_for(piece)) {
       if spare.find_where(batch => batch.has_room_for(piece)) is some(at) {
         filled.push(spare.remove(at))
