@@ -53,6 +53,12 @@ test "a load with nothing wrong has no suspects" {
   expect suspects(stacked(5, ["1 | 2", "4 | 3"])) == [2, 3]
 }
 
+test "every trailer is a suspect when the bays run short" {
+  var job = stacked(10, ["1 | 6", "2 | 7", "3 | 8", "4 | 9", "5"])
+  job.site.bays = 4
+  expect suspects(job) == [0, 1, 2, 3, 4, 5, 6, 7, 8]
+}
+
 test "the shortlist has the best first, and names no piece twice" {
   found = [(0, 1, 5), (1, 2, 3), (3, 4, 4), (5, 6, 9)].map(((first, second, extra_lifts)) => {
     Exchange { first, second, after: Score { ..score.of_job(Job("Empty")), extra_lifts } }

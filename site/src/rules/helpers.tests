@@ -1,6 +1,7 @@
 // Short ways to write the jobs that tests use.
+import random
 import ./job { Job }
-import ./steel { Bays, Kg, Length, Meters, Place, Trailer, Weight }
+import ./steel { Across, Bays, Kg, Length, Meters, Place, Trailer, Weight }
 
 pub fn at(trailer: Int, layer: Int) -> Place { Place { trailer, layer } }
 
@@ -68,6 +69,30 @@ pub fn drawn(draws: [Draw], bays: Bays) -> Job {
     if draw.trailer == 0 { continue }
     height = job.pieces.filter(piece => piece.is_on(draw.trailer)).map(piece => piece.layer()).max()
     job.move(index, at(draw.trailer, min(draw.layer, (height else 0) + 1)))
+  }
+
+  job
+}
+
+// Makes a job of 30 to 90 pieces, scattered over five to nine trailers, so that every bay fills.
+pub fn scattered(seed: u32, bays: Bays) -> Job {
+  var rng = random.new(seed), job = Job("Scattered")
+  job.site.bays = bays
+  for _ in 0..5 + rng.below(5) {
+    job.add_trailer(Trailer {
+      max_weight: Weight(Kg((6 + rng.below(20)) * 1000)),
+      max_length: Length(Meters(7 + rng.below(3))),
+      across: Across(1 + rng.below(4)),
+    })
+  }
+
+  for index in 0..30 + rng.below(61) {
+    (tonnes, meters) = (1 + rng.below(4), 4 + rng.below(6))
+    job.add_piece("B{index + 1}", Weight(Kg(tonnes * 1000)), Length(Meters(meters)))
+    trailer = rng.below(job.trailers.size + 1)
+    if trailer == 0 { continue }
+    height = job.pieces.filter(piece => piece.is_on(trailer)).map(piece => piece.layer()).max()
+    job.move(index, at(trailer, 1 + rng.below((height else 0) + 1)))
   }
 
   job

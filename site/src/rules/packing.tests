@@ -1,5 +1,5 @@
 import ./faults
-import ./helpers { Draw, drawn, loads, set_lengths, stacked }
+import ./helpers { Draw, drawn, loads, scattered, set_lengths, stacked }
 import ./score
 import ./steel { Bays }
 
@@ -31,4 +31,12 @@ test "the plan keeps to every limit, and needs no extra lifts" (draws: List<Draw
   expect faults.find_all(job).all(fault => fault is :long_on_short(_, _))
   expect score.of_job(job).extra_lifts == 0
   expect job.pieces.all(piece => piece.place is not none or piece.length > 7)
+}
+
+test "a larger plan crowds no layer, is at most five high, and needs just one bay" (seed: u32) {
+  var job = scattered(seed, 1)
+  load_in_order(edit job)
+  expect faults.find_all(job).all(fault => fault is :long_on_short(_, _))
+  expect job.pieces.all(piece => piece.layer() <= 5)
+  expect score.of_job(job).extra_lifts == 0
 }

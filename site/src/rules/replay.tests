@@ -1,4 +1,6 @@
-import ./helpers { stacked }
+import ./helpers { scattered, stacked }
+import ./steel { Bays, Meters }
+import ./tally
 import ./unloading
 
 test "a bay and a row on the ground are used again once they're free" {
@@ -11,4 +13,30 @@ test "a bay and a row on the ground are used again once they're free" {
   }
 
   expect ground_rows(steps) == 2
+}
+
+test "the picture has each piece where the counts say that it is" (
+  seed: u32,
+  bays: Bays,
+  stop: u8,
+) {
+  job = scattered(seed, bays)
+  all_steps = unloading.play(job)
+  steps = all_steps[..Int(stop) % (all_steps.size + 1)]
+  (snapshot, counts) = (after(steps, job), tally.count(steps, job.pieces))
+  var ground = Meters(0), rows = Set<Size>()
+  for index, spot in snapshot.spots {
+    if spot is :on_ground(row) {
+      expect not rows.has(row) and row < ground_rows(all_steps)
+      rows.add(row)
+      ground += job.pieces[index].length
+    }
+  }
+
+  expect ground == counts.ground
+  expect snapshot.spots.count(spot => spot == :erected) == counts.erected
+  for number, _ in job.trailers {
+    expect snapshot.bays.has(number)
+      == (steps.has(:arrive(number)) and not steps.has(:leave(number)))
+  }
 }

@@ -1,4 +1,4 @@
-import ./helpers { Draw, drawn, set_lengths, stacked }
+import ./helpers { Draw, drawn, scattered, set_lengths, stacked }
 import ./job { Job }
 import ./steel { Bays }
 import ./unloading
@@ -57,11 +57,23 @@ test "the counts match a plain model" (draws: List<Draw>, bays: Bays) {
   expect tally_of(job) == modeled(job)
 }
 
+test "the counts match a plain model when there are more trailers than bays" (seed: u32) {
+  for bays in 1..=4 {
+    job = scattered(seed, bays)
+    expect tally_of(job) == modeled(job)
+  }
+}
+
 test "steel only comes off a trailer that's on site, and the bays never overflow" (
   draws: List<Draw>,
   bays: Bays,
+  seed: u32,
 ) {
-  job = drawn(draws, bays)
+  check_bays(drawn(draws, bays))
+  check_bays(scattered(seed, bays))
+}
+
+fn check_bays(job: Job) {
   var on_site = Set<Int>(), have_come = Set<Int>()
   for step in unloading.play(job) {
     if step is :arrive(trailer) {
@@ -75,7 +87,7 @@ test "steel only comes off a trailer that's on site, and the bays never overflow
       expect on_site.has(job.pieces[index].place?.trailer else 0)
     }
 
-    expect on_site.size <= bays
+    expect on_site.size <= job.site.bays
   }
 
   expect on_site.is_empty()

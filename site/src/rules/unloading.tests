@@ -27,6 +27,18 @@ test "when the bays are full, the trailer with the fewest pieces left is emptied
     == [:need_bay(2, 2), :set_down(5), :leave(2), :arrive(3), :erect_from_trailer(2)]
 }
 
+test "each number of bays holds just that many trailers" {
+  // Every trailer is needed before any is finished with.
+  var job = stacked(10, ["1 | 6", "2 | 7", "3 | 8", "4 | 9", "5 | 10"])
+  for bays in 1..=4 {
+    job.site.bays = bays
+    steps = play(job)
+    expect steps[2 * bays..][..4]
+      == [:need_bay(bays, 1), :set_down(5), :leave(1), :arrive(bays + 1)]
+    expect steps.count(step => step is :need_bay(_, _)) == 5 - bays
+  }
+}
+
 test "an unloaded piece is skipped, and an empty trailer never comes" {
   expect play(stacked(2, ["", "2"])) == [:skip(0), :arrive(2), :erect_from_trailer(1), :leave(2)]
   expect play(stacked(0, [])) == []
