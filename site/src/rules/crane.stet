@@ -5,13 +5,14 @@ part of unloading
 // pieces have come off their trailers.
 type Crane {
   pieces: [Piece],
+  bay_count: Bays,
   stacks: Map<Int, List<Size>>,
   bays: List<Int> = [],
   steps: List<Step> = [],
   is_off: List<Bool>,
 }
   claim every piece in @pieces {
-    if piece.place is some(place) { @stacks.has(place.trailer) }
+    if piece.place is some(place) { @stacks.has(place.trailer) and place.layer >= 1 }
   }
   claim every trailer, stack in @stacks { is_stack(stack, trailer, @pieces) }
   claim @is_off.size == @pieces.size
@@ -20,14 +21,39 @@ type Crane {
     if @is_off[index] { @pieces[index].place is not none }
   }
   claim clears_from_the_top(taken_off(@steps), @pieces)
+  claim is_possible(@steps, @pieces, @bay_count)
+  claim @bays.size == bays_taken(@steps) and @bays.size <= @bay_count
+  claim every trailer: Int { @bays.has(trailer) == is_on_site(trailer, @steps) }
+  claim every later in 0..@bays.size {
+    every earlier in 0..later { @bays[earlier] != @bays[later] }
+  }
+  claim every trailer: Int {
+    if @steps.has(:leave(trailer)) { @steps.has(:arrive(trailer)) }
+  }
+  claim every index, piece in @pieces {
+    if piece.place is some(place) and @steps.has(:leave(place.trailer)) { @is_off[index] }
+  }
+  claim every index in 0..@pieces.size {
+    @is_off[index] == (@steps.has(:set_down(index)) or @steps.has(:erect_from_trailer(index)))
+  }
+  claim every index in 0..@pieces.size {
+    if @steps.has(:erect_from_ground(index)) { @is_off[index] }
+  }
 
-fn Crane.new(pieces: [Piece]) -> Crane {
-  Crane { pieces, stacks: stacks_of(pieces), is_off: List.filled(pieces.size, false) }
+fn Crane.new(pieces: [Piece], bay_count: Bays) -> Crane {
+  proved require every piece in pieces {
+    if piece.place is some(place) { place.layer >= 1 }
+  }
+
+  Crane { pieces, bay_count, stacks: stacks_of(pieces), is_off: List.filled(pieces.size, false) }
 }
 
 // Does all that it takes to erect the piece that's due.
-fn Crane.take_turn(edit self, due: Size, bay_count: Int) {
+fn Crane.take_turn(edit self, due: Size) {
   require due < @pieces.size
+  proved require not @steps.has(:erect_from_trailer(due))
+    and not @steps.has(:erect_from_ground(due))
+  claim @bay_count == old @bay_count
   spec is_loaded = (old @pieces)[due].place is not none
   claim @pieces == old @pieces and @is_off[due] == is_loaded
   claim every index in 0..@pieces.size {
@@ -37,11 +63,11 @@ fn Crane.take_turn(edit self, due: Size, bay_count: Int) {
   claim erected(@steps)
     == if is_loaded { erected(old @steps) + [Int(due)] } else { erected(old @steps) }
 
-  place = @pieces[due].place else return @steps.push(:skip(due))
-  if @is_off[due] { return @steps.push(:erect_from_ground(due)) }
-  if not @bays.has(place.trailer) { @call_in(place.trailer, due, bay_count) }
+  place = @pieces[due].place else return @note(:skip(due))
+  if @is_off[due] { return @note(:erect_from_ground(due)) }
+  if not @bays.has(place.trailer) { @call_in(place.trailer, due) }
   if @count_above(place.trailer, place.layer) > 0 {
-    @steps.push(:find_buried(due))
+    @note(:find_buried(due))
     @clear_above(place.trailer, place.layer)
   }
 
@@ -51,10 +77,21 @@ fn Crane.take_turn(edit self, due: Size, bay_count: Int) {
   if @count_above(place.trailer, 0) == 0 { @send_away(place.trailer) }
 }
 
+// Records a step that changes nothing on the trailers or in the bays.
+fn Crane.note(edit self, step: Step) {
+  proved require step is :skip(_) | :find_buried(_) | :need_bay(_, _) | :erect_from_ground(_)
+  proved require can_follow(step, @steps, @pieces, @bay_count)
+
+  @steps.push(step)
+  prove taken_off(@steps) == taken_off(old @steps)
+}
+
 // Every lift off a trailer is made here, and each caller has to prove that the way is clear.
 fn Crane.take_off(edit self, index: Size, step: Step) {
   proved require step.takes_off() == index and index < @pieces.size
-  proved require @pieces[index].place is not none and not @is_off[index]
+  proved require @pieces[index].place is some(place)
+    and @bays.has(place.trailer)
+    and not @is_off[index]
   proved require every other, piece in @pieces {
     if piece.is_above(@pieces[index]) { @is_off[other] }
   }
@@ -70,6 +107,8 @@ fn Crane.count_above(self, trailer: Int, layer: Int) -> Size {
 
 // Sets down all that's left on a trailer above this layer, from the top down.
 fn Crane.clear_above(edit self, trailer: Int, layer: Int) {
+  proved require @bays.has(trailer)
+  claim @bays == old @bays and @bay_count == old @bay_count
   claim @pieces == old @pieces and erected(@steps) == erected(old @steps)
   claim every index, piece in @pieces {
     @is_off[index] == (old @is_off[index] or piece.is_on(trailer) and piece.layer() > layer)
@@ -77,6 +116,7 @@ fn Crane.clear_above(edit self, trailer: Int, layer: Int) {
 
   stack = copy @stacks[trailer]
   for at, index in stack {
+    invariant @bays == old @bays and @bay_count == old @bay_count
     invariant @pieces == old @pieces and erected(@steps) == erected(old @steps)
     invariant every other, piece in @pieces {
       @is_off[other] == (old @is_off[other] or stack[..at].has(other) and piece.layer() > layer)
@@ -88,27 +128,45 @@ fn Crane.clear_above(edit self, trailer: Int, layer: Int) {
 
 // Brings a trailer under the crane. If the bays are full, the trailer with the fewest pieces left
 // is emptied first, or the earliest to have come if they tie.
-fn Crane.call_in(edit self, trailer: Int, due: Size, bay_count: Int) {
+fn Crane.call_in(edit self, trailer: Int, due: Size) {
   require not @bays.has(trailer)
+  proved require due < @pieces.size and @pieces[due].is_on(trailer) and not @is_off[due]
+  claim @bays.has(trailer) and @bay_count == old @bay_count
   claim @pieces == old @pieces and erected(@steps) == erected(old @steps)
   claim every index, piece in @pieces {
     @is_off[index] == old @is_off[index] or @is_off[index] and not piece.is_on(trailer)
   }
 
-  if @bays.size == bay_count {
+  if @bays.size == @bay_count {
     leaving = copy @bays.min_by(number => @count_above(number, 0)) else panic("a site has a bay")
-    @steps.push(:need_bay(due, leaving))
+    @note(:need_bay(due, leaving))
     @clear_above(leaving, 0)
     @send_away(leaving)
   }
 
+  // Had the trailer come and gone, the piece that's due would be off it.
+  prove not @is_off[due] and not @steps.has(:arrive(trailer))
+  @back_in(trailer)
+}
+
+fn Crane.back_in(edit self, trailer: Int) {
+  proved require @bays.size < @bay_count and not @steps.has(:arrive(trailer))
+  claim erected(@steps) == erected(old @steps) and @bays.has(trailer)
+
   @bays.push(trailer)
   @steps.push(:arrive(trailer))
+  prove taken_off(@steps) == taken_off(old @steps)
 }
 
 fn Crane.send_away(edit self, trailer: Int) {
-  claim erected(@steps) == erected(old @steps)
+  proved require @bays.has(trailer)
+  proved require every index, piece in @pieces {
+    if piece.is_on(trailer) { @is_off[index] }
+  }
+
+  claim erected(@steps) == erected(old @steps) and @bays.size == old @bays.size - 1
 
   @bays.retain(number => number != trailer)
   @steps.push(:leave(trailer))
+  prove taken_off(@steps) == taken_off(old @steps)
 }

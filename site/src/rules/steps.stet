@@ -30,6 +30,16 @@ pub fn Step.erects(self) -> Size? {
   }
 }
 
+// Whether a trailer has come, and hasn't left, after these steps.
+pub spec fn is_on_site(trailer: Int, steps: [Step]) -> Bool {
+  steps.has(:arrive(trailer)) and not steps.has(:leave(trailer))
+}
+
+// Whether a piece has been set down, and hasn't been picked up, after these steps.
+pub spec fn is_on_ground(piece: Size, steps: [Step]) -> Bool {
+  steps.has(:set_down(piece)) and not steps.has(:erect_from_ground(piece))
+}
+
 // The piece that's on the hook during this step, if any.
 pub fn Step.lifts(self) -> Size? {
   if self is :set_down(piece) { piece } else { @erects() }

@@ -4,8 +4,8 @@
 // due, and leaves as soon as it's empty. Whatever is in the way goes on the ground until its turn.
 import ./job { Job }
 import ./stacks { is_stack, stacks_of }
-import ./steel { Piece }
-import ./steps { Step }
+import ./steel { Bays, Piece }
+import ./steps { Step, is_on_ground, is_on_site }
 
 part crane
 
@@ -28,6 +28,50 @@ spec fn clears_from_the_top(order: [Size], pieces: [Piece]) -> Bool {
   }
 }
 
+spec fn bays_taken(steps: [Step]) -> Int {
+  steps.count(step => step is :arrive(_)) - steps.count(step => step is :leave(_))
+}
+
+// Whether a step can be taken on site, after those that went before it.
+spec fn can_follow(step: Step, earlier: [Step], pieces: [Piece], bays: Int) -> Bool {
+  match step {
+    :arrive(trailer) => bays_taken(earlier) < bays and not earlier.has(:arrive(trailer))
+    :leave(trailer) => is_on_site(trailer, earlier) and every index, piece in pieces {
+      if piece.is_on(trailer) { taken_off(earlier).has(index) }
+    }
+    :need_bay(_, trailer) => bays_taken(earlier) == bays and is_on_site(trailer, earlier)
+    :set_down(index) | :erect_from_trailer(index) => not earlier.has(:set_down(index))
+      and not earlier.has(:erect_from_ground(index))
+      and pieces.get(index)?.place is some(place)
+      and is_on_site(place.trailer, earlier)
+    :erect_from_ground(index) => is_on_ground(index, earlier)
+    :find_buried(index) => index < pieces.size and any other, piece in pieces {
+      piece.is_above(pieces[index]) and not taken_off(earlier).has(other)
+    }
+    :skip(index) => pieces.get(index) is some(piece) and piece.place is none
+  }
+}
+
+// Whether each of these steps can follow the ones before it.
+pub spec fn is_possible(steps: [Step], pieces: [Piece], bays: Int) -> Bool {
+  if steps.last() is some(step) {
+    is_possible(steps[..steps.size - 1], pieces, bays)
+      and can_follow(step, steps[..steps.size - 1], pieces, bays)
+  }
+}
+
+// What `is_possible` means for the bays and the ground, at any point in an unloading.
+pub proof fn holds_throughout(steps: [Step], pieces: [Piece], bays: Bays, done: Size) {
+  require is_possible(steps, pieces, bays) and done <= steps.size
+  claim is_possible(steps[..done], pieces, bays)
+  claim bays_taken(steps[..done]) <= bays
+  claim if steps.get(done) is some(:erect_from_ground(index)) { is_on_ground(index, steps[..done]) }
+
+  if steps.size > 0 {
+    holds_throughout(steps[..steps.size - 1], pieces, bays, min(done, steps.size - 1))
+  }
+}
+
 pub fn play(job: Job) -> List<Step> {
   // A piece is lifted off its trailer only once the layers above it are cleared.
   claim clears_from_the_top(taken_off(result), job.pieces)
@@ -38,15 +82,19 @@ pub fn play(job: Job) -> List<Step> {
     taken_off(result).has(index) == (piece.place is not none)
   }
 
-  var crane = Crane(job.pieces)
+  // Every step can really be taken. So the bays never overflow, and a piece is only picked up from
+  // the ground after it was set down.
+  claim is_possible(result, job.pieces, job.site.bays)
+
+  var crane = Crane(job.pieces, job.site.bays)
   for index in 0..job.pieces.size {
-    invariant crane.pieces == job.pieces
+    invariant crane.pieces == job.pieces and crane.bay_count == job.site.bays
     invariant erected(crane.steps) == loaded_before(job.pieces, index)
     invariant every i in 0..index {
       if job.pieces[i].place is not none { crane.is_off[i] }
     }
 
-    crane.take_turn(index, job.site.bays)
+    crane.take_turn(index)
   }
 
   crane.steps
