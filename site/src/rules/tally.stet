@@ -1,6 +1,10 @@
 // Counts what an unloading costs.
-import ./steel { Meters, Piece }
-import ./steps { Step }
+import ./job { Job }
+import ./steel { Bays, Meters, Piece }
+import ./steps { Step, is_on_ground }
+import ./unloading { is_possible }
+
+part tally_lemmas
 
 pub data Tally {
   // The pieces that had others over them when their turn came.
@@ -13,20 +17,59 @@ pub data Tally {
   peak_ground: Meters = 0,
 }
 
+// The length of all that these steps set down, less all that they pick up again.
+spec fn ground_after(steps: [Step], pieces: [Piece]) -> Int {
+  steps.sum(step => match step {
+    :set_down(index) => pieces[index].length.units
+    :erect_from_ground(index) => -pieces[index].length.units
+    else => 0
+  })
+}
+
+// Whether this is the most steel that's on the ground at any point in these steps.
+spec fn is_peak(peak: Meters, steps: [Step], pieces: [Piece]) -> Bool {
+  (every done in 0..=steps.size { ground_after(steps[..done], pieces) <= peak.units })
+    and any done in 0..=steps.size { ground_after(steps[..done], pieces) == peak.units }
+}
+
 // Returns the counts after these steps, which are an unloading or the start of one.
 pub fn count(steps: [Step], pieces: [Piece]) -> Tally {
   claim result.buried == steps.count(step => step is :find_buried(_))
   claim result.extra_lifts == steps.count(step => step is :set_down(_))
+  claim result.erected == steps.count(step => step.erects() is not none)
+  claim result.ground.units == ground_after(steps, pieces)
+  claim is_peak(result.peak_ground, steps, pieces)
 
   var tally = Tally {}
-  for step in steps { tally.add(step, pieces) }
+  for at, step in steps {
+    invariant tally.ground.units == ground_after(steps[..at], pieces)
+    invariant tally.ground <= tally.peak_ground
+    invariant every done in 0..=at {
+      ground_after(steps[..done], pieces) <= tally.peak_ground.units
+    }
+
+    invariant any done in 0..=at {
+      ground_after(steps[..done], pieces) == tally.peak_ground.units
+    }
+
+    tally.add(step, pieces)
+  }
+
   tally
 }
 
 // Returns the length of the steel that's on the ground after each step.
 pub fn ground_by_step(steps: [Step], pieces: [Piece]) -> List<Meters> {
+  claim result.size == steps.size
+  claim every at, length in result { length.units == ground_after(steps[..at + 1], pieces) }
+
   var tally = Tally {}, lengths = List<Meters>()
-  for step in steps {
+  for at, step in steps {
+    invariant tally.ground.units == ground_after(steps[..at], pieces) and lengths.size == at
+    invariant every done, length in lengths {
+      length.units == ground_after(steps[..done + 1], pieces)
+    }
+
     tally.add(step, pieces)
     lengths.push(tally.ground)
   }
