@@ -4,6 +4,7 @@ import ./job { Refusal, max_pieces }
 import ./steel { Kg, Length, Meters, Piece, Room, Weight }
 
 const longest_mark = 20
+pub const longest_name = 80
 
 // `message` is a sentence to show beside the form.
 pub data Mistake { message: Text }
@@ -16,8 +17,13 @@ pub fn piece(mark_text: Str, weight_text: Str, length_text: Str) -> Piece {
   }
 }
 
+pub spec fn is_mark(text: Str) -> Bool { not text.is_empty() and text.char_count() <= 20 }
+
 // Marks are painted in capitals, so "b1" and "B1" are the same piece.
-fn mark(text: Str) -> Text {
+pub fn mark(text: Str) -> Text {
+  claim succeeds == is_mark(unicode.upper(unicode.trim(text)))
+  claim if succeeds { result == unicode.upper(unicode.trim(text)) }
+
   painted = unicode.upper(unicode.trim(text))
   if painted.is_empty() {
     fail Mistake { message: "Give the piece a mark, such as B-12." }
@@ -28,6 +34,15 @@ fn mark(text: Str) -> Text {
   }
 
   painted
+}
+
+pub fn job_name(text: Str) -> Text {
+  name = unicode.trim(text)
+  if name.char_count() > longest_name {
+    fail Mistake { message: "A job's name can have at most {longest_name} characters." }
+  }
+
+  if name.is_empty() { "Untitled job" } else { name }
 }
 
 pub fn weight(text: Str, subject: Str) -> Weight {

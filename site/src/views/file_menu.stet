@@ -7,6 +7,7 @@ import widgets/dialog
 import widgets/menus
 import ../rules/example
 import ../rules/job { Job }
+import ../rules/job_file
 import ../rules/steel { Trailer }
 import ../state/desk
 import ../state/screen { Stage }
@@ -56,14 +57,14 @@ action switch_to(next: Job, stage: Stage) {
 }
 
 pub view OpenFile() {
-  var is_refused = false
+  var problem: Text? = none
 
   action read_file(file: File) {
     skip if running
 
     text = await Files.read_text(file)
-    job = json.try_decode<Job>(text else "") else {
-      @is_refused = true
+    job = job_file.read(text else "") catch mistake {
+      @problem = mistake.message
       return
     }
 
@@ -84,8 +85,8 @@ pub view OpenFile() {
           "Choose a file"
         </uploads.FileButton>
       </uploads.DropZone>
-      if @is_refused {
-        <p class="alert danger" role="alert">"That file isn't a job, or it has been damaged."</p>
+      if @problem is some(message) {
+        <p class="alert danger" role="alert">{message}</p>
       }
       <button on.click={screen.close_form()}>"Cancel"</button>
     </div>

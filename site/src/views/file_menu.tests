@@ -49,3 +49,34 @@ test "a file that isn't a job changes nothing" {
   tab.click("Cancel")
   expect layers(tab, 1) == "B1"
 }
+
+test "a file that breaks a rule for what's typed is refused, with the reason" {
+  saved = json.encode(stacked(2, ["1", ""]))
+  for (good, bad, reason) in [
+    (`"B2"`, `""`, "Lift 2 in that file: Give the piece a mark, such as B-12."),
+    (`"B2"`, `"b1"`, "Lift 2 in that file: There's already a piece marked B1."),
+    ("[2,", "[-3,", "Trailers are numbered from 1, and that file has a trailer -3."),
+  ] {
+    tab = open_job(stacked(1, ["1"]))
+    open_file(tab, saved.replace(good, bad))
+    expect tab.texts(css(".alert")) == [reason]
+    tab.click("Cancel")
+    expect tab.is_disabled("Undo") and tab.count(css(".trailer")) == 1
+    tab.close()
+  }
+}
+
+test "a file may have a trailer with the largest number there is" {
+  number = Int.max_value()
+  tab = open_tab("/")
+  open_file(
+    tab,
+    json.encode(stacked(1, ["1"]))
+      .replace("[1,", "[{number},")
+      .replace(`"trailer":1`, "\"trailer\":{number}"),
+  )
+  tab.click("Add a trailer")
+  expect layers(tab, number) == "B1" and tab.count(css(".trailer")) == 2
+  tab.click("Print sheets")
+  expect tab.texts(css(".sheet h2")) == ["Trailer {number}"]
+}

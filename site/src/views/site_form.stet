@@ -1,5 +1,4 @@
 // Sets the job's name, and how much room its site has.
-import unicode
 import ../rules/entry
 import ../rules/figures
 import ../rules/steel { Bays, Site }
@@ -21,7 +20,7 @@ pub view SiteForm() {
       overhang: entry.room(@overhang, "The overhang"),
     }
 
-    title = Text(if @name.is_blank() { "Untitled job" } else { unicode.trim(@name) })
+    title = entry.job_name(@name)
     desk.change(job => (job.name, job.site) = (title, site))
     screen.close_form()
   }
@@ -31,7 +30,7 @@ pub view SiteForm() {
     problem={@problem}
     on.save={@problem = entry.problem_in(() => save())}
   >
-    <label>"Job name" <input maxlength="80" value={edit @name}/></label>
+    <label>"Job name" <input maxlength={entry.longest_name} value={edit @name}/></label>
     <label>
       "Trailers that fit under the crane"
       <select id="bays" value={edit @bays}>

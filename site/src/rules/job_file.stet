@@ -1,0 +1,56 @@
+// Reads a job from a file, which someone may have edited, by the same rules as what's typed.
+import json
+import ./entry { Mistake }
+import ./job { Job }
+import ./steel { Piece }
+
+// Whether this is the file's piece, with its mark as it would be had someone typed it.
+spec fn is_as_typed(piece: Piece, written: Piece) -> Bool {
+  entry.mark(written.mark) returns mark and piece == Piece { ..written, mark }
+}
+
+pub fn read(text: Str) -> Job {
+  claim if succeeds {
+    every number, _ in result.trailers { number >= 1 }
+  }
+
+  claim if succeeds {
+    every piece in result.pieces { entry.is_mark(piece.mark) }
+  }
+
+  // Only the spelling of its marks and its name can differ from the file's.
+  claim if succeeds {
+    json.try_decode<Job>(text) is some(written)
+      and result.site == written.site
+      and result.trailers == written.trailers
+      and result.pieces.size == written.pieces.size
+      and every index, piece in result.pieces { is_as_typed(piece, written.pieces[index]) }
+  }
+
+  written = json.try_decode<Job>(text)
+    else fail Mistake { message: "That file isn't a job, or it has been damaged." }
+  if written.trailers.keys().first_where(number => number < 1) is some(number) {
+    fail Mistake { message: "Trailers are numbered from 1, and that file has a trailer {number}." }
+  }
+
+  var job = copy written
+  job.name = entry.job_name(written.name)
+  for index, piece in written.pieces {
+    invariant job.site == written.site
+      and job.trailers == written.trailers
+      and job.pieces.size == written.pieces.size
+    invariant every done in 0..index {
+      is_as_typed(job.pieces[done], written.pieces[done]) and entry.is_mark(job.pieces[done].mark)
+    }
+
+    invariant every later in index..job.pieces.size { job.pieces[later] == written.pieces[later] }
+
+    if entry.problem_in(
+      () => job.change_piece(index, entry.mark(piece.mark), piece.weight, piece.length)
+    ) is some(problem) {
+      fail Mistake { message: "Lift {index + 1} in that file: {problem}" }
+    }
+  }
+
+  job
+}

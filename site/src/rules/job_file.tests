@@ -1,0 +1,70 @@
+import ./example
+import ./helpers { scattered, stacked }
+import ./steel { Bays }
+
+// A file with a piece for each mark, and these trailers.
+fn file_of(marks: [Str], trailers: [Int] = [1], name: Str = "Test") -> Text {
+  pieces = marks.map(mark => `{"mark":` + json.encode(Text(mark)) + `,"weight":1,"length":1}`)
+  numbers = trailers.map(number => "[{number},\{}]")
+  `{"name":"`
+    + name
+    + `","site":{},"pieces":[`
+    + pieces.join(",")
+    + `],"trailers":[`
+    + numbers.join(",")
+    + "]}"
+}
+
+fn problem_with(text: Str) -> Text? { entry.problem_in(() => _ = read(text)) }
+
+test "a mark that couldn't be typed is refused, and its piece is named" {
+  for blank in ["", " \u{a0}"] {
+    expect problem_with(file_of(["B1", blank]))
+      == "Lift 2 in that file: Give the piece a mark, such as B-12."
+  }
+
+  expect problem_with(file_of(["B".repeat(20)])) is none
+  expect problem_with(file_of(["B".repeat(21)]))
+    == "Lift 1 in that file: A mark can have at most 20 characters."
+}
+
+test "marks that would be painted alike are refused" {
+  expect problem_with(file_of(["a", "A"]))
+    == "Lift 1 in that file: There's already a piece marked A."
+  for marks in [["A", "a"], ["A", "A "], ["a", " a"], ["é", "É"]] {
+    expect problem_with(file_of(marks)) is not none
+  }
+}
+
+test "a mark is put in capitals, as it is when it's typed" {
+  expect read(file_of([" b-1 ", "B-2"])).pieces.map(piece => piece.mark) == ["B-1", "B-2"]
+}
+
+test "trailers are numbered from 1, and may skip numbers" {
+  expect problem_with(file_of([], trailers: [1, -3]))
+    == "Trailers are numbered from 1, and that file has a trailer -3."
+  expect problem_with(file_of([], trailers: [0])) is not none
+  expect problem_with(file_of([], trailers: [1, 1])) is not none
+  expect read(file_of([], trailers: [7, 1])).trailer_numbers() == [1, 7]
+}
+
+test "a job's name is read as it is when it's typed" {
+  expect read(file_of([], name: " ")).name == "Untitled job"
+  expect read(file_of([], name: " {"é".repeat(80)} ")).name == "é".repeat(80)
+  expect problem_with(file_of([], name: "N".repeat(81)))
+    == "A job's name can have at most 80 characters."
+}
+
+test "a saved job opens as it was" (seed: u32, bays: Bays) {
+  for job in [scattered(seed, bays), example.north_stand] { expect read(json.encode(job)) == job }
+}
+
+test "whatever mark and name can be typed, their job's file opens as it was" (
+  mark: Text,
+  name: Text,
+) {
+  var job = stacked(0, [""])
+  _ = entry.problem_in(() => job.add_piece(entry.mark(mark), 1, 1))
+  _ = entry.problem_in(() => job.name = entry.job_name(name))
+  expect read(json.encode(job)) == job
+}
