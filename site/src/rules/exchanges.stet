@@ -1,8 +1,9 @@
 // Finds pairs of loaded pieces that would be better off in each other's places.
-import ./faults
+import ./faults { Fault }
 import ./job { Job, is_same_setup }
 import ./score { Score }
 import ./steel { Piece }
+import ./steps { Step }
 import ./unloading
 
 // A piece is tried against all those on its own trailer, and against those on other trailers that
@@ -130,11 +131,30 @@ pub fn best_for(job: Job, first: Size) -> Exchange? {
   best
 }
 
+spec fn is_troubled(trailer: Int, job: Job, found: [Fault], steps: [Step]) -> Bool {
+  found.any(fault => fault.trailer(job) == trailer)
+    or steps.any(
+      step => step is :need_bay(_, _)
+        or step is :set_down(index) and job.pieces[index].is_on(trailer)
+    )
+}
+
 // Returns the pieces worth trying, which are those on a trailer where something is wrong.
 pub fn suspects(job: Job) -> List<Size> {
+  claim every index, piece in job.pieces {
+    result.has(index)
+      == (piece.place is some(place)
+        and is_troubled(place.trailer, job, faults.find_all(job), unloading.play(job)))
+  }
+
   found = faults.find_all(job)
   var troubled = Set.of(found.map(fault => fault.trailer(job)))
-  for step in unloading.play(job) {
+  steps = unloading.play(job)
+  for at, step in steps {
+    invariant every number, _ in job.trailers {
+      troubled.has(number) == is_troubled(number, job, found, steps[..at])
+    }
+
     // Any trailer may be to blame for a shortage of bays.
     if step is :need_bay(_, _) { troubled = Set.of(job.trailers.keys()) }
     if step is :set_down(index) and job.pieces[index].place is some(place) {
@@ -142,8 +162,20 @@ pub fn suspects(job: Job) -> List<Size> {
     }
   }
 
+  prove steps[..steps.size] == steps
+  prove every number, _ in job.trailers {
+    troubled.has(number) == is_troubled(number, job, found, steps)
+  }
+
   var indexes = List<Size>()
   for index, piece in job.pieces {
+    invariant every other: Size {
+      indexes.has(other)
+        == (other < index
+          and job.pieces[other].place is some(place)
+          and troubled.has(place.trailer))
+    }
+
     if piece.place is some(place) and troubled.has(place.trailer) { indexes.push(index) }
   }
 
@@ -153,9 +185,13 @@ pub fn suspects(job: Job) -> List<Size> {
 // Returns the best few of these, with no piece named twice.
 pub fn shortlist(found: [Exchange], count: Size) -> List<Exchange> {
   claim every exchange in result { found.has(exchange) }
+  claim result.size <= count and result.is_empty() == (found.is_empty() or count == 0)
 
   var chosen = List<Exchange>(), named = List<Size>()
-  for exchange in found.sorted_by(exchange => exchange.after) {
+  for at, exchange in found.sorted_by(exchange => exchange.after) {
+    invariant chosen.size <= count and chosen.is_empty() == (at == 0 or count == 0)
+    invariant if chosen.is_empty() { named.is_empty() }
+
     if chosen.size == count or named.has(exchange.first) or named.has(exchange.second) { continue }
     chosen.push(exchange)
     named.extend([exchange.first, exchange.second])

@@ -34,6 +34,11 @@ pub fn Job.add_trailer(edit self, trailer: Trailer) -> ignorable Int {
 
 // The limits that a new trailer starts with, which are those of the one with the highest number.
 pub fn Job.usual_trailer(self) -> Trailer {
+  claim if @trailers.is_empty() { result == Trailer {} }
+  claim every number, trailer in @trailers {
+    if @trailers.keys().all(other => other <= number) { result == trailer }
+  }
+
   last = @trailers.keys().max() else return Trailer {}
   @trailers[last]
 }

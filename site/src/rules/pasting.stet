@@ -1,13 +1,18 @@
 // Reads a list of pieces that was copied from a spreadsheet or a CSV file.
 import csv
 import ./entry { Mistake }
-import ./job { Job }
+import ./job { Job, is_same_setup }
 
 // Adds each line's piece to the end of the lifting order. If any line is wrong, none is added.
 pub fn add_pieces(edit job: Job, text: Str) {
+  claim if fails { identical(job, old job) } else { job.pieces.size > old job.pieces.size }
+  claim job.pieces.starts_with(old job.pieces) and is_same_setup(job, old job)
+
   var longer = copy job
   separator = separator_of(text)
   for index, line in text.lines() {
+    invariant longer.pieces.starts_with(job.pieces) and is_same_setup(longer, job)
+
     if line.is_blank() { continue }
     if entry.problem_in(() => add_line(edit longer, line, separator)) is some(problem) {
       fail Mistake { message: "Line {index + 1}: {problem}" }

@@ -26,6 +26,17 @@ pub fn Piece.is_above(self, other: Piece) -> Bool {
   other.place is some(below) and @is_on(below.trailer) and @layer() > below.layer
 }
 
+// The code and its claims share these three, so here is what they mean in terms of places alone.
+pub proof fn places_are_read_rightly(piece: Piece, other: Piece, place: Place) {
+  claim (piece.is_on(place.trailer) and piece.layer() == place.layer) == (piece.place == place)
+  claim piece.is_on(place.trailer) == (piece.place?.trailer == place.trailer)
+  claim piece.is_above(other)
+    == (piece.place is some(upper)
+      and other.place is some(lower)
+      and upper.trailer == lower.trailer
+      and upper.layer > lower.layer)
+}
+
 pub type Across = Int where 1 <= it <= 8, "must be from 1 to 8"
 
 // `across` is how many pieces fit side by side in one layer.
