@@ -188,10 +188,7 @@ pub fn shortlist(found: [Exchange], count: Size) -> List<Exchange> {
   claim result.size <= count and result.is_empty() == (found.is_empty() or count == 0)
 
   var chosen = List<Exchange>(), named = List<Size>()
-  for at, exchange in found.sorted_by(exchange => exchange.after) {
-    invariant chosen.size <= count and chosen.is_empty() == (at == 0 or count == 0)
-    invariant if chosen.is_empty() { named.is_empty() }
-
+  for exchange in found.sorted_by(exchange => exchange.after) {
     if chosen.size == count or named.has(exchange.first) or named.has(exchange.second) { continue }
     chosen.push(exchange)
     named.extend([exchange.first, exchange.second])

@@ -97,7 +97,6 @@ fn too_long_pieces(job: Job) -> List<Fault> {
 
   var found = List<Fault>()
   for index, piece in job.pieces {
-    invariant has_no_repeats(found)
     invariant every fault: Fault {
       found.has(fault) == (fault is :too_long(done) and done < index and is_fault(fault, job))
     }
@@ -119,7 +118,6 @@ fn crowded_layers(job: Job) -> List<Fault> {
   counts = count_by_layer(job.pieces)
   var found = List<Fault>()
   for place, count in counts {
-    invariant has_no_repeats(found)
     invariant every fault: Fault {
       found.has(fault) == (fault is :crowded(done) and not _rest.has(done) and is_fault(fault, job))
     }
@@ -157,7 +155,6 @@ fn long_on_short(job: Job) -> List<Fault> {
   longest = longest_by_layer(job.pieces)
   var found = List<Fault>()
   for index, piece in job.pieces {
-    invariant has_no_repeats(found)
     invariant every fault: Fault {
       found.has(fault)
         == (fault is :long_on_short(done, _) and done < index and is_fault(fault, job))

@@ -36,13 +36,6 @@ pub fn read(text: Str) -> Job {
   var job = copy written
   job.name = entry.job_name(written.name)
   for index, piece in written.pieces {
-    invariant job.site == written.site
-      and job.trailers == written.trailers
-      and job.pieces.size == written.pieces.size
-    invariant every done in 0..index {
-      is_as_typed(job.pieces[done], written.pieces[done]) and entry.is_mark(job.pieces[done].mark)
-    }
-
     invariant every later in index..job.pieces.size { job.pieces[later] == written.pieces[later] }
 
     if entry.problem_in(

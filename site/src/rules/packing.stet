@@ -57,19 +57,16 @@ pub fn load_in_order(edit job: Job) {
   spec empty = job
   for at, batch in planned {
     invariant is_same_steel(job.pieces, empty.pieces) and is_same_setup(job, empty)
-    invariant every number, _ in job.trailers { is_legal(job, number) }
+
+    // The plan is sound after each batch, since the next has an empty trailer to itself.
     invariant has_nothing_buried(job.pieces)
+      and every number, _ in job.trailers { is_legal(job, number) }
     invariant every done in 0..at {
       every index in planned[done].pieces { job.pieces[index].place is not none }
     }
 
     invariant every later in at..planned.size { is_waiting(planned[later], job.pieces) }
 
-    proof sum_same(
-      batch.pieces,
-      index => job.pieces[index].weight.units,
-      index => empty.pieces[index].weight.units,
-    )
     spec before = job
     load_batch(edit job, batch)
     prove every number, _ in job.trailers {
@@ -84,12 +81,7 @@ fn unload_all(edit job: Job) {
   claim succeeds and job.pieces.all(piece => piece.place is none)
   claim is_same_steel(job.pieces, old job.pieces) and is_same_setup(job, old job)
 
-  for index in 0..job.pieces.size {
-    invariant is_same_steel(job.pieces, old job.pieces) and is_same_setup(job, old job)
-    invariant every done in 0..index { job.pieces[done].place is none }
-
-    job.move(index, none)
-  }
+  for index in 0..job.pieces.size { job.move(index, none) }
 }
 
 // The last piece to be lifted goes on the deck.

@@ -11,8 +11,6 @@ pub fn add_pieces(edit job: Job, text: Str) {
   var longer = copy job
   separator = separator_of(text)
   for index, line in text.lines() {
-    invariant longer.pieces.starts_with(job.pieces) and is_same_setup(longer, job)
-
     if line.is_blank() { continue }
     if entry.problem_in(() => add_line(edit longer, line, separator)) is some(problem) {
       fail Mistake { message: "Line {index + 1}: {problem}" }

@@ -43,7 +43,6 @@ pub fn count(steps: [Step], pieces: [Piece]) -> Tally {
   var tally = Tally {}
   for at, step in steps {
     invariant tally.ground.units == ground_after(steps[..at], pieces)
-    invariant tally.ground <= tally.peak_ground
     invariant every done in 0..=at {
       ground_after(steps[..done], pieces) <= tally.peak_ground.units
     }
@@ -66,9 +65,6 @@ pub fn ground_by_step(steps: [Step], pieces: [Piece]) -> List<Meters> {
   var tally = Tally {}, lengths = List<Meters>()
   for at, step in steps {
     invariant tally.ground.units == ground_after(steps[..at], pieces) and lengths.size == at
-    invariant every done, length in lengths {
-      length.units == ground_after(steps[..done + 1], pieces)
-    }
 
     tally.add(step, pieces)
     lengths.push(tally.ground)

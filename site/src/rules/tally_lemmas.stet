@@ -30,7 +30,6 @@ proof fn total_is_kept(steps: [Step], pieces: [Piece], bays: Bays) {
   if steps.last() is some(step) {
     earlier = steps[..steps.size - 1]
     total_is_kept(earlier, pieces, bays)
-    prove steps == earlier + [step]
     if step is :set_down(moved) | :erect_from_ground(moved) {
       sum_differs_at(
         range_list(0, pieces.size),
