@@ -4,7 +4,7 @@
 // due, and leaves as soon as it's empty. Whatever is in the way goes on the ground until its turn.
 import ./job { Job }
 import ./stacks { is_stack, stacks_of }
-import ./steel { Bays, Piece }
+import ./steel { Bays, Piece, Place }
 import ./steps { Step, is_on_ground, is_on_site }
 
 part crane
@@ -54,10 +54,17 @@ spec fn can_follow(step: Step, earlier: [Step], pieces: [Piece], bays: Int) -> B
 
 // Whether each of these steps can follow the ones before it.
 pub spec fn is_possible(steps: [Step], pieces: [Piece], bays: Int) -> Bool {
+  opaque
+
   if steps.last() is some(step) {
     is_possible(steps[..steps.size - 1], pieces, bays)
       and can_follow(step, steps[..steps.size - 1], pieces, bays)
   }
+}
+
+proof fn stays_possible(earlier: [Step], step: Step, pieces: [Piece], bays: Int) {
+  require is_possible(earlier, pieces, bays) and can_follow(step, earlier, pieces, bays)
+  claim is_possible(earlier + [step], pieces, bays)
 }
 
 // What `is_possible` means for the bays and the ground, at any point in an unloading.
