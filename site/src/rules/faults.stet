@@ -11,6 +11,12 @@ pub type Fault =
   | long_on_short(piece: Size, support: Meters)
 
 pub fn Fault.trailer(self, job: Job) -> Int {
+  claim match self {
+    :overweight(number) => result == number
+    :crowded(place) => result == place.trailer
+    :too_long(index) | :long_on_short(index, _) => job.pieces[index].is_on(result)
+  }
+
   match self {
     :overweight(trailer) | :crowded(Place { trailer, .. }) => trailer
     :too_long(index) | :long_on_short(index, _) =>

@@ -48,12 +48,32 @@ fn is_supported(pieces: [Piece], place: Place) -> Bool {
   place.layer == 1 or (place.layer > 1 and is_occupied(pieces, place.trailer, place.layer - 1))
 }
 
+// The code shares the helpers in Job's claims, so here is what those claims come to without them.
+pub proof fn is_well_formed(job: Job) {
+  claim every later, piece in job.pieces {
+    job.pieces[..later].all(other => other.mark != piece.mark)
+  }
+
+  claim every piece in job.pieces {
+    if piece.place is some(place) {
+      place.layer >= 1
+        and (place.layer == 1
+          or any other in job.pieces { other.place == Place { ..place, layer: place.layer - 1 } })
+    }
+  }
+}
+
 pub type Refusal = mark_taken(Text) | too_many_pieces | no_such_piece | no_such_place
 
 pub fn Job.new(name: Str) -> Job { Job { name, site: Site {}, pieces: [], trailers: Map() } }
 
 // Returns where the piece with this mark comes in the lifting order, counting from 0.
-pub fn Job.find(self, mark: Str) -> Size? { @pieces.find_where(piece => piece.mark == mark) }
+pub fn Job.find(self, mark: Str) -> Size? {
+  claim (result is none) == @pieces.all(piece => piece.mark != mark)
+  claim if result is some(index) { @pieces[index].mark == mark }
+
+  @pieces.find_where(piece => piece.mark == mark)
+}
 
 pub fn Job.index_of(self, mark: Str) -> Size { @find(mark) else fail Refusal.no_such_piece }
 

@@ -53,6 +53,11 @@ pub fn Job.move(edit self, index: Size, to: Place?) {
 }
 
 fn Job.can_take(self, place: Place) -> Bool {
+  claim result
+    == (@trailers.has(place.trailer)
+      and (place.layer == 1
+        or @pieces.any(piece => piece.is_on(place.trailer) and piece.layer() + 1 == place.layer)))
+
   @trailers.has(place.trailer) and is_supported(@pieces, place)
 }
 
