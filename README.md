@@ -27,6 +27,11 @@ The brief leaves these open, so they're this page's own choices.
 
 - **Units** are kilograms, to two decimals, and meters, to three. A job has up to 600 pieces, and no
   two share a mark.
+- **A mark** has 1 to 20 characters, and is put in capitals, so "b1" and "B1" are the same piece. A
+  job's name has up to 80.
+- **A job file** is read by the same rules as what's typed, and its trailers are numbered from 1. One
+  that breaks a rule is refused, with the reason. The job that the browser keeps isn't checked again
+  for these, so that one which an older version let in isn't lost.
 - **A layer's** pieces lie side by side, and layer 1 is on the deck. To lift a piece, every piece in
   the layers above has to come off first.
 - **A trailer** is called in when one of its pieces is due, whatever its number, and leaves when it's
@@ -50,26 +55,40 @@ picture isn't drawn from the pieces' real sizes.
 
 ## The rules that it keeps
 
-These are proved for every job, in site/src/rules.
+These are proved for every job, in site/src/rules. The proofs are about calls that return, so they
+don't rule out a panic or say how long anything takes.
 
 | Rule | Where |
 |-|-|
 | Every piece is on exactly one of the job's trailers, or is unloaded, and is listed once, in that place. None is over an empty layer. | job.stet, loads.stet |
-| Moving or exchanging pieces never changes their marks, weights, lengths or lifting order. | loading.stet |
+| Moving or exchanging pieces never changes their marks, weights, lengths or lifting order, or a trailer's limits. | loading.stet |
+| Removing a piece leaves the others in their order, on their trailers and over the same pieces. Editing a piece or a trailer's limits changes no other. | listing.stet |
 | A trailer's weight is the exact sum of its pieces. The trailers and the unloaded pieces add up to the whole list. | loads.stet |
+| The list of faults has every overweight trailer, piece that's too long, crowded layer and long on short, once each, and nothing else. Each piece's flags match that list and the unloading. | faults.stet, flags.stet |
 | A piece comes off its trailer once, and only after every piece in the layers above it. Every loaded piece is erected once, in lifting order. | unloading.stet |
-| After a suggested exchange, both trailers are within their weight and length limits, and no other trailer has been put over one. | exchanges.stet |
-| The checks for an overweight trailer, a piece that's too long, and long on short find every such case, and no others. | faults.stet |
+| A trailer comes once, to a free bay, and is only unloaded while it's there. It only leaves when it's empty, and is only emptied to make room when every bay is taken. | unloading.stet |
+| A piece is picked up from the ground only after it was set down. Ground space is the most that lies there at any step, and extra lifts are the pieces set down. | unloading.stet, tally.stet |
+| An exchange trades the two pieces' places, and changes nothing else. It's accepted just when both trailers end within their weight and length limits, which is checked on every call. No other trailer is put over one. | exchanges.stet |
+| The exchange that's found for a piece helps, and is its best on its own trailer or within 24 lifts. If none is found, none of those helps. | exchanges.stet, score.stet |
+| However many exchanges "Make all that help" makes, no piece is lost or unloaded, each trailer that it changes is within its weight and length limits, and the plan is better. | series.stet |
+| "Load all in lifting order" keeps every piece and trailer, keeps to the weight and length limits, and puts no piece over an earlier one. It loads every piece that a new trailer could take. | packing.stet |
+| A file that opens has the pieces, trailers and site that it lists, with each mark as it would be if typed, and no trailer below 1. That's checked as each file is read. | job_file.stet |
+| A pasted list only adds pieces at the end, and adds none if it's refused. | pasting.stet |
 
 The rest is only tested.
 
-- Which pieces are set down, when trailers come and go, and so the counts of buried pieces, extra
-  lifts and ground space. They're compared with a plain model on generated jobs.
-- That a helpful exchange is found when there is one, which is tried on jobs of up to eight pieces.
-- "Load all in lifting order", crowded layers, and reading what's typed or pasted.
-- All that the page draws and does, including that it shows the proved answers and makes the exchange
-  that it offered. test/largest_job.mjs also takes a job of 600 pieces through the built page, and
-  prints its sheets.
+- That nothing is set down needlessly, which trailer is emptied to free a bay, that an empty one leaves
+  at once, and the count of buried pieces. The extra lifts and ground space follow from these. The counts
+  are compared with a plain model on generated jobs of up to 90 pieces and nine trailers, with one to
+  four bays.
+- That trying only the pieces on troubled trailers misses no helpful exchange, which is tried on jobs of
+  up to eight pieces, and which three suggestions are shown.
+- That "Load all in lifting order" crowds no layer, stacks at most five high and needs no extra lifts.
+- Reading typed or pasted numbers and a job's name, and that a good file opens.
+- All that the page draws and does, which is where the proofs stop. That includes showing the proved
+  answers, making the exchange that it offered, and going on with "Make all that help" until none is
+  found. test/largest_job.mjs also takes a job of 600 pieces through the built page, and prints its
+  sheets.
 
 ## The code
 
