@@ -69,7 +69,7 @@ don't rule out a panic or say how long anything takes.
 | A trailer comes once, to a free bay, and is only unloaded while it's there. It only leaves when it's empty, and is only emptied to make room when every bay is taken. | unloading.stet |
 | A piece is picked up from the ground only after it was set down. Ground space is the most that lies there at any step, and extra lifts are the pieces set down. | unloading.stet, tally.stet |
 | An exchange trades the two pieces' places, and changes nothing else. It's accepted just when both trailers end within their weight and length limits, which is checked on every call. No other trailer is put over one. | exchanges.stet |
-| The exchange that's found for a piece helps, and is its best on its own trailer or within 24 lifts. If none is found, none of those helps. | exchanges.stet, score.stet |
+| The exchange that's found for a piece helps, and is its best legal one, on its own trailer or within 24 lifts. If none is found, none of those helps. | exchanges.stet, score.stet |
 | However many exchanges "Make all that help" makes, no piece is lost or unloaded, each trailer that it changes is within its weight and length limits, and the plan is better. | series.stet |
 | "Load all in lifting order" keeps every piece and trailer, keeps to the weight and length limits, and puts no piece over an earlier one. It loads every piece that a new trailer could take. | packing.stet |
 | A file that opens has the pieces, trailers and site that it lists, with each mark as it would be if typed, and no trailer below 1. That's checked as each file is read. | job_file.stet |
