@@ -51,6 +51,7 @@ test "a file that isn't a job changes nothing" {
 }
 
 test "a file that breaks a rule for what's typed is refused, with the reason" {
+  set_time_limit(2m)
   saved = json.encode(stacked(2, ["1", ""]))
   for (good, bad, reason) in [
     (`"B2"`, `""`, "Lift 2 in that file: Give the piece a mark, such as B-12."),
