@@ -1,4 +1,4 @@
-import test_tabs { css }
+import test_tabs { css, open_tab }
 import ../browsing { figures, layers, open_job }
 import ../rules/helpers { stacked }
 
@@ -29,4 +29,17 @@ test "removing a trailer leaves its pieces unloaded" {
   tab.click("Remove trailer")
   expect tab.texts(css("#unloaded strong")) == ["B1", "B2"] and figures(tab)[4] == "2"
   expect tab.texts(css(".trailer h2")) == ["Trailer 2"] and layers(tab, 2) == "B3"
+}
+
+test "saving a length limit doesn't put back a weight limit that another tab has lowered" {
+  first = open_job(stacked(2, ["1 2"]))
+  second = open_tab("/")
+  first.click("Edit trailer 1")
+  second.click("Edit trailer 1")
+  second.type("Weight limit in kg", "250")
+  second.click("Save")
+  first.type("Length limit in m", "12")
+  first.click("Save")
+  expect second.texts(css(".weight p")) == ["300 kg of 250 kg"]
+  expect second.is_visible("12 m deck")
 }
