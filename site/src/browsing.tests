@@ -10,6 +10,8 @@ pub fn open_job(job: Job) -> BrowserTab {
   tab
 }
 
+pub fn kept_job(tab: BrowserTab) -> Job? { json.try_decode<Job>(try tab.stored(:local, "job")) }
+
 // The buried pieces, extra lifts, ground space, long beams on short ones and unloaded pieces.
 pub fn figures(tab: BrowserTab) -> List<Text> { tab.texts(css(".scoreboard .figure"))[..5] }
 

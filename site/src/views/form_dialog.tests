@@ -1,0 +1,71 @@
+// What every form has to do when another tab changes the job while it's open.
+import test_tabs { BrowserTab, css, open_tab }
+import ../browsing { kept_job, open_job }
+import ../rules/helpers { stacked }
+
+with test_tabs
+
+// The button that opens a form, its stage, and something new to put in each of its fields.
+data Form { stage: Text, button: Text, entries: List<(Text, Text)> }
+
+const forms = [
+  Form {
+    stage: "Load trailers",
+    button: "Edit trailer 1",
+    entries: [
+      ("Weight limit in kg", "250"),
+      ("Length limit in m", "12"),
+      ("Pieces side by side in a layer", "2"),
+    ],
+  },
+  Form {
+    stage: "Load trailers",
+    button: "Job and site",
+    entries: [("Job name", "East"), ("#bays", "1"), ("#ground", "8"), ("#overhang", "0")],
+  },
+  Form {
+    stage: "List pieces",
+    button: "Edit B1",
+    entries: [("#turn", "2"), ("#weight", "950"), ("#length", "4"), ("Place", "Unloaded")],
+  },
+]
+
+fn open_form(tab: BrowserTab, form: Form) {
+  tab.click(form.stage)
+  tab.click(form.button)
+}
+
+fn save(tab: BrowserTab, entries: [(Text, Text)]) {
+  for (field, text) in entries {
+    tab.type(if field.starts_with("#") { css(field) } else { field }, text)
+  }
+
+  tab.click("Save")
+}
+
+test "two tabs that change different fields of a form end up with all of the changes" {
+  set_time_limit(3m)
+  start = stacked(2, ["1 2"])
+  for form in forms {
+    alone = open_job(start)
+    open_form(alone, form)
+
+    // The mark says which piece a form is for, so it's the one field that's left out.
+    expect alone.count(css("dialog :is(input, select):not(#mark)")) == form.entries.size
+    save(alone, form.entries)
+    expected = kept_job(alone)
+    expect expected is some(job) and job != start
+    alone.close()
+
+    for entry in form.entries {
+      (first, second) = (open_job(start), open_tab("/"))
+      open_form(first, form)
+      open_form(second, form)
+      save(second, [entry])
+      save(first, form.entries.filter(other => other != entry))
+      expect kept_job(first) == expected
+      first.close()
+      second.close()
+    }
+  }
+}
