@@ -5,10 +5,13 @@ import ./rules/job { Job }
 
 pub fn open_job(job: Job) -> BrowserTab {
   tab = open_tab("/")
-  tab.store(:local, "job", json.encode(job))
+  keep_job(tab, job)
   tab.reload()
   tab
 }
+
+// Changes the browser's job, as another tab would.
+pub fn keep_job(tab: BrowserTab, job: Job) { tab.store(:local, "job", json.encode(job)) }
 
 pub fn kept_job(tab: BrowserTab) -> Job? { json.try_decode<Job>(try tab.stored(:local, "job")) }
 

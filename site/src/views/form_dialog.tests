@@ -1,6 +1,6 @@
 // What every form has to do when another tab changes the job while it's open.
 import test_tabs { BrowserTab, css, open_tab }
-import ../browsing { kept_job, open_job }
+import ../browsing { keep_job, kept_job, open_job }
 import ../rules/helpers { stacked }
 
 with test_tabs
@@ -30,11 +30,6 @@ const forms = [
   },
 ]
 
-fn open_form(tab: BrowserTab, form: Form) {
-  tab.click(form.stage)
-  tab.click(form.button)
-}
-
 fn save(tab: BrowserTab, entries: [(Text, Text)]) {
   for (field, text) in entries {
     tab.type(if field.starts_with("#") { css(field) } else { field }, text)
@@ -45,27 +40,23 @@ fn save(tab: BrowserTab, entries: [(Text, Text)]) {
 
 test "two tabs that change different fields of a form end up with all of the changes" {
   set_time_limit(3m)
+  form = forms[each(0..forms.size)]
   start = stacked(2, ["1 2"])
-  for form in forms {
-    alone = open_job(start)
-    open_form(alone, form)
+  (first, second) = (open_job(start), open_tab("/"))
+  for tab in [first, second] { tab.click(form.stage) }
+  first.click(form.button)
 
-    // The mark says which piece a form is for, so it's the one field that's left out.
-    expect alone.count(css("dialog :is(input, select):not(#mark)")) == form.entries.size
-    save(alone, form.entries)
-    expected = kept_job(alone)
-    expect expected is some(job) and job != start
-    alone.close()
+  // The mark says which piece a form is for, so it's the one field that's left out.
+  expect first.count(css("dialog :is(input, select):not(#mark)")) == form.entries.size
+  save(first, form.entries)
+  expected = kept_job(first)
+  expect expected is some(job) and job != start
 
-    for entry in form.entries {
-      (first, second) = (open_job(start), open_tab("/"))
-      open_form(first, form)
-      open_form(second, form)
-      save(second, [entry])
-      save(first, form.entries.filter(other => other != entry))
-      expect kept_job(first) == expected
-      first.close()
-      second.close()
-    }
+  for entry in form.entries {
+    keep_job(first, start)
+    for tab in [first, second] { tab.click(form.button) }
+    save(second, [entry])
+    save(first, form.entries.filter(other => other != entry))
+    expect kept_job(first) == expected
   }
 }

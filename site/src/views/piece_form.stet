@@ -6,26 +6,30 @@ import ../rules/slots { Slot }
 import ../rules/steel { Piece }
 import ../state/desk
 import ../state/screen
+import ./drafts { draft }
 import ./form_dialog { FormDialog }
 
-// `piece` and `lift` are as they were when the form opened.
+// `piece` and `lift` are as they were when the form opened, and stand in if another tab removes it.
 pub view PieceForm(piece: Piece, lift: Int) {
+  live index = desk.job.find(piece.mark)
+  live saved = if @index is some(index) { desk.job.pieces[index] } else { piece }
+  live saved_turn = "{if @index is some(index) { index + 1 } else { lift }}"
+  live saved_place = slots.holding(@saved).label()
   var mark = piece.mark
-  var weight = figures.plain(piece.weight)
-  var length = figures.plain(piece.length)
-  var turn = "{lift}"
-  var place = slots.holding(piece).label()
+  live weight = draft(figures.plain(@saved.weight))
+  live length = draft(figures.plain(@saved.length))
+  live turn = draft(@saved_turn)
+  live place = draft(@saved_place)
   var problem: Text? = none
   live choices = slots.all(desk.trailer_loads)
 
-  // A turn or a place that wasn't touched is left alone, in case another tab has changed it.
   fn save() {
-    typed = entry.piece(@mark, @weight, @length)
+    typed = entry.piece(@mark, @weight.value, @length.value)
     var new_index: Size? = none, new_slot: Slot? = none
-    if @turn != "{lift}" { new_index = entry.turn(@turn, desk.job.pieces.size) }
-    if @place != slots.holding(piece).label() {
+    if @turn.value != @saved_turn { new_index = entry.turn(@turn.value, desk.job.pieces.size) }
+    if @place.value != @saved_place {
       new_slot =
-        @choices.first_where(slot => slot.label() == @place) else fail Refusal.no_such_place
+        @choices.first_where(slot => slot.label() == @place.value) else fail Refusal.no_such_place
     }
 
     save_piece(piece.mark, typed, new_index, new_slot)
@@ -38,13 +42,22 @@ pub view PieceForm(piece: Piece, lift: Int) {
   >
     <div class="fields">
       <label>"Mark" <input id="mark" autocomplete="off" value={edit @mark}/></label>
-      <label>"Lift number" <input id="turn" inputmode="numeric" value={edit @turn}/></label>
-      <label>"Weight in kg" <input id="weight" inputmode="decimal" value={edit @weight}/></label>
-      <label>"Length in m" <input id="length" inputmode="decimal" value={edit @length}/></label>
+      <label>
+        "Lift number"
+        <input id="turn" inputmode="numeric" value={@turn.value} on.input={@turn.set(value)}/>
+      </label>
+      <label>
+        "Weight in kg"
+        <input id="weight" inputmode="decimal" value={@weight.value} on.input={@weight.set(value)}/>
+      </label>
+      <label>
+        "Length in m"
+        <input id="length" inputmode="decimal" value={@length.value} on.input={@length.set(value)}/>
+      </label>
     </div>
     <label>
       "Place"
-      <select value={edit @place}>
+      <select value={@place.value} on.change={@place.set(value)}>
         for choice in @choices key choice {
           <option value={choice.label()}>{choice.label()}</option>
         }

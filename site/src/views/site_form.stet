@@ -4,23 +4,24 @@ import ../rules/figures
 import ../rules/steel { Bays, Site }
 import ../state/desk
 import ../state/screen
+import ./drafts { draft }
 import ./form_dialog { FormDialog }
 
 pub view SiteForm() {
-  var name = desk.job.name
-  var bays: Bays = desk.job.site.bays
-  var ground = figures.plain(desk.job.site.ground)
-  var overhang = figures.plain(desk.job.site.overhang)
+  live name = draft(desk.job.name)
+  live bays = draft<Bays>(desk.job.site.bays)
+  live ground = draft(figures.plain(desk.job.site.ground))
+  live overhang = draft(figures.plain(desk.job.site.overhang))
   var problem: Text? = none
 
   fn save() {
     site = Site {
-      bays: @bays,
-      ground: entry.room(@ground, "The ground space"),
-      overhang: entry.room(@overhang, "The overhang"),
+      bays: @bays.value,
+      ground: entry.room(@ground.value, "The ground space"),
+      overhang: entry.room(@overhang.value, "The overhang"),
     }
 
-    title = entry.job_name(@name)
+    title = entry.job_name(@name.value)
     desk.change(job => (job.name, job.site) = (title, site))
     screen.close_form()
   }
@@ -30,10 +31,13 @@ pub view SiteForm() {
     problem={@problem}
     on.save={@problem = entry.problem_in(() => save())}
   >
-    <label>"Job name" <input maxlength={entry.longest_name} value={edit @name}/></label>
+    <label>
+      "Job name"
+      <input maxlength={entry.longest_name} value={@name.value} on.input={@name.set(value)}/>
+    </label>
     <label>
       "Trailers that fit under the crane"
-      <select id="bays" value={edit @bays}>
+      <select id="bays" value={@bays.value} on.change={@bays.set(value)}>
         for count in 1..=4 { <option value="{count}">"{count}"</option> }
       </select>
       <small>
@@ -42,12 +46,17 @@ pub view SiteForm() {
     </label>
     <label>
       "Ground space in m"
-      <input id="ground" inputmode="decimal" value={edit @ground}/>
+      <input id="ground" inputmode="decimal" value={@ground.value} on.input={@ground.set(value)}/>
       <small>"How much steel can lie on the ground at once, as the sum of its lengths."</small>
     </label>
     <label>
       "Overhang allowed in m"
-      <input id="overhang" inputmode="decimal" value={edit @overhang}/>
+      <input
+        id="overhang"
+        inputmode="decimal"
+        value={@overhang.value}
+        on.input={@overhang.set(value)}
+      />
       <small>"How much longer a beam may be than the longest one in the layer under it."</small>
     </label>
   </FormDialog>

@@ -4,19 +4,22 @@ import ../rules/figures
 import ../rules/steel { Across, Trailer }
 import ../state/desk
 import ../state/screen
+import ./drafts { draft }
 import ./form_dialog { FormDialog }
 
+// `trailer` is as it was when the form opened, and stands in if another tab removes it.
 pub view TrailerForm(number: Int, trailer: Trailer) {
-  var weight = figures.plain(trailer.max_weight)
-  var length = figures.plain(trailer.max_length)
-  var across: Across = trailer.across
+  live saved = desk.job.trailers.get(number) else trailer
+  live weight = draft(figures.plain(@saved.max_weight))
+  live length = draft(figures.plain(@saved.max_length))
+  live across = draft<Across>(@saved.across)
   var problem: Text? = none
 
   fn save() {
     save_trailer(number, Trailer {
-      max_weight: entry.weight(@weight, "The weight limit"),
-      max_length: entry.length(@length, "The length limit"),
-      across: @across,
+      max_weight: entry.weight(@weight.value, "The weight limit"),
+      max_length: entry.length(@length.value, "The length limit"),
+      across: @across.value,
     })
   }
 
@@ -26,12 +29,18 @@ pub view TrailerForm(number: Int, trailer: Trailer) {
     on.save={@problem = entry.problem_in(() => save())}
   >
     <div class="fields">
-      <label>"Weight limit in kg" <input inputmode="decimal" value={edit @weight}/></label>
-      <label>"Length limit in m" <input inputmode="decimal" value={edit @length}/></label>
+      <label>
+        "Weight limit in kg"
+        <input inputmode="decimal" value={@weight.value} on.input={@weight.set(value)}/>
+      </label>
+      <label>
+        "Length limit in m"
+        <input inputmode="decimal" value={@length.value} on.input={@length.set(value)}/>
+      </label>
     </div>
     <label>
       "Pieces side by side in a layer"
-      <select value={edit @across}>
+      <select value={@across.value} on.change={@across.set(value)}>
         for count in 1..=8 { <option value="{count}">"{count}"</option> }
       </select>
     </label>
