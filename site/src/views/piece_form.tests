@@ -1,5 +1,5 @@
 import test_tabs { BrowserTab, css, open_tab }
-import ../browsing { figures, layers, open_job }
+import ../browsing { figures, keep_job, kept_job, layers, open_job }
 import ../rules/helpers { stacked }
 
 with test_tabs
@@ -58,4 +58,17 @@ test "a form says so if another tab has removed its piece" {
   second.click("Remove piece")
   first.click("Save")
   expect first.is_visible("That piece has been removed.")
+}
+
+test "a chosen place that another tab has done away with is still named, and is refused" {
+  tab = open_job(stacked(3, ["1 | 2"]))
+  open_form(tab, "B3")
+  tab.type("Place", "Trailer 1, layer 2")
+  keep_job(tab, stacked(3, ["1 2"]))
+  expect tab.texts(css("option:checked")) == ["Trailer 1, layer 2 (no longer there)"]
+  tab.click("Save")
+  expect tab.is_visible("That trailer or layer is no longer there.")
+  tab.type("Place", "Trailer 1, layer 1")
+  tab.click("Save")
+  expect kept_job(tab) == stacked(3, ["1 2 3"])
 }
