@@ -72,3 +72,17 @@ test "a chosen place that another tab has done away with is still named, and is 
   tab.click("Save")
   expect kept_job(tab) == stacked(3, ["1 2 3"])
 }
+
+test "Place always shows what was chosen, whatever another tab does to the job" {
+  set_time_limit(2m)
+  start = stacked(3, ["1 | 2", "3"])
+  tab = open_job(start)
+  open_form(tab, "B1")
+  for place in tab.texts(css("option")) {
+    tab.type("Place", place)
+    for changed in [stacked(3, ["1 2 3", ""]), stacked(3, []), stacked(0, []), start] {
+      keep_job(tab, changed)
+      expect tab.texts(css("option:checked")) is [shown] and shown.starts_with(place)
+    }
+  }
+}
