@@ -22,15 +22,13 @@ pub view PieceForm(piece: Piece, lift: Int) {
   live place = draft(@saved_place)
   var problem: Text? = none
   live choices = slots.all(desk.trailer_loads)
+  live chosen = @choices.first_where(slot => slot.label() == @place.value)
 
   fn save() {
     typed = entry.piece(@mark, @weight.value, @length.value)
     var new_index: Size? = none, new_slot: Slot? = none
     if @turn.value != @saved_turn { new_index = entry.turn(@turn.value, desk.job.pieces.size) }
-    if @place.value != @saved_place {
-      new_slot =
-        @choices.first_where(slot => slot.label() == @place.value) else fail Refusal.no_such_place
-    }
+    if @place.value != @saved_place { new_slot = @chosen else fail Refusal.no_such_place }
 
     save_piece(piece.mark, typed, new_index, new_slot)
   }
@@ -58,6 +56,9 @@ pub view PieceForm(piece: Piece, lift: Int) {
     <label>
       "Place"
       <select value={@place.value} on.change={@place.set(value)}>
+        if @chosen is none {
+          <option value={@place.value} disabled>"{@place.value} (no longer there)"</option>
+        }
         for choice in @choices key choice {
           <option value={choice.label()}>{choice.label()}</option>
         }
