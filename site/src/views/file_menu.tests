@@ -81,3 +81,11 @@ test "a file may have a trailer with the largest number there is" {
   tab.click("Print sheets")
   expect tab.texts(css(".sheet h2")) == ["Trailer {number}"]
 }
+
+test "trailers that were set up before any piece was listed aren't replaced without asking" {
+  tab = open_job(stacked(0, ["", "", ""]))
+  pick(tab, "Open the example")
+  expect tab.is_visible("Replace “Test”?")
+  tab.click("Cancel")
+  expect tab.count(css(".trailer")) == 3 and tab.is_visible("Test")
+}
