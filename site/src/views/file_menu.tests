@@ -1,5 +1,5 @@
 import test_tabs { BrowserTab, css, open_tab }
-import ../browsing { figures, layers, open_job }
+import ../browsing { figures, keep_job, kept_job, layers, open_job }
 import ../rules/helpers { stacked }
 
 with test_tabs
@@ -88,4 +88,29 @@ test "trailers that were set up before any piece was listed aren't replaced with
   expect tab.is_visible("Replace “Test”?")
   tab.click("Cancel")
   expect tab.count(css(".trailer")) == 3 and tab.is_visible("Test")
+}
+
+// A new job, with one thing done to it, for each part that a job has.
+fn barely_begun() -> List<Job> {
+  var jobs = List.filled(5, empty_job())
+  jobs[0].name = "East stand"
+  jobs[1].site.ground = 12
+  jobs[2].add_trailer(Trailer {})
+  jobs[3].change_trailer(1, Trailer { max_weight: 9000 })
+  jobs[4].add_piece("B1", 100, 10)
+  jobs
+}
+
+test "any work at all is asked about, by each way of replacing a job" {
+  set_time_limit(2m)
+  tab = open_tab("/")
+  for job in barely_begun() {
+    keep_job(tab, job)
+    for way in ["New job", "Open the example", "a file"] {
+      if way == "a file" { open_file(tab, json.encode(stacked(1, []))) } else { pick(tab, way) }
+      expect tab.is_visible("Replace “{job.name}”?")
+      tab.click("Cancel")
+      expect kept_job(tab) == job
+    }
+  }
 }
