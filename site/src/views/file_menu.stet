@@ -40,7 +40,7 @@ fn save_file() {
 action switch_to(next: Job, stage: Stage) {
   skip if running
 
-  if not desk.job.pieces.is_empty() and desk.job != example.north_stand {
+  if desk.job != empty_job() and desk.job != example.north_stand {
     detail = "This browser keeps one job. To keep this one too, save it to a file first."
     if not await dialog.confirm(
       "Replace “{desk.job.name}”?",
