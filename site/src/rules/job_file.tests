@@ -1,6 +1,6 @@
 import ./example
 import ./helpers { scattered, stacked }
-import ./steel { Bays }
+import ./steel { Bays, Trailer }
 
 // A file with a piece for each mark, and these trailers.
 fn file_of(marks: [Str], trailers: [Int] = [1], name: Str = "Test") -> Text {
@@ -67,4 +67,15 @@ test "whatever mark and name can be typed, their job's file opens as it was" (
   _ = entry.problem_in(() => job.add_piece(entry.mark(mark), 1, 1))
   _ = entry.problem_in(() => job.name = entry.job_name(name))
   expect read(json.encode(job)) == job
+}
+
+test "a misspelled weight limit isn't taken for the usual one" {
+  var job = stacked(1, ["1"])
+  job.change_trailer(1, Trailer { max_weight: 9000 })
+  expect read(json.encode(job).replace("max_weight", "max_wieght")) fails Mistake { .. }
+}
+
+test "a file with a weight of nothing is refused with that reason" {
+  problem = problem_with(json.encode(stacked(2, [])).replace("200.00", "0"))
+  expect problem is some(message) and message.contains("must be over 0 and at most 500,000 kg")
 }
