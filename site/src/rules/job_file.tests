@@ -79,3 +79,34 @@ test "a file with a weight of nothing is refused with that reason" {
   problem = problem_with(json.encode(stacked(2, [])).replace("200.00", "0"))
   expect problem is some(message) and message.contains("must be over 0 and at most 500,000 kg")
 }
+
+test "a file is refused wherever a field's name is misspelled, and the name is given" {
+  // Every other part is in quotes, and it's a name if a colon follows.
+  parts = json.encode(stacked(2, ["1", ""])).split('"').list().map(part => Text(part))
+  for at in 1..parts.size by 2 {
+    if not parts[at + 1].starts_with(":") { continue }
+    var misspelled = copy parts
+    misspelled[at] += "x"
+    expect problem_with(misspelled.join("\"")) is some(problem) and problem.contains(parts[at])
+  }
+}
+
+test "each rule of a job that a file can break has its own reason" {
+  saved = json.encode(stacked(2, ["1"]))
+  for (good, bad, reason) in [
+    ("100.00", "1.845", "at most 2 digits after the point"),
+    ("10.000", "101", "at most 100 m"),
+    (`"bays":2`, `"bays":5`, "from 1 to 4"),
+    (`"across":3`, `"across":0`, "from 1 to 8"),
+    ("30.000", "-1", "from 0 to 100,000 m"),
+    (`"B2"`, `"B1"`, "two pieces have the same mark"),
+    (`"trailer":1`, `"trailer":2`, "a piece is on a trailer that isn't listed"),
+    (`"layer":1`, `"layer":2`, "a piece is over an empty layer"),
+  ] {
+    expect problem_with(saved.replace(good, bad)) is some(problem) and problem.contains(reason)
+  }
+
+  marks = List.filled_by(601, index => "B{index}")
+  expect problem_with(file_of(marks.map(mark => mark[..]))) is some(problem)
+    and problem.contains("at most 600 pieces")
+}
