@@ -1,7 +1,7 @@
 // Reads a job from a file, which someone may have edited, by the same rules as what's typed.
-import json
+import json { Json, RawJson }
 import ./entry { Mistake }
-import ./job { Job }
+import ./job { Job, max_pieces }
 import ./steel { Piece }
 
 // Whether this is the file's piece, with its mark as it would be had someone typed it.
@@ -20,15 +20,20 @@ pub fn read(text: Str) -> Job {
 
   // Only the spelling of its marks and its name can differ from the file's.
   claim if succeeds {
-    json.try_decode<Job>(text) is some(written)
+    json.decode_strict<Job>(text) returns written
       and result.site == written.site
       and result.trailers == written.trailers
       and result.pieces.size == written.pieces.size
       and every index, piece in result.pieces { is_as_typed(piece, written.pieces[index]) }
   }
 
-  written = json.try_decode<Job>(text)
-    else fail Mistake { message: "That file isn't a job, or it has been damaged." }
+  // A name that was skipped could be a misspelled limit, which would then get its default.
+  written = json.decode_strict<Job>(text) catch error {
+    fail Mistake {
+      message: "That file isn't a job, or it has been damaged ({reason(text, error)}).",
+    }
+  }
+
   if written.trailers.keys().first_where(number => number < 1) is some(number) {
     fail Mistake { message: "Trailers are numbered from 1, and that file has a trailer {number}." }
   }
@@ -46,4 +51,15 @@ pub fn read(text: Str) -> Job {
   }
 
   job
+}
+
+data Listed is Json { pieces: List<RawJson> }
+
+// Job's limit on its pieces is the one rule that has no message of its own.
+fn reason(text: Str, error: json.Error) -> Text {
+  if json.try_decode<Listed>(text) is some(listed) and listed.pieces.size > max_pieces {
+    return "a job can have at most {max_pieces} pieces"
+  }
+
+  "{error}"
 }

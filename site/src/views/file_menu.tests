@@ -45,7 +45,7 @@ test "a saved file opens in another browser" {
 test "a file that isn't a job changes nothing" {
   tab = open_job(stacked(1, ["1"]))
   open_file(tab, `{"name": "Half a job"}`)
-  expect tab.is_visible("That file isn't a job, or it has been damaged.")
+  expect tab.is_visible(`That file isn't a job, or it has been damaged ("site": is needed).`)
   tab.click("Cancel")
   expect layers(tab, 1) == "B1"
 }
