@@ -35,3 +35,8 @@ test "a list in another order or in other units is refused" {
   expect problem_with("Mark,Length,Weight\nC1,12,90") is not none
   expect problem_with("Mark,Weight (lb),Length (ft)\nC1,900,40") is not none
 }
+
+test "a weight with a comma isn't split to stand in for a missing length" {
+  expect problem_with("C1, 900, 11\nC2, 1,050")
+    == some("Line 2: 1,050 could be a weight alone. Put a space after the comma if it isn't.")
+}
