@@ -1,5 +1,6 @@
+import ./figures
 import ./helpers { stacked }
-import ./steel { Piece }
+import ./steel { Kg, Length, Piece, Weight }
 
 fn problem_with(text: Str) -> Text? {
   var job = stacked(1, [])
@@ -39,4 +40,24 @@ test "a list in another order or in other units is refused" {
 test "a weight with a comma isn't split to stand in for a missing length" {
   expect problem_with("C1, 900, 11\nC2, 1,050")
     == some("Line 2: 1,050 could be a weight alone. Put a space after the comma if it isn't.")
+}
+
+// What's after the comma is kept low, since only then could it pass for a length.
+data Heavy { thousands: Int where 0 <= it <= 499, hundredths: Int where 1 <= it <= 12_000 }
+
+test "a line with just a mark and a weight is refused, however it's separated" (heavy: Heavy) {
+  weight = figures.plain(Kg.units(heavy.thousands * 100_000 + heavy.hundredths))
+  for separator in [",", ", ", ";", "\t"] {
+    for unit in ["", " kg"] {
+      expect problem_with("C1{separator}{weight}{unit}") is not none
+    }
+  }
+}
+
+test "any piece can be pasted, with any separator" (weight: Weight, length: Length) {
+  for separator in [", ", ";", "\t"] {
+    var job = stacked(0, [])
+    add_pieces(edit job, ["C1", weight.text(), length.text()].join(separator))
+    expect job.pieces == [Piece { mark: "C1", weight, length }]
+  }
 }
