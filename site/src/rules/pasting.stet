@@ -40,6 +40,13 @@ fn add_line(edit job: Job, line: Str, separator: csv.Separator) {
     else fail Mistake { message: "It needs a mark, a weight and a length, and nothing else." }
   if is_heading(weight, "weight", "kg") and is_heading(length, "length", "m") { return }
   piece = entry.piece(mark, weight, length)
+  joined = "{weight},{length}".trim()
+  if separator == ',' and entry.problem_in(() => _ = entry.weight(joined, "It")) is none {
+    fail Mistake {
+      message: "{joined} could be a weight alone. Put a space after the comma if it isn't.",
+    }
+  }
+
   job.add_piece(piece.mark, piece.weight, piece.length)
 }
 
