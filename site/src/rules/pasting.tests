@@ -61,3 +61,12 @@ test "any piece can be pasted, with any separator" (weight: Weight, length: Leng
     expect job.pieces == [Piece { mark: "C1", weight, length }]
   }
 }
+
+test "a piece can't be listed twice under marks that look the same" {
+  for twin in ["COL  1", "COL\u{a0}1", "COL 1\u{200b}"] {
+    expect problem_with("COL 1\t900\t11\n{twin}\t900\t11")
+      == "Line 2: There's already a piece marked COL 1."
+  }
+
+  expect problem_with("\u{200b}\t900\t11") == "Line 1: Give the piece a mark, such as B-12."
+}
