@@ -32,3 +32,26 @@ test "a mark can't be blank or very long" {
 test "what the page writes reads back the same" (heavy: Weight, long: Length) {
   expect weight(figures.kg(heavy), "It") == heavy and length(figures.meters(long), "It") == long
 }
+
+fn painted(text: Str) -> Text? {
+  some(mark(text)) catch _ { none }
+}
+
+test "text that would print the same is the same mark" (left: Text, right: Text) {
+  (start, end) = (left.first_bytes(8), right.first_bytes(8))
+  for gap in ["  ", "\t", "\n", "\u{a0}", "\u{2009}", " \u{200b} "] {
+    expect painted("{start}{gap}{end}") == painted("{start} {end}")
+  }
+
+  for unseen in ["\u{ad}", "\u{200b}", "\u{200e}", "\u{202e}", "\u{2060}", "\u{feff}"] {
+    expect painted("{start}{unseen}{end}") == painted("{start}{end}")
+  }
+
+  expect painted("{start}e\u{301}{end}") == painted("{start}É{end}")
+}
+
+test "marks that would print differently stay apart" {
+  for text in ["B1", "B 1", "B-1", "B.1", "B01", "B1'", "E1", "É1", "Б1", "梁1"] {
+    expect mark(text) == text
+  }
+}
