@@ -19,12 +19,22 @@ pub fn piece(mark_text: Str, weight_text: Str, length_text: Str) -> Piece {
 
 pub spec fn is_mark(text: Str) -> Bool { not text.is_empty() and text.char_count() <= 20 }
 
-// Marks are painted in capitals, so "b1" and "B1" are the same piece.
-pub fn mark(text: Str) -> Text {
-  claim succeeds == is_mark(unicode.upper(unicode.trim(text)))
-  claim if succeeds { result == unicode.upper(unicode.trim(text)) }
+// Marks are painted in capitals, so "b1" and "B1" are the same piece. Nor can the shop tell two
+// apart by their spacing, by a character that doesn't print, or by how an accent was typed.
+fn as_painted(text: Str) -> Text {
+  var seen = ""
+  for char in text.chars {
+    if not unicode.is_default_ignorable(char) { seen.push_char(char) }
+  }
 
-  painted = unicode.upper(unicode.trim(text))
+  unicode.nfc(unicode.upper(unicode.nfd(unicode.words(seen).list().join(" "))))
+}
+
+pub fn mark(text: Str) -> Text {
+  claim succeeds == is_mark(as_painted(text))
+  claim if succeeds { result == as_painted(text) }
+
+  painted = as_painted(text)
   if painted.is_empty() {
     fail Mistake { message: "Give the piece a mark, such as B-12." }
   }
