@@ -114,3 +114,14 @@ test "any work at all is asked about, by each way of replacing a job" {
     }
   }
 }
+
+test "saving a job that an older version let in says that its file won't open" {
+  var job = stacked(1, [])
+  job.add_piece("b1", 100, 10)
+  tab = open_job(job)
+  pick(tab, "Save to a file")
+  expect tab.downloads().size == 1
+  expect tab.is_visible(
+    "That file won't open again, so mend this and save another. Lift 2 in that file: There's already a piece marked B1."
+  )
+}
