@@ -1,5 +1,6 @@
 import test_tabs { BrowserTab, css, open_tab }
 import ../browsing { figures, keep_job, kept_job, layers, open_job }
+import ../rules/entry
 import ../rules/helpers { stacked }
 
 with test_tabs
@@ -124,4 +125,21 @@ test "saving a job that an older version let in says that its file won't open" {
   expect tab.is_visible(
     "That file won't open again, so mend this and save another. Lift 2 in that file: There's already a piece marked B1."
   )
+}
+
+test "a saved file comes with a warning just when it won't open" {
+  saved = json.encode(stacked(2, ["1", ""]))
+  (good, other) = each(
+    (`"B2"`, `"B3"`),
+    (`"B2"`, `"b2"`),
+    (`"B2"`, `""`),
+    (`"B2"`, `"B1 "`),
+    (`"B2"`, json.encode("B".repeat(21))),
+    (`"Test"`, json.encode("N".repeat(81))),
+    ("[2,", "[0,"),
+  )
+  tab = open_job(json.decode<Job>(saved.replace(good, other)))
+  pick(tab, "Save to a file")
+  opens = entry.problem_in(() => _ = job_file.read(tab.downloads()[0].body.utf8_lossy())) is none
+  expect tab.has_text(css("body"), "won't open again") == not opens
 }
