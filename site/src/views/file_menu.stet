@@ -5,6 +5,7 @@ import json
 import uploads
 import widgets/dialog
 import widgets/menus
+import widgets/toasts
 import ../rules/example
 import ../rules/job { Job }
 import ../rules/job_file
@@ -32,8 +33,14 @@ fn empty_job() -> Job {
   job
 }
 
+// A job that an older version let in may break a rule that files are held to. It's saved anyway.
 fn save_file() {
-  Files.download(File([json.encode(desk.job)], "{desk.job.name}.json"))
+  text = json.encode(desk.job)
+  Files.download(File([text], "{desk.job.name}.json"))
+  _ = job_file.read(text) catch mistake {
+    warning = "That file won't open again, so mend this and save another. {mistake.message}"
+    toasts.show(warning, kind: :warning, duration: 0s)
+  }
 }
 
 // Undo brings the old job back, but only until the page is closed, so this asks first.
