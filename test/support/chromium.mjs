@@ -37,7 +37,8 @@ async function startBrowser(url, profile) {
   const browser = spawn(
     process.env.CHROME_PATH ?? "chromium",
     ["--headless", "--no-sandbox", "--remote-debugging-pipe", `--user-data-dir=${profile}`],
-    { stdio: ["ignore", "ignore", "ignore", "pipe", "pipe"], timeout: 240_000 },
+    // It's detached so that it has a process group of its own, for `kill`.
+    { stdio: ["ignore", "ignore", "ignore", "pipe", "pipe"], timeout: 240_000, detached: true },
   );
   const closed = new Promise((resolve) => browser.on("close", resolve));
 
@@ -90,5 +91,11 @@ async function startBrowser(url, profile) {
     await closed;
   }
 
-  return { send, run, visit, texts, click, step, close };
+  // Ends the browser and its helpers with no time to save, as a crash would.
+  async function kill() {
+    process.kill(-browser.pid, "SIGKILL");
+    await closed;
+  }
+
+  return { send, run, visit, texts, click, step, close, kill };
 }
