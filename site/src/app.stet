@@ -6,6 +6,7 @@ import widgets/shortcuts
 import widgets/tabs
 import widgets/toasts
 import widgets/tooltips
+import ./rules/example
 import ./state/desk
 import ./state/screen { Stage }
 import ./views/board { Board }
@@ -41,7 +42,8 @@ view Page() {
     <main>
       if desk.is_save_unreadable {
         <p class="alert warning" role="alert">
-          "The job that was saved in this browser can't be read, so this is the example."
+          "The job that was saved in this browser can't be read, so this is "
+          if desk.job == example.north_stand { "the example." } else { "an earlier one." }
         </p>
       }
       <Scoreboard/>

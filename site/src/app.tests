@@ -1,5 +1,6 @@
+import json
 import test_tabs { css, open_tab }
-import ./browsing { figures, open_job }
+import ./browsing { figures, layers, open_job }
 import ./rules/helpers { set_lengths, stacked }
 import ./rules/steel { Trailer }
 
@@ -31,10 +32,24 @@ test "ground space that just fits isn't marked as bad" {
 test "a saved job that can't be read isn't passed over in silence" {
   tab = open_tab("/")
   expect tab.count(css(".alert")) == 0
-  tab.store(:local, "job", `{"pieces": [`)
+  tab.store(each(:local, :unsent), "job", `{"pieces": [`)
   tab.reload()
   expect tab.texts(css(".alert"))
     == ["The job that was saved in this browser can't be read, so this is the example."]
+}
+
+test "a job that an older version kept opens, and changes to it are kept" {
+  tab = open_tab("/")
+  tab.store(:local, "job", json.encode(stacked(2, ["2 | 1"])))
+  tab.reload()
+  tab.click("Add a trailer")
+  tab.reload()
+  expect layers(tab, 1) == "B2 | B1" and tab.count(css(".trailer")) == 2
+
+  tab.store(:unsent, "job", `{"pieces": [`)
+  tab.reload()
+  expect tab.texts(css(".alert"))
+    == ["The job that was saved in this browser can't be read, so this is an earlier one."]
 }
 
 test "an overweight trailer and a piece that's too long are counted on every screen" {

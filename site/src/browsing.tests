@@ -11,9 +11,9 @@ pub fn open_job(job: Job) -> BrowserTab {
 }
 
 // Changes the browser's job, as another tab would.
-pub fn keep_job(tab: BrowserTab, job: Job) { tab.store(:local, "job", json.encode(job)) }
+pub fn keep_job(tab: BrowserTab, job: Job) { tab.store(:unsent, "job", json.encode(job)) }
 
-pub fn kept_job(tab: BrowserTab) -> Job? { json.try_decode<Job>(try tab.stored(:local, "job")) }
+pub fn kept_job(tab: BrowserTab) -> Job? { json.try_decode<Job>(try tab.stored(:unsent, "job")) }
 
 // The buried pieces, extra lifts, ground space, long beams on short ones and unloaded pieces.
 pub fn figures(tab: BrowserTab) -> List<Text> { tab.texts(css(".scoreboard .figure"))[..5] }

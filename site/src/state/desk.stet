@@ -11,11 +11,19 @@ import ../rules/unloading
 
 var history = undo.History<Job>.new(max_steps: 200)
 
-// Undo would erase what another tab has done, so a change from there ends the history.
-live store = storage.slot("job", example.north_stand, on.outside_change: @history.clear())
+// Where older versions kept the job. It's only read, and stands in until the first change.
+live older_store = storage.slot("job", example.north_stand)
+
+// `:unsent` is the area that outlasts a crash of the browser. Undo would erase what another tab has
+// done, so a change from there ends the history.
+live store =
+  storage.slot("job", @older_store.value, area: :unsent, on.outside_change: @history.clear())
 
 pub live job = @store.value
-pub live is_save_unreadable = @store.is_unreadable
+
+pub live is_save_unreadable =
+  @store.is_unreadable or @store.found is none and @older_store.is_unreadable
+
 pub live trailer_loads = loads.all_loads(@job)
 pub live unloaded = loads.unloaded(@job)
 pub live unloaded_weight = loads.unloaded_weight(@job)
