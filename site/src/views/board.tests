@@ -112,3 +112,8 @@ test "the weight bar fills with the load, and a full trailer isn't marked as ove
   expect tab.attribute(css("#trailer-1 progress"), "max") == "22000"
   expect tab.count(css(".weight")) == 2 and tab.count(css(".weight.over")) == 0
 }
+
+test "what a flag means can be read without a mouse" {
+  tab = open_job(stacked(2, ["2 | 1"]))
+  expect tab.is_visible("It's in the way, so it waits on the ground and is lifted twice.")
+}
