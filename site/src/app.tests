@@ -1,6 +1,7 @@
 import json
 import test_tabs { css, open_tab }
 import ./browsing { figures, layers, open_job }
+import ./rules/flags { Flag }
 import ./rules/helpers { set_lengths, stacked }
 import ./rules/steel { Trailer }
 
@@ -59,6 +60,20 @@ test "an overweight trailer and a piece that's too long are counted on every scr
   tab = open_job(job)
   tab.click("Play unloading")
   expect tab.texts(css(".scoreboard .bad")) == ["Over limits 2 too heavy or too long"]
+}
+
+test "on every screen, a tooltip that the focus can't reach is also written out" {
+  var job = stacked(3, ["2 | 1"])
+  set_lengths(edit job, [10, 14])
+  tab = open_job(job)
+  out_of_reach = "[data-tip]:not(button)"
+  expect tab.count(css(out_of_reach)) == 4
+  for stage in Stage.all {
+    tab.click(stage.label)
+    written = Flag.all.filter(flag => tab.is_visible(flag.meaning))
+    not_written = written.map(flag => ":not([data-tip=\"{flag.meaning}\"])").join("")
+    expect tab.count(css("{out_of_reach}{not_written}")) == 0
+  }
 }
 
 test "every screen fits a phone" {
