@@ -67,7 +67,7 @@ test "on every screen, a tooltip that the focus can't reach is also written out"
   set_lengths(edit job, [10, 14])
   tab = open_job(job)
   out_of_reach = "[data-tip]:not(button)"
-  expect tab.count(css(out_of_reach)) == 4
+  expect tab.count(css(".piece {out_of_reach}")) == 4
   for stage in Stage.all {
     tab.click(stage.label)
     written = Flag.all.filter(flag => tab.is_visible(flag.meaning))

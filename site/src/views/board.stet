@@ -8,7 +8,7 @@ import ../rules/packing
 import ../rules/slots { Slot }
 import ../state/desk
 import ../state/screen
-import ./chip { Chip, ChipFacts }
+import ./chip { Chip, ChipFacts, FlagKey }
 import ./fault_list { FaultList }
 import ./side_view { SideView }
 import ./suggestions { Suggestions }
@@ -88,6 +88,7 @@ pub view Board() {
       <Suggestions/>
     </aside>
   </div>
+  <FlagKey/>
 }
 
 view TrailerCard(load: Load, board: sortable.board<ChipFacts, Text>) {

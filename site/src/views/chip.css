@@ -37,6 +37,10 @@
 
 .flag :global(svg) { flex: none; width: 1em; height: 1em }
 
+.flag-key { display: flex; flex-wrap: wrap; gap: 0.4rem 2rem; margin: 0.9rem 0 0; font-size: 0.8rem }
+.flag-key .flag { font-size: inherit }
+.flag-key dd { margin: 0; color: var(--muted-foreground) }
+
 @container (max-width: 84px) {
   .sizes { font-size: 0.66rem; letter-spacing: -0.03em }
   .flag :global(svg) { display: none }

@@ -38,3 +38,12 @@ pub view FlagLabel(flag: Flag) {
     {flag.label}
   </span>
 }
+
+// A flag's tooltip needs a mouse, so a screen that has flags also draws this.
+pub view FlagKey() {
+  <dl class="flag-key" aria-label="What the flags mean">
+    for flag in Flag.all {
+      <div><dt><FlagLabel flag={flag}/></dt><dd>{flag.meaning}</dd></div>
+    }
+  </dl>
+}

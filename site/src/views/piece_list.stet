@@ -7,7 +7,7 @@ import ../rules/figures
 import ../rules/steel { Kg, Meters }
 import ../state/desk
 import ../state/screen
-import ./chip { FlagLabel }
+import ./chip { FlagKey, FlagLabel }
 
 data Row { lift: Int, mark: Text, weight: Kg, length: Meters, trailer: Int?, layer: Int? }
 Row is fields.Fields
@@ -78,6 +78,7 @@ pub view PieceList() {
       </data_table.Table>
     </section>
   </div>
+  <FlagKey/>
 }
 
 view NewPiece() {
