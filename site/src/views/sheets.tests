@@ -33,3 +33,10 @@ test "one sheet can be printed, with nothing else on the paper" {
   expect tab.texts(css("h2")) == ["Trailer 2"]
   expect not tab.is_visible("Buried pieces") and not tab.is_visible("Print")
 }
+
+// A sheet of more than 16 pieces runs onto a second page, where only the table's head is repeated.
+test "a sheet's second page says which trailer it's for" {
+  tab = open_job(stacked(18, ["", List.filled_by(18, i => "{i + 1}").join(" ")]))
+  tab.click("Print sheets")
+  expect tab.has_text(css("#sheet-2 thead"), "trailer 2")
+}
