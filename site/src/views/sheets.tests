@@ -40,3 +40,15 @@ test "a sheet's second page says which trailer it's for" {
   tab.click("Print sheets")
   expect tab.has_text(css("#sheet-2 thead"), "trailer 2")
 }
+
+test "each part of a sheet that a page can begin with names its trailer" {
+  tab = open_job(stacked(4, ["1", "", "2 | 3"]))
+  tab.click("Print sheets")
+  for part in ["header", "thead", "footer"] {
+    for sheet, name in ["trailer 1", "trailer 3"] {
+      expect tab.texts(css(".sheet {part}"))[sheet].lower_ascii().contains(name)
+    }
+  }
+
+  expect not tab.has_text(css("#sheet-unloaded thead"), "trailer")
+}
