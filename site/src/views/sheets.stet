@@ -60,11 +60,17 @@ view Sheet(load: Load) {
     </dl>
     <div class="picture"><SideView load={load} shows_flags={false}/></div>
     <FaultList trailer={load.number}/>
-    <Lines indexes={@indexes} label="Pieces on trailer {load.number}"/>
+    <Lines
+      indexes={@indexes}
+      label="Pieces on trailer {load.number}"
+      tick_label="On trailer {load.number}"
+    />
     <p class="muted">
       "Layer 1 goes on the deck. A layer's pieces lie side by side, though the picture fans them out."
     </p>
-    <footer><span>"Loaded by"</span><span>"Checked by"</span><span>"Date"</span></footer>
+    <footer>
+      <span>"Trailer {load.number} loaded by"</span><span>"Checked by"</span><span>"Date"</span>
+    </footer>
   </article>
 }
 
@@ -74,7 +80,7 @@ view UnloadedSheet() {
     <p>
       "Not on any trailer: {desk.unloaded.size.with_noun("piece", "pieces")}, {figures.kg(desk.unloaded_weight)}."
     </p>
-    <Lines indexes={desk.unloaded} label="Unloaded pieces"/>
+    <Lines indexes={desk.unloaded} label="Unloaded pieces" tick_label="Loaded"/>
   </article>
 }
 
@@ -85,8 +91,9 @@ view Heading(title: Str) {
 data Line { layer: Int?, mark: Text, lift: Int, length: Meters, weight: Kg }
 Line is fields.Fields
 
-// The order is the instruction, so no column can be sorted, and there's only one page.
-view Lines(indexes: [Size], label: Str) {
+// The order is the instruction, so no column can be sorted, and there's only one page. On paper a
+// long table repeats just its head, so `tick_label` is what tells a second page's trailer.
+view Lines(indexes: [Size], label: Str, tick_label: Str) {
   live lines = indexes.map(index => {
     piece = desk.job.pieces[index]
     Line {
@@ -109,7 +116,7 @@ view Lines(indexes: [Size], label: Str) {
     data_table.column("lift", "Lift", sortable: false),
     data_table.column("length", "Length", sortable: false),
     data_table.column("weight", "Weight", sortable: false),
-    data_table.column("loaded", "Loaded", has_data: false),
+    data_table.column("loaded", tick_label, has_data: false),
   ]
   live table = data_table.table(@lines, line => line.mark, @columns, data_table.Query {
     page_size: max_pieces,
