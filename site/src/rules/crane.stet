@@ -53,6 +53,7 @@ fn Crane.new(pieces: [Piece], bay_count: Bays) -> Crane {
 // Does all that it takes to erect the piece that's due.
 fn Crane.take_turn(edit self, due: Size) {
   require due < @pieces.size
+  proved require is_due(due, @steps, @pieces)
   proved require not @steps.has(:erect_from_trailer(due))
     and not @steps.has(:erect_from_ground(due))
   spec is_loaded = (old @pieces)[due].place is not none
@@ -74,6 +75,7 @@ fn Crane.take_turn(edit self, due: Size) {
 // Sets down whatever lies over the piece that's due.
 fn Crane.uncover(edit self, due: Size, place: Place) {
   proved require due < @pieces.size and @pieces[due].place == place and @bays.has(place.trailer)
+  proved require is_due(due, @steps, @pieces)
   claim @bays == old @bays and @bay_count == old @bay_count
   claim @pieces == old @pieces and erected(@steps) == erected(old @steps)
   claim every index, piece in @pieces {
@@ -104,6 +106,7 @@ fn Crane.erect_from_trailer(edit self, due: Size, place: Place) {
 fn Crane.note(edit self, step: Step) {
   proved require step is :skip(_) | :find_buried(_) | :need_bay(_, _) | :erect_from_ground(_)
   proved require can_follow(step, @steps, @pieces, @bay_count)
+  proved require is_called_for(step, @steps, @pieces)
 
   proof stays_possible(@steps, step, @pieces, @bay_count)
   @steps.push(step)
@@ -113,6 +116,7 @@ fn Crane.note(edit self, step: Step) {
 // Every lift off a trailer is made here, and each caller has to prove that the way is clear.
 fn Crane.take_off(edit self, index: Size, step: Step) {
   proved require step.takes_off() == index and index < @pieces.size
+  proved require is_called_for(step, @steps, @pieces)
   proved require @pieces[index].place is some(place)
     and @bays.has(place.trailer)
     and not @is_off[index]
@@ -137,6 +141,10 @@ fn Crane.count_above(self, trailer: Int, layer: Int) -> Size {
 // Sets down all that's left on a trailer above this layer, from the top down.
 fn Crane.clear_above(edit self, trailer: Int, layer: Int) {
   proved require @bays.has(trailer)
+  proved require @steps.last() is some(cause) and every piece in @pieces {
+    if piece.is_on(trailer) and piece.layer() > layer { finds_in_the_way(cause, piece, @pieces) }
+  }
+
   claim @bays == old @bays and @bay_count == old @bay_count
   claim @pieces == old @pieces and erected(@steps) == erected(old @steps)
   claim every index, piece in @pieces {
@@ -145,6 +153,7 @@ fn Crane.clear_above(edit self, trailer: Int, layer: Int) {
 
   stack = copy @stacks[trailer]
   for at, index in stack {
+    invariant (old @steps).last() is some(cause) and @steps.has(cause)
     invariant @bays == old @bays and @bay_count == old @bay_count
     invariant @pieces == old @pieces and erected(@steps) == erected(old @steps)
     invariant every other, piece in @pieces {
@@ -158,6 +167,7 @@ fn Crane.clear_above(edit self, trailer: Int, layer: Int) {
 // Brings a trailer under the crane, for the piece that's due.
 fn Crane.call_in(edit self, trailer: Int, due: Size) {
   require not @bays.has(trailer)
+  proved require is_due(due, @steps, @pieces)
   proved require due < @pieces.size and @pieces[due].is_on(trailer) and not @is_off[due]
   claim @bays.has(trailer) and @bay_count == old @bay_count
   claim @pieces == old @pieces and erected(@steps) == erected(old @steps)
@@ -171,7 +181,8 @@ fn Crane.call_in(edit self, trailer: Int, due: Size) {
 
 // Empties the trailer with the fewest pieces left, or the earliest to have come if they tie.
 fn Crane.free_a_bay(edit self, due: Size) {
-  proved require @bays.size == @bay_count
+  proved require @bays.size == @bay_count and is_due(due, @steps, @pieces)
+  proved require @pieces[due].place is some(place) and not @steps.has(:arrive(place.trailer))
   claim @bay_count == old @bay_count and @bays.size < @bay_count
   claim every trailer in @bays { (old @bays).has(trailer) }
   claim @pieces == old @pieces and erected(@steps) == erected(old @steps)

@@ -32,6 +32,36 @@ spec fn bays_taken(steps: [Step]) -> Int {
   steps.count(step => step is :arrive(_)) - steps.count(step => step is :leave(_))
 }
 
+// Whether it's this piece's turn, after these steps.
+spec fn is_due(index: Size, steps: [Step], pieces: [Piece]) -> Bool {
+  index < pieces.size and erected(steps) == loaded_before(pieces, index)
+}
+
+// Whether a step found this piece in the way: over one that was due, or on a trailer that had to
+// go.
+spec fn finds_in_the_way(step: Step, piece: Piece, pieces: [Piece]) -> Bool {
+  match step {
+    :find_buried(due) => due < pieces.size and piece.is_above(pieces[due])
+    :need_bay(_, trailer) => piece.is_on(trailer)
+    else => false
+  }
+}
+
+// Whether there's cause for a step that costs the crane extra lifts.
+spec fn is_called_for(step: Step, earlier: [Step], pieces: [Piece]) -> Bool {
+  opaque
+
+  match step {
+    :set_down(index) =>
+      index < pieces.size and earlier.any(cause => finds_in_the_way(cause, pieces[index], pieces))
+    :find_buried(due) => is_due(due, earlier, pieces)
+    :need_bay(due, _) => is_due(due, earlier, pieces)
+      and pieces[due].place is some(place)
+      and not earlier.has(:arrive(place.trailer))
+    else => true
+  }
+}
+
 // Whether a step can be taken on site, after those that went before it.
 spec fn can_follow(step: Step, earlier: [Step], pieces: [Piece], bays: Int) -> Bool {
   match step {
@@ -52,18 +82,20 @@ spec fn can_follow(step: Step, earlier: [Step], pieces: [Piece], bays: Int) -> B
   }
 }
 
-// Whether each of these steps can follow the ones before it.
+// Whether each of these steps can follow the ones before it, and is called for.
 pub spec fn is_possible(steps: [Step], pieces: [Piece], bays: Int) -> Bool {
   opaque
 
   if steps.last() is some(step) {
     is_possible(steps[..steps.size - 1], pieces, bays)
       and can_follow(step, steps[..steps.size - 1], pieces, bays)
+      and is_called_for(step, steps[..steps.size - 1], pieces)
   }
 }
 
 proof fn stays_possible(earlier: [Step], step: Step, pieces: [Piece], bays: Int) {
   require is_possible(earlier, pieces, bays) and can_follow(step, earlier, pieces, bays)
+  require is_called_for(step, earlier, pieces)
   claim is_possible(earlier + [step], pieces, bays)
 }
 
@@ -90,7 +122,8 @@ pub fn play(job: Job) -> List<Step> {
   }
 
   // Every step can really be taken. So the bays never overflow, and a piece is only picked up from
-  // the ground after it was set down.
+  // the ground after it was set down. And it's only set down if it's over the piece that's due, or
+  // if that piece's trailer needs its bay.
   claim is_possible(result, job.pieces, job.site.bays)
 
   var crane = Crane(job.pieces, job.site.bays)
