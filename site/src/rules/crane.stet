@@ -153,8 +153,6 @@ fn Crane.clear_above(edit self, trailer: Int, layer: Int) {
 
   stack = copy @stacks[trailer]
   for at, index in stack {
-    invariant (old @steps).last() is some(cause) and @steps.has(cause)
-    invariant @bays == old @bays and @bay_count == old @bay_count
     invariant @pieces == old @pieces and erected(@steps) == erected(old @steps)
     invariant every other, piece in @pieces {
       @is_off[other] == (old @is_off[other] or stack[..at].has(other) and piece.layer() > layer)
@@ -207,7 +205,6 @@ fn Crane.back_in(edit self, trailer: Int, due: Size) {
   proof stays_possible(@steps, :arrive(trailer), @pieces, @bay_count)
   @bays.push(trailer)
   @steps.push(:arrive(trailer))
-  prove taken_off(@steps) == taken_off(old @steps)
 }
 
 fn Crane.send_away(edit self, trailer: Int) {

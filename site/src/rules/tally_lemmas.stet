@@ -31,7 +31,6 @@ proof fn total_is_kept(steps: [Step], pieces: [Piece], bays: Bays) {
     earlier = steps[..steps.size - 1]
     total_is_kept(earlier, pieces, bays)
     if step is :set_down(moved) | :erect_from_ground(moved) {
-      prove moved < pieces.size
       sum_differs_at(
         range_list(0, pieces.size),
         moved,
