@@ -12,7 +12,9 @@ turn comes. It runs in the browser, with no server, and opens with an example to
 3. **Play unloading** to watch the crane, and count buried pieces, extra lifts and ground space.
 4. **Print sheets,** one for each trailer, and one of any unloaded pieces.
 
-Changes can be undone. The browser keeps one job, and the File menu saves and opens others.
+Changes can be undone. The browser keeps one job, even through a crash, and the File menu saves and
+opens others. It asks before it replaces any work. Tabs share the job, and a form's fields follow
+another tab's changes until you type in them.
 
 It's written in Stet, whose pages are experimental. It has only been tried in Chromium.
 
@@ -21,17 +23,40 @@ It's written in Stet, whose pages are experimental. It has only been tried in Ch
     stet test --thorough --scripts   # needs Node 22.15 and Chromium
     stet release                     # writes the site to site/dist
 
+## Open questions
+
+The brief doesn't settle these. Each says what the page does today, and the alternative.
+
+1. **May an exchange need more ground than the site has?** Today it may. With pieces of 13, 12 and
+   12 m over one of 12 m, curing the long on short takes ground space from 0 to 36 m, on a site with 30.
+   The suggestion shows that cost, but "Make all that help" only leaves it on the scoreboard. The site's
+   room could be a limit, as weight is, which would leave some long beams on short ones.
+2. **May "Load all in lifting order" unload a piece that had a trailer?** Today it may, and says how
+   many. It fills trailers in number order, so short pieces can use up the only long trailer before the
+   long piece comes. It also ignores long on short. It could save special trailers for the pieces that
+   need them.
+3. **Is 24 lifts far enough to look for an exchange?** A piece that's too long gets no suggestion if its
+   only cure is 25 lifts away. Pieces over a limit could be tried against all others, more slowly.
+4. **Should Cancel keep the exchanges found so far?** Today it drops them, and "Make all that help" can
+   take well over a minute on 600 pieces.
+5. **Should a file have to give every limit?** Today one that's left out gets its usual value, such as
+   22,000 kg, and a piece with no place is unloaded. The page's own files give them all.
+6. **Should more be rescued?** What's typed in a form but not saved is lost on a reload. A kept job that
+   can't be read is announced, and its text stays in the browser's storage, but the page can't download it.
+
 ## How it counts
 
 The brief leaves these open, so they're this page's own choices.
 
 - **Units** are kilograms, to two decimals, and meters, to three. A job has up to 600 pieces, and no
   two share a mark.
-- **A mark** has 1 to 20 characters, and is put in capitals, so "b1" and "B1" are the same piece. A
-  job's name has up to 80.
+- **A mark** has 1 to 20 characters, and is put in capitals, so "b1" and "B1" are the same piece.
+  Its spaces become single ones, and characters that don't print are dropped. A job's name has up to 80.
+- **A pasted line** such as `C1,1,050` is refused, since it could be a weight with no length.
 - **A job file** is read by the same rules as what's typed, and its trailers are numbered from 1. One
-  that breaks a rule is refused, with the reason. The job that the browser keeps isn't checked again
-  for these, so that one which an older version let in isn't lost.
+  that breaks a rule, or has a field that the page doesn't know, is refused, with the reason. The job
+  that the browser keeps isn't checked again for these, so that one which an older version let in isn't
+  lost. Saving such a job to a file warns that the file won't open.
 - **A layer's** pieces lie side by side, and layer 1 is on the deck. To lift a piece, every piece in
   the layers above has to come off first.
 - **A trailer** is called in when one of its pieces is due, whatever its number, and leaves when it's
@@ -66,29 +91,30 @@ don't rule out a panic or say how long anything takes.
 | A trailer's weight is the exact sum of its pieces. The trailers and the unloaded pieces add up to the whole list. | loads.stet |
 | The list of faults has every overweight trailer, piece that's too long, crowded layer and long on short, once each, and nothing else. Each piece's flags match that list and the unloading. | faults.stet, flags.stet |
 | A piece comes off its trailer once, and only after every piece in the layers above it. Every loaded piece is erected once, in lifting order. | unloading.stet |
-| A trailer comes once, to a free bay, and is only unloaded while it's there. It only leaves when it's empty, and is only emptied to make room when every bay is taken. | unloading.stet |
+| A trailer comes once, to a free bay, and is only unloaded while it's there. It only leaves when it's empty. | unloading.stet |
+| A piece is only set down if it's over the piece that's due, or if its trailer has to make room for that piece's, with every bay taken. | unloading.stet |
 | A piece is picked up from the ground only after it was set down. Ground space is the most that lies there at any step, and extra lifts are the pieces set down. | unloading.stet, tally.stet |
 | An exchange trades the two pieces' places, and changes nothing else. It's accepted just when both trailers end within their weight and length limits, which is checked on every call. No other trailer is put over one. | exchanges.stet |
 | The exchange that's found for a piece helps, and is its best legal one, on its own trailer or within 24 lifts. If none is found, none of those helps. | exchanges.stet, score.stet |
-| However many exchanges "Make all that help" makes, no piece is lost or unloaded, each trailer that it changes is within its weight and length limits, and the plan is better. | series.stet |
+| However many exchanges "Make all that help" makes, no piece is lost or unloaded, each trailer that it changes is within its weight and length limits, and the plan is better, in the order above. | series.stet |
 | "Load all in lifting order" keeps every piece and trailer, keeps to the weight and length limits, and puts no piece over an earlier one. It loads every piece that a new trailer could take. | packing.stet |
-| A file that opens has the pieces, trailers and site that it lists, with each mark as it would be if typed, and no trailer below 1. That's checked as each file is read. | job_file.stet |
+| A file that opens has the pieces, trailers and site that it lists, with the usual value for a limit that it leaves out, each mark as it would be if typed, and no trailer below 1. That's checked as each file is read. | job_file.stet |
 | A pasted list only adds pieces at the end, and adds none if it's refused. | pasting.stet |
 
 The rest is only tested.
 
-- That nothing is set down needlessly, which trailer is emptied to free a bay, that an empty one leaves
-  at once, and the count of buried pieces. The extra lifts and ground space follow from these. The counts
-  are compared with a plain model on generated jobs of up to 90 pieces and nine trailers, with one to
-  four bays.
+- Which trailer is emptied to free a bay, that an empty one leaves at once, and the count of buried
+  pieces. The extra lifts and ground space depend on the first two. The counts are compared with a plain
+  model on generated jobs of up to 90 pieces and nine trailers, with one to four bays.
 - That trying only the pieces on troubled trailers misses no helpful exchange, which is tried on jobs of
   up to eight pieces, and which three suggestions are shown.
 - That "Load all in lifting order" crowds no layer, stacks at most five high and needs no extra lifts.
-- Reading typed or pasted numbers and a job's name, and that a good file opens.
+- Reading typed or pasted numbers and a job's name, that marks which print alike are one mark, and that a
+  good file opens.
 - All that the page draws and does, which is where the proofs stop. That includes showing the proved
   answers, making the exchange that it offered, and going on with "Make all that help" until none is
   found. test/largest_job.mjs also takes a job of 600 pieces through the built page, and prints its
-  sheets.
+  sheets. test/crash.mjs kills the browser, and checks that the work comes back.
 
 ## The code
 

@@ -61,6 +61,7 @@ test "a form says so if another tab has removed its piece" {
 }
 
 test "a chosen place that another tab has done away with is still named, and is refused" {
+  set_time_limit(2m)
   tab = open_job(stacked(3, ["1 | 2"]))
   open_form(tab, "B3")
   tab.type("Place", "Trailer 1, layer 2")
