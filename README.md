@@ -23,30 +23,9 @@ It's written in Stet, whose pages are experimental. It has only been tried in Ch
     stet test --thorough --scripts   # needs Node 22.15 and Chromium
     stet release                     # writes the site to site/dist
 
-## Open questions
-
-The brief doesn't settle these. Each says what the page does today, and the alternative.
-
-1. **May an exchange need more ground than the site has?** Today it may. With pieces of 13, 12 and
-   12 m over one of 12 m, curing the long on short takes ground space from 0 to 36 m, on a site with 30.
-   The suggestion shows that cost, but "Make all that help" only leaves it on the scoreboard. The site's
-   room could be a limit, as weight is, which would leave some long beams on short ones.
-2. **May "Load all in lifting order" unload a piece that had a trailer?** Today it may, and says how
-   many. It fills trailers in number order, so short pieces can use up the only long trailer before the
-   long piece comes. It also ignores long on short. It could save special trailers for the pieces that
-   need them.
-3. **Is 24 lifts far enough to look for an exchange?** A piece that's too long gets no suggestion if its
-   only cure is 25 lifts away. Pieces over a limit could be tried against all others, more slowly.
-4. **Should Cancel keep the exchanges found so far?** Today it drops them, and "Make all that help" can
-   take well over a minute on 600 pieces.
-5. **Should a file have to give every limit?** Today one that's left out gets its usual value, such as
-   22,000 kg, and a piece with no place is unloaded. The page's own files give them all.
-6. **Should more be rescued?** What's typed in a form but not saved is lost on a reload. A kept job that
-   can't be read is announced, and its text stays in the browser's storage, but the page can't download it.
-
 ## How it counts
 
-The brief leaves these open, so they're this page's own choices.
+The brief leaves these open, so they're settled here.
 
 - **Units** are kilograms, to two decimals, and meters, to three. A job has up to 600 pieces, and no
   two share a mark.
@@ -54,9 +33,12 @@ The brief leaves these open, so they're this page's own choices.
   Its spaces become single ones, and characters that don't print are dropped. A job's name has up to 80.
 - **A pasted line** such as `C1,1,050` is refused, since it could be a weight with no length.
 - **A job file** is read by the same rules as what's typed, and its trailers are numbered from 1. One
-  that breaks a rule, or has a field that the page doesn't know, is refused, with the reason. The job
-  that the browser keeps isn't checked again for these, so that one which an older version let in isn't
-  lost. Saving such a job to a file warns that the file won't open.
+  that breaks a rule, or has a field that the page doesn't know, is refused, with the reason. A limit
+  that it leaves out gets its usual value, such as 22,000 kg, and a piece with no place is unloaded.
+- **The job that the browser keeps** isn't checked again for marks and trailer numbers, so that one which
+  an older version let in isn't lost. Saving such a job to a file warns that the file won't open.
+- **Two things aren't rescued.** What's typed in a form but not saved is lost on a reload. A kept job
+  that can't be read is announced, but the page can't download it.
 - **A layer's** pieces lie side by side, and layer 1 is on the deck. To lift a piece, every piece in
   the layers above has to come off first.
 - **A trailer** is called in when one of its pieces is due, whatever its number, and leaves when it's
@@ -71,9 +53,10 @@ The brief leaves these open, so they're this page's own choices.
 - **An unloaded piece** isn't on any trailer. The crane skips it.
 - **You may overload a trailer or crowd a layer** while you work. It's flagged, on its sheet too.
 - **An exchange helps** if it lowers the first of these that it changes: broken limits, long on
-  short, extra lifts, ground space, buried pieces. So it may cost a lift to make a load safe. Pieces on
-  different trailers are only tried if they're within 24 lifts of each other, and exchanges made one
-  at a time may stop short of the best plan.
+  short, extra lifts, ground space, buried pieces. So it may cost a lift to make a load safe.
+  Exchanges made one at a time may stop short of the best plan.
+- **The search looks 24 lifts away.** Pieces on different trailers are only tried if they're within 24
+  lifts of each other, even when one is over a limit.
 
 It knows nothing of axle loads, load heights, strapping or the crane's reach. The stand in the
 picture isn't drawn from the pieces' real sizes.
