@@ -18,6 +18,8 @@ pub fn kept_job(tab: BrowserTab) -> Job? { json.try_decode<Job>(try tab.stored(:
 // The buried pieces, extra lifts, ground space, long beams on short ones and unloaded pieces.
 pub fn figures(tab: BrowserTab) -> List<Text> { tab.texts(css(".scoreboard .figure"))[..5] }
 
+pub fn over_limits(tab: BrowserTab) -> Text { tab.texts(css(".scoreboard .figure"))[5] }
+
 // The marks on a trailer's card from the top down, as in "B1 | B2 B3".
 pub fn layers(tab: BrowserTab, trailer: Int) -> Text {
   var rows = List<Text>()

@@ -1,7 +1,7 @@
 import test_tabs { BrowserTab, css, open_tab, wait }
-import ../browsing { figures, layers, open_job }
+import ../browsing { figures, keep_job, layers, open_job, over_limits }
 import ../rules/helpers { set_lengths, stacked }
-import ../rules/steel { Trailer, Weight }
+import ../rules/steel { Room, Trailer, Weight }
 
 with test_tabs
 
@@ -115,4 +115,50 @@ test "a piece that's too long is offered a place on a longer trailer" {
   set_lengths(edit job, [15])
   tab = open_job(job)
   expect tab.texts(css("#suggestions .badge")) == ["Over limits 1 → 0"]
+}
+
+// Curing B1's long on short puts all three of the top layer on the ground, which takes 36 m.
+fn open_long_on_short(ground: Room) -> BrowserTab {
+  var job = stacked(4, ["1 2 3 | 4"])
+  set_lengths(edit job, [13, 12, 12, 12])
+  job.site.ground = ground
+  open_job(job)
+}
+
+test "a long on short isn't cured with more ground than the site has" {
+  tab = open_long_on_short(each<Room>(30, 35.999))
+  expect tab.count(css("#suggestions button")) == 0 and figures(tab)[3] == "1"
+  expect tab.has_text(css("#suggestions"), "No exchange was found")
+}
+
+test "an exchange may use all of the site's ground" {
+  tab = open_long_on_short(36)
+  tab.click("Exchange B1 and B4")
+  expect figures(tab)[1..4] == ["3", "36 m", "0"]
+}
+
+test "a plan that's already over the site's room is offered an exchange that leaves it less so" {
+  var job = stacked(4, ["4 | 3 | 2 | 1"])
+  set_lengths(edit job, [12, 12, 12, 12])
+  job.site.ground = 10
+  tab = open_job(job)
+  expect figures(tab)[2] == "36 m"
+  first = css("#suggestions li:first-child button")
+  expect ["Exchange B1 and B3", "Exchange B1 and B4"].has(tab.name_of(first))
+  tab.click(first)
+  expect figures(tab)[1..3] == ["1", "12 m"]
+}
+
+test "even a trailer that's over a limit is only cured within the site's ground" {
+  var job = stacked(3, ["1", "2 | 3"])
+  set_lengths(edit job, [10.5, 10.5, 10])
+  job.change_trailer(1, Trailer { max_length: 10 })
+  job.site.ground = 10
+  tab = open_job(job)
+  expect over_limits(tab) == "1" and tab.count(css("#suggestions button")) == 0
+
+  job.site.ground = 10.5
+  keep_job(tab, job)
+  tab.click("Exchange B1 and B3")
+  expect over_limits(tab) == "0" and figures(tab)[2] == "10.5 m"
 }
