@@ -71,11 +71,19 @@ pub fn exchanged(job: Job, first: Size, second: Size) -> Job? {
   after
 }
 
-// Whether an exchange keeps to the limits, gives the score that it says, and is an improvement.
+// Whether a change has taken ground space neither over the site's room, nor further over it.
+pub spec fn keeps_to_the_ground(now: Job, was: Job) -> Bool {
+  needed = score.of_job(now).peak_ground
+  needed <= was.site.ground or needed <= score.of_job(was).peak_ground
+}
+
+// Whether an exchange keeps to the limits and the ground, gives the score that it says, and is an
+// improvement.
 spec fn is_sound(exchange: Exchange, job: Job) -> Bool {
   exchange.first < job.pieces.size
     and exchange.second < job.pieces.size
     and exchanged(job, exchange.first, exchange.second) is some(after)
+    and keeps_to_the_ground(after, job)
     and exchange.after == score.of_job(after)
     and exchange.after < score.of_job(job)
 }

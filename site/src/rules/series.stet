@@ -1,5 +1,5 @@
 // Exchanges that are made one after another, for "Make all that help".
-import ./exchanges { is_legal }
+import ./exchanges { is_legal, keeps_to_the_ground }
 import ./job { Job, is_same_setup, is_same_steel }
 import ./score
 
@@ -26,6 +26,7 @@ spec fn is_untouched(trailer: Int, now: Job, was: Job) -> Bool {
 // claims hold however many are made, and in whatever order.
 pub type Series { pub readonly start: Job, pub readonly job: Job, pub readonly count: Int }
   claim is_safely_reloaded(@job, @start)
+  claim keeps_to_the_ground(@job, @start)
   claim if @count == 0 {
     @job == @start
   } else {
