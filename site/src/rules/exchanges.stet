@@ -96,14 +96,15 @@ spec fn is_candidate(job: Job, first: Size, second: Size) -> Bool {
     and (one.trailer == other.trailer or first - 24 <= second <= first + 24)
 }
 
-// Whether a piece has no legal exchange with this candidate that would beat a score.
+// Whether a piece has no exchange with this candidate that keeps to the limits and the ground, and
+// would beat a score.
 spec fn cannot_beat(to_beat: Score, job: Job, first: Size, second: Size) -> Bool {
   if is_candidate(job, first, second) and exchanged(job, first, second) is some(after) {
-    not (score.of_job(after) < to_beat)
+    not (keeps_to_the_ground(after, job) and score.of_job(after) < to_beat)
   }
 }
 
-// Returns the exchange that helps most, among those that move this piece.
+// Returns the exchange that helps most, among those that move this piece and keep to the ground.
 pub fn best_for(job: Job, first: Size) -> Exchange? {
   require first < job.pieces.size
   claim if result is some(found) { is_sound(found, job) }
@@ -118,6 +119,7 @@ pub fn best_for(job: Job, first: Size) -> Exchange? {
 
   place = try job.pieces[first].place
   var best: Exchange? = none, to_beat = score.of_job(job)
+  most_ground = max(job.site.ground, to_beat.peak_ground)
   for second, piece in job.pieces {
     invariant if best is some(found) {
       is_sound(found, job)
@@ -133,6 +135,7 @@ pub fn best_for(job: Job, first: Size) -> Exchange? {
     if piece.place == place { continue }
     if not piece.is_on(place.trailer) and (Int(second) - first).abs() > reach { continue }
     after = score.of_job(exchanged(job, first, second) else continue)
+    if after.peak_ground > most_ground { continue }
     if after < to_beat { (best, to_beat) = (Exchange { first, second, after }, after) }
   }
 

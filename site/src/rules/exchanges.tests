@@ -1,5 +1,5 @@
 import ./helpers { Draw, drawn, loads, set_lengths, stacked }
-import ./steel { Bays, Trailer }
+import ./steel { Bays, Meters, Room, Trailer }
 
 fn partner(job: Job, first: Size) -> Size? { best_for(job, first)?.second }
 
@@ -71,8 +71,10 @@ test "the shortlist has the best first, and names no piece twice" {
 test "if any exchange in a small job is legal and helps, one is found" (
   draws: List<Draw>,
   bays: Bays,
+  meters: u8,
 ) {
-  job = drawn(draws[..min(draws.size, 8)], bays)
+  var job = drawn(draws[..min(draws.size, 8)], bays)
+  job.site.ground = Room(Meters(meters % 40))
   var helps = false
   for first, one in job.pieces {
     for second, other in job.pieces[..first] {
@@ -81,7 +83,9 @@ test "if any exchange in a small job is legal and helps, one is found" (
       after.exchange(first, second)
       is_over = faults.find_all(after)
         .any(fault => fault is :overweight(_) | :too_long(_) and trailers.has(fault.trailer(after)))
-      if not is_over and score.of_job(after) < score.of_job(job) { helps = true }
+      (was, would_be) = (score.of_job(job), score.of_job(after))
+      has_room = would_be.peak_ground <= job.site.ground or would_be.peak_ground <= was.peak_ground
+      if not is_over and has_room and would_be < was { helps = true }
     }
   }
 

@@ -33,13 +33,14 @@ pub view Suggestions() {
   </section>
 }
 
-fn why_none() -> Str {
+fn why_none() -> Text {
   if desk.totals.erected == 0 {
     "Put some pieces on a trailer first."
   } else if desk.totals.extra_lifts == 0 and desk.found_faults.is_empty() {
     "None needed. Every loaded piece goes straight from its trailer to the stadium."
   } else {
-    "No exchange was found that helps within the trailers' limits. Try moving a piece, or adding a trailer."
+    ground = figures.meters(desk.job.site.ground)
+    "No exchange was found that helps within the trailers' limits and the site's {ground} of ground. Try moving a piece, or adding a trailer."
   }
 }
 

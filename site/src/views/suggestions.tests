@@ -131,6 +131,12 @@ test "a long on short isn't cured with more ground than the site has" {
   expect tab.has_text(css("#suggestions"), "No exchange was found")
 }
 
+test "when none is found, the panel names the site's ground and the trailers' limits" {
+  expect open_long_on_short(35.999).texts(css("#suggestions p")) == [
+    "No exchange was found that helps within the trailers' limits and the site's 35.999 m of ground. Try moving a piece, or adding a trailer.",
+  ]
+}
+
 test "an exchange may use all of the site's ground" {
   tab = open_long_on_short(36)
   tab.click("Exchange B1 and B4")
