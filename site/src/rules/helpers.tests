@@ -49,6 +49,14 @@ pub fn set_lengths(edit job: Job, lengths: [Length]) {
   }
 }
 
+// Gives the first pieces these weights.
+pub fn set_weights(edit job: Job, weights: [Weight]) {
+  for index, weight in weights {
+    piece = copy job.pieces[index]
+    job.change_piece(index, piece.mark, weight, piece.length)
+  }
+}
+
 // The ranges are small, so that generated pieces often share a layer or meet a limit exactly.
 pub data Draw {
   tonnes: Int where 1 <= it <= 4,

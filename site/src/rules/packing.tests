@@ -1,7 +1,7 @@
 import ./faults
-import ./helpers { Draw, drawn, loads, scattered, set_lengths, stacked }
+import ./helpers { Draw, drawn, loads, scattered, set_lengths, set_weights, stacked }
 import ./score
-import ./steel { Bays }
+import ./steel { Bays, Length }
 
 test "trailers are filled in order, up to their weight, and more are added" {
   var job = stacked(7, ["7 | 1"])
@@ -16,6 +16,44 @@ test "a long piece gets the trailer that can take it, or else stays unloaded" {
   set_lengths(edit job, [18, 25])
   load_in_order(edit job)
   expect loads(job) == ["", "1 3 4", ""]
+}
+
+fn decks(job: Job) -> List<Length> {
+  job.trailer_numbers().map(number => job.trailers[number].max_length)
+}
+
+test "a long piece gets a new trailer when short ones have taken the only long one" {
+  var job = stacked(3, ["3", "1 2"])
+  job.change_trailer(1, Trailer { max_length: 18 })
+  set_weights(edit job, [11_000, 11_000, 3000])
+  set_lengths(edit job, [6, 6, 17])
+  load_in_order(edit job)
+  expect loads(job) == ["1 2", "", "3"] and decks(job) == [18, 13.6, 18]
+}
+
+test "a new trailer is like the last, or else like the first that could carry the piece" {
+  var job = stacked(5, ["", "", ""])
+  job.change_trailer(1, Trailer { max_length: 20 })
+  job.change_trailer(2, Trailer { max_length: 18 })
+  set_weights(edit job, [20_000; 5])
+  set_lengths(edit job, [17, 17, 17, 6, 6])
+  load_in_order(edit job)
+  expect loads(job) == ["1", "2", "4", "3", "5"] and decks(job) == [20, 18, 13.6, 20, 13.6]
+}
+
+test "a piece stays unloaded if one trailer has the length and only another has the weight" {
+  var job = stacked(1, ["", ""])
+  job.change_trailer(1, Trailer { max_weight: 10_000, max_length: 18 })
+  job.change_piece(0, "H", 15_000, 17)
+  load_in_order(edit job)
+  expect loads(job) == ["", ""]
+}
+
+test "a job with no trailers gets the usual kind, and leaves what that can't carry" {
+  var job = stacked(2, [])
+  set_lengths(edit job, [13.601, 13.6])
+  load_in_order(edit job)
+  expect loads(job) == ["2"] and job.trailers[1] == Trailer {}
 }
 
 test "a load is never more than five layers high" {
