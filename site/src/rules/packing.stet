@@ -30,6 +30,12 @@ spec fn can_take(trailer: Trailer, piece: Piece) -> Bool {
   piece.weight <= trailer.max_weight and piece.length <= trailer.max_length
 }
 
+// Whether one of a job's trailers could carry a piece alone. A job with none has the usual kind.
+spec fn could_be_carried(piece: Piece, job: Job) -> Bool {
+  if job.trailers.is_empty() { return can_take(Trailer {}, piece) }
+  any _, trailer in job.trailers { can_take(trailer, piece) }
+}
+
 // Whether every piece is lifted before all those that it lies over.
 spec fn has_nothing_buried(pieces: [Piece]) -> Bool {
   every upper, piece in pieces {
@@ -47,9 +53,9 @@ pub fn load_in_order(edit job: Job) {
   claim every number, _ in job.trailers { is_legal(job, number) }
   claim has_nothing_buried(job.pieces)
 
-  // A piece is only left behind if it's too much for a new trailer, even by itself.
+  // A piece is only left behind if it's too much for each of the job's trailers, even by itself.
   claim every piece in job.pieces {
-    if can_take((old job).usual_trailer(), piece) { piece.place is not none }
+    if could_be_carried(piece, old job) { piece.place is not none }
   }
 
   unload_all(edit job)

@@ -68,7 +68,7 @@ test "the plan keeps to every limit, and needs no extra lifts" (draws: List<Draw
   load_in_order(edit job)
   expect faults.find_all(job).all(fault => fault is :long_on_short(_, _))
   expect score.of_job(job).extra_lifts == 0
-  expect job.pieces.all(piece => piece.place is not none or piece.length > 7)
+  expect job.pieces.all(piece => piece.place is not none)
 }
 
 test "a larger plan crowds no layer, is at most five high, and needs just one bay" (seed: u32) {
@@ -77,4 +77,14 @@ test "a larger plan crowds no layer, is at most five high, and needs just one ba
   expect faults.find_all(job).all(fault => fault is :long_on_short(_, _))
   expect job.pieces.all(piece => piece.layer() <= 5)
   expect score.of_job(job).extra_lifts == 0
+}
+
+test "just the pieces that one of the trailers could carry are loaded" (seed: u32) {
+  var job = scattered(seed, 1)
+  trailers = job.trailers.values()
+  load_in_order(edit job)
+  for piece in job.pieces {
+    expect (piece.place is not none)
+      == trailers.any(it => piece.weight <= it.max_weight and piece.length <= it.max_length)
+  }
 }
