@@ -51,6 +51,11 @@ The brief leaves these open, so they're settled here.
 - **Long on short** is a piece that's longer than every piece in the layer just under it, by more
   than the overhang allowed. That's 0.5 m, unless you change it.
 - **An unloaded piece** isn't on any trailer. The crane skips it.
+- **"Load all in lifting order"** fills the trailers in number order, and ignores long on short. When no
+  free trailer can take a piece, it adds one like the highest-numbered. If that couldn't carry the piece,
+  it adds one like the lowest-numbered that could. Both are chosen from the trailers that the job had
+  when you pressed the button, and a job with none gets the usual kind. A piece is only left unloaded
+  if none of those could carry it, even alone.
 - **You may overload a trailer or crowd a layer** while you work. It's flagged, on its sheet too.
 - **An exchange has to keep to the ground.** It's only suggested or made if ground space afterwards is at
   most the site's room, or at most what it was just before. That holds even if it would cure a trailer
@@ -83,7 +88,7 @@ don't rule out a panic or say how long anything takes.
 | An exchange trades the two pieces' places, and changes nothing else. It's accepted just when both trailers end within their weight and length limits, which is checked on every call. No other trailer is put over one. | exchanges.stet |
 | The exchange that's found for a piece helps, and takes ground space neither over the site's room nor further over it. It's the piece's best that keeps to the limits and the ground, on its own trailer or within 24 lifts. If none is found, none of those helps. | exchanges.stet, score.stet |
 | However many exchanges "Make all that help" makes, no piece is lost or unloaded, each trailer that it changes is within its weight and length limits, ground space is at most the site's room or what it was, and the plan is better, in the order above. | series.stet |
-| "Load all in lifting order" keeps every piece and trailer, keeps to the weight and length limits, and puts no piece over an earlier one. It loads every piece that a new trailer could take. | packing.stet |
+| "Load all in lifting order" keeps every piece and trailer, keeps to the weight and length limits, and puts no piece over an earlier one. It loads every piece that one of the job's trailers could carry alone, or that the usual kind could if the job has none. | packing.stet |
 | A file that opens has the pieces, trailers and site that it lists, with the usual value for a limit that it leaves out, each mark as it would be if typed, and no trailer below 1. That's checked as each file is read. | job_file.stet |
 | A pasted list only adds pieces at the end, and adds none if it's refused. | pasting.stet |
 

@@ -45,8 +45,8 @@ spec fn has_nothing_buried(pieces: [Piece]) -> Bool {
   }
 }
 
-// Loads the whole job afresh, and adds trailers if it needs more. A piece that none of those can
-// take is left unloaded.
+// Loads the whole job afresh, and adds trailers if it needs more. A piece that none of its
+// trailers could carry is left unloaded.
 pub fn load_in_order(edit job: Job) {
   claim succeeds
   claim is_same_steel(job.pieces, old job.pieces) and keeps_its_trailers(job, old job)
@@ -133,13 +133,15 @@ fn batches(edit job: Job) -> List<Batch> {
 
   claim are_in_turn(result)
   claim every index, piece in job.pieces {
-    if can_take((old job).usual_trailer(), piece) { result.any(batch => batch.pieces.has(index)) }
+    if could_be_carried(piece, old job) { result.any(batch => batch.pieces.has(index)) }
   }
 
-  usual = job.usual_trailer()
+  // A new trailer may get a low number that was free, so only those that were here are copied.
+  start = copy job
+  usual = start.usual_trailer()
   var spare = job.trailer_numbers().map(number => Batch { number, trailer: job.trailers[number] })
   var filled = List<Batch>()
-  for index, piece in copy job.pieces {
+  for index, piece in start.pieces {
     invariant job.pieces == old job.pieces and keeps_its_trailers(job, old job)
     invariant every batch in spare {
       job.trailers.get(batch.number) == batch.trailer
@@ -159,16 +161,18 @@ fn batches(edit job: Job) -> List<Batch> {
     }
 
     invariant every done in 0..index {
-      if can_take(usual, job.pieces[done]) { filled.any(batch => batch.pieces.has(done)) }
+      if could_be_carried(job.pieces[done], start) { filled.any(batch => batch.pieces.has(done)) }
     }
 
     if not (filled.last() is some(current) and current.has_room_for(piece)) {
       if spare.find_where(batch => batch.has_room_for(piece)) is some(at) {
         filled.push(spare.remove(at))
-      } else if piece.weight <= usual.max_weight and piece.length <= usual.max_length {
+      } else if could_carry(usual, piece) {
         filled.push(Batch { number: job.add_trailer(usual), trailer: usual })
       } else {
-        continue
+        like = first_to_carry(piece, start) else continue
+        trailer = start.trailers[like]
+        filled.push(Batch { number: job.add_trailer(trailer), trailer })
       }
     }
 
@@ -178,4 +182,21 @@ fn batches(edit job: Job) -> List<Batch> {
   }
 
   filled
+}
+
+fn could_carry(trailer: Trailer, piece: Piece) -> Bool {
+  piece.weight <= trailer.max_weight and piece.length <= trailer.max_length
+}
+
+// Returns the lowest number of a trailer that could carry this piece alone.
+fn first_to_carry(piece: Piece, job: Job) -> Int? {
+  claim if result is some(first) {
+    job.trailers.get(first) is some(trailer) and can_take(trailer, piece)
+  }
+
+  claim every number, trailer in job.trailers {
+    if can_take(trailer, piece) { result is some(first) and first <= number }
+  }
+
+  job.trailers.keys().filter(number => could_carry(job.trailers[number], piece)).min()
 }

@@ -41,6 +41,17 @@ test "a new trailer is like the last, or else like the first that could carry th
   expect loads(job) == ["1", "2", "4", "3", "5"] and decks(job) == [20, 18, 13.6, 20, 13.6]
 }
 
+test "a new trailer that fills a gap in the numbers isn't itself copied" {
+  var job = stacked(5, ["", "", "", ""])
+  job.remove_trailer(1)
+  job.change_trailer(2, Trailer { max_length: 18 })
+  job.change_trailer(3, Trailer { max_length: 20 })
+  set_weights(edit job, [20_000; 5])
+  set_lengths(edit job, [17, 19, 19, 17, 6])
+  load_in_order(edit job)
+  expect loads(job) == ["3", "1", "2", "5", "4"] and decks(job) == [20, 18, 20, 13.6, 18]
+}
+
 test "a piece stays unloaded if one trailer has the length and only another has the weight" {
   var job = stacked(1, ["", ""])
   job.change_trailer(1, Trailer { max_weight: 10_000, max_length: 18 })
