@@ -55,7 +55,8 @@ The brief leaves these open, so they're settled here.
   free trailer can take a piece, it adds one like the highest-numbered. If that couldn't carry the piece,
   it adds one like the lowest-numbered that could. Both are chosen from the trailers that the job had
   when you pressed the button, and a job with none gets the usual kind. A piece is only left unloaded
-  if none of those could carry it, even alone.
+  if none of those could carry it, even alone. The message names each trailer that was added in the
+  second way, and the one that it copies, and then stays until you dismiss it.
 - **You may overload a trailer or crowd a layer** while you work. It's flagged, on its sheet too.
 - **An exchange has to keep to the ground.** It's only suggested or made if ground space afterwards is at
   most the site's room, or at most what it was just before. That holds even if it would cure a trailer

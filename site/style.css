@@ -79,6 +79,9 @@ main {
 .panel > header .muted { font-size: 0.85rem }
 .panel h2 { flex: 1; margin: 0; font-size: 1rem }
 
+/* A message may name hundreds of trailers. */
+.toast { align-items: safe center; max-height: 50dvh; overflow-y: auto }
+
 .form-dialog { width: min(30rem, 100vw - 1.5rem) }
 .form-dialog h2 { margin: 0; overflow-wrap: anywhere }
 .form-dialog footer .ghost { margin-inline-end: auto }

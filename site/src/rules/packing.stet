@@ -9,8 +9,18 @@ part packing_lemmas
 // Light pieces would otherwise be stacked as high as the weight limit lets them go.
 const most_layers = 5
 
-// A run of pieces that are lifted one after another, and ride together.
-type Batch { number: Int, trailer: Trailer, pieces: List<Size> = [], weight: Kg = 0 }
+// A run of pieces that are lifted one after another, and ride together. `like` is set if their
+// trailer is a special order.
+type Batch {
+  number: Int,
+  trailer: Trailer,
+  like: Int? = none,
+  pieces: List<Size> = [],
+  weight: Kg = 0,
+}
+
+// A trailer that was added for a piece that the usual kind couldn't carry, and the one it copies.
+pub data SpecialOrder { number: Int, like: Int }
 
 fn Batch.has_room_for(self, piece: Piece) -> Bool {
   @weight + piece.weight <= @trailer.max_weight
@@ -47,7 +57,7 @@ spec fn has_nothing_buried(pieces: [Piece]) -> Bool {
 
 // Loads the whole job afresh, and adds trailers if it needs more. A piece that none of its
 // trailers could carry is left unloaded.
-pub fn load_in_order(edit job: Job) {
+pub fn load_in_order(edit job: Job) -> ignorable List<SpecialOrder> {
   claim succeeds
   claim is_same_steel(job.pieces, old job.pieces) and keeps_its_trailers(job, old job)
   claim every number, _ in job.trailers { is_legal(job, number) }
@@ -81,6 +91,8 @@ pub fn load_in_order(edit job: Job) {
       stays_legal(job, before, number)
     }
   }
+
+  planned.filter_map(batch => batch.like.map(like => SpecialOrder { number: batch.number, like }))
 }
 
 fn unload_all(edit job: Job) {
@@ -172,7 +184,7 @@ fn batches(edit job: Job) -> List<Batch> {
       } else {
         like = first_to_carry(piece, start) else continue
         trailer = start.trailers[like]
-        filled.push(Batch { number: job.add_trailer(trailer), trailer })
+        filled.push(Batch { number: job.add_trailer(trailer), trailer, like })
       }
     }
 

@@ -37,7 +37,7 @@ test "a new trailer is like the last, or else like the first that could carry th
   job.change_trailer(2, Trailer { max_length: 18 })
   set_weights(edit job, [20_000; 5])
   set_lengths(edit job, [17, 17, 17, 6, 6])
-  load_in_order(edit job)
+  expect load_in_order(edit job) == [SpecialOrder { number: 4, like: 1 }]
   expect loads(job) == ["1", "2", "4", "3", "5"] and decks(job) == [20, 18, 13.6, 20, 13.6]
 }
 
@@ -98,4 +98,26 @@ test "just the pieces that one of the trailers could carry are loaded" (seed: u3
     expect (piece.place is not none)
       == trailers.any(it => piece.weight <= it.max_weight and piece.length <= it.max_length)
   }
+}
+
+test "each new trailer is the usual kind, or is reported with the first that could carry its piece" (
+  seed: u32,
+) {
+  start = scattered(seed, 1)
+  var job = copy start
+  orders = load_in_order(edit job)
+  var expected = List<SpecialOrder>()
+  for number in start.trailers.size + 1..=job.trailers.size {
+    piece = job.pieces.first_where(it => it.is_on(number)) else panic("a new trailer is used")
+    able = start.trailer_numbers().filter(other => {
+      piece.weight <= start.trailers[other].max_weight
+        and piece.length <= start.trailers[other].max_length
+    })
+
+    like = if able.has(start.trailers.size) { start.trailers.size } else { able[0] }
+    expect job.trailers[number] == start.trailers[like]
+    if like != start.trailers.size { expected.push(SpecialOrder { number, like }) }
+  }
+
+  expect orders == expected
 }

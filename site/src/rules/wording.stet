@@ -4,6 +4,7 @@ import ./faults { Fault }
 import ./figures { kg, meters }
 import ./job { Job }
 import ./loads
+import ./packing { SpecialOrder }
 import ./steps { Step }
 
 pub fn of_fault(fault: Fault, job: Job) -> Text {
@@ -28,6 +29,29 @@ pub fn of_fault(fault: Fault, job: Job) -> Text {
     }
   }
 }
+
+// Has a sentence for each trailer that's copied, as in "Trailers 4 and 6 are like trailer 1."
+pub fn of_special_orders(orders: [SpecialOrder]) -> Text {
+  var copies = Map<Int, List<Text>>()
+  for order in orders { copies.get_or_insert(order.like, []).push("{order.number}") }
+  copies
+    .map((like, numbers) => {
+      (others, last) = (numbers[..numbers.size - 1], numbers[numbers.size - 1])
+      if others.is_empty() {
+        "Trailer {last} is like trailer {like}."
+      } else {
+        "Trailers {others.join(", ")} and {last} are like trailer {like}."
+      }
+    })
+    .join(" ")
+}
+
+expect of_special_orders([
+  SpecialOrder { number: 4, like: 1 },
+  SpecialOrder { number: 5, like: 2 },
+  SpecialOrder { number: 7, like: 1 },
+  SpecialOrder { number: 8, like: 1 },
+]) == "Trailers 4, 7 and 8 are like trailer 1. Trailer 5 is like trailer 2."
 
 pub fn of_step(step: Step, job: Job) -> Text {
   match step {

@@ -34,15 +34,16 @@ pub live piece_flags = flags.by_piece(@job.pieces.size, @found_faults, @steps)
 pub live can_undo = @history.can_undo()
 pub live can_redo = @history.can_redo()
 
-// Makes a change that Undo takes back as one. If it fails, nothing is changed.
-pub fn change<E>(make_change: pure fn(edit Job) fails E) {
-  before = @store.change(job => {
+// Makes a change that Undo takes back as one, and returns its result. If it fails, nothing is
+// changed.
+pub fn change<R: Owned, E>(make_change: pure fn(edit Job) -> R fails E) -> ignorable R {
+  (before, outcome) = @store.change(job => {
     was = copy job
-    make_change(edit job)
-    was
+    (was, make_change(edit job))
   })
 
   if before != @job { @history.record(before) }
+  outcome
 }
 
 pub fn replace_job(next: Job) { change(job => job = copy next) }

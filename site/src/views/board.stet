@@ -6,6 +6,7 @@ import ../rules/figures
 import ../rules/loads { Load }
 import ../rules/packing
 import ../rules/slots { Slot }
+import ../rules/wording
 import ../state/desk
 import ../state/screen
 import ./chip { Chip, ChipFacts, FlagKey }
@@ -24,16 +25,19 @@ fn drop_piece(mark: Str, slot: Slot) { desk.change(job => slot.put(edit job, job
 
 fn load_in_order() {
   trailers_before = desk.job.trailers.size
-  desk.change(job => packing.load_in_order(edit job))
+  orders = desk.change(job => packing.load_in_order(edit job))
   var report = "Loaded in lifting order."
   added = desk.job.trailers.size - trailers_before
   if added > 0 { report += " Added {added.with_noun("trailer", "trailers")}." }
+  if not orders.is_empty() { report += " {wording.of_special_orders(orders)}" }
   left = desk.unloaded.size
   if left > 0 {
     report += " No free trailer could take {left.with_noun("piece", "pieces")}."
   }
 
-  toasts.show(report, kind: if left > 0 { :warning } else { :success })
+  // Nothing else says which trailers to order specially, so that stays until it's dismissed.
+  duration = if orders.is_empty() { 5s } else { 0s }
+  toasts.show(report, kind: if left > 0 { :warning } else { :success }, duration: duration)
 }
 
 pub view Board() {

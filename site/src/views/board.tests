@@ -1,6 +1,6 @@
-import test_tabs { css, open_tab }
-import ../browsing { figures, layers, open_job }
-import ../rules/helpers { set_lengths, stacked }
+import test_tabs { css, open_tab, wait }
+import ../browsing { figures, kept_job, layers, open_job }
+import ../rules/helpers { set_lengths, set_weights, stacked }
 import ../rules/steel { Trailer }
 
 with test_tabs
@@ -102,6 +102,49 @@ test "loading in lifting order says what it added and what it left, and can be u
   )
   tab.click("Undo")
   expect layers(tab, 1) == "B2 | B1" and tab.count(css(".trailer")) == 1
+}
+
+test "a trailer that has to be ordered specially is named until the message is dismissed" {
+  var job = stacked(3, ["3", "1 2"])
+  job.change_trailer(1, Trailer { max_length: 18 })
+  set_weights(edit job, [11_000, 11_000, 3000])
+  set_lengths(edit job, [6, 6, 17])
+  tab = open_job(job)
+  tab.click("Load all in lifting order")
+  expect [1, 2, 3].map(number => layers(tab, number)) == ["B1 B2", "", "B3"]
+  expect tab.texts(css("#trailer-3 header .muted")) == ["18 m deck"] and figures(tab)[4] == "0"
+
+  message = "Loaded in lifting order. Added 1 trailer. Trailer 3 is like trailer 1."
+  wait(1m)
+  expect tab.is_visible(message)
+  tab.click("Dismiss")
+  wait(1s)
+  expect not tab.is_visible(message)
+  tab.click("Undo")
+  expect kept_job(tab) == job and tab.is_disabled("Undo")
+}
+
+test "a piece that no trailer could carry is reported, and no trailer is added for it" {
+  var job = stacked(1, ["", ""])
+  job.change_trailer(1, Trailer { max_weight: 10_000, max_length: 18 })
+  job.change_piece(0, "H", 15_000, 17)
+  tab = open_job(job)
+  tab.click("Load all in lifting order")
+  expect tab.is_visible("Loaded in lifting order. No free trailer could take 1 piece.")
+  expect figures(tab)[4] == "1" and tab.count(css(".trailer")) == 2
+}
+
+test "a message that names hundreds of trailers stays within a small window" {
+  var job = stacked(300, ["", ""])
+  job.change_trailer(1, Trailer { max_length: 18 })
+  set_weights(edit job, [20_000; 300])
+  set_lengths(edit job, [17; 300])
+  tab = open_job(job)
+  tab.resize(390, 500)
+  tab.click("Load all in lifting order")
+  wait(1s)
+  toast = tab.bounding_box(css(".toast"))
+  expect toast.y >= 0.0 and toast.y + toast.height <= 500.0
 }
 
 test "the weight bar fills with the load, and a full trailer isn't marked as over" {
