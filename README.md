@@ -64,6 +64,8 @@ The brief leaves these open, so they're settled here.
 - **An exchange helps** if it lowers the first of these that it changes: broken limits, long on
   short, extra lifts, ground space, buried pieces. So it may cost a lift to make a load safe.
   Exchanges made one at a time may stop short of the best plan.
+- **Stop** ends "Make all that help", keeps the exchanges found so far and says how many. One Undo takes
+  them all back. If none was found, or the job changed meanwhile, it changes nothing.
 - **The search looks 24 lifts away.** Pieces on different trailers are only tried if they're within 24
   lifts of each other, even when one is over a limit.
 

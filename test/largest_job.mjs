@@ -2,6 +2,7 @@
 // Opens the built page in Chromium with a job of the largest size, 600 pieces, and goes through its
 // screens. It checks the figures, and prints how long each step took.
 import assert from "node:assert/strict";
+import { setTimeout as sleep } from "node:timers/promises";
 import { withSite } from "./support/chromium.mjs";
 
 // Fifty trailers are each loaded upside down, in four layers of three. So the first piece on each is
@@ -35,6 +36,14 @@ await withSite(async (startBrowser) => {
   assert.equal(atob(data).match(/\/Type \/Page\b/g).length, 50, "each trailer prints on one page");
 
   await step("trailers", () => click("Load trailers"), "#trailer-50");
-  await step("loading in order", () => click("Load all in lifting order"), ".toast");
+  await step("exchanging", () => click("Make all that help"), "#suggestions [role=status]");
+  while ((await texts("#suggestions p"))[0].startsWith("Found 0 ")) await sleep(20);
+  await step("stopping", () => click("Stop"), ".toast");
+  assert.match((await texts(".toast"))[0], /^Made [1-9]\d* exchanges?\./);
+  assert(Number((await texts(".figure"))[1]) < 450, "the exchanges that were kept save lifts");
+  await step("undoing", () => run(`document.querySelector("[aria-label=Undo]").click()`), "[aria-label=Undo]:disabled");
+  assert.deepEqual(await texts(".figure"), ["50", "450", "90 m", "0", "0", "0"]);
+
+  await step("loading in order", () => click("Load all in lifting order"), ".scoreboard:not(:has(.bad))");
   assert.deepEqual(await texts(".figure"), ["0", "0", "0 m", "0", "0", "0"]);
 });

@@ -11,6 +11,8 @@ const shown_count = 3
 // A search stops once it has this many to choose from, so that a large job gets its advice soon.
 const enough = 24
 
+const job_changed = "The job changed, so no exchanges were made."
+
 // The last search's results, which only make sense for the job that it searched.
 var finished: (Job, List<Exchange>)? = none
 
@@ -66,30 +68,44 @@ pub fn make(exchange: Exchange) {
   }
 }
 
-// How many exchanges `make_all` has found so far.
-pub var made_count = 0
+// The exchanges that `make_all` has found so far, which aren't in the job until it ends.
+var series = Series(desk.job)
+pub live made_count = @series.count
 
 // Goes on making exchanges until it finds no more that help. Undo takes them all back at once.
 pub action make_all() {
   skip if running
 
-  var series = Series(desk.job)
-  @made_count = 0
+  @series = Series(desk.job)
   loop {
-    count_before = series.count
-    for tried, index in exchanges.suspects(series.job) {
-      await give_way(tried, series.job)
-      if desk.job != series.start {
-        return toasts.show("The job changed, so no exchanges were made.")
-      }
-
-      series.improve(index)
-      @made_count = series.count
+    count_before = @series.count
+    for tried, index in exchanges.suspects(@series.job) {
+      await give_way(tried, @series.job)
+      if desk.job != @series.start { return toasts.show(job_changed) }
+      @series.improve(index)
     }
 
-    if series.count == count_before { break }
+    if @series.count == count_before { break }
   }
 
-  desk.replace_job(series.job)
-  toasts.show("Made {@made_count.with_noun("exchange", "exchanges")}.", kind: :success)
+  keep(@series)
+}
+
+pub fn stop_making_all() {
+  make_all.stop()
+  keep(@series)
+}
+
+fn keep(found: Series) {
+  if found.count == 0 { return toasts.show("No exchanges had been found, so none were made.") }
+
+  // Another tab may have saved a change that this one hasn't heard of yet.
+  is_kept = desk.change(job => {
+    if job != found.start { return false }
+    job = copy found.job
+    true
+  })
+
+  if not is_kept { return toasts.show(job_changed) }
+  toasts.show("Made {found.count.with_noun("exchange", "exchanges")}.", kind: :success)
 }

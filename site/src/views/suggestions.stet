@@ -13,7 +13,7 @@ pub view Suggestions() {
       <p class="muted" role="status">
         "Found {advice.made_count.with_noun("exchange", "exchanges")} so far…"
       </p>
-      <button on.click={advice.make_all.stop()}>"Cancel"</button>
+      <button on.click={advice.stop_making_all()}>"Stop"</button>
     } else if advice.suggestions is some(offered) {
       if offered.is_empty() {
         <p class="muted">{why_none()}</p>

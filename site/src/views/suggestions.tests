@@ -1,6 +1,8 @@
+import json
 import test_tabs { BrowserTab, css, open_tab, wait }
-import ../browsing { figures, keep_job, layers, open_job, over_limits }
+import ../browsing { figures, keep_job, kept_job, layers, open_job, over_limits }
 import ../rules/helpers { set_lengths, stacked }
+import ../rules/job { Job }
 import ../rules/steel { Room, Trailer, Weight }
 
 with test_tabs
@@ -85,20 +87,66 @@ test "pointing at a suggestion lights up its two pieces" {
   expect tab.count(css(".pointed-at")) == 0
 }
 
-// This job is large enough that the search gives way to the page before it's done.
+// This job is large enough that the search gives way to the page before each piece. Its
+// trailers are over 24 lifts apart, so each takes one exchange of its own.
+fn long_job() -> Job { stacked(101, ["2 | 1", "32 | 31", "62 | 61"]) }
+
 fn begin_long_search() -> BrowserTab {
-  tab = open_job(stacked(100, ["2 | 1", "4 | 3", "6 | 5"]))
+  tab = open_job(long_job())
   wait(1s)
   tab.click("Make all that help")
   expect tab.has_text(css("#suggestions"), "so far…")
   tab
 }
 
-test "exchanging can be canceled, and then changes nothing" {
+fn wait_for_two_exchanges(tab: BrowserTab) {
+  for _ in 0..10 {
+    if tab.is_visible("Found 2 exchanges so far…") { return }
+    wait(1ms)
+  }
+
+  panic("the search never showed two exchanges")
+}
+
+test "stopping keeps the exchanges found so far, and one Undo takes them all back" {
   tab = begin_long_search()
-  tab.click("Cancel")
+  wait_for_two_exchanges(tab)
+  tab.click("Stop")
   wait(1s)
+  expect tab.is_visible("Made 2 exchanges.") and figures(tab)[1] == "1"
+  expect [1, 2, 3].map(number => layers(tab, number)) == ["B1 | B2", "B31 | B32", "B62 | B61"]
+  tab.click("Undo")
+  expect kept_job(tab) == long_job() and tab.is_disabled("Undo")
+}
+
+test "stopping before any exchange is found changes nothing" {
+  tab = begin_long_search()
+  tab.click("Stop")
+  wait(1s)
+  expect tab.is_visible("No exchanges had been found, so none were made.")
   expect figures(tab)[1] == "3" and tab.is_disabled("Undo")
+}
+
+test "a second run doesn't keep what the first one found" {
+  tab = begin_long_search()
+  wait(1s)
+  tab.click("Undo")
+  wait(1s)
+  tab.click("Make all that help")
+  tab.click("Stop")
+  expect kept_job(tab) == long_job() and tab.is_disabled("Undo") and tab.is_enabled("Redo")
+}
+
+test "stopping doesn't erase another tab's change, whether or not this tab has heard of it" {
+  tab = begin_long_search()
+  wait_for_two_exchanges(tab)
+  var changed = long_job()
+  changed.site.ground = 5
+  tab.store(:unsent, "job", json.encode(changed), is_heard: each(true, false))
+  tab.click("Stop")
+  wait(1s)
+  expect tab.is_visible("The job changed, so no exchanges were made.")
+  expect kept_job(tab) == changed and tab.is_disabled("Undo")
 }
 
 test "exchanging doesn't erase a change that's made meanwhile" {
