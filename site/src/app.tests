@@ -1,8 +1,8 @@
 import json
 import test_tabs { css, open_tab }
-import ./browsing { figures, layers, open_job }
+import ./browsing { figures, keep_job, layers, open_job, over_limits }
 import ./rules/flags { Flag }
-import ./rules/helpers { set_lengths, stacked }
+import ./rules/helpers { set_lengths, set_weights, stacked }
 import ./rules/steel { Trailer }
 
 with test_tabs
@@ -60,6 +60,18 @@ test "an overweight trailer and a piece that's too long are counted on every scr
   tab = open_job(job)
   tab.click("Play unloading")
   expect tab.texts(css(".scoreboard .bad")) == ["Over limits 2 too heavy or too long"]
+}
+
+test "a crowded layer counts once in Over limits, beside an overweight trailer" {
+  var job = stacked(8, ["1 2 3 4 5 6 7 8"])
+  set_lengths(edit job, [5; 8])
+  set_weights(edit job, [1000; 8])
+  tab = open_job(job)
+  expect over_limits(tab) == "1" and tab.texts(css(".scoreboard .bad dt")) == ["Over limits"]
+
+  set_weights(edit job, [3000; 8])
+  keep_job(tab, job)
+  expect over_limits(tab) == "2"
 }
 
 test "on every screen, a tooltip that the focus can't reach is also written out" {

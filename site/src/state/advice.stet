@@ -97,7 +97,9 @@ pub fn stop_making_all() {
 }
 
 fn keep(found: Series) {
-  if found.count == 0 { return toasts.show("No exchanges had been found, so none were made.") }
+  if found.count == 0 {
+    return toasts.show("No exchanges had been found, so none were made.")
+  }
 
   // Another tab may have saved a change that this one hasn't heard of yet.
   is_kept = desk.change(job => {

@@ -216,3 +216,13 @@ test "even a trailer that's over a limit is only cured within the site's ground"
   tab.click("Exchange B1 and B3")
   expect over_limits(tab) == "0" and figures(tab)[2] == "10.5 m"
 }
+
+test "a crowded layer bars no exchange, and is counted in its figures" {
+  var job = stacked(5, ["1 2 3 4", "5"])
+  job.change_trailer(2, Trailer { max_length: 16 })
+  set_lengths(edit job, [15])
+  tab = open_job(job)
+  expect tab.texts(css("#suggestions .badge")) == ["Over limits 2 → 1"]
+  tab.click("Exchange B1 and B5")
+  expect over_limits(tab) == "1"
+}
