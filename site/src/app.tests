@@ -2,7 +2,7 @@ import json
 import test_tabs { css, open_tab }
 import ./browsing { figures, keep_job, layers, open_job, over_limits }
 import ./rules/flags { Flag }
-import ./rules/helpers { set_lengths, set_weights, stacked }
+import ./rules/helpers { scattered, set_lengths, set_weights, stacked }
 import ./rules/steel { Trailer }
 
 with test_tabs
@@ -72,6 +72,12 @@ test "a crowded layer counts once in Over limits, beside an overweight trailer" 
   set_weights(edit job, [3000; 8])
   keep_job(tab, job)
   expect over_limits(tab) == "2"
+}
+
+test "the scoreboard counts every warning that's shown under a trailer" {
+  tab = open_job(scattered(each<u32>(1, 2, 3), 2))
+  expect over_limits(tab) == "{tab.count(css(".faults [data-flag=over_limit]"))}"
+  expect figures(tab)[3] == "{tab.count(css(".faults [data-flag=long_on_short]"))}"
 }
 
 test "on every screen, a tooltip that the focus can't reach is also written out" {

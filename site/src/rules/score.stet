@@ -33,6 +33,9 @@ pub fn of_job(job: Job) -> Score {
   claim result.peak_ground == tally.count(unloading.play(job), job.pieces).peak_ground
   claim result.buried == unloading.play(job).count(step => step is :find_buried(_))
 
+  // No fault, of any kind, goes uncounted.
+  claim result.over_limits + result.long_on_short == faults.find_all(job).size
+
   found = faults.find_all(job)
   totals = tally.count(unloading.play(job), job.pieces)
   Score {
