@@ -58,6 +58,8 @@ The brief leaves these open, so they're settled here.
   if none of those could carry it, even alone. The message names each trailer that was added in the
   second way, and the one that it copies, and then stays until you dismiss it.
 - **You may overload a trailer or crowd a layer** while you work. It's flagged, on its sheet too.
+- **Over limits** counts each overweight trailer, piece that's too long and crowded layer once. A crowded
+  layer bars no exchange.
 - **An exchange has to keep to the ground.** It's only suggested or made if ground space afterwards is at
   most the site's room, or at most what it was just before. That holds even if it would cure a trailer
   that's over a limit. Moving pieces by hand is free.
@@ -83,7 +85,7 @@ don't rule out a panic or say how long anything takes.
 | Moving or exchanging pieces never changes their marks, weights, lengths or lifting order, or a trailer's limits. | loading.stet |
 | Removing a piece leaves the others in their order, on their trailers and over the same pieces. Editing a piece or a trailer's limits changes no other. | listing.stet |
 | A trailer's weight is the exact sum of its pieces. The trailers and the unloaded pieces add up to the whole list. | loads.stet |
-| The list of faults has every overweight trailer, piece that's too long, crowded layer and long on short, once each, and nothing else. Each piece's flags match that list and the unloading. | faults.stet, flags.stet |
+| The list of faults has every overweight trailer, piece that's too long, crowded layer and long on short, once each, and nothing else. Over limits and Long on short count all of it between them. Each piece's flags match that list and the unloading. | faults.stet, score.stet, flags.stet |
 | A piece comes off its trailer once, and only after every piece in the layers above it. Every loaded piece is erected once, in lifting order. | unloading.stet |
 | A trailer comes once, to a free bay, and is only unloaded while it's there. It only leaves when it's empty. | unloading.stet |
 | A piece is only set down if it's over the piece that's due, or if its trailer has to make room for that piece's, with every bay taken. | unloading.stet |

@@ -1,12 +1,13 @@
 // The figures that say how good the loading plan is.
 import ../rules/figures
+import ../state/advice
 import ../state/desk
 
 pub view Scoreboard() {
   live totals = desk.totals
   live room = desk.job.site.ground
-  live long_on_short = desk.found_faults.count(fault => fault is :long_on_short(_, _))
-  live over_limits = desk.found_faults.count(fault => fault is :overweight(_) | :too_long(_))
+  live long_on_short = advice.present_score.long_on_short
+  live over_limits = advice.present_score.over_limits
   live lifts = @totals.erected + @totals.extra_lifts
 
   <dl class="scoreboard" aria-label="How the plan unloads">
@@ -34,7 +35,7 @@ pub view Scoreboard() {
       "not on any trailer"
     </Figure>
     <Figure name="Over limits" value="{@over_limits}" is_bad={@over_limits > 0}>
-      "too heavy or too long"
+      "too heavy, too long or crowded"
     </Figure>
   </dl>
 }
