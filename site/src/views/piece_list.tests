@@ -1,4 +1,4 @@
-import test_tabs { BrowserTab, css }
+import test_tabs { BrowserTab, css, open_tab }
 import ../browsing { figures, open_job }
 import ../rules/helpers { stacked }
 
@@ -51,4 +51,12 @@ test "a pasted list is added after its mistake is mended, as one step" {
   expect tab.texts(css("tbody tr"))[1..] == ["C1 2 250 kg 6 m Unloaded", "C2 3 75 kg 3 m Unloaded"]
   tab.click("Undo")
   expect tab.is_visible("1 piece, 100 kg")
+}
+
+test "both of RAK-2's flags fit in a window 1,400 px wide" {
+  tab = open_tab("/")
+  tab.resize(1400, 900)
+  tab.click("List pieces")
+  cell = css("td:has(.flag + .flag)")
+  expect tab.count(cell) == 1 and not tab.overflows_horizontally(cell)
 }
