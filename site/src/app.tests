@@ -103,6 +103,24 @@ test "every screen fits a phone" {
   }
 }
 
+// B2 has three flags, which is the most that a piece can, and its trailer draws the narrowest
+// chips.
+test "every flag is shown in full, on every screen and at any width" {
+  var job = stacked(2, ["2 | 1"])
+  job.change_trailer(1, Trailer { across: 4 })
+  set_lengths(edit job, [10, 14])
+  tab = open_job(job)
+  for stage in [Stage.pieces, Stage.loading] {
+    tab.click(stage.label)
+    for width in [320, 390, 600, 800, 1001, 1200, 1400, 1920] {
+      tab.resize(width, 900)
+      expect tab.count(css(".panel .flag")) == 4
+      holders = ".flag, td:has(.flag), .piece:has(.flag)"
+      expect (width, tab.overflows_horizontally(css(holders))) == (width, false)
+    }
+  }
+}
+
 test "clicking and typing at random never breaks the page" {
   set_time_limit(3m)
   tab = open_job(stacked(6, ["2 | 1 4", "5 | 3"]))
