@@ -103,20 +103,26 @@ test "every screen fits a phone" {
   }
 }
 
-// B2 has three flags, which is the most that a piece can, and its trailer draws the narrowest
-// chips.
+// The top piece has three flags, which is the most that one can, and the longest mark. Its trailer
+// draws the narrowest chips.
 test "every flag is shown in full, on every screen and at any width" {
   var job = stacked(2, ["2 | 1"])
   job.change_trailer(1, Trailer { across: 4 })
-  set_lengths(edit job, [10, 14])
+  job.change_piece(1, "NORTHSTANDRAKER00012", 12_840.55, 14.475)
   tab = open_job(job)
   for stage in [Stage.pieces, Stage.loading] {
     tab.click(stage.label)
-    for width in [320, 390, 600, 800, 1001, 1200, 1400, 1920] {
+    for width in [320, 390, 600, 769, 1001, 1151, 1400, 1920] {
       tab.resize(width, 900)
       expect tab.count(css(".panel .flag")) == 4
       holders = ".flag, td:has(.flag), .piece:has(.flag)"
       expect (width, tab.overflows_horizontally(css(holders))) == (width, false)
+
+      // A table that scrolls sideways would cut them off at its edge.
+      panel = tab.bounding_box(css(".panel:has(.flag)"))
+      for flag in tab.bounding_boxes(css(".panel .flag")) {
+        expect flag.x + flag.width <= panel.x + panel.width
+      }
     }
   }
 }

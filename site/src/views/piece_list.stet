@@ -35,7 +35,7 @@ pub view PieceList() {
     data_table.column("length", "Length"),
     data_table.column("trailer", "Trailer"),
     data_table.column("layer", "Layer"),
-    data_table.column("flags", "Flags", width: 220, has_data: false),
+    data_table.column("flags", "Flags", width: 240, has_data: false),
     data_table.actions_column("Edit"),
   ]
   live table =
