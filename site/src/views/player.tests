@@ -134,3 +134,22 @@ test "a piece waits on its trailer until the hook comes, and ends on the ground"
   wait(1800ms)
   expect tab.attribute(css(".scene .down"), "transform") == "translate(660 420)"
 }
+
+// The first piece is buried under `count` others, which all go on the ground.
+fn open_with_pile(count: Int) -> BrowserTab {
+  tab = open_job(stacked(count + 1, [List.filled_by(count, i => "{i + 2}").join(" ") + " | 1"]))
+  tab.resize(1400, 900)
+  tab.click("Play unloading")
+  tab.type("Step", "{count + 2}")
+  tab
+}
+
+test "no piece on the ground covers another's number" {
+  count = each(12, 24)
+  tab = open_with_pile(count)
+  numbers = tab.bounding_boxes(css(".scene .down text"))
+  expect numbers.size == count
+  for at, piece in tab.bounding_boxes(css(".scene .down")) {
+    for other, number in numbers { expect piece.overlaps(number) == (other == at) }
+  }
+}
