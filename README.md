@@ -72,7 +72,8 @@ The brief leaves these open, so they're settled here.
   lifts of each other, even when one is over a limit.
 
 It knows nothing of axle loads, load heights, strapping or the crane's reach. The stand in the
-picture isn't drawn from the pieces' real sizes.
+picture isn't drawn from the pieces' real sizes. The picture's ground has room for 25 pieces whose
+numbers can be read, and any more are piled over them.
 
 ## The rules that it keeps
 

@@ -1,7 +1,7 @@
 // Lays out the site: the trailers' bays, the patch of ground, and each piece wherever it is.
 import ../rules/job { Job }
 import ../rules/loads { Load }
-import ../rules/replay { Snapshot }
+import ../rules/replay { Snapshot, open_cells }
 import ./pose { Pose }
 import ./stand
 
@@ -11,17 +11,17 @@ pub const ground_x = 660.0
 const bays_left = 122.0
 const bays_width = 410.0
 
-// `ground_rows` is the most pieces that are ever on the ground, and `longest` is the longest piece.
-pub type Yard { job: Job, loads: Map<Int, Load>, ground_rows: Int, longest: F64 }
+// The ground's rows are as far apart as a piece's number is high, and this many fit.
+const ground_rows = 5
+const row_height = 20.0
+const ground_width = 208.0
 
-pub fn Yard.new(job: Job, loads: [Load], ground_rows: Int) -> Yard {
+// `most_down` is the most pieces that are ever on the ground, and `longest` is the longest piece.
+pub type Yard { job: Job, loads: Map<Int, Load>, most_down: Int, longest: F64 }
+
+pub fn Yard.new(job: Job, loads: [Load], most_down: Int) -> Yard {
   longest = job.pieces.map(piece => piece.length).max() else 1
-  Yard {
-    job,
-    loads: Map.of(loads, load => (load.number, load)),
-    ground_rows,
-    longest: F64(longest),
-  }
+  Yard { job, loads: Map.of(loads, load => (load.number, load)), most_down, longest: F64(longest) }
 }
 
 pub fn Yard.bay_x(self, bay: Size) -> F64 {
@@ -35,13 +35,23 @@ pub fn Yard.pose_of(self, index: Size, snapshot: Snapshot) -> Pose? {
   match snapshot.spots[index] {
     :unloaded => none
     :aboard => @aboard(index, snapshot)
-    :on_ground(row) => Pose {
-      x: ground_x,
-      y: 420.0 - F64(row) * min(19.0, 76.0 / F64(max(1, @ground_rows - 1))),
-      length: 200.0 * F64(@job.pieces[index].length) / @longest,
-      depth: 10.0,
-    }
+    :on_ground(cell) => @on_ground(index, cell)
     :erected => stand.member(index, @job.pieces.size)
+  }
+}
+
+// The ground has as few columns as the job needs, so that the pieces are drawn as long as they can
+// be.
+fn Yard.on_ground(self, index: Size, cell: Size) -> Pose {
+  columns = min(@most_down, open_cells).ceil_div(ground_rows)
+  pitch = ground_width / F64(columns)
+  (column, row) = (cell % open_cells / ground_rows, cell % ground_rows)
+  piled = F64(cell / open_cells) * 16.0 / F64(@most_down.ceil_div(open_cells))
+  Pose {
+    x: ground_x + (F64(column) - F64(columns - 1) / 2.0) * pitch,
+    y: 420.0 - F64(row) * row_height - piled,
+    length: (pitch - 8.0) * F64(@job.pieces[index].length) / @longest,
+    depth: 10.0,
   }
 }
 

@@ -13,7 +13,7 @@ test "whenever up to 24 pieces are on the ground, each number is clear of the ot
 ) {
   job = scattered(seed, bays)
   steps = unloading.play(job)
-  yard = Yard(job, loads.all_loads(job), replay.ground_rows(steps))
+  yard = Yard(job, loads.all_loads(job), replay.most_on_ground(steps))
   snapshot = replay.after(steps[..Int(stop) % (steps.size + 1)], job)
   var down = List<Pose>()
   for index, spot in snapshot.spots {

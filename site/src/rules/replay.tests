@@ -3,7 +3,7 @@ import ./steel { Bays, Meters }
 import ./tally
 import ./unloading
 
-test "a bay and a row on the ground are used again once they're free" {
+test "a bay and a cell on the ground are used again once they're free" {
   job = stacked(7, ["2 5 | 1", "4 | 3 6"])
   steps = unloading.play(job)
   expect steps[8] == :find_buried(2)
@@ -12,7 +12,7 @@ test "a bay and a row on the ground are used again once they're free" {
     spots: [:erected, :erected, :aboard, :on_ground(0), :on_ground(1), :aboard, :unloaded],
   }
 
-  expect ground_rows(steps) == 2
+  expect most_on_ground(steps) == 2
 }
 
 test "the picture has each piece where the counts say that it is" (
@@ -24,11 +24,11 @@ test "the picture has each piece where the counts say that it is" (
   all_steps = unloading.play(job)
   steps = all_steps[..Int(stop) % (all_steps.size + 1)]
   (snapshot, counts) = (after(steps, job), tally.count(steps, job.pieces))
-  var ground = Meters(0), rows = Set<Size>()
+  var ground = Meters(0), cells = Set<Size>()
   for index, spot in snapshot.spots {
-    if spot is :on_ground(row) {
-      expect not rows.has(row) and row < ground_rows(all_steps)
-      rows.add(row)
+    if spot is :on_ground(cell) {
+      expect not cells.has(cell) and cell < most_on_ground(all_steps)
+      cells.add(cell)
       ground += job.pieces[index].length
     }
   }

@@ -9,7 +9,7 @@ import ../state/desk
 import ../state/playback
 import ./scenery { Backdrop, Crane, TrailerBack }
 
-live site = Yard(desk.job, desk.trailer_loads, replay.ground_rows(desk.steps))
+live site = Yard(desk.job, desk.trailer_loads, replay.most_on_ground(desk.steps))
 
 // These differ only while a step is under way.
 live before = replay.after(desk.steps[..playback.finished], desk.job)
