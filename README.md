@@ -105,13 +105,16 @@ The rest is only tested.
   model on generated jobs of up to 90 pieces and nine trailers, with one to four bays.
 - That trying only the pieces on troubled trailers misses no helpful exchange, which is tried on jobs of
   up to eight pieces, and which three suggestions are shown.
-- That "Load all in lifting order" crowds no layer, stacks at most five high and needs no extra lifts.
+- That "Load all in lifting order" crowds no layer, stacks at most five high and needs no extra lifts,
+  and which kind of trailer it adds and reports.
 - Reading typed or pasted numbers and a job's name, that marks which print alike are one mark, and that a
   good file opens.
 - All that the page draws and does, which is where the proofs stop. That includes showing the proved
-  answers, making the exchange that it offered, and going on with "Make all that help" until none is
-  found. test/largest_job.mjs also takes a job of 600 pieces through the built page, and prints its
-  sheets. test/crash.mjs kills the browser, and checks that the work comes back.
+  answers, making the exchange that it offered, going on with "Make all that help" until none is found,
+  and keeping its exchanges at Stop. Flags are measured at eight window widths, and the numbers on the
+  ground in generated jobs. test/largest_job.mjs also takes a job of 600 pieces through the built page,
+  stops its exchanges and prints its sheets. test/crash.mjs kills the browser, and checks that the work
+  comes back.
 
 ## The code
 
