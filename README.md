@@ -6,9 +6,9 @@ turn comes. It runs in the browser, with no server, and opens with an example to
 
 1. **List pieces** with their marks, weights and lengths, in lifting order. Type them, or paste three
    columns from a spreadsheet.
-2. **Load trailers** by dragging pieces between layers, or start from "Load all in lifting order".
-   Suggested exchanges show what each would gain and cost. Without a mouse, press a piece's number
-   and use the arrow keys, or choose its place in its form.
+2. **Load trailers** with "Plan clean loads". Or drag pieces between layers, or start from "Load all in
+   lifting order". Suggested exchanges show what each would gain and cost. Without a mouse, press a
+   piece's number and use the arrow keys, or choose its place in its form.
 3. **Play unloading** to watch the crane, and count buried pieces, extra lifts and ground space.
 4. **Print sheets,** one for each trailer, and one of any unloaded pieces.
 
@@ -51,15 +51,32 @@ The brief leaves these open, so they're settled here.
 - **Long on short** is a piece that's longer than every piece in the layer just under it, by more
   than the overhang allowed. That's 0.5 m, unless you change it.
 - **An unloaded piece** isn't on any trailer. The crane skips it.
+- **A layer limit** is from 1 to 12 for each trailer. It's 5 unless you change it, also in a job that was
+  saved before there were any. Both kinds of loading keep to it.
 - **"Load all in lifting order"** fills the trailers in number order, and ignores long on short. When no
   free trailer can take a piece, it adds one like the highest-numbered. If that couldn't carry the piece,
   it adds one like the lowest-numbered that could. Both are chosen from the trailers that the job had
   when you pressed the button, and a job with none gets the usual kind. A piece is only left unloaded
   if none of those could carry it, even alone. The message names each trailer that was added in the
   second way, and the one that it copies, and then stays until you dismiss it.
-- **You may overload a trailer or crowd a layer** while you work. It's flagged, on its sheet too.
-- **Over limits** counts each overweight trailer, piece that's too long and crowded layer once. A crowded
-  layer bars no exchange.
+- **A plan is clean** if it has no buried piece, extra lift or long on short, nothing is over a limit, and
+  every piece that one of the job's trailers could carry alone is loaded. A job with no trailers is
+  judged by the usual kind.
+- **A plan is cheaper** if it's lower in the first of these that differs: special orders, trailers that
+  carry steel, trailers added. The trailers that a job already has are neither special nor added.
+- **"Plan clean loads"** loads the whole job afresh, as one Undo. It uses your trailers in any order,
+  removes none, and adds the kinds that "Load all in lifting order" adds. A special order is one that's
+  added in the second way, and each needs a piece of its own that calls for that kind. Among trailers
+  with the same limits, lower numbers are called in first, and empty ones come last. If your plan is
+  already clean and no cheaper one is found, it changes nothing.
+- **It may fall short of the cheapest plan** on a job of more than six pieces or three trailers. Up to
+  that size it finds a cheapest one. The same job always gets the same plan.
+- **Planning changes nothing if you stop it,** or if the job changes meanwhile, even in another tab. It
+  and "Make all that help" never run at once.
+- **You may overload a trailer, stack it too high or crowd a layer** while you work. It's flagged, on its
+  sheet too.
+- **Over limits** counts each overweight trailer, trailer that's stacked too high, piece that's too long
+  and crowded layer once. Neither a crowded layer nor a high stack bars an exchange.
 - **An exchange has to keep to the ground.** It's only suggested or made if ground space afterwards is at
   most the site's room, or at most what it was just before. That holds even if it would cure a trailer
   that's over a limit. Moving pieces by hand is free.
