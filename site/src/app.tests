@@ -59,7 +59,7 @@ test "an overweight trailer and a piece that's too long are counted on every scr
   set_lengths(edit job, [10, 10, 14])
   tab = open_job(job)
   tab.click("Play unloading")
-  expect tab.texts(css(".scoreboard .bad")) == ["Over limits 2 too heavy, too long or crowded"]
+  expect tab.texts(css(".scoreboard .bad")) == ["Over limits 2 too heavy, long, high or crowded"]
 }
 
 test "a crowded layer counts once in Over limits, beside an overweight trailer" {

@@ -7,18 +7,19 @@ import ./steel { Meters, Piece, Place }
 pub type Fault =
   | overweight(trailer: Int)
   | too_long(piece: Size)
+  | too_high(trailer: Int)
   | crowded(layer: Place)
   | long_on_short(piece: Size, support: Meters)
 
 pub fn Fault.trailer(self, job: Job) -> Int {
   claim match self {
-    :overweight(number) => result == number
+    :overweight(number) | :too_high(number) => result == number
     :crowded(place) => result == place.trailer
     :too_long(index) | :long_on_short(index, _) => job.pieces[index].is_on(result)
   }
 
   match self {
-    :overweight(trailer) | :crowded(Place { trailer, .. }) => trailer
+    :overweight(trailer) | :too_high(trailer) | :crowded(Place { trailer, .. }) => trailer
     :too_long(index) | :long_on_short(index, _) =>
       job.pieces[index].place?.trailer else panic("only a loaded piece has a fault")
   }
@@ -33,6 +34,8 @@ spec fn is_fault(fault: Fault, job: Job) -> Bool {
     :too_long(index) => job.pieces.get(index) is some(piece)
       and piece.place is some(place)
       and piece.length > job.trailers[place.trailer].max_length
+    :too_high(number) => job.trailers.get(number) is some(trailer)
+      and job.pieces.any(piece => piece.is_on(number) and piece.layer() > trailer.max_layers)
     :crowded(place) => job.trailers.get(place.trailer) is some(trailer)
       and job.pieces.count(piece => piece.place == place) > trailer.across
     :long_on_short(index, support) => job.pieces.get(index) is some(piece)
@@ -70,7 +73,11 @@ pub fn find_all(job: Job) -> List<Fault> {
       == any fault in result { fault is :long_on_short(flagged, _) and flagged == index }
   }
 
-  overweight_trailers(job) + too_long_pieces(job) + crowded_layers(job) + long_on_short(job)
+  overweight_trailers(job)
+    + too_long_pieces(job)
+    + too_high_trailers(job)
+    + crowded_layers(job)
+    + long_on_short(job)
 }
 
 fn overweight_trailers(job: Job) -> List<Fault> {
@@ -109,6 +116,23 @@ fn too_long_pieces(job: Job) -> List<Fault> {
 
     place = piece.place else continue
     if piece.length > job.trailers[place.trailer].max_length { found.push(:too_long(index)) }
+  }
+
+  found
+}
+
+fn too_high_trailers(job: Job) -> List<Fault> {
+  claim every fault: Fault {
+    result.has(fault) == (fault is :too_high(_) and is_fault(fault, job))
+  }
+
+  claim has_no_repeats(result)
+
+  var found = List<Fault>()
+  for piece in job.pieces {
+    place = piece.place else continue
+    if place.layer <= job.trailers[place.trailer].max_layers { continue }
+    if not found.has(:too_high(place.trailer)) { found.push(:too_high(place.trailer)) }
   }
 
   found

@@ -1,5 +1,5 @@
 import ./helpers { at, set_lengths, stacked }
-import ./steel { Trailer }
+import ./steel { Layers, Trailer }
 
 test "a trailer may carry exactly its limits, and not a hair more" {
   var job = stacked(3, ["1 2 3"])
@@ -16,6 +16,15 @@ test "a trailer may carry exactly its limits, and not a hair more" {
 
 test "a layer with more pieces than fit across is flagged" {
   expect find_all(stacked(7, ["1 2 3 | 4 5 6 7"])) == [:crowded(at(1, 1))]
+}
+
+test "a trailer that's stacked over its layer limit is flagged once, however far over" {
+  var job = stacked(6, ["1 2 | 3 | 4", "5 | 6"])
+  job.change_trailer(1, Trailer { max_layers: 3 })
+  expect find_all(job) == []
+
+  job.change_trailer(1, Trailer { max_layers: each<Layers>(1, 2) })
+  expect find_all(job) == [:too_high(1)]
 }
 
 test "a beam is judged by the longest one in the layer just under it" {

@@ -98,6 +98,8 @@ test "each rule of a job that a file can break has its own reason" {
     ("10.000", "101", "at most 100 m"),
     (`"bays":2`, `"bays":5`, "from 1 to 4"),
     (`"across":3`, `"across":0`, "from 1 to 8"),
+    (`"max_layers":5`, `"max_layers":0`, "from 1 to 12"),
+    (`"max_layers":5`, `"max_layers":13`, "from 1 to 12"),
     ("30.000", "-1", "from 0 to 100,000 m"),
     (`"B2"`, `"B1"`, "two pieces have the same mark"),
     (`"trailer":1`, `"trailer":2`, "a piece is on a trailer that isn't listed"),

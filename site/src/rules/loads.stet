@@ -23,7 +23,7 @@ pub fn all_loads(job: Job) -> List<Load> {
   })
 }
 
-fn layers_of(job: Job, trailer: Int) -> List<List<Size>> {
+pub fn layers_of(job: Job, trailer: Int) -> List<List<Size>> {
   // Every piece on the trailer is listed, once and in its own layer, and no other piece is.
   claim every piece in job.pieces {
     if piece.is_on(trailer) { 1 <= piece.layer() <= result.size }

@@ -28,6 +28,7 @@ pub fn of_job(job: Job) -> Score {
   claim result.over_limits
     == faults.find_all(job).count(fault => fault is :overweight(_))
       + faults.find_all(job).count(fault => fault is :too_long(_))
+      + faults.find_all(job).count(fault => fault is :too_high(_))
       + faults.find_all(job).count(fault => fault is :crowded(_))
   claim result.long_on_short == faults.find_all(job).count(fault => fault is :long_on_short(_, _))
   claim result.extra_lifts == unloading.play(job).count(step => step is :set_down(_))
@@ -40,7 +41,9 @@ pub fn of_job(job: Job) -> Score {
   found = faults.find_all(job)
   totals = tally.count(unloading.play(job), job.pieces)
   Score {
-    over_limits: found.count(fault => fault is :overweight(_) | :too_long(_) | :crowded(_)),
+    over_limits: found.count(
+      fault => fault is :overweight(_) | :too_long(_) | :too_high(_) | :crowded(_)
+    ),
     long_on_short: found.count(fault => fault is :long_on_short(_, _)),
     extra_lifts: totals.extra_lifts,
     peak_ground: totals.peak_ground,

@@ -38,12 +38,14 @@ pub proof fn places_are_read_rightly(piece: Piece, other: Piece, place: Place) {
 }
 
 pub type Across = Int where 1 <= it <= 8, "must be from 1 to 8"
+pub type Layers = Int where 1 <= it <= 12, "must be from 1 to 12"
 
 // `across` is how many pieces fit side by side in one layer.
 pub data Trailer is Json {
   max_weight: Weight = 22_000,
   max_length: Length = 13.6,
   across: Across = 3,
+  max_layers: Layers = 5,
 }
 
 pub type Bays = Int where 1 <= it <= 4, "must be from 1 to 4"

@@ -19,6 +19,10 @@ pub fn of_fault(fault: Fault, job: Job) -> Text {
       piece = job.pieces[index]
       "{piece.mark} is {meters(piece.length)} long, and trailer {trailer} takes {meters(limits.max_length)}."
     }
+    :too_high(_) => {
+      height = loads.layers_of(job, trailer).size
+      "Trailer {trailer} has {height} layers, and its limit is {limits.max_layers}."
+    }
     :crowded(place) => {
       count = loads.pieces_at(job, place).size
       "Layer {place.layer} of trailer {trailer} has {count} pieces, and room for {limits.across}."

@@ -1,5 +1,5 @@
 import test_tabs { BrowserTab, css, open_tab }
-import ../browsing { figures, keep_job, kept_job, layers, open_job }
+import ../browsing { figures, keep_job, kept_job, layers, open_job, over_limits }
 import ../rules/entry
 import ../rules/helpers { stacked }
 
@@ -41,6 +41,47 @@ test "a saved file opens in another browser" {
   site = open_tab("/", browser: "site")
   open_file(site, saved.body)
   expect layers(site, 1) == "B3 | B1 B2" and site.count(css(".trailer")) == 1
+}
+
+// As it was saved before trailers had a layer limit.
+const six_high = `{"name":"Old","site":{"bays":2,"ground":30.000,"overhang":0.500},"pieces":[`
+  + `{"mark":"A","weight":1000.00,"length":6.000,"place":{"trailer":1,"layer":5}},`
+  + `{"mark":"B","weight":1000.00,"length":6.000,"place":{"trailer":1,"layer":6}},`
+  + `{"mark":"C","weight":1000.00,"length":6.000,"place":{"trailer":1,"layer":4}},`
+  + `{"mark":"D","weight":1000.00,"length":6.000,"place":{"trailer":1,"layer":3}},`
+  + `{"mark":"E","weight":1000.00,"length":6.000,"place":{"trailer":1,"layer":2}},`
+  + `{"mark":"F","weight":1000.00,"length":6.000,"place":{"trailer":1,"layer":1}}],`
+  + `"trailers":[[1,{"max_weight":22000.00,"max_length":13.600,"across":3}]]}`
+
+test "a job from before layer limits opens as it was, with a limit of five" {
+  tab = open_tab("/")
+  if each(true, false) {
+    open_file(tab, six_high)
+  } else {
+    tab.store(each(:local, :unsent), "job", six_high)
+    tab.reload()
+  }
+
+  warning = "Trailer 1 has 6 layers, and its limit is 5."
+  expect layers(tab, 1) == "B | A | C | D | E | F" and over_limits(tab) == "1"
+  expect tab.texts(css("#trailer-1 .faults li")) == [warning]
+  tab.click("Exchange A and B")
+  expect layers(tab, 1) == "A | B | C | D | E | F"
+  tab.click("Print sheets")
+  expect tab.texts(css("#sheet-1 .faults li")) == [warning]
+}
+
+test "a trailer that's stacked too high counts once, by the limit that's in its form and sheet" {
+  (limit, count) = each(("2", "1"), ("6", "0"))
+  tab = open_tab("/")
+  tab.store(:unsent, "job", six_high)
+  tab.click("Edit trailer 1")
+  expect tab.value("Layer limit") == "5"
+  tab.type("Layer limit", limit)
+  tab.click("Save")
+  expect over_limits(tab) == count
+  tab.click("Print sheets")
+  expect tab.texts(css("#sheet-1 dl div")).last() == "Layer limit {limit}"
 }
 
 test "a file that isn't a job changes nothing" {

@@ -16,6 +16,7 @@ const forms = [
       ("Weight limit in kg", "250"),
       ("Length limit in m", "12"),
       ("Pieces side by side in a layer", "2"),
+      ("Layer limit", "12"),
     ],
   },
   Form {

@@ -35,7 +35,7 @@ pub view Scoreboard() {
       "not on any trailer"
     </Figure>
     <Figure name="Over limits" value="{@over_limits}" is_bad={@over_limits > 0}>
-      "too heavy, too long or crowded"
+      "too heavy, long, high or crowded"
     </Figure>
   </dl>
 }

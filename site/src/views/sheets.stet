@@ -57,6 +57,7 @@ view Sheet(load: Load) {
       <div><dt>"Load"</dt><dd>{figures.kg(load.weight)}</dd></div>
       <div><dt>"Weight limit"</dt><dd>{figures.kg(load.trailer.max_weight)}</dd></div>
       <div><dt>"Length limit"</dt><dd>{figures.meters(load.trailer.max_length)}</dd></div>
+      <div><dt>"Layer limit"</dt><dd>"{load.trailer.max_layers}"</dd></div>
     </dl>
     <div class="picture"><SideView load={load} shows_flags={false}/></div>
     <FaultList trailer={load.number}/>

@@ -10,7 +10,7 @@ test "a sheet lists its trailer from the deck up, with its figures and its warni
   tab = open_job(job)
   tab.click("Print sheets")
   expect tab.texts(css(".sheet h2")) == ["Trailer 1", "Trailer 3", "Unloaded"]
-  expect tab.texts(css("#sheet-1 dd")) == ["2 of 2", "3", "1,000 kg", "22,000 kg", "13.6 m"]
+  expect tab.texts(css("#sheet-1 dd")) == ["2 of 2", "3", "1,000 kg", "22,000 kg", "13.6 m", "5"]
   expect tab.texts(css("#sheet-1 tbody tr"))
     == ["1 B3 3 10 m 300 kg", "1 B5 5 10 m 500 kg", "2 B2 2 12.5 m 200 kg"]
   expect tab.count(css("#sheet-1 .faults li")) == 1 and tab.texts(css("#sheet-3 dd"))[0] == "1 of 2"

@@ -1,7 +1,7 @@
 // Sets a trailer's limits, or removes it.
 import ../rules/entry
 import ../rules/figures
-import ../rules/steel { Across, Trailer }
+import ../rules/steel { Across, Layers, Trailer }
 import ../state/desk
 import ../state/screen
 import ./drafts { draft }
@@ -13,6 +13,7 @@ pub view TrailerForm(number: Int, trailer: Trailer) {
   live weight = draft(figures.plain(@saved.max_weight))
   live length = draft(figures.plain(@saved.max_length))
   live across = draft<Across>(@saved.across)
+  live layers = draft<Layers>(@saved.max_layers)
   var problem: Text? = none
 
   fn save() {
@@ -20,6 +21,7 @@ pub view TrailerForm(number: Int, trailer: Trailer) {
       max_weight: entry.weight(@weight.value, "The weight limit"),
       max_length: entry.length(@length.value, "The length limit"),
       across: @across.value,
+      max_layers: @layers.value,
     })
   }
 
@@ -42,6 +44,12 @@ pub view TrailerForm(number: Int, trailer: Trailer) {
       "Pieces side by side in a layer"
       <select value={@across.value} on.change={@across.set(value)}>
         for count in 1..=8 { <option value="{count}">"{count}"</option> }
+      </select>
+    </label>
+    <label>
+      "Layer limit"
+      <select value={@layers.value} on.change={@layers.set(value)}>
+        for count in 1..=12 { <option value="{count}">"{count}"</option> }
       </select>
     </label>
     view extra() {
