@@ -1,7 +1,7 @@
 // Short ways to write the jobs that tests use.
 import random
 import ./job { Job }
-import ./steel { Across, Bays, Kg, Length, Meters, Place, Trailer, Weight }
+import ./steel { Across, Bays, Kg, Layers, Length, Meters, Place, Trailer, Weight }
 
 pub fn at(trailer: Int, layer: Int) -> Place { Place { trailer, layer } }
 
@@ -91,6 +91,7 @@ pub fn scattered(seed: u32, bays: Bays) -> Job {
       max_weight: Weight(Kg((6 + rng.below(20)) * 1000)),
       max_length: Length(Meters(7 + rng.below(3))),
       across: Across(1 + rng.below(4)),
+      max_layers: Layers(1 + rng.below(12)),
     })
   }
 

@@ -6,9 +6,6 @@ import ./steel { Kg, Piece, Place, Trailer }
 
 part packing_lemmas
 
-// Light pieces would otherwise be stacked as high as the weight limit lets them go.
-const most_layers = 5
-
 // A run of pieces that are lifted one after another, and ride together. `like` is set if their
 // trailer is a special order.
 type Batch {
@@ -25,7 +22,7 @@ pub data SpecialOrder { number: Int, like: Int }
 fn Batch.has_room_for(self, piece: Piece) -> Bool {
   @weight + piece.weight <= @trailer.max_weight
     and piece.length <= @trailer.max_length
-    and @pieces.size < @trailer.across * most_layers
+    and @pieces.size < @trailer.across * @trailer.max_layers
 }
 
 // Whether a job has its name, its site and its trailers' limits as they were, with perhaps more

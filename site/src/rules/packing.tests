@@ -67,11 +67,23 @@ test "a job with no trailers gets the usual kind, and leaves what that can't car
   expect loads(job) == ["2"] and job.trailers[1] == Trailer {}
 }
 
-test "a load is never more than five layers high" {
+test "a load is five layers high at most, on the usual trailer" {
   var job = stacked(6, [""])
   job.change_trailer(1, Trailer { across: 1 })
   load_in_order(edit job)
   expect loads(job) == ["1 | 2 | 3 | 4 | 5", "6"]
+}
+
+test "a load keeps to its trailer's layer limit, which a new trailer copies" {
+  var job = stacked(6, [""])
+  job.change_trailer(1, Trailer { across: 2, max_layers: 2 })
+  set_lengths(edit job, [6, 12, 6, 6, 12, 12])
+  load_in_order(edit job)
+  expect loads(job) == ["1 2 | 3 4", "5 6"] and job.trailers[2].max_layers == 2
+
+  job.change_trailer(1, Trailer { across: 1, max_layers: 6 })
+  load_in_order(edit job)
+  expect loads(job) == ["1 | 2 | 3 | 4 | 5 | 6", ""]
 }
 
 test "the plan keeps to every limit, and needs no extra lifts" (draws: List<Draw>, bays: Bays) {
@@ -82,11 +94,15 @@ test "the plan keeps to every limit, and needs no extra lifts" (draws: List<Draw
   expect job.pieces.all(piece => piece.place is not none)
 }
 
-test "a larger plan crowds no layer, is at most five high, and needs just one bay" (seed: u32) {
+test "a larger plan crowds no layer, keeps to the layer limits, and needs just one bay" (
+  seed: u32,
+) {
   var job = scattered(seed, 1)
   load_in_order(edit job)
   expect faults.find_all(job).all(fault => fault is :long_on_short(_, _))
-  expect job.pieces.all(piece => piece.layer() <= 5)
+  expect job.pieces
+    .filter_map(piece => piece.place)
+    .all(place => place.layer <= job.trailers[place.trailer].max_layers)
   expect score.of_job(job).extra_lifts == 0
 }
 
