@@ -32,7 +32,7 @@ fn load_in_order() {
   if not orders.is_empty() { report += " {wording.of_special_orders(orders)}" }
   left = desk.unloaded.size
   if left > 0 {
-    report += " No free trailer could take {left.with_noun("piece", "pieces")}."
+    report += " None of the job's trailers can carry {left.with_noun("piece", "pieces")}."
   }
 
   // Nothing else says which trailers to order specially, so that stays until it's dismissed.

@@ -98,7 +98,7 @@ test "loading in lifting order says what it added and what it left, and can be u
   tab.click("Load all in lifting order")
   expect layers(tab, 1) == "B1 | B2" and layers(tab, 2) == "B3"
   expect tab.is_visible(
-    "Loaded in lifting order. Added 1 trailer. No free trailer could take 1 piece."
+    "Loaded in lifting order. Added 1 trailer. None of the job's trailers can carry 1 piece."
   )
   tab.click("Undo")
   expect layers(tab, 1) == "B2 | B1" and tab.count(css(".trailer")) == 1
@@ -130,7 +130,7 @@ test "a piece that no trailer could carry is reported, and no trailer is added f
   job.change_piece(0, "H", 15_000, 17)
   tab = open_job(job)
   tab.click("Load all in lifting order")
-  expect tab.is_visible("Loaded in lifting order. No free trailer could take 1 piece.")
+  expect tab.is_visible("Loaded in lifting order. None of the job's trailers can carry 1 piece.")
   expect figures(tab)[4] == "1" and tab.count(css(".trailer")) == 2
 }
 
