@@ -112,8 +112,18 @@ main {
   .masthead h1 { font-size: 0.95rem }
   .masthead { gap: 0.1rem }
   .logo, [role="tab"] svg { display: none }
-  [role="tablist"] { justify-content: space-between; gap: 0 }
-  [role="tab"] { font-size: 0.85rem }
+  [role="tablist"] { justify-content: space-between; gap: 0.75rem }
+
+  /* Where the four names don't fit on one line, each takes two. */
+  [role="tab"] {
+    flex: 0 1 auto;
+    min-width: min-content;
+    height: auto;
+    padding-block: 0.3rem;
+    font-size: 0.85rem;
+    line-height: 1.2;
+    white-space: normal;
+  }
 }
 
 @media print {

@@ -103,6 +103,20 @@ test "every screen fits a phone" {
   }
 }
 
+test "the four tabs are apart, and shown in full, in a narrow window" {
+  tab = open_tab("/")
+  for width in [320, 360, 390, 701] {
+    tab.resize(width, 600)
+    boxes = tab.bounding_boxes(css("[role=tab]"))
+    expect boxes.size == 4 and boxes[0].x >= 0.0 and boxes[3].x + boxes[3].width <= F64(width)
+    for at in 1..4 {
+      expect boxes[at].x - boxes[at - 1].x - boxes[at - 1].width >= 10.0
+    }
+
+    expect not tab.overflows_horizontally(css("[role=tab], [role=tablist]"))
+  }
+}
+
 // The top piece has three flags, which is the most that one can, and the longest mark. Its trailer
 // draws the narrowest chips.
 test "every flag is shown in full, on every screen and at any width" {
