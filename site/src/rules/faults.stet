@@ -26,7 +26,7 @@ pub fn Fault.trailer(self, job: Job) -> Int {
 }
 
 // Whether the job really has this fault.
-spec fn is_fault(fault: Fault, job: Job) -> Bool {
+pub spec fn is_fault(fault: Fault, job: Job) -> Bool {
   match fault {
     :overweight(number) => job.trailers.get(number) is some(trailer)
       and job.pieces.filter(piece => piece.is_on(number)).sum(piece => piece.weight)

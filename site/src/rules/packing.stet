@@ -38,7 +38,7 @@ spec fn can_take(trailer: Trailer, piece: Piece) -> Bool {
 }
 
 // Whether one of a job's trailers could carry a piece alone. A job with none has the usual kind.
-spec fn could_be_carried(piece: Piece, job: Job) -> Bool {
+pub spec fn could_be_carried(piece: Piece, job: Job) -> Bool {
   if job.trailers.is_empty() { return can_take(Trailer {}, piece) }
   any _, trailer in job.trailers { can_take(trailer, piece) }
 }
@@ -193,7 +193,7 @@ fn batches(edit job: Job) -> List<Batch> {
   filled
 }
 
-fn could_carry(trailer: Trailer, piece: Piece) -> Bool {
+pub fn could_carry(trailer: Trailer, piece: Piece) -> Bool {
   piece.weight <= trailer.max_weight and piece.length <= trailer.max_length
 }
 
