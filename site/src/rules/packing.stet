@@ -27,7 +27,7 @@ fn Batch.has_room_for(self, piece: Piece) -> Bool {
 
 // Whether a job has its name, its site and its trailers' limits as they were, with perhaps more
 // trailers.
-spec fn keeps_its_trailers(now: Job, was: Job) -> Bool {
+pub spec fn keeps_its_trailers(now: Job, was: Job) -> Bool {
   now.name == was.name
     and now.site == was.site
     and every number, trailer in was.trailers { now.trailers.get(number) == trailer }
@@ -92,7 +92,7 @@ pub fn load_in_order(edit job: Job) -> ignorable List<SpecialOrder> {
   planned.filter_map(batch => batch.like.map(like => SpecialOrder { number: batch.number, like }))
 }
 
-fn unload_all(edit job: Job) {
+pub fn unload_all(edit job: Job) {
   claim succeeds and job.pieces.all(piece => piece.place is none)
   claim is_same_steel(job.pieces, old job.pieces) and is_same_setup(job, old job)
 

@@ -1,0 +1,31 @@
+// The kinds of trailer that a plan can use. Trailers with the same limits are of one kind.
+import ./job { Job }
+import ./steel { Trailer }
+
+// `owned` is how many the job has. `like` is the lowest of their numbers, if one more would be a
+// special order.
+pub data Kind { trailer: Trailer, owned: Int, like: Int? }
+
+// The usual kind is first, and the others follow by their lowest numbers. So the kind that's added
+// for a piece is the first here that could carry it.
+pub fn kinds_of(job: Job) -> List<Kind> {
+  var kinds: List<Kind> = [Kind { trailer: job.usual_trailer(), owned: 0, like: none }]
+  for number in job.trailer_numbers() {
+    trailer = job.trailers[number]
+    if kinds.find_where(kind => kind.trailer == trailer) is some(at) {
+      kinds[at].owned += 1
+    } else {
+      kinds.push(Kind { trailer, owned: 1, like: number })
+    }
+  }
+
+  kinds
+}
+
+// What's to go on one trailer, which has no number yet. `kind` is an index among the job's kinds.
+// `layers` runs from the deck up, and has each piece's index in the lifting order.
+pub data Cargo { kind: Size, layers: List<List<Size>> }
+
+pub fn Cargo.first_lift(self) -> Size {
+  @layers.flat_map(layer => layer).min() else panic("a cargo has a piece")
+}

@@ -1,0 +1,70 @@
+// Turns the cargoes that a search proposes into a loaded job. The search needs no proof, since
+// only a clean job can become a Plan.
+import ./clean { Cost, has_no_faults, loads_all_it_can, unloads_directly }
+import ./fleet { Cargo }
+import ./job { Job, is_same_setup, is_same_steel }
+import ./packing { SpecialOrder, keeps_its_trailers }
+import ./steel { Place, Trailer }
+
+// `job` is `start`, loaded afresh.
+pub type Plan {
+  pub readonly start: Job,
+  pub readonly job: Job,
+  pub readonly orders: List<SpecialOrder>,
+}
+  claim is_same_steel(@job.pieces, @start.pieces) and keeps_its_trailers(@job, @start)
+  claim unloads_directly(@job)
+  claim has_no_faults(@job)
+  claim loads_all_it_can(@job, @start)
+
+pub fn Plan.new(start: Job, cargoes: [Cargo]) -> Plan {
+  claim identical(result.start, start)
+
+  var job = copy start, orders = List<SpecialOrder>()
+  packing.unload_all(edit job) catch _ { panic("a piece can always be taken off") }
+
+  // The usual kind is added last, so that it keeps the highest number and stays the usual kind.
+  for at, kind in reverse fleet.kinds_of(start) {
+    theirs = cargoes.filter(cargo => cargo.kind == at)
+    for _ in kind.owned..theirs.size {
+      number = job.add_trailer(kind.trailer)
+      if kind.like is some(like) { orders.push(SpecialOrder { number, like }) }
+    }
+
+    load_kind(edit job, kind.trailer, theirs) catch _ { panic("a cargo has no empty layer") }
+  }
+
+  if not clean.is_clean(job) { panic("a search only proposes clean loads") }
+  Plan { start, job, orders }
+}
+
+// Loads the trailers that have these limits, so that the lower numbers are called in first.
+fn load_kind(edit job: Job, limits: Trailer, cargoes: [Cargo]) {
+  claim is_same_steel(job.pieces, old job.pieces) and is_same_setup(job, old job)
+
+  numbers = job.trailer_numbers().filter(number => job.trailers[number] == limits)
+  for at, cargo in cargoes.sorted_by(cargo => cargo.first_lift()) {
+    for below, layer in cargo.layers {
+      for index in layer {
+        job.move(index, Place { trailer: numbers[at], layer: below + 1 })
+      }
+    }
+  }
+}
+
+pub fn Plan.cost(self) -> Cost {
+  Cost {
+    special_orders: @orders.size,
+    carrying: clean.count_carrying(@job),
+    added: @job.trailers.size - @start.trailers.size,
+  }
+}
+
+// A job that's already clean orders and adds nothing, so it's only replaced to save a trailer.
+pub fn Plan.is_improvement(self) -> Bool {
+  claim result
+    == (not clean.is_clean(@start)
+      or @orders.is_empty() and clean.count_carrying(@job) < clean.count_carrying(@start))
+
+  not clean.is_clean(@start) or @cost() < Cost { carrying: clean.count_carrying(@start) }
+}

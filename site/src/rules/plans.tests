@@ -1,0 +1,31 @@
+import ./helpers { loads, set_lengths, stacked }
+
+// A cargo of each piece by itself, on these kinds, with the last to be lifted listed first.
+fn singly(kinds: [Size]) -> List<Cargo> {
+  List.filled_by(kinds.size, index => Cargo { kind: kinds[index], layers: [[index]] }).reversed()
+}
+
+test "among like trailers, the lower numbers are called in first and the empty ones come last" {
+  var job = stacked(3, ["", "", "3", "1 | 2"])
+  job.change_trailer(2, Trailer { max_layers: 4 })
+  plan = Plan(job, singly([1, 0, 0]))
+  expect loads(plan.job) == ["2", "1", "3", ""] and plan.cost() == Cost { carrying: 3 }
+}
+
+test "new trailers fill the gaps in the numbers, and special orders name one that the job had" {
+  var job = stacked(4, ["", "", ""])
+  job.remove_trailer(1)
+  job.change_trailer(2, Trailer { max_length: 18 })
+  set_lengths(edit job, [6, 6, 17, 17])
+  plan = Plan(job, singly([0, 0, 1, 1]))
+  expect loads(plan.job) == ["3", "4", "1", "2"] and plan.job.usual_trailer() == Trailer {}
+  expect plan.orders == [SpecialOrder { number: 1, like: 2 }]
+  expect plan.cost() == Cost { special_orders: 1, carrying: 4, added: 2 }
+}
+
+test "a plan replaces one that isn't clean at any cost, and a clean one only if it's cheaper" {
+  together = [Cargo { kind: 0, layers: [[0, 1]] }]
+  expect Plan(stacked(2, ["2 | 1"]), singly([0, 0])).is_improvement()
+  expect Plan(stacked(2, ["1", "2"]), together).is_improvement()
+  expect not Plan(stacked(2, ["", "1 | 2"]), together).is_improvement()
+}
