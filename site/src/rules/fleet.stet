@@ -6,6 +6,9 @@ import ./steel { Trailer }
 // special order.
 pub data Kind { trailer: Trailer, owned: Int, like: Int? }
 
+// Where the usual kind comes among a job's kinds.
+pub const usual = 0
+
 // The usual kind is first, and the others follow by their lowest numbers. So the kind that's added
 // for a piece is the first here that could carry it.
 pub fn kinds_of(job: Job) -> List<Kind> {

@@ -1,0 +1,163 @@
+import random
+import ./clean { Cost }
+import ./helpers { loads, set_lengths, set_weights, stacked }
+import ./job { Job }
+import ./plans { Plan }
+import ./steel { Across, Bays, Kg, Layers, Length, Meters, Piece, Trailer, Weight }
+
+fn planned(job: Job) -> Plan { Plan(job, find(Shop(job)).cargoes()) }
+
+fn one_trailer(trailer: Trailer, lengths: [Length]) -> Job {
+  var job = stacked(lengths.size, [""])
+  job.change_trailer(1, trailer)
+  set_lengths(edit job, lengths)
+  set_weights(edit job, lengths.map(_ => Weight(1000)))
+  job
+}
+
+test "long and short pieces ride apart, if there's a bay for each" {
+  var job = one_trailer(Trailer { across: 1 }, [12, 6, 12, 6])
+  expect loads(planned(job).job) == ["1 | 3", "2 | 4"]
+  job.site.bays = 1
+  expect loads(planned(job).job) == ["1", "2 | 3", "4"]
+}
+
+test "a piece may overhang by just what the site allows" {
+  expect loads(planned(one_trailer(Trailer { across: 1 }, [6.5, 6])).job) == ["1 | 2"]
+  expect loads(planned(one_trailer(Trailer { across: 1 }, [6.501, 6])).job) == ["1", "2"]
+}
+
+test "layers are left short to save a trailer, within the layer limit" {
+  var job = one_trailer(Trailer { across: 2, max_layers: 4 }, [6, 12, 6, 6, 12, 12])
+  expect loads(planned(job).job) == ["1 | 2 3 | 4 5 | 6"]
+  job.change_trailer(1, Trailer { across: 2, max_layers: 3 })
+  expect planned(job).cost() == Cost { carrying: 2, added: 1 }
+}
+
+test "a special order is like the first trailer that could carry its piece, though a later one holds more" {
+  var job = stacked(4, ["", "", ""])
+  job.change_trailer(1, Trailer { max_length: 18, across: 1, max_layers: 1 })
+  job.change_trailer(2, Trailer { max_length: 19, across: 2, max_layers: 1 })
+  set_lengths(edit job, [17; 4])
+  expect planned(job).orders.map(order => order.like) == [1]
+
+  // One piece that calls for the wider kind is enough, wherever it comes.
+  job.change_piece(each(0..4), "L", 100, 19)
+  expect planned(job).cost() == Cost { special_orders: 1, carrying: 2, added: 1 }
+}
+
+// Has up to six pieces and three trailers, with so few sizes that limits are often met exactly.
+fn small_job(seed: u32) -> Job {
+  var rng = random.new(seed), job = Job("Small")
+  job.site.bays = Bays(1 + rng.below(4))
+  job.site.overhang = Meters(rng.below(2))
+  for _ in 0..min(3, rng.below(8)) {
+    job.add_trailer(
+      if rng.below(5) == 0 {
+        job.usual_trailer()
+      } else {
+        Trailer {
+          max_weight: Weight(Kg((2 + rng.below(7)) * 1000)),
+          max_length: Length(Meters(6 + rng.below(4))),
+          across: Across(1 + rng.below(3)),
+          max_layers: Layers(1 + rng.below(4)),
+        }
+      }
+    )
+  }
+
+  if rng.below(8) == 0 { job.remove_trailer(1) }
+  for lift in 1..=min(6, rng.below(16)) {
+    job.add_piece(
+      "B{lift}",
+      Weight(Kg((1 + rng.below(4)) * 1000)),
+      Length(Meters(4 + rng.below(6))),
+    )
+  }
+
+  job
+}
+
+// The model takes the README's words: it tries each way to share out the pieces, each trailer for
+// each share, and each way to split a share into layers.
+fn cheapest_cost(job: Job) -> Cost? {
+  owned = job.trailer_numbers().map(number => job.trailers[number])
+  usual = owned.last() else Trailer {}
+  pieces = job.pieces.filter(piece => takes(usual, piece) or owned.any(it => takes(it, piece)))
+  sharings(pieces.size)
+    .filter(shares => shares.all(share => {
+      shares.count(other => other[0] <= share[0] <= other[other.size - 1]) <= job.site.bays
+    }))
+    .filter_map(
+      shares => cheapest_for(shares.map(share => share.map(at => pieces[at])), owned, job)
+    )
+    .min()
+}
+
+fn takes(trailer: Trailer, piece: Piece) -> Bool {
+  piece.weight <= trailer.max_weight and piece.length <= trailer.max_length
+}
+
+fn sharings(count: Size) -> List<List<List<Size>>> {
+  if count == 0 { return [[]] }
+  var all = List<List<List<Size>>>()
+  for shares in sharings(count - 1) {
+    for at in 0..=shares.size {
+      var more = copy shares
+      if at == shares.size { more.push([]) }
+      more[at].push(count - 1)
+      all.push(more)
+    }
+  }
+
+  all
+}
+
+fn cheapest_for(shares: [List<Piece>], free: [Trailer], job: Job) -> Cost? {
+  share = shares.first() else return Cost {}
+  var costs = List<Cost>()
+  for at, trailer in free {
+    if not holds(trailer, share, job) { continue }
+    var others: List<Trailer> = copy free
+    others.remove(at)
+    costs.push(cheapest_for(shares[1..], others, job) else continue)
+  }
+
+  owned = job.trailer_numbers().map(number => job.trailers[number])
+  usual = owned.last() else Trailer {}
+  special = share
+    .filter(piece => not takes(usual, piece))
+    .filter_map(piece => copy owned.first_where(it => takes(it, piece)))
+  orders = if holds(usual, share, job) { 0 } else { 1 }
+  if (orders == 0 or special.any(it => holds(it, share, job)))
+      and cheapest_for(shares[1..], free, job) is some(rest) {
+    costs.push(Cost { ..rest, special_orders: rest.special_orders + orders, added: rest.added + 1 })
+  }
+
+  costs.min().map(cost => Cost { ..cost, carrying: shares.size })
+}
+
+fn holds(trailer: Trailer, share: [Piece], job: Job) -> Bool {
+  share.sum(piece => piece.weight) <= trailer.max_weight
+    and share.all(piece => takes(trailer, piece))
+    and can_stack([], share, trailer.max_layers, trailer.across, job.site.overhang)
+}
+
+// Whether the rest can lie under this layer, in so many more.
+fn can_stack(above: [Piece], rest: [Piece], layers: Int, across: Int, overhang: Meters) -> Bool {
+  if rest.is_empty() or layers == 0 { return rest.is_empty() }
+  for count in 1..=min(across, rest.size) {
+    is_borne =
+      above.all(upper => rest[..count].any(lower => upper.length - lower.length <= overhang))
+    if is_borne and can_stack(rest[..count], rest[count..], layers - 1, across, overhang) {
+      return true
+    }
+  }
+
+  false
+}
+
+test "a small job's plan is as cheap as the plain model's cheapest" (seed: u32) {
+  job = small_job(seed)
+  expect cheapest_cost(job) == planned(job).cost()
+}
