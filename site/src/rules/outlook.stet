@@ -26,11 +26,12 @@ pub fn Outlook.room_on(self, trailer: Trailer) -> Int {
 // little, however low it is.
 pub fn Outlook.room_over(self, pile: Pile, trailer: Trailer) -> Int {
   if @lengths.is_empty() { return 0 }
+  by_weight = @count_weighing(trailer.max_weight - pile.weight)
+  if by_weight < whole { return 0 }
   beside = (trailer.across - pile.on_top) * @share_within(min(pile.longest_beside, trailer.max_length))
   over = (trailer.max_layers - pile.height) * trailer.across * @share_within(min(pile.longest_over, trailer.max_length))
-  left = min(beside + over, @count_weighing(trailer.max_weight - pile.weight))
   full = min(trailer.across * trailer.max_layers * whole, @count_weighing(trailer.max_weight))
-  if left == 0 { 0 } else { left * whole / full }
+  min(beside + over, by_weight) * whole / full
 }
 
 fn Outlook.share_within(self, longest: Meters) -> Int {

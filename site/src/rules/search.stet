@@ -5,17 +5,19 @@ import ./clean { Cost }
 import ./draft { Draft, Item, Offer, Shop }
 import ./fleet
 import ./job { Job }
-import ./outlook { Outlook, whole }
+import ./outlook { Outlook, horizon }
 import ./packing { could_carry }
 import ./plans { Plan }
+import ./ranking
 import ./steel { Meters }
 
 // A job that's no larger than this is searched in full.
 const small_job_pieces = 6
 const small_job_kinds = 3
 
-// How many kinds of the job's spare trailers are tried for a new pile, besides the usual kind.
+// How many kinds of trailer are tried for a new pile, besides the usual one.
 const spare_kinds_tried = 3
+const special_kinds_tried = 2
 
 // `drafts` have the first `done` of the shop's items, and the most promising comes first.
 pub type Search { start: Job, shop: Shop, done: Size, drafts: List<Draft> }
@@ -33,7 +35,7 @@ pub fn Search.new(start: Job) -> Search {
 pub fn Search.advance(edit self, count: Size) -> ignorable Int {
   for _ in 0..min(count, @shop.items.size - @done) {
     rest = @shop.items[@done..]
-    @drafts = ranked(with_next_piece(@drafts, rest, @shop), rest[1..], @shop)
+    @drafts = ranking.best_first(with_next_piece(@drafts, rest, @shop), rest[1..], @shop)
     @done += 1
   }
 
@@ -43,21 +45,27 @@ pub fn Search.advance(edit self, count: Size) -> ignorable Int {
 // Places any pieces that are left, and returns the cheapest plan that was found.
 pub fn Search.finish(edit self) -> Plan {
   @advance(@shop.items.size)
-  Plan(@start, @drafts[0].cargoes())
+  allowed = @drafts.filter(draft => draft.is_allowed())
+  best = allowed.min_by(draft => draft.cost) else panic("a draft that's allowed is always kept")
+  Plan(@start, best.cargoes())
 }
 
 fn with_next_piece(drafts: [Draft], rest: [Item], shop: Shop) -> List<Draft> {
   // The work is set by the job and not by a clock, so that it always gets the same plan. A draft
   // takes longer to make if there are many kinds.
   enough = 50_000 / (50 + shop.kinds.size)
-  kinds = roomiest_first(rest, shop)
-  var made = List<Draft>(), seen = Set<Shape>()
+  (kinds, orders) = (roomiest_first(rest, shop), special_orders_for(rest))
+  var made = List<Draft>(), seen = Set<Shape>(), can_finish = false
   for draft in drafts {
-    if made.size > enough { break }
+    // A draft whose special order awaits its piece may come to nothing, but any other can be
+    // finished.
+    if made.size > enough and can_finish { break }
+    if made.size > enough and not draft.is_allowed() { continue }
     shape = shape_of(draft, shop)
     if seen.has(shape) { continue }
     seen.add(shape)
-    made.append(draft.ways_to_load(rest[0], offers_for(draft, kinds, rest[0]), shop))
+    made.append(draft.ways_to_load(rest[0], offers_for(draft, kinds) + orders, shop))
+    if draft.is_allowed() { can_finish = true }
   }
 
   made
@@ -74,7 +82,19 @@ fn roomiest_first(rest: [Item], shop: Shop) -> List<Size> {
   kinds.sorted_by(at => -ahead.room_on(shop.kinds[at].trailer))
 }
 
-fn offers_for(draft: Draft, kinds: [Size], item: Item) -> List<Offer> {
+// A special order may be begun before the piece that calls for it.
+fn special_orders_for(rest: [Item]) -> List<Offer> {
+  var orders = List<Offer>()
+  for item in rest[..min(rest.size, horizon)] {
+    if orders.size == special_kinds_tried { break }
+    order = Offer { kind: item.kind, is_added: true }
+    if item.kind != fleet.usual and not orders.has(order) { orders.push(order) }
+  }
+
+  orders
+}
+
+fn offers_for(draft: Draft, kinds: [Size]) -> List<Offer> {
   var offers = List<Offer>()
   for kind in kinds {
     if offers.size == spare_kinds_tried { break }
@@ -82,12 +102,11 @@ fn offers_for(draft: Draft, kinds: [Size], item: Item) -> List<Offer> {
   }
 
   offers.push(Offer { kind: fleet.usual, is_added: draft.spare[fleet.usual] == 0 })
-  if item.kind != fleet.usual { offers.push(Offer { kind: item.kind, is_added: true }) }
   offers
 }
 
 // Drafts of one shape have much the same future, so only the best of them is gone on with.
-data Shape { cost: Cost, spare: List<Int>, tops: List<Top> }
+data Shape { cost: Cost, spare: List<Int>, is_allowed: Bool, tops: List<Top> }
 data Top { kind: Size, height: Size, on_top: Int, beside: Meters, over: Meters, sixteenths: Int }
 Top is Ordered
 
@@ -109,17 +128,10 @@ fn shape_of(draft: Draft, shop: Shop) -> Shape {
     })
   }
 
-  Shape { cost: draft.cost, spare: draft.spare, tops: tops.sorted() }
-}
-
-fn ranked(drafts: [Draft], rest: [Item], shop: Shop) -> List<Draft> {
-  ahead = Outlook(rest)
-  var ranks = List<(Int, Int, Cost, Size)>()
-  for at, draft in drafts {
-    // Not all of the room that's left will be used.
-    room = draft.piles.sum(pile => ahead.room_over(pile, shop.kinds[pile.kind].trailer)) * 4 / 5
-    ranks.push((draft.cost.special_orders, draft.cost.carrying * whole - room, draft.cost, at))
+  Shape {
+    cost: draft.cost,
+    spare: draft.spare,
+    is_allowed: draft.is_allowed(),
+    tops: tops.sorted(),
   }
-
-  ranks.sorted().map(rank => drafts[rank.3])
 }

@@ -1,6 +1,6 @@
 import ./helpers { loads, scattered, stacked, stand }
 import ./score
-import ./steel { Bays }
+import ./steel { Bays, Length, Trailer }
 
 fn planned(job: Job) -> Plan {
   var search = Search(job)
@@ -19,6 +19,41 @@ test "a stand goes on few trailers, and planning it again finds nothing cheaper"
 
   again = planned(plan.job)
   expect again.job == plan.job and not again.is_improvement()
+}
+
+// A stand of 160 pieces, with these trailers and then one of the usual kind.
+fn stand_with(trailers: [Trailer]) -> Job {
+  var job = stand(160)
+  job.remove_trailer(1)
+  for trailer in trailers { job.add_trailer(trailer) }
+  job.add_trailer(Trailer {})
+  job
+}
+
+fn lengthen(edit job: Job, index: Size, length: Length) {
+  job.change_piece(index, "L{index + 1}", job.pieces[index].weight, length)
+}
+
+test "the only long trailer is saved for the long piece, wherever that comes" {
+  var job = stand_with([Trailer { max_length: 18, across: 4 }])
+  job.site.bays = each<Bays>(1, 2)
+  lengthen(edit job, each<Size>(2, 90, 159), 17)
+  expect planned(job).orders == []
+}
+
+test "the long trailer waits in a bay for most of the job, if that saves a special order" {
+  var job = stand_with([Trailer { max_length: 18 }])
+  for index in [0, 149] { lengthen(edit job, index, 17) }
+  expect planned(job).orders == []
+}
+
+// The ten long pieces weigh 33,000 kg, so they need two long trailers.
+test "long pieces ride together, and more bays don't cost more trailers" {
+  var job = stand_with([Trailer { max_length: 18 }])
+  job.site.bays = each<Bays>(2, 3, 4)
+  for index in 10..160 by 16 { lengthen(edit job, index, 17) }
+  cost = planned(job).cost()
+  expect cost.special_orders == 1 and cost.carrying <= 12
 }
 
 test "a job with nothing to load is left as it is" {

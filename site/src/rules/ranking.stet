@@ -1,0 +1,67 @@
+// Which drafts a search should go on with.
+//
+// Saving trailers now can cost a special order later, if it uses up one that a long or heavy piece
+// will need. So a draft is only compared with those that have been as sparing of such trailers.
+import ./clean { Cost }
+import ./draft { Draft, Item, Shop }
+import ./fleet
+import ./outlook { Outlook, whole }
+import ./packing { could_carry }
+
+// How far back a draft is put for each special order that it has made.
+const order_handicap = whole / 2
+
+pub fn best_first(drafts: [Draft], rest: [Item], shop: Shop) -> List<Draft> {
+  (ahead, demands) = (Outlook(rest), demands_of(rest, shop))
+  var guesses = List<(Int, Int, Size)>()
+  for at, draft in drafts {
+    guesses.push((shortage(draft, demands, shop), trailers_spent(draft, ahead, shop), at))
+  }
+
+  var ranks = List<(Int, Int, Cost, Size)>(), least = Int.max_value()
+  for (short, spent, at) in guesses.sorted() {
+    least = min(least, spent)
+    cost = drafts[at].cost
+    ranks.push((spent - least + cost.special_orders * order_handicap, short, cost, at))
+  }
+
+  ranks.sorted().map(((_, _, _, at)) => drafts[at])
+}
+
+// The trailers that a draft has begun, less most of the room on them, since not all of it will be used.
+fn trailers_spent(draft: Draft, ahead: Outlook, shop: Shop) -> Int {
+  room = draft.piles.sum(pile => ahead.room_over(pile, shop.kinds[pile.kind].trailer))
+  draft.cost.carrying * whole - room * 4 / 5
+}
+
+// The pieces still to come that a kind could carry, and the usual kind couldn't.
+data Demand { kind: Size, count: Int, ahead: Outlook }
+
+fn demands_of(rest: [Item], shop: Shop) -> List<Demand> {
+  awkward = rest.filter(item => item.kind != fleet.usual)
+  var demands = List<Demand>()
+  for at, kind in shop.kinds {
+    items = awkward.filter(item => could_carry(kind.trailer, item.piece))
+    if not items.is_empty() { demands.push(Demand { kind: at, count: items.size, ahead: Outlook(items) }) }
+  }
+
+  demands
+}
+
+// How far a draft is from having a spare trailer for each of those pieces. A special order counts
+// double, so that it outweighs the room that it brings. Only a kind's roomiest pile counts, or drafts
+// would tie up every bay with them.
+fn shortage(draft: Draft, demands: [Demand], shop: Shop) -> Int {
+  var short = 2 * whole * draft.cost.special_orders
+  for demand in demands {
+    var room = 0
+    for pile in draft.piles {
+      if pile.kind != demand.kind { continue }
+      room = max(room, demand.ahead.room_over(pile, shop.kinds[pile.kind].trailer))
+    }
+
+    short += max(0, (demand.count - draft.spare[demand.kind]) * whole - room)
+  }
+
+  short
+}
