@@ -1,6 +1,6 @@
 // The kinds of trailer that a plan can use. Trailers with the same limits are of one kind.
 import ./job { Job }
-import ./steel { Trailer }
+import ./steel { Piece, Trailer }
 
 // `owned` is how many the job has. `like` is the lowest of their numbers, if one more would be a
 // special order.
@@ -31,4 +31,29 @@ pub data Cargo { kind: Size, layers: List<List<Size>> }
 
 pub fn Cargo.first_lift(self) -> Size {
   @layers.flat_map(layer => layer).min() else panic("a cargo has a piece")
+}
+
+fn Cargo.fits(self, trailer: Trailer, pieces: [Piece]) -> Bool {
+  indexes = @layers.flat_map(layer => layer)
+  @layers.size <= trailer.max_layers
+    and @layers.all(layer => layer.size <= trailer.across)
+    and indexes.all(index => pieces[index].length <= trailer.max_length)
+    and indexes.sum(index => pieces[index].weight) <= trailer.max_weight
+}
+
+// Moves each cargo that would need a new trailer to one that would stand empty, if it fits one.
+// Special orders get the first pick.
+pub fn use_spare_trailers(edit cargoes: List<Cargo>, kinds: [Kind], pieces: [Piece]) {
+  var spare = kinds.map(kind => kind.owned)
+  for cargo in cargoes { spare[cargo.kind] -= 1 }
+  cargoes.sort_by(cargo => cargo.kind == usual)
+  for edit cargo in cargoes {
+    for at, kind in kinds {
+      if spare[cargo.kind] >= 0 { break }
+      if spare[at] <= 0 or not cargo.fits(kind.trailer, pieces) { continue }
+      spare[cargo.kind] += 1
+      spare[at] -= 1
+      cargo.kind = at
+    }
+  }
 }

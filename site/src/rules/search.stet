@@ -47,7 +47,9 @@ pub fn Search.finish(edit self) -> Plan {
   @advance(@shop.items.size)
   allowed = @drafts.filter(draft => draft.is_allowed())
   best = allowed.min_by(draft => draft.cost) else panic("a draft that's allowed is always kept")
-  Plan(@start, best.cargoes())
+  var cargoes = best.cargoes()
+  fleet.use_spare_trailers(edit cargoes, @shop.kinds, @start.pieces)
+  Plan(@start, cargoes)
 }
 
 fn with_next_piece(drafts: [Draft], rest: [Item], shop: Shop) -> List<Draft> {
@@ -64,7 +66,7 @@ fn with_next_piece(drafts: [Draft], rest: [Item], shop: Shop) -> List<Draft> {
     shape = shape_of(draft, shop)
     if seen.has(shape) { continue }
     seen.add(shape)
-    made.append(draft.ways_to_load(rest[0], offers_for(draft, kinds) + orders, shop))
+    made.append(draft.ways_to_load(rest[0], offers_for(draft, kinds, orders), shop))
     if draft.is_allowed() { can_finish = true }
   }
 
@@ -94,7 +96,7 @@ fn special_orders_for(rest: [Item]) -> List<Offer> {
   orders
 }
 
-fn offers_for(draft: Draft, kinds: [Size]) -> List<Offer> {
+fn offers_for(draft: Draft, kinds: [Size], orders: [Offer]) -> List<Offer> {
   var offers = List<Offer>()
   for kind in kinds {
     if offers.size == spare_kinds_tried { break }
@@ -102,6 +104,7 @@ fn offers_for(draft: Draft, kinds: [Size]) -> List<Offer> {
   }
 
   offers.push(Offer { kind: fleet.usual, is_added: draft.spare[fleet.usual] == 0 })
+  offers.extend(orders)
   offers
 }
 

@@ -71,3 +71,21 @@ test "a job of unlike trailers gets a clean plan, and the same one in steps of a
   plan = search.finish()
   expect score.of_job(plan.job) == score.of_job(Job("Empty")) and plan.job == planned(job).job
 }
+
+test "no trailer is added for a load that one of the job's empty ones would take" (
+  seed: u32,
+  bays: Bays,
+) {
+  set_time_limit(3m)
+  start = scattered(seed, bays)
+  job = planned(start).job
+  for added, _ in job.trailers {
+    if start.trailers.has(added) { continue }
+    for number, limits in job.trailers {
+      if job.pieces.any(piece => piece.is_on(number)) { continue }
+      var instead = copy job
+      instead.change_trailer(added, limits)
+      expect score.of_job(instead).over_limits > 0
+    }
+  }
+}
