@@ -15,6 +15,7 @@ import ./views/masthead { Masthead }
 import ./views/paste_form { PasteForm }
 import ./views/piece_form { PieceForm }
 import ./views/piece_list { PieceList }
+import ./views/plan_progress { PlanProgress }
 import ./views/player { Player }
 import ./views/scoreboard { Scoreboard }
 import ./views/sheets { Sheets }
@@ -47,6 +48,7 @@ view Page() {
         </p>
       }
       <Scoreboard/>
+      <PlanProgress/>
       <tabs.Tabs
         id="stages"
         aria-label="Stages"

@@ -1,5 +1,6 @@
 // Says what's wrong with a load and what happens on site, in the words that the page and the
 // loading sheets use.
+import ./clean { Cost }
 import ./faults { Fault }
 import ./figures { kg, meters }
 import ./job { Job }
@@ -32,6 +33,11 @@ pub fn of_fault(fault: Fault, job: Job) -> Text {
       "{piece.mark} is {meters(piece.length)} long, and rests on {meters(support)} at most, on trailer {trailer}."
     }
   }
+}
+
+pub fn of_plan(cost: Cost) -> Text {
+  carrying = cost.carrying.with_noun("trailer carries", "trailers carry")
+  "Planned clean loads. {carrying} steel, and {cost.added.with_noun("was", "were")} added."
 }
 
 // Has a sentence for each trailer that's copied, as in "Trailers 4 and 6 are like trailer 1."

@@ -5,6 +5,7 @@ import ../rules/job { Job }
 import ../rules/score
 import ../rules/series { Series }
 import ./desk
+import ./planning
 
 const shown_count = 3
 
@@ -38,7 +39,9 @@ pub live pointed_at: List<Size> = if @pointed_rank is some(rank)
 
 pub fn point_at(rank: Size?) { @pointed_rank = rank }
 
+// On a large job this holds up the page, so it waits while a plan is being made.
 task search {
+  run while not planning.plan.running
   restart on desk.job
 
   job = copy desk.job
@@ -76,6 +79,7 @@ pub live made_count = @series.count
 pub action make_all() {
   skip if running
 
+  if planning.plan.running { return }
   @series = Series(desk.job)
   loop {
     count_before = @series.count

@@ -1,13 +1,14 @@
 // The trailers, seen from behind, with pieces to drag between their layers.
 import icons { Icon }
 import extra/sortable
-import widgets/toasts
 import ../rules/figures
 import ../rules/loads { Load }
 import ../rules/packing
 import ../rules/slots { Slot }
-import ../rules/wording
+import ../state/advice
 import ../state/desk
+import ../state/planning
+import ../state/reports
 import ../state/screen
 import ./chip { Chip, ChipFacts, FlagKey }
 import ./fault_list { FaultList }
@@ -29,15 +30,7 @@ fn load_in_order() {
   var report = "Loaded in lifting order."
   added = desk.job.trailers.size - trailers_before
   if added > 0 { report += " Added {added.with_noun("trailer", "trailers")}." }
-  if not orders.is_empty() { report += " {wording.of_special_orders(orders)}" }
-  left = desk.unloaded.size
-  if left > 0 {
-    report += " None of the job's trailers can carry {left.with_noun("piece", "pieces")}."
-  }
-
-  // Nothing else says which trailers to order specially, so that stays until it's dismissed.
-  duration = if orders.is_empty() { 5s } else { 0s }
-  toasts.show(report, kind: if left > 0 { :warning } else { :success }, duration: duration)
+  reports.show_loading(report, orders)
 }
 
 pub view Board() {
@@ -62,6 +55,14 @@ pub view Board() {
       on.click={load_in_order()}
     >
       <Icon name={icons.list_ordered}/>"Load all in lifting order"
+    </button>
+    <button
+      class="primary"
+      disabled={desk.job.pieces.is_empty() or planning.plan.running or advice.make_all.running}
+      data-tip="Loads everything afresh on few trailers, with no extra lift or long on short."
+      on.click={planning.plan()}
+    >
+      <Icon name={icons.wand_sparkles}/>"Plan clean loads"
     </button>
   </div>
   <div class="board">

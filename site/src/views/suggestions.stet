@@ -5,6 +5,7 @@ import ../rules/figures
 import ../rules/score { Score }
 import ../state/advice
 import ../state/desk
+import ../state/planning
 
 pub view Suggestions() {
   <section class="panel" id="suggestions" tabindex="-1">
@@ -23,7 +24,7 @@ pub view Suggestions() {
             <Suggestion exchange={exchange} rank={rank}/>
           }
         </ol>
-        <button on.click={advice.make_all()}>
+        <button disabled={planning.plan.running} on.click={advice.make_all()}>
           <Icon name={icons.sparkles}/>"Make all that help"
         </button>
       }
@@ -61,7 +62,6 @@ view Suggestion(exchange: Exchange, rank: Size) {
     </div>
     <button
       class="small"
-      class.primary={rank == 0}
       aria-label="Exchange {first.mark} and {second.mark}"
       on.click={if event.click_count < 2 { advice.make(exchange) }}
     >

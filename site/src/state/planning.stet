@@ -1,0 +1,60 @@
+// Runs "Plan clean loads". The search is in a worker, so the page goes on responding.
+import widgets/toasts
+import worker
+import ../rules/plans { Plan }
+import ../rules/search { Search }
+import ../rules/wording
+import ./advice
+import ./desk
+import ./reports
+
+// How many pieces the worker places before it says how far it has got.
+const pieces_per_report = 10
+
+const job_changed = "The job changed, so planning stopped and changed nothing."
+
+// How many of the job's pieces the search has dealt with.
+pub var done_count = 0
+
+pub action plan() {
+  skip if running
+
+  if advice.make_all.running { return }
+  start = copy desk.job
+  @done_count = 0
+  var kept = await worker.keep(() => Search(start)) else {
+    return toasts.show("Planning couldn't start. Reload the page, and try again.", kind: :error)
+  }
+
+  while @done_count < start.pieces.size {
+    left = await kept.run(it => it.advance(pieces_per_report))
+    if desk.job != start { return toasts.show(job_changed) }
+    @done_count = start.pieces.size - left
+  }
+
+  keep(await kept.run(it => it.finish()))
+}
+
+pub fn stop() {
+  plan.stop()
+  toasts.show("Planning was stopped, and nothing was changed.")
+}
+
+fn keep(found: Plan) {
+  is_improvement = found.is_improvement()
+
+  // Another tab may have saved a change that this one hasn't heard of yet.
+  is_current = desk.change(job => {
+    if job != found.start { return false }
+    if is_improvement { job = copy found.job }
+    true
+  })
+
+  if not is_current {
+    toasts.show(job_changed)
+  } else if is_improvement {
+    reports.show_loading(wording.of_plan(found.cost()), found.orders)
+  } else {
+    reports.show_loading("Your plan is already clean, and no cheaper one was found, so nothing was changed.", [])
+  }
+}
