@@ -1,5 +1,5 @@
-// A clean plan in the making. The pieces are loaded as the shop would load them, with the last to be
-// lifted first, and each goes on top of a trailer that has a bay. So none is ever buried.
+// A clean plan in the making. The pieces are loaded as the shop would load them, with the last to
+// be lifted first, and each goes on top of a trailer that has a bay. So none is ever buried.
 import ./clean { Cost }
 import ./fleet { Cargo, Kind }
 import ./job { Job }
@@ -62,13 +62,23 @@ pub fn Draft.ways_to_load(self, item: Item, offers: [Offer], shop: Shop) -> List
   for bay, pile in @piles {
     trailer = shop.kinds[pile.kind].trailer
     length = item.piece.length
-    if pile.weight + item.piece.weight > trailer.max_weight or length > trailer.max_length { continue }
+    if pile.weight + item.piece.weight > trailer.max_weight or length > trailer.max_length {
+      continue
+    }
+
     if pile.on_top < trailer.across and length <= pile.longest_beside {
       ways.push(@loading(item, pile, bay, shop))
     }
 
     if pile.height < trailer.max_layers and length <= pile.longest_over {
-      higher = Pile { ..pile, height: pile.height + 1, on_top: 0, longest_beside: pile.longest_over, longest_over: 0 }
+      higher = Pile {
+        ..pile,
+        height: pile.height + 1,
+        on_top: 0,
+        longest_beside: pile.longest_over,
+        longest_over: 0,
+      }
+
       ways.push(@loading(item, higher, bay, shop))
     }
   }
@@ -92,7 +102,13 @@ pub fn Draft.ways_to_load(self, item: Item, offers: [Offer], shop: Shop) -> List
 fn Draft.starting(self, item: Item, offer: Offer, bay: Size, shop: Shop) -> Draft {
   kind = shop.kinds[offer.kind]
   is_special = offer.is_added and kind.like is not none
-  empty = Pile { cargo: @cost.carrying, kind: offer.kind, longest_beside: kind.trailer.max_length, awaits_piece: is_special }
+  empty = Pile {
+    cargo: @cost.carrying,
+    kind: offer.kind,
+    longest_beside: kind.trailer.max_length,
+    awaits_piece: is_special,
+  }
+
   var next = @loading(item, empty, bay, shop)
   next.cost.carrying += 1
   if offer.is_added { next.cost.added += 1 } else { next.spare[offer.kind] -= 1 }

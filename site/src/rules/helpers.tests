@@ -108,8 +108,9 @@ pub fn scattered(seed: u32, bays: Bays) -> Job {
 }
 
 const bay_of_a_stand: List<(Length, Weight)> = [
-  (8.4, 1900), (9.7, 2200), (11.9, 2700), (7.1, 600), (7.5, 650), (5.7, 500), (6.8, 550), (5.6, 220),
-  (4.6, 180), (3.5, 140), (12.6, 3300), (8.6, 390), (7.8, 350), (7.4, 190), (7.4, 190), (7.4, 190),
+  (8.4, 1900), (9.7, 2200), (11.9, 2700), (7.1, 600), (7.5, 650), (5.7, 500), (6.8, 550),
+  (5.6, 220), (4.6, 180), (3.5, 140), (12.6, 3300), (8.6, 390), (7.8, 350), (7.4, 190), (7.4, 190),
+  (7.4, 190),
 ]
 
 // Makes a stand that repeats those 16 pieces, all unloaded, with one trailer of the usual kind.

@@ -28,7 +28,8 @@ pub fn best_first(drafts: [Draft], rest: [Item], shop: Shop) -> List<Draft> {
   ranks.sorted().map(((_, _, _, at)) => drafts[at])
 }
 
-// The trailers that a draft has begun, less most of the room on them, since not all of it will be used.
+// The trailers that a draft has begun, less most of the room on them, since not all of it will be
+// used.
 fn trailers_spent(draft: Draft, ahead: Outlook, shop: Shop) -> Int {
   room = draft.piles.sum(pile => ahead.room_over(pile, shop.kinds[pile.kind].trailer))
   draft.cost.carrying * whole - room * 4 / 5
@@ -42,15 +43,17 @@ fn demands_of(rest: [Item], shop: Shop) -> List<Demand> {
   var demands = List<Demand>()
   for at, kind in shop.kinds {
     items = awkward.filter(item => could_carry(kind.trailer, item.piece))
-    if not items.is_empty() { demands.push(Demand { kind: at, count: items.size, ahead: Outlook(items) }) }
+    if not items.is_empty() {
+      demands.push(Demand { kind: at, count: items.size, ahead: Outlook(items) })
+    }
   }
 
   demands
 }
 
 // How far a draft is from having a spare trailer for each of those pieces. A special order counts
-// double, so that it outweighs the room that it brings. Only a kind's roomiest pile counts, or drafts
-// would tie up every bay with them.
+// double, so that it outweighs the room that it brings. Only a kind's roomiest pile counts, or
+// drafts would tie up every bay with them.
 fn shortage(draft: Draft, demands: [Demand], shop: Shop) -> Int {
   var short = 2 * whole * draft.cost.special_orders
   for demand in demands {

@@ -1,6 +1,6 @@
 // Runs "Plan clean loads". The search is in a worker, so the page goes on responding.
-import widgets/toasts
 import worker
+import widgets/toasts
 import ../rules/plans { Plan }
 import ../rules/search { Search }
 import ../rules/wording
@@ -22,9 +22,10 @@ pub action plan() {
   if advice.make_all.running { return }
   start = copy desk.job
   @done_count = 0
-  var kept = await worker.keep(() => Search(start)) else {
-    return toasts.show("Planning couldn't start. Reload the page, and try again.", kind: :error)
-  }
+  var kept = await worker.keep(() => Search(start)) else return toasts.show(
+    "Planning couldn't start. Reload the page, and try again.",
+    kind: :error,
+  )
 
   while @done_count < start.pieces.size {
     left = await kept.run(it => it.advance(pieces_per_report))
@@ -55,6 +56,9 @@ fn keep(found: Plan) {
   } else if is_improvement {
     reports.show_loading(wording.of_plan(found.cost()), found.orders)
   } else {
-    reports.show_loading("Your plan is already clean, and no cheaper one was found, so nothing was changed.", [])
+    reports.show_loading(
+      "Your plan is already clean, and no cheaper one was found, so nothing was changed.",
+      [],
+    )
   }
 }
