@@ -1,0 +1,68 @@
+#!/usr/bin/env node
+// Plans jobs of 600 pieces in the built page, in Chromium. A step fails if it takes over a minute.
+import assert from "node:assert/strict";
+import { withSite } from "./support/chromium.mjs";
+
+const bay = [
+  [8.4, 1900], [9.7, 2200], [11.9, 2700], [7.1, 600], [7.5, 650], [5.7, 500], [6.8, 550], [5.6, 220],
+  [4.6, 180], [3.5, 140], [12.6, 3300], [8.6, 390], [7.8, 350], [7.4, 190], [7.4, 190], [7.4, 190],
+];
+const stand = {
+  name: "Stand",
+  site: {},
+  trailers: [[1, {}]],
+  pieces: Array.from({ length: 600 }, (_, i) => ({ mark: `B${i + 1}`, length: bay[i % 16][0], weight: bay[i % 16][1] })),
+};
+
+// The search has most to weigh when no two trailers are alike, and the last can carry nothing.
+const unlike = Array.from({ length: 59 }, (_, i) => [
+  i + 1,
+  { max_weight: 9000 + 100 * i, across: 1 + (i % 4), max_layers: 1 + (i % 7) },
+]);
+const mixed = { ...stand, site: { bays: 4 }, trailers: [...unlike, [60, { max_length: 3 }]] };
+
+async function open(startBrowser, job) {
+  const page = await startBrowser();
+  await page.step("first visit", page.visit, ".trailer");
+  await page.run(`localStorage.job = ${JSON.stringify(JSON.stringify(job))}`);
+  await page.step("opening", page.visit, "#unloaded li:nth-child(600)");
+  return page;
+}
+
+const clean = ".scoreboard:not(:has(.bad))";
+const underWay = ".planning progress:not([value='0'])";
+
+await withSite(async (startBrowser) => {
+  const { run, texts, click, step } = await open(startBrowser, stand);
+  const plan = () => click("Plan clean loads");
+  const messages = async () => (await texts(".toast")).join("\n");
+  const ended = "main:not(:has(.planning))";
+
+  await step("starting", plan, underWay);
+  await step("stopping", () => click("Stop"), ended);
+  assert.match(await messages(), /Planning was stopped/);
+  assert.equal((await texts(".figure"))[4], "600");
+  assert.equal((await texts(".trailer")).length, 1);
+  assert.equal((await texts("[aria-label=Undo]:disabled")).length, 1);
+
+  await step("starting again", plan, underWay);
+  const edit = `document.querySelector(".piece").dispatchEvent(new MouseEvent("dblclick", { bubbles: true }))`;
+  await step("opening a form meanwhile", () => run(edit), "#weight");
+  await run(`weight.value = "1901"; weight.dispatchEvent(new Event("input", { bubbles: true }))`);
+  await step("changing a weight", () => click("Save"), ended);
+  assert.match(await messages(), /The job changed/);
+  assert.match((await texts(".piece"))[0], /1,901 kg/);
+  assert.equal((await texts(".figure"))[4], "600");
+  await step("undoing", () => run(`document.querySelector("[aria-label=Undo]").click()`), "[aria-label=Undo]:disabled");
+
+  await step("planning the stand", plan, clean);
+  assert((await texts(".trailer")).length <= 45);
+  await step("starting a second plan", plan, underWay);
+  await step("finishing it", () => {}, ended);
+  assert.match(await messages(), /already clean/);
+});
+
+await withSite(async (startBrowser) => {
+  const { click, step } = await open(startBrowser, mixed);
+  await step("planning on 60 unlike trailers", () => click("Plan clean loads"), clean);
+});
