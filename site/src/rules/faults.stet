@@ -51,7 +51,7 @@ spec fn is_longest_at(length: Meters, place: Place, pieces: [Piece]) -> Bool {
 }
 
 // Whether a piece is longer than every piece in the layer under it, by more than the site allows.
-spec fn rests_on_short(job: Job, piece: Piece) -> Bool {
+pub spec fn rests_on_short(job: Job, piece: Piece) -> Bool {
   piece.place is some(place) and place.layer > 1 and every other in job.pieces {
     if other.is_on(place.trailer) and other.layer() == place.layer - 1 {
       piece.length - other.length > job.site.overhang

@@ -12,6 +12,10 @@ pub const usual = 0
 // The usual kind is first, and the others follow by their lowest numbers. So the kind that's added
 // for a piece is the first here that could carry it.
 pub fn kinds_of(job: Job) -> List<Kind> {
+  claim if job.trailers.is_empty() {
+    every kind in result { kind.trailer == Trailer {} }
+  }
+
   var kinds: List<Kind> = [Kind { trailer: job.usual_trailer(), owned: 0, like: none }]
   for number in job.trailer_numbers() {
     trailer = job.trailers[number]

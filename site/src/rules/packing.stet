@@ -44,7 +44,7 @@ pub spec fn could_be_carried(piece: Piece, job: Job) -> Bool {
 }
 
 // Whether every piece is lifted before all those that it lies over.
-spec fn has_nothing_buried(pieces: [Piece]) -> Bool {
+pub spec fn has_nothing_buried(pieces: [Piece]) -> Bool {
   every upper, piece in pieces {
     every lower, other in pieces {
       if piece.is_above(other) { upper < lower }

@@ -1,6 +1,8 @@
 // Turns the cargoes that a search proposes into a loaded job. The search needs no proof, since
 // only a clean job can become a Plan.
 import ./clean { Cost, has_no_faults, loads_all_it_can, unloads_directly }
+import ./faults { is_fault }
+import ./unloading
 import ./fleet { Cargo }
 import ./job { Job, is_same_setup, is_same_steel }
 import ./packing { SpecialOrder, keeps_its_trailers }
@@ -13,9 +15,20 @@ pub type Plan {
   pub readonly orders: List<SpecialOrder>,
 }
   claim is_same_steel(@job.pieces, @start.pieces) and keeps_its_trailers(@job, @start)
+  claim @job.trailers.size >= @start.trailers.size
   claim unloads_directly(@job)
   claim has_no_faults(@job)
   claim loads_all_it_can(@job, @start)
+
+// Whether a job has the steel and the trailers that it had, and only the usual kind if it had none.
+spec fn has_only_added_trailers(now: Job, was: Job) -> Bool {
+  is_same_steel(now.pieces, was.pieces)
+    and keeps_its_trailers(now, was)
+    and now.trailers.size >= was.trailers.size
+    and if was.trailers.is_empty() {
+      every _, trailer in now.trailers { trailer == Trailer {} }
+    }
+}
 
 pub fn Plan.new(start: Job, cargoes: [Cargo]) -> Plan {
   claim identical(result.start, start)
@@ -25,8 +38,12 @@ pub fn Plan.new(start: Job, cargoes: [Cargo]) -> Plan {
 
   // The usual kind is added last, so that it keeps the highest number and stays the usual kind.
   for at, kind in reverse fleet.kinds_of(start) {
+    invariant has_only_added_trailers(job, start)
+
     theirs = cargoes.filter(cargo => cargo.kind == at)
     for _ in kind.owned..theirs.size {
+      invariant has_only_added_trailers(job, start)
+
       number = job.add_trailer(kind.trailer)
       if kind.like is some(like) { orders.push(SpecialOrder { number, like }) }
     }
@@ -67,4 +84,36 @@ pub fn Plan.is_improvement(self) -> Bool {
       or @orders.is_empty() and clean.count_carrying(@job) < clean.count_carrying(@start))
 
   not clean.is_clean(@start) or @cost() < Cost { carrying: clean.count_carrying(@start) }
+}
+
+// What mustn't happen on the road or on site, in terms of the steel alone.
+pub proof fn is_fit_to_send(plan: Plan) {
+  spec job = plan.job
+  claim every piece in job.pieces {
+    if piece.place is some(place) {
+      job.trailers.get(place.trailer) is some(trailer)
+        and piece.length <= trailer.max_length
+        and place.layer <= trailer.max_layers
+        and job.pieces.count(other => other.place == place) <= trailer.across
+        and job.pieces.filter(other => other.is_on(place.trailer)).sum(other => other.weight)
+          <= trailer.max_weight
+    }
+  }
+
+  claim if faults.find_all(job) returns _ {
+    every piece in job.pieces { not faults.rests_on_short(job, piece) }
+  }
+
+  claim if unloading.play(job) returns _ { packing.has_nothing_buried(job.pieces) }
+
+  prove every index, piece in job.pieces {
+    if piece.place is some(place) {
+      not is_fault(:too_long(index), job)
+        and not is_fault(:too_high(place.trailer), job)
+        and not is_fault(:crowded(place), job)
+        and not is_fault(:overweight(place.trailer), job)
+    }
+  }
+
+  unloading.direct_lifts_bury_nothing(job)
 }

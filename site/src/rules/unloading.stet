@@ -139,3 +139,38 @@ pub fn play(job: Job) -> List<Step> {
 
   crane.steps
 }
+
+// If the crane sets nothing down, each piece lies only over those that are lifted after it.
+pub proof fn direct_lifts_bury_nothing(job: Job) {
+  claim if play(job) returns steps and steps.all(step => step is not :set_down(_)) {
+    every upper, piece in job.pieces {
+      every lower, other in job.pieces {
+        if piece.is_above(other) { upper < lower }
+      }
+    }
+  }
+
+  if play(job) returns steps and steps.all(step => step is not :set_down(_)) {
+    goes_straight_up(steps, job.pieces, job.site.bays)
+    is_in_lifting_order(job.pieces, job.pieces.size)
+    prove every later, index in taken_off(steps) {
+      every earlier in 0..later { taken_off(steps)[earlier] < index }
+    }
+  }
+}
+
+proof fn goes_straight_up(steps: [Step], pieces: [Piece], bays: Bays) {
+  require is_possible(steps, pieces, bays) and steps.all(step => step is not :set_down(_))
+  claim taken_off(steps) == steps.filter_map(step => step.erects())
+
+  if steps.size > 0 { goes_straight_up(steps[..steps.size - 1], pieces, bays) }
+}
+
+proof fn is_in_lifting_order(pieces: [Piece], end: Size) {
+  require end <= pieces.size
+  claim every later, index in loaded_before(pieces, end) {
+    index < end and every earlier in 0..later { loaded_before(pieces, end)[earlier] < index }
+  }
+
+  if end > 0 { is_in_lifting_order(pieces, end - 1) }
+}
