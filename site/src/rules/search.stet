@@ -20,22 +20,23 @@ const spare_kinds_tried = 3
 const special_kinds_tried = 2
 
 // `drafts` have the first `done` of the shop's items, and the most promising comes first.
-pub type Search { start: Job, shop: Shop, done: Size, drafts: List<Draft> }
+pub type Search { start: Job, breadth: Size, shop: Shop, done: Size, drafts: List<Draft> }
 
-pub fn Search.new(start: Job) -> Search {
+// `breadth` is about how many drafts are made for each piece. Doubling it seldom saves a trailer.
+pub fn Search.new(start: Job, breadth: Size = 5000) -> Search {
   shop = Shop(start)
   if shop.items.size <= small_job_pieces and shop.kinds.size <= small_job_kinds {
-    return Search { start, done: shop.items.size, drafts: [cheapest.find(shop)], shop }
+    return Search { start, breadth, done: shop.items.size, drafts: [cheapest.find(shop)], shop }
   }
 
-  Search { start, done: 0, drafts: [Draft(shop)], shop }
+  Search { start, breadth, done: 0, drafts: [Draft(shop)], shop }
 }
 
 // Places up to this many more pieces, and returns how many are left.
 pub fn Search.advance(edit self, count: Size) -> ignorable Int {
   for _ in 0..min(count, @shop.items.size - @done) {
     rest = @shop.items[@done..]
-    @drafts = ranking.best_first(with_next_piece(@drafts, rest, @shop), rest[1..], @shop)
+    @drafts = ranking.best_first(with_next_piece(@drafts, rest, @shop, @breadth), rest[1..], @shop)
     @done += 1
   }
 
@@ -52,10 +53,10 @@ pub fn Search.finish(edit self) -> Plan {
   Plan(@start, cargoes)
 }
 
-fn with_next_piece(drafts: [Draft], rest: [Item], shop: Shop) -> List<Draft> {
+fn with_next_piece(drafts: [Draft], rest: [Item], shop: Shop, breadth: Size) -> List<Draft> {
   // The work is set by the job and not by a clock, so that it always gets the same plan. A draft
   // takes longer to make if there are many kinds.
-  enough = 50_000 / (50 + shop.kinds.size)
+  enough = breadth * 50 / (50 + shop.kinds.size)
   (kinds, orders) = (roomiest_first(rest, shop), special_orders_for(rest))
   var made = List<Draft>(), seen = Set<Shape>(), can_finish = false
   for draft in drafts {

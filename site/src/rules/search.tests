@@ -7,6 +7,14 @@ fn planned(job: Job) -> Plan {
   search.finish()
 }
 
+// A narrow search is quicker, and likelier to lose its last draft that can be finished.
+type Breadth = Int where 0 <= it <= 1000
+
+fn narrowly_planned(job: Job, breadth: Breadth) -> Plan {
+  var search = Search(job, breadth: breadth)
+  search.finish()
+}
+
 // The ticket allows 14, 23 and 52. These are what it says can be done.
 test "a stand goes on few trailers, and planning it again finds nothing cheaper" {
   set_time_limit(3m)
@@ -63,13 +71,15 @@ test "a job with nothing to load is left as it is" {
 test "a job of unlike trailers gets a clean plan, and the same one in steps of any size" (
   seed: u32,
   bays: Bays,
+  breadth: Breadth,
 ) {
   set_time_limit(3m)
   job = scattered(seed, bays)
-  var search = Search(job)
+  var search = Search(job, breadth: breadth)
   search.advance(7)
   plan = search.finish()
-  expect score.of_job(plan.job) == score.of_job(Job("Empty")) and plan.job == planned(job).job
+  expect score.of_job(plan.job) == score.of_job(Job("Empty"))
+    and plan.job == narrowly_planned(job, breadth).job
 }
 
 test "no trailer is added for a load that one of the job's empty ones would take" (
@@ -78,7 +88,7 @@ test "no trailer is added for a load that one of the job's empty ones would take
 ) {
   set_time_limit(3m)
   start = scattered(seed, bays)
-  job = planned(start).job
+  job = narrowly_planned(start, 1000).job
   for added, _ in job.trailers {
     if start.trailers.has(added) { continue }
     for number, limits in job.trailers {
