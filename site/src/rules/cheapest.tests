@@ -3,9 +3,14 @@ import ./clean { Cost }
 import ./helpers { loads, set_lengths, set_weights, stacked }
 import ./job { Job }
 import ./plans { Plan }
+import ./search { Search }
 import ./steel { Across, Bays, Kg, Layers, Length, Meters, Piece, Trailer, Weight }
 
-fn planned(job: Job) -> Plan { Plan(job, find(Shop(job)).cargoes()) }
+// This goes the way that the page does, so it also tests which jobs are searched in full.
+fn planned(job: Job) -> Plan {
+  var search = Search(job)
+  search.finish()
+}
 
 fn one_trailer(trailer: Trailer, lengths: [Length]) -> Job {
   var job = stacked(lengths.size, [""])
