@@ -20,6 +20,11 @@ p { margin: 0; font-variant-numeric: tabular-nums }
 progress { width: 100% }
 button { grid-area: 1 / 2 / 3 }
 
+/* The masthead has room for it here. */
+@media (min-width: 1000px) {
+  .planning { top: 0.2rem }
+}
+
 @media print {
   .planning { display: none }
 }
