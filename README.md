@@ -103,7 +103,7 @@ don't rule out a panic or say how long anything takes.
 | Moving or exchanging pieces never changes their marks, weights, lengths or lifting order, or a trailer's limits. | loading.stet |
 | Removing a piece leaves the others in their order, on their trailers and over the same pieces. Editing a piece or a trailer's limits changes no other. | listing.stet |
 | A trailer's weight is the exact sum of its pieces. The trailers and the unloaded pieces add up to the whole list. | loads.stet |
-| The list of faults has every overweight trailer, piece that's too long, crowded layer and long on short, once each, and nothing else. Over limits and Long on short count all of it between them. Each piece's flags match that list and the unloading. | faults.stet, score.stet, flags.stet |
+| The list of faults has every overweight trailer, trailer that's stacked too high, piece that's too long, crowded layer and long on short, once each, and nothing else. Over limits and Long on short count all of it between them. Each piece's flags match that list and the unloading. | faults.stet, score.stet, flags.stet |
 | A piece comes off its trailer once, and only after every piece in the layers above it. Every loaded piece is erected once, in lifting order. | unloading.stet |
 | A trailer comes once, to a free bay, and is only unloaded while it's there. It only leaves when it's empty. | unloading.stet |
 | A piece is only set down if it's over the piece that's due, or if its trailer has to make room for that piece's, with every bay taken. | unloading.stet |
@@ -112,6 +112,9 @@ don't rule out a panic or say how long anything takes.
 | The exchange that's found for a piece helps, and takes ground space neither over the site's room nor further over it. It's the piece's best that keeps to the limits and the ground, on its own trailer or within 24 lifts. If none is found, none of those helps. | exchanges.stet, score.stet |
 | However many exchanges "Make all that help" makes, no piece is lost or unloaded, each trailer that it changes is within its weight and length limits, ground space is at most the site's room or what it was, and the plan is better, in the order above. | series.stet |
 | "Load all in lifting order" keeps every piece and trailer, keeps to the weight and length limits, and puts no piece over an earlier one. It loads every piece that one of the job's trailers could carry alone, or that the usual kind could if the job has none. | packing.stet |
+| A plan that "Plan clean loads" makes has the job's pieces in their order, its site, and each of its trailers with the same limits. | plans.stet |
+| Such a plan unloads in the site's bays with nothing buried or set down. It has no long on short, and breaks no limit on weight, length, pieces across or layers. It leaves a piece only if none of the job's trailers could carry it alone. All that is checked on every call: the check is proved, and the search isn't. | plans.stet, clean.stet |
+| A new plan is taken just when yours isn't clean, or the new one has no special order and fewer trailers that carry steel. Counting those two is only tested. | plans.stet |
 | A file that opens has the pieces, trailers and site that it lists, with the usual value for a limit that it leaves out, each mark as it would be if typed, and no trailer below 1. That's checked as each file is read. | job_file.stet |
 | A pasted list only adds pieces at the end, and adds none if it's refused. | pasting.stet |
 
@@ -122,21 +125,29 @@ The rest is only tested.
   model on generated jobs of up to 90 pieces and nine trailers, with one to four bays.
 - That trying only the pieces on troubled trailers misses no helpful exchange, which is tried on jobs of
   up to eight pieces, and which three suggestions are shown.
-- That "Load all in lifting order" crowds no layer, stacks at most five high and needs no extra lifts,
+- That "Load all in lifting order" crowds no layer, keeps to the layer limits and needs no extra lifts,
   and which kind of trailer it adds and reports.
+- That "Plan clean loads" always finds a plan that passes its check, and the same one each time, and how
+  it numbers, adds and reports trailers. Its cost is compared with a plain model's cheapest on generated
+  jobs of up to six pieces and three trailers, and with known plans on stands of 160 and 600 pieces.
 - Reading typed or pasted numbers and a job's name, that marks which print alike are one mark, and that a
   good file opens.
 - All that the page draws and does, which is where the proofs stop. That includes showing the proved
   answers, making the exchange that it offered, going on with "Make all that help" until none is found,
   and keeping its exchanges at Stop. Flags are measured at eight window widths, and the numbers on the
   ground in generated jobs. test/largest_job.mjs also takes a job of 600 pieces through the built page,
-  stops its exchanges and prints its sheets. test/crash.mjs kills the browser, and checks that the work
-  comes back.
+  stops its exchanges and prints its sheets. test/largest_plan.mjs plans 600 pieces within a minute, and
+  also stops the planning and changes the job under it. test/crash.mjs kills the browser, and checks that
+  the work comes back.
 
 ## The code
 
 In site/src, rules/ has the job and all that's worked out from it, with no vars or views. drawing/
 has the pictures' geometry, state/ has what the page remembers, and views/ has what it shows.
+
+"Plan clean loads" runs in a worker. draft.stet loads one more piece in every way that keeps a plan
+clean. cheapest.stet follows all of those ways on a small job, and search.stet follows the ones that
+ranking.stet puts first. plans.stet then numbers the trailers, and checks the result.
 
 It uses Stet's look, data_table, sortable, zoomable, undo, uploads, icons, dialog, toasts, tabs,
 menus, tooltips and shortcuts. It leaves out data_table's grid, since a piece's size, turn and place
