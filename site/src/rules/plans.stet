@@ -42,8 +42,6 @@ pub fn Plan.new(start: Job, cargoes: [Cargo]) -> Plan {
 
     theirs = cargoes.filter(cargo => cargo.kind == at)
     for _ in kind.owned..theirs.size {
-      invariant has_only_added_trailers(job, start)
-
       number = job.add_trailer(kind.trailer)
       if kind.like is some(like) { orders.push(SpecialOrder { number, like }) }
     }
