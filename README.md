@@ -8,7 +8,8 @@ turn comes. It runs in the browser, with no server, and opens with an example to
    columns from a spreadsheet.
 2. **Load trailers** with "Plan clean loads". Or drag pieces between layers, or start from "Load all in
    lifting order". Suggested exchanges show what each would gain and cost. Without a mouse, press a
-   piece's number and use the arrow keys, or choose its place in its form.
+   piece's number and use the arrow keys, or choose its place in its form. Once the shop has some
+   sheets, tick "Only unloaded pieces" to plan the next batch and leave those loads alone.
 3. **Play unloading** to watch the crane, and count buried pieces, extra lifts and ground space.
 4. **Print sheets,** one for each trailer, and one of any unloaded pieces.
 
@@ -22,6 +23,13 @@ It's written in Stet, whose pages are experimental. It has only been tried in Ch
     stet prove --thorough
     stet test --thorough --scripts   # needs Node 22.15 and Chromium
     stet release                     # writes the site to site/dist
+
+## An open question
+
+**Should "Only unloaded pieces" load anything when the whole plan can't be clean?** That happens if a
+loaded trailer already has a fault or needs an extra lift, as in the example, or if the loaded trailers
+take every bay when an unloaded piece is due. "Plan clean loads" has to make a clean plan, and may not
+leave out a piece that a trailer could carry. So for now it loads nothing, and names what's in the way.
 
 ## How it counts
 
@@ -69,8 +77,19 @@ The brief leaves these open, so they're settled here.
   added in the second way, and each needs a piece of its own that calls for that kind. Among trailers
   with the same limits, lower numbers are called in first, and empty ones come last. If your plan is
   already clean and no cheaper one is found, it changes nothing.
+- **With "Only unloaded pieces" ticked,** it keeps each trailer that carries steel: its pieces, layers and
+  number stay, and it gains none. The unloaded pieces go on the empty trailers and on added ones, by the
+  rules above, and a kept trailer can be copied. The message also says how many were kept, if any.
+- **A kept trailer takes a bay** from its first lift to its last, and the new loads use the bays that are
+  left. A new load may come before it, so the delivery number on its sheet may change.
+- **With the box ticked, it loads nothing and says why** if no piece is unloaded, if none of those can be
+  carried, or if no clean plan keeps the loaded trailers. That last message names the first thing in the
+  way, and stays until you dismiss it. None of these adds anything to undo.
+- **The box** is clear when the page opens, and is no part of the job or of Undo. Only "Plan clean loads"
+  heeds it, as it stood at the press.
 - **It may fall short of the cheapest plan** on a job of more than six pieces or three trailers. Up to
-  that size it finds a cheapest one. The same job always gets the same plan.
+  that size it finds a cheapest one, and pieces that are kept don't count toward the six. The same job
+  always gets the same plan, and with nothing loaded the box makes no difference to it.
 - **Planning changes nothing if you stop it,** or if the job changes meanwhile, even in another tab. It
   and "Make all that help" never run at once.
 - **You may overload a trailer, stack it too high or crowd a layer** while you work. It's flagged, on its
