@@ -1,3 +1,5 @@
+import crc
+import json
 import ./helpers { loads, scattered, stacked, stand }
 import ./score
 import ./steel { Bays, Length, Trailer }
@@ -98,4 +100,15 @@ test "no trailer is added for a load that one of the job's empty ones would take
       expect score.of_job(instead).over_limits > 0
     }
   }
+}
+
+// The checksum is of the plans from before "Only unloaded pieces", which mustn't change them.
+test "whole jobs get the plans that they always have" {
+  set_time_limit(3m)
+  var jobs: List<Job> = [planned(stand(160)).job]
+  for seed in 0..12 {
+    jobs.push(narrowly_planned(scattered(u32(seed), Bays(1 + seed % 4)), 1000).job)
+  }
+
+  expect crc.crc32(0, json.encode(jobs)) == 1_407_475_687
 }
