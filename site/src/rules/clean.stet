@@ -51,5 +51,5 @@ pub fn is_clean(job: Job) -> Bool {
 
 // Returns how many trailers carry steel.
 pub fn count_carrying(job: Job) -> Int {
-  job.trailers.keys().count(number => job.pieces.any(piece => piece.is_on(number)))
+  job.trailers.keys().count(number => job.carries_steel(number))
 }

@@ -12,6 +12,7 @@ pub data Item { index: Size, piece: Piece, kind: Size }
 // What there is to plan. `items` has the pieces that can be carried, in the order to load them.
 pub data Shop { items: List<Item>, kinds: List<Kind>, site: Site }
 
+// `job` has just the loads that are kept.
 pub fn Shop.new(job: Job) -> Shop {
   kinds = fleet.kinds_of(job)
   var items = List<Item>()
@@ -48,7 +49,7 @@ pub data Draft {
   last: Frozen<Placing>? = none,
 }
 
-pub fn Draft.new(shop: Shop) -> Draft { Draft { spare: shop.kinds.map(kind => kind.owned) } }
+pub fn Draft.new(shop: Shop) -> Draft { Draft { spare: shop.kinds.map(kind => kind.empty) } }
 
 // Whether each of its special orders has a piece that calls for it.
 pub fn Draft.is_allowed(self) -> Bool { @piles.all(pile => not pile.awaits_piece) }

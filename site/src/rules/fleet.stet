@@ -2,9 +2,9 @@
 import ./job { Job }
 import ./steel { Piece, Trailer }
 
-// `owned` is how many the job has. `like` is the lowest of their numbers, if one more would be a
-// special order.
-pub data Kind { trailer: Trailer, owned: Int, like: Int? }
+// `empty` is how many the job has that carry nothing. `like` is the lowest number of any that it
+// has, if one more would be a special order.
+pub data Kind { trailer: Trailer, empty: Int, like: Int? }
 
 // Where the usual kind comes among a job's kinds.
 pub const usual = 0
@@ -16,13 +16,14 @@ pub fn kinds_of(job: Job) -> List<Kind> {
     every kind in result { kind.trailer == Trailer {} }
   }
 
-  var kinds: List<Kind> = [Kind { trailer: job.usual_trailer(), owned: 0, like: none }]
+  var kinds: List<Kind> = [Kind { trailer: job.usual_trailer(), empty: 0, like: none }]
   for number in job.trailer_numbers() {
     trailer = job.trailers[number]
+    empty = if job.carries_steel(number) { 0 } else { 1 }
     if kinds.find_where(kind => kind.trailer == trailer) is some(at) {
-      kinds[at].owned += 1
+      kinds[at].empty += empty
     } else {
-      kinds.push(Kind { trailer, owned: 1, like: number })
+      kinds.push(Kind { trailer, empty, like: number })
     }
   }
 
@@ -48,7 +49,7 @@ fn Cargo.fits(self, trailer: Trailer, pieces: [Piece]) -> Bool {
 // Moves each cargo that would need a new trailer to one that would stand empty, if it fits one.
 // Special orders get the first pick.
 pub fn use_spare_trailers(edit cargoes: List<Cargo>, kinds: [Kind], pieces: [Piece]) {
-  var spare = kinds.map(kind => kind.owned)
+  var spare = kinds.map(kind => kind.empty)
   for cargo in cargoes { spare[cargo.kind] -= 1 }
   cargoes.sort_by(cargo => cargo.kind == usual)
   for edit cargo in cargoes {

@@ -78,3 +78,5 @@ pub fn Job.find(self, mark: Str) -> Size? {
 pub fn Job.index_of(self, mark: Str) -> Size { @find(mark) else fail Refusal.no_such_piece }
 
 pub fn Job.trailer_numbers(self) -> List<Int> { @trailers.keys().sorted() }
+
+pub fn Job.carries_steel(self, trailer: Int) -> Bool { @pieces.any(piece => piece.is_on(trailer)) }

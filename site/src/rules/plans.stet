@@ -5,12 +5,14 @@ import ./faults { is_fault }
 import ./unloading
 import ./fleet { Cargo }
 import ./job { Job, is_same_setup, is_same_steel }
+import ./kept { Scope, keeps_its_loads }
 import ./packing { SpecialOrder, keeps_its_trailers }
 import ./steel { Place, Trailer }
 
-// `job` is `start`, loaded afresh.
+// `job` is `start`, with the pieces in `scope` loaded afresh.
 pub type Plan {
   pub readonly start: Job,
+  pub readonly scope: Scope,
   pub readonly job: Job,
   pub readonly orders: List<SpecialOrder>,
 }
@@ -19,6 +21,7 @@ pub type Plan {
   claim unloads_directly(@job)
   claim has_no_faults(@job)
   claim loads_all_it_can(@job, @start)
+  claim if @scope == :only_unloaded { keeps_its_loads(@job, @start) }
 
 // Whether a job has the steel and the trailers that it had, and only the usual kind if it had none.
 spec fn has_only_added_trailers(now: Job, was: Job) -> Bool {
@@ -30,37 +33,44 @@ spec fn has_only_added_trailers(now: Job, was: Job) -> Bool {
     }
 }
 
-pub fn Plan.new(start: Job, cargoes: [Cargo]) -> Plan {
-  claim identical(result.start, start)
+pub fn Plan.new(start: Job, cargoes: [Cargo], scope: Scope = :whole_job) -> Plan {
+  claim identical(result.start, start) and result.scope == scope
 
-  var job = copy start, orders = List<SpecialOrder>()
-  packing.unload_all(edit job) catch _ { panic("a piece can always be taken off") }
+  settled = scope.kept_of(start)
+  var job = copy settled, orders = List<SpecialOrder>()
 
   // The usual kind is added last, so that it keeps the highest number and stays the usual kind.
-  for at, kind in reverse fleet.kinds_of(start) {
-    invariant has_only_added_trailers(job, start)
+  for at, kind in reverse fleet.kinds_of(settled) {
+    invariant has_only_added_trailers(job, start) and keeps_its_loads(job, settled)
 
     theirs = cargoes.filter(cargo => cargo.kind == at)
-    for _ in kind.owned..theirs.size {
+    for _ in kind.empty..theirs.size {
       number = job.add_trailer(kind.trailer)
       if kind.like is some(like) { orders.push(SpecialOrder { number, like }) }
     }
 
-    load_kind(edit job, kind.trailer, theirs) catch _ { panic("a cargo has no empty layer") }
+    load_kind(edit job, kind.trailer, theirs, settled) catch _ {
+      panic("a cargo has no empty layer")
+    }
   }
 
   if not clean.is_clean(job) { panic("a search only proposes clean loads") }
-  Plan { start, job, orders }
+  Plan { start, scope, job, orders }
 }
 
-// Loads the trailers that have these limits, so that the lower numbers are called in first.
-fn load_kind(edit job: Job, limits: Trailer, cargoes: [Cargo]) {
+// Loads the trailers that have these limits and aren't kept, so that the lower numbers are called
+// in first.
+fn load_kind(edit job: Job, limits: Trailer, cargoes: [Cargo], settled: Job) {
+  proved require keeps_its_loads(job, settled)
+  claim keeps_its_loads(job, settled)
   claim is_same_steel(job.pieces, old job.pieces) and is_same_setup(job, old job)
 
-  numbers = job.trailer_numbers().filter(number => job.trailers[number] == limits)
+  numbers = job.trailer_numbers()
+    .filter(number => job.trailers[number] == limits and not settled.carries_steel(number))
   for at, cargo in cargoes.sorted_by(cargo => cargo.first_lift()) {
     for below, layer in cargo.layers {
       for index in layer {
+        if job.pieces[index].place is not none { panic("a search only proposes unloaded pieces") }
         job.move(index, Place { trailer: numbers[at], layer: below + 1 })
       }
     }
@@ -73,6 +83,10 @@ pub fn Plan.cost(self) -> Cost {
     carrying: clean.count_carrying(@job),
     added: @job.trailers.size - @start.trailers.size,
   }
+}
+
+pub fn Plan.count_kept(self) -> Int {
+  if @scope == :only_unloaded { clean.count_carrying(@start) } else { 0 }
 }
 
 // A job that's already clean orders and adds nothing, so it's only replaced to save a trailer.

@@ -29,3 +29,20 @@ test "a plan replaces one that isn't clean at any cost, and a clean one only if 
   expect Plan(stacked(2, ["1", "2"]), together).is_improvement()
   expect not Plan(stacked(2, ["", "1 | 2"]), together).is_improvement()
 }
+
+test "kept trailers are passed over, and the others of their kind are called in by number" {
+  job = stacked(5, ["", "4 | 5", "", "", ""])
+  plan = Plan(job, singly([0, 0, 0]), scope: :only_unloaded)
+  expect loads(plan.job) == ["1", "4 | 5", "2", "3", ""]
+  expect plan.cost() == Cost { carrying: 4 } and plan.count_kept() == 1
+}
+
+test "a kept trailer is copied, whether it's the usual kind or a special order" {
+  var job = stacked(4, ["3", "4"])
+  job.change_trailer(1, Trailer { max_length: 18 })
+  set_lengths(edit job, [6, 17])
+  plan = Plan(job, singly([0, 1]), scope: :only_unloaded)
+  expect loads(plan.job) == ["3", "4", "2", "1"]
+  expect plan.orders == [SpecialOrder { number: 3, like: 1 }]
+  expect plan.cost() == Cost { special_orders: 1, carrying: 4, added: 2 } and plan.count_kept() == 2
+}

@@ -5,6 +5,7 @@ import ./clean { Cost }
 import ./draft { Draft, Item, Offer, Shop }
 import ./fleet
 import ./job { Job }
+import ./kept { Scope }
 import ./outlook { Outlook, horizon }
 import ./packing { could_carry }
 import ./plans { Plan }
@@ -24,7 +25,7 @@ pub type Search { start: Job, breadth: Size, shop: Shop, done: Size, drafts: Lis
 
 // `breadth` is about how many drafts are made for each piece. Doubling it seldom saves a trailer.
 pub fn Search.new(start: Job, breadth: Size = 5000) -> Search {
-  shop = Shop(start)
+  shop = Shop(Scope.whole_job.kept_of(start))
   if shop.items.size <= small_job_pieces and shop.kinds.size <= small_job_kinds {
     return Search { start, breadth, done: shop.items.size, drafts: [cheapest.find(shop)], shop }
   }

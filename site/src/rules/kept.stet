@@ -1,0 +1,35 @@
+// The loads that planning leaves alone. A trailer is kept if it carries steel and only the unloaded
+// pieces are being planned.
+import ./job { Job, is_same_setup, is_same_steel }
+import ./packing
+
+// Which pieces are planned.
+pub type Scope = whole_job | only_unloaded
+
+// Returns the job with just the loads that are kept. A plan is made by loading the rest of it.
+pub fn Scope.kept_of(self, start: Job) -> Job {
+  claim is_same_steel(result.pieces, start.pieces) and is_same_setup(result, start)
+  claim match self {
+    :whole_job => result.pieces.all(piece => piece.place is none)
+    :only_unloaded => identical(result, start)
+  }
+
+  var job = copy start
+  if self == :whole_job {
+    packing.unload_all(edit job) catch _ { panic("a piece can always be taken off") }
+  }
+
+  job
+}
+
+// Whether each piece that was loaded has its trailer and its layer still, and no other piece has
+// joined one of those trailers.
+pub spec fn keeps_its_loads(now: Job, was: Job) -> Bool {
+  now.pieces.size == was.pieces.size and every index, piece in was.pieces {
+    if piece.place is some(place) {
+      now.pieces[index].place == place
+    } else if now.pieces[index].place is some(place) {
+      was.pieces.all(other => not other.is_on(place.trailer))
+    }
+  }
+}
