@@ -2,13 +2,14 @@ import random
 import ./clean { Cost }
 import ./helpers { loads, set_lengths, set_weights, stacked }
 import ./job { Job }
+import ./kept { Scope }
 import ./plans { Plan }
 import ./search { Search }
 import ./steel { Across, Bays, Kg, Layers, Length, Meters, Piece, Trailer, Weight }
 
 // This goes the way that the page does, so it also tests which jobs are searched in full.
-fn planned(job: Job) -> Plan {
-  var search = Search(job)
+fn planned(job: Job, scope: Scope = :whole_job) -> Plan {
+  var search = Search(job, scope: scope)
   search.finish()
 }
 
@@ -51,6 +52,27 @@ test "a special order is like the first trailer that could carry its piece, thou
   expect planned(job).cost() == Cost { special_orders: 1, carrying: 2, added: 1 }
 }
 
+test "the unloaded pieces go on the empty trailers, and pass over one that's kept" {
+  var job = stacked(5, ["", "1", ""])
+  for number in 1..=3 { job.change_trailer(number, Trailer { across: 1 }) }
+  set_lengths(edit job, [6, 12, 6, 12, 6])
+  expect loads(planned(job, scope: :only_unloaded).job) == ["2 | 4", "1", "3 | 5"]
+}
+
+test "a new load only waits through a kept trailer's lifts if there's a bay for each" {
+  var job = stacked(4, ["2 | 3"])
+  expect planned(job, scope: :only_unloaded).cost() == Cost { carrying: 2, added: 1 }
+  job.site.bays = 1
+  expect loads(planned(job, scope: :only_unloaded).job) == ["2 | 3", "1", "4"]
+}
+
+test "new loads share the one bay that a kept trailer leaves" {
+  var job = stacked(6, ["1 | 6"])
+  job.change_trailer(1, Trailer { across: 1 })
+  set_lengths(edit job, [6, 12, 6, 12, 6, 6])
+  expect loads(planned(job, scope: :only_unloaded).job) == ["1 | 6", "2", "3 | 4", "5"]
+}
+
 // Has up to six pieces and three trailers, with so few sizes that limits are often met exactly.
 fn small_job(seed: u32) -> Job {
   var rng = random.new(seed), job = Job("Small")
@@ -83,20 +105,75 @@ fn small_job(seed: u32) -> Job {
   job
 }
 
-// The model takes the README's words: it tries each way to share out the pieces, each trailer for
-// each share, and each way to split a share into layers.
+// A small job with up to five more pieces, which are loaded and may come anywhere in the order. A
+// few of them are buried, or break a limit.
+fn partly_loaded_job(seed: u32) -> Job {
+  var rng = random.new(seed +% 1), job = small_job(seed)
+  numbers = job.trailer_numbers()
+  if numbers.is_empty() { return job }
+  for count in 0..1 + rng.below(5) {
+    job.add_piece("K{count}", 500, Length(Meters(if rng.below(20) == 0 { 7 } else { 4 })))
+    job.reorder(job.pieces.size - 1, rng.below(job.pieces.size))
+  }
+
+  for index in reverse 0..job.pieces.size {
+    if not job.pieces[index].mark.starts_with("K") { continue }
+    number = numbers[rng.below(numbers.size)]
+    count = job.pieces.count(piece => piece.is_on(number))
+    job.move(index, helpers.at(number, count / job.trailers[number].across + 1))
+    if rng.below(20) == 0 { job.move_under(index, number) }
+  }
+
+  job
+}
+
+// The model takes the README's words: it tries each way to share out the unloaded pieces, each
+// trailer for each share, and each way to split a share into layers. Loaded trailers are kept.
 fn cheapest_cost(job: Job) -> Cost? {
   owned = job.trailer_numbers().map(number => job.trailers[number])
   usual = owned.last() else Trailer {}
-  pieces = job.pieces.filter(piece => takes(usual, piece) or owned.any(it => takes(it, piece)))
-  sharings(pieces.size)
-    .filter(shares => shares.all(share => {
-      shares.count(other => other[0] <= share[0] <= other[other.size - 1]) <= job.site.bays
-    }))
+  var waiting = List<Size>(), kept_shares = List<List<Size>>(), free = List<Trailer>()
+  for index, piece in job.pieces {
+    if piece.place is none and (takes(usual, piece) or owned.any(it => takes(it, piece))) {
+      waiting.push(index)
+    }
+  }
+
+  for number, trailer in job.trailers {
+    share = List
+      .filled_by(job.pieces.size, index => Size(index))
+      .filter(index => job.pieces[index].is_on(number))
+    if share.is_empty() { free.push(trailer) } else { kept_shares.push(share) }
+    if not is_sound(trailer, share.map(index => job.pieces[index]), job) { return none }
+  }
+
+  sharings(waiting.size)
+    .map(shares => shares.map(share => share.map(it => waiting[it])))
+    .filter(shares => fit_the_bays(shares + kept_shares, job))
     .filter_map(
-      shares => cheapest_for(shares.map(share => share.map(at => pieces[at])), owned, job)
+      shares => cheapest_for(shares.map(share => share.map(index => job.pieces[index])), free, job)
     )
     .min()
+    .map(cost => Cost { ..cost, carrying: cost.carrying + kept_shares.size })
+}
+
+fn fit_the_bays(shares: [List<Size>], job: Job) -> Bool {
+  shares.all(share => {
+    shares.count(other => other[0] <= share[0] <= other[other.size - 1]) <= job.site.bays
+  })
+}
+
+// Whether a load, which is given in lifting order, is clean in the layers that it has.
+fn is_sound(trailer: Trailer, share: [Piece], job: Job) -> Bool {
+  share.sum(piece => piece.weight) <= trailer.max_weight
+    and share.map(piece => -piece.layer()) == share.map(piece => -piece.layer()).sorted()
+    and share.all(piece => {
+      under = share.filter(other => other.layer() == piece.layer() - 1)
+      takes(trailer, piece)
+        and piece.layer() <= trailer.max_layers
+        and share.count(other => other.layer() == piece.layer()) <= trailer.across
+        and (under.is_empty() or under.any(it => piece.length - it.length <= job.site.overhang))
+    })
 }
 
 fn takes(trailer: Trailer, piece: Piece) -> Bool {
@@ -165,4 +242,10 @@ fn can_stack(above: [Piece], rest: [Piece], layers: Int, across: Int, overhang: 
 test "a small job's plan is as cheap as the plain model's cheapest" (seed: u32) {
   job = small_job(seed)
   expect cheapest_cost(job) == planned(job).cost()
+}
+
+test "around kept trailers too, the plan is as cheap as the plain model's cheapest" (seed: u32) {
+  job = partly_loaded_job(seed)
+  cheapest = cheapest_cost(job) else return
+  expect planned(job, scope: :only_unloaded).cost() == cheapest
 }

@@ -3,22 +3,36 @@
 import ./clean { Cost }
 import ./fleet { Cargo, Kind }
 import ./job { Job }
+import ./kept { Stays }
 import ./packing { could_carry }
 import ./steel { Kg, Meters, Piece, Site }
 
 // A piece, with its index in the lifting order and the kind of trailer that would be added for it.
-pub data Item { index: Size, piece: Piece, kind: Size }
+pub data Item {
+  index: Size,
+  piece: Piece,
+  kind: Size,
+  // How many bays the kept trailers leave free at its lift, and how many stay free from then until
+  // the lift of the item that's loaded before it.
+  bays: Int,
+  lasting_bays: Int,
+}
 
-// What there is to plan. `items` has the pieces that can be carried, in the order to load them.
+// What there is to plan. `items` has the unloaded pieces that can be carried, in the order to load
+// them.
 pub data Shop { items: List<Item>, kinds: List<Kind>, site: Site }
 
 // `job` has just the loads that are kept.
 pub fn Shop.new(job: Job) -> Shop {
-  kinds = fleet.kinds_of(job)
-  var items = List<Item>()
+  (kinds, stays) = (fleet.kinds_of(job), Stays(job))
+  var items = List<Item>(), lasting_bays: Int = job.site.bays
   for index, piece in reverse job.pieces {
+    bays = job.site.bays - stays.at(index).size
+    lasting_bays = min(lasting_bays, bays)
+    if piece.place is not none { continue }
     kind = kinds.find_where(it => could_carry(it.trailer, piece)) else continue
-    items.push(Item { index, piece, kind })
+    items.push(Item { index, piece, kind, bays, lasting_bays })
+    lasting_bays = bays
   }
 
   Shop { items, kinds, site: job.site }
@@ -59,6 +73,10 @@ pub data Offer { kind: Size, is_added: Bool }
 
 // Returns each way to load one more piece, on a pile that's there or on one of these trailers.
 pub fn Draft.ways_to_load(self, item: Item, offers: [Offer], shop: Shop) -> List<Draft> {
+  if @piles.size > item.lasting_bays {
+    return @ways_to_make_room(item.lasting_bays, 0).flat_map(it => it.ways_to_load(item, offers, shop))
+  }
+
   var ways = List<Draft>()
   for bay, pile in @piles {
     trailer = shop.kinds[pile.kind].trailer
@@ -86,7 +104,7 @@ pub fn Draft.ways_to_load(self, item: Item, offers: [Offer], shop: Shop) -> List
 
   for offer in offers {
     if not could_carry(shop.kinds[offer.kind].trailer, item.piece) { continue }
-    if @piles.size < shop.site.bays {
+    if @piles.size < item.bays {
       ways.push(@starting(item, offer, @piles.size, shop))
       continue
     }
@@ -94,6 +112,21 @@ pub fn Draft.ways_to_load(self, item: Item, offers: [Offer], shop: Shop) -> List
     for bay, pile in @piles {
       if not pile.awaits_piece { ways.push(@starting(item, offer, bay, shop)) }
     }
+  }
+
+  ways
+}
+
+// Returns each way to finish piles, from this one on, until only so many are left. The kept trailers
+// need the other bays.
+fn Draft.ways_to_make_room(self, most: Int, from: Size) -> List<Draft> {
+  if @piles.size <= most { return [self] }
+  var ways = List<Draft>()
+  for bay in from..@piles.size {
+    if @piles[bay].awaits_piece { continue }
+    var fewer = copy self
+    fewer.piles.remove(bay)
+    ways.append(fewer.ways_to_make_room(most, bay))
   }
 
   ways

@@ -116,10 +116,13 @@ const bay_of_a_stand: List<(Length, Weight)> = [
 // Makes a stand that repeats those 16 pieces, all unloaded, with one trailer of the usual kind.
 pub fn stand(count: Int) -> Job {
   var job = stacked(0, [""])
-  for index in 0..count {
+  list_more_of_stand(edit job, count)
+  job
+}
+
+pub fn list_more_of_stand(edit job: Job, count: Int) {
+  for index in job.pieces.size..job.pieces.size + count {
     (length, weight) = bay_of_a_stand[index % 16]
     job.add_piece("B{index + 1}", weight, length)
   }
-
-  job
 }

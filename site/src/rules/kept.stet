@@ -33,3 +33,27 @@ pub spec fn keeps_its_loads(now: Job, was: Job) -> Bool {
     }
   }
 }
+
+// A loaded trailer takes a bay from its first lift to its last.
+pub type Stays { by_trailer: Map<Int, Stay> }
+data Stay { first: Size, last: Size }
+
+pub fn Stays.new(job: Job) -> Stays {
+  var by_trailer = Map<Int, Stay>()
+  for index, piece in job.pieces {
+    place = piece.place else continue
+    by_trailer.get_or_insert(place.trailer, Stay { first: index, last: index }).last = index
+  }
+
+  Stays { by_trailer }
+}
+
+// Returns the numbers of the trailers that take a bay when this piece is due, in order.
+pub fn Stays.at(self, index: Size) -> List<Int> {
+  var numbers = List<Int>()
+  for number, stay in @by_trailer {
+    if stay.first <= index <= stay.last { numbers.push(number) }
+  }
+
+  numbers.sorted()
+}

@@ -21,16 +21,30 @@ const spare_kinds_tried = 3
 const special_kinds_tried = 2
 
 // `drafts` have the first `done` of the shop's items, and the most promising comes first.
-pub type Search { start: Job, breadth: Size, shop: Shop, done: Size, drafts: List<Draft> }
+pub type Search {
+  start: Job,
+  scope: Scope,
+  breadth: Size,
+  shop: Shop,
+  done: Size,
+  drafts: List<Draft>,
+}
 
 // `breadth` is about how many drafts are made for each piece. Doubling it seldom saves a trailer.
-pub fn Search.new(start: Job, breadth: Size = 5000) -> Search {
-  shop = Shop(Scope.whole_job.kept_of(start))
+pub fn Search.new(start: Job, scope: Scope = :whole_job, breadth: Size = 5000) -> Search {
+  shop = Shop(scope.kept_of(start))
   if shop.items.size <= small_job_pieces and shop.kinds.size <= small_job_kinds {
-    return Search { start, breadth, done: shop.items.size, drafts: [cheapest.find(shop)], shop }
+    return Search {
+      start,
+      scope,
+      breadth,
+      done: shop.items.size,
+      drafts: [cheapest.find(shop)],
+      shop,
+    }
   }
 
-  Search { start, breadth, done: 0, drafts: [Draft(shop)], shop }
+  Search { start, scope, breadth, done: 0, drafts: [Draft(shop)], shop }
 }
 
 // Places up to this many more pieces, and returns how many are left.
@@ -51,7 +65,7 @@ pub fn Search.finish(edit self) -> Plan {
   best = allowed.min_by(draft => draft.cost) else panic("a draft that's allowed is always kept")
   var cargoes = best.cargoes()
   fleet.use_spare_trailers(edit cargoes, @shop.kinds, @start.pieces)
-  Plan(@start, cargoes)
+  Plan(@start, cargoes, scope: @scope)
 }
 
 fn with_next_piece(drafts: [Draft], rest: [Item], shop: Shop, breadth: Size) -> List<Draft> {

@@ -1,19 +1,21 @@
 import crc
 import json
-import ./helpers { loads, scattered, stacked, stand }
+import random
+import ./helpers { list_more_of_stand, loads, scattered, stacked, stand }
+import ./packing
 import ./score
 import ./steel { Bays, Length, Trailer }
 
-fn planned(job: Job) -> Plan {
-  var search = Search(job)
+fn planned(job: Job, scope: Scope = :whole_job) -> Plan {
+  var search = Search(job, scope: scope)
   search.finish()
 }
 
 // A narrow search is quicker, and likelier to lose its last draft that can be finished.
 type Breadth = Int where 0 <= it <= 1000
 
-fn narrowly_planned(job: Job, breadth: Breadth) -> Plan {
-  var search = Search(job, breadth: breadth)
+fn narrowly_planned(job: Job, breadth: Breadth, scope: Scope = :whole_job) -> Plan {
+  var search = Search(job, scope: scope, breadth: breadth)
   search.finish()
 }
 
@@ -111,4 +113,55 @@ test "whole jobs get the plans that they always have" {
   }
 
   expect crc.crc32(0, json.encode(jobs)) == 1_407_475_687
+}
+
+// The ticket allows 12 more. It says that 11 can be done.
+test "a stand's second batch goes on few trailers, and the first stays where it was" {
+  set_time_limit(3m)
+  first = planned(stand(160), scope: :only_unloaded)
+  expect first.job == planned(stand(160)).job and first.cost().carrying == 11
+
+  var job = copy first.job
+  list_more_of_stand(edit job, 160)
+  second = planned(job, scope: :only_unloaded)
+  expect second.job.pieces[..160] == first.job.pieces
+  expect second.job.pieces[160..].all(piece => piece.place is some(place) and place.trailer > 11)
+  expect second.cost() == Cost { carrying: 22, added: 11 } and second.count_kept() == 11
+}
+
+test "with nothing loaded, keeping the loaded trailers makes no difference" (
+  seed: u32,
+  bays: Bays,
+  breadth: Breadth,
+) {
+  set_time_limit(3m)
+  var job = scattered(seed, bays)
+  packing.unload_all(edit job)
+  plan = narrowly_planned(job, breadth, scope: :only_unloaded)
+  expect plan.job == narrowly_planned(job, breadth).job and plan.count_kept() == 0
+}
+
+// Their pieces come between those of the kept trailers, and had a clean plan before.
+test "loads that are taken out of a clean plan are planned around the rest" (
+  seed: u32,
+  bays: Bays,
+  breadth: Breadth,
+) {
+  set_time_limit(3m)
+  var job = narrowly_planned(scattered(seed, bays), 100).job, rng = random.new(seed)
+  for number in job.trailer_numbers() {
+    if rng.below(2) == 0 { continue }
+    limits = copy job.trailers[number]
+    job.remove_trailer(number)
+    if rng.below(2) == 0 { job.add_trailer(limits) }
+  }
+
+  after = narrowly_planned(job, breadth, scope: :only_unloaded).job
+  expect score.of_job(after) == score.of_job(Job("Empty"))
+  for index, piece in job.pieces {
+    if after.pieces[index] == piece { continue }
+    expect piece.place is none
+      and after.pieces[index].place is some(place)
+      and job.pieces.all(other => not other.is_on(place.trailer))
+  }
 }
