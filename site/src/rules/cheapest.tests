@@ -3,6 +3,7 @@ import ./clean { Cost }
 import ./helpers { loads, set_lengths, set_weights, stacked }
 import ./job { Job }
 import ./kept { Scope }
+import ./obstacles
 import ./plans { Plan }
 import ./search { Search }
 import ./steel { Across, Bays, Kg, Layers, Length, Meters, Piece, Trailer, Weight }
@@ -244,8 +245,27 @@ test "a small job's plan is as cheap as the plain model's cheapest" (seed: u32) 
   expect cheapest_cost(job) == planned(job).cost()
 }
 
-test "around kept trailers too, the plan is as cheap as the plain model's cheapest" (seed: u32) {
+test "around kept trailers, the plan is as cheap as the model's, and is only refused if it has none" (
+  seed: u32,
+) {
   job = partly_loaded_job(seed)
-  cheapest = cheapest_cost(job) else return
-  expect planned(job, scope: :only_unloaded).cost() == cheapest
+  cheapest = cheapest_cost(job)
+  if cheapest is not none {
+    expect cheapest == planned(job, scope: :only_unloaded).cost()
+  }
+
+  match obstacles.find(job) {
+    none => expect cheapest is not none
+    some(:all_loaded | :none_can_be_carried) => expect cheapest_cost(without_loaded(job)) == Cost {}
+    else => expect cheapest is none
+  }
+}
+
+fn without_loaded(job: Job) -> Job {
+  var rest = copy job
+  for index, piece in reverse job.pieces {
+    if piece.place is not none { rest.remove_piece(index) }
+  }
+
+  rest
 }

@@ -2,7 +2,7 @@
 import ./faults { Fault, is_fault }
 import ./job { Job }
 import ./packing { could_be_carried, could_carry }
-import ./steel { Trailer }
+import ./steel { Piece, Trailer }
 import ./unloading
 
 // Lower is cheaper, in the first of these that differs.
@@ -36,17 +36,16 @@ pub spec fn loads_all_it_can(job: Job, start: Job) -> Bool {
 pub fn is_clean(job: Job) -> Bool {
   claim result == (unloads_directly(job) and has_no_faults(job) and loads_all_it_can(job, job))
 
-  trailers: List<Trailer> = if job.trailers.is_empty() {
-    [Trailer {}]
-  } else {
-    job.trailers.values()
-  }
-
   faults.find_all(job).is_empty()
     and not unloading.play(job).any(step => step is :find_buried(_) | :set_down(_))
-    and job.pieces.all(
-      piece => piece.place is not none or not trailers.any(trailer => could_carry(trailer, piece))
-    )
+    and job.pieces.all(piece => piece.place is not none or not can_carry(job, piece))
+}
+
+pub fn can_carry(job: Job, piece: Piece) -> Bool {
+  claim result == could_be_carried(piece, job)
+
+  if job.trailers.is_empty() { return could_carry(Trailer {}, piece) }
+  job.trailers.any((_, trailer) => could_carry(trailer, piece))
 }
 
 // Returns how many trailers carry steel.

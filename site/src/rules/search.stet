@@ -31,6 +31,7 @@ pub type Search {
 }
 
 // `breadth` is about how many drafts are made for each piece. Doubling it seldom saves a trailer.
+// If trailers are kept, first ask `obstacles.find` whether there's a clean plan to search for.
 pub fn Search.new(start: Job, scope: Scope = :whole_job, breadth: Size = 5000) -> Search {
   shop = Shop(scope.kept_of(start))
   if shop.items.size <= small_job_pieces and shop.kinds.size <= small_job_kinds {

@@ -2,6 +2,7 @@ import crc
 import json
 import random
 import ./helpers { list_more_of_stand, loads, scattered, stacked, stand }
+import ./obstacles
 import ./packing
 import ./score
 import ./steel { Bays, Length, Trailer }
@@ -156,6 +157,7 @@ test "loads that are taken out of a clean plan are planned around the rest" (
     if rng.below(2) == 0 { job.add_trailer(limits) }
   }
 
+  expect obstacles.find(job) is none | some(:all_loaded | :none_can_be_carried)
   after = narrowly_planned(job, breadth, scope: :only_unloaded).job
   expect score.of_job(after) == score.of_job(Job("Empty"))
   for index, piece in job.pieces {
