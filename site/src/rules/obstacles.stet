@@ -12,7 +12,7 @@ pub type Obstacle =
   | all_loaded
   | none_can_be_carried
   | fault(Fault)
-  | buried(piece: Size)
+  | buried(piece: Size, trailer: Int)
   | no_bay(piece: Size, trailers: List<Int>)
 
 // If there's none, a clean plan exists, since each unloaded piece could have a trailer to itself.
@@ -30,7 +30,9 @@ pub fn find(job: Job) -> Obstacle? {
 
   if faults.find_all(job).first() is some(fault) { return :fault(fault) }
   for step in unloading.play(job) {
-    if step is :find_buried(index) { return :buried(index) }
+    if step is :find_buried(index) and job.pieces[index].place is some(place) {
+      return :buried(index, place.trailer)
+    }
   }
 
   stays = Stays(job)

@@ -10,7 +10,7 @@ test "with nothing to load, it doesn't matter how the trailers are loaded" {
 }
 
 test "a kept trailer with a fault or a buried piece rules out a clean plan" {
-  expect find(stacked(3, ["2 | 1"])) == :buried(0)
+  expect find(stacked(3, ["", "2 | 1"])) == :buried(0, 2)
 
   var job = stacked(3, ["1 | 2"])
   expect find(job) is none

@@ -5,6 +5,7 @@ import ./faults { Fault }
 import ./figures { kg, meters }
 import ./job { Job }
 import ./loads
+import ./obstacles { Obstacle }
 import ./packing { SpecialOrder }
 import ./steps { Step }
 
@@ -35,22 +36,42 @@ pub fn of_fault(fault: Fault, job: Job) -> Text {
   }
 }
 
-pub fn of_plan(cost: Cost) -> Text {
+pub fn of_plan(cost: Cost, kept_count: Int) -> Text {
   carrying = cost.carrying.with_noun("trailer carries", "trailers carry")
-  "Planned clean loads. {carrying} steel, and {cost.added.with_noun("was", "were")} added."
+  kept: Text = if kept_count > 0 { " {kept_count.with_noun("was", "were")} kept." } else { "" }
+  "Planned clean loads. {carrying} steel, and {cost.added.with_noun("was", "were")} added.{kept}"
+}
+
+pub fn of_obstacle(obstacle: Obstacle, job: Job) -> Text {
+  cause: Text = match obstacle {
+    :all_loaded => return "No piece is unloaded, so nothing was changed."
+    :none_can_be_carried => return "Nothing was changed."
+    :fault(fault) => of_fault(fault, job)
+    :buried(index, trailer) => "{named(index, job)} is buried on trailer {trailer}."
+    :no_bay(index, [only]) => "{named(index, job)} is due while trailer {only} takes the only bay."
+    :no_bay(index, trailers) =>
+      "{named(index, job)} is due while trailers {listed(trailers)} take every bay."
+  }
+
+  "No clean plan keeps the loaded trailers as they are, so nothing was changed. {cause}"
+}
+
+// Writes two or more numbers, as in "4, 7 and 8".
+fn listed(numbers: [Int]) -> Text {
+  last = numbers.size - 1
+  "{numbers[..last].map(number => "{number}").join(", ")} and {numbers[last]}"
 }
 
 // Has a sentence for each trailer that's copied, as in "Trailers 4 and 6 are like trailer 1."
 pub fn of_special_orders(orders: [SpecialOrder]) -> Text {
-  var copies = Map<Int, List<Text>>()
-  for order in orders { copies.get_or_insert(order.like, []).push("{order.number}") }
+  var copies = Map<Int, List<Int>>()
+  for order in orders { copies.get_or_insert(order.like, []).push(order.number) }
   copies
     .map((like, numbers) => {
-      (others, last) = (numbers[..numbers.size - 1], numbers[numbers.size - 1])
-      if others.is_empty() {
-        "Trailer {last} is like trailer {like}."
+      if numbers is [only] {
+        "Trailer {only} is like trailer {like}."
       } else {
-        "Trailers {others.join(", ")} and {last} are like trailer {like}."
+        "Trailers {listed(numbers)} are like trailer {like}."
       }
     })
     .join(" ")

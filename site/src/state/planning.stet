@@ -1,6 +1,8 @@
 // Runs "Plan clean loads". The search is in a worker, so the page goes on responding.
 import worker
 import widgets/toasts
+import ../rules/kept { Scope }
+import ../rules/obstacles
 import ../rules/plans { Plan }
 import ../rules/search { Search }
 import ../rules/wording
@@ -16,24 +18,33 @@ const job_changed = "The job changed, so planning stopped and changed nothing."
 // How many of the job's pieces the search has dealt with.
 pub var done_count = 0
 
+// What the tick box asks for. A run goes by how it stood at the start.
+pub var scope = Scope.whole_job
+
+pub fn set_scope(next: Scope) { @scope = next }
+
 pub action plan() {
   skip if running
 
   if advice.make_all.running { return }
-  start = copy desk.job
+  (start, chosen) = (copy desk.job, @scope)
+  if chosen == :only_unloaded and obstacles.find(start) is some(obstacle) {
+    return reports.show_obstacle(obstacle)
+  }
+
   @done_count = 0
-  var kept = await worker.keep(() => Search(start)) else return toasts.show(
+  var searcher = await worker.keep(() => Search(start, scope: chosen)) else return toasts.show(
     "Planning couldn't start. Reload the page, and try again.",
     kind: :error,
   )
 
   while @done_count < start.pieces.size {
-    left = await kept.run(it => it.advance(pieces_per_report))
+    left = await searcher.run(it => it.advance(pieces_per_report))
     if desk.job != start { return toasts.show(job_changed) }
     @done_count = start.pieces.size - left
   }
 
-  keep(await kept.run(it => it.finish()))
+  keep(await searcher.run(it => it.finish()))
 }
 
 pub fn stop() {
@@ -54,7 +65,7 @@ fn keep(found: Plan) {
   if not is_current {
     toasts.show(job_changed)
   } else if is_improvement {
-    reports.show_loading(wording.of_plan(found.cost()), found.orders)
+    reports.show_loading(wording.of_plan(found.cost(), found.count_kept()), found.orders)
   } else {
     reports.show_loading(
       "Your plan is already clean, and no cheaper one was found, so nothing was changed.",

@@ -1,5 +1,6 @@
 // The message that follows either kind of loading.
 import widgets/toasts
+import ../rules/obstacles { Obstacle }
 import ../rules/packing { SpecialOrder }
 import ../rules/wording
 import ./desk
@@ -15,4 +16,12 @@ pub fn show_loading(summary: Str, orders: [SpecialOrder]) {
   // Nothing else says which trailers to order specially, so that stays until it's dismissed.
   duration = if orders.is_empty() { 5s } else { 0s }
   toasts.show(report, kind: if left > 0 { :warning } else { :success }, duration: duration)
+}
+
+pub fn show_obstacle(obstacle: Obstacle) {
+  report = wording.of_obstacle(obstacle, desk.job)
+  if obstacle is :all_loaded | :none_can_be_carried { return show_loading(report, []) }
+
+  // This names something to mend, so it stays until it's dismissed.
+  toasts.show(report, kind: :warning, duration: 0s)
 }

@@ -1,3 +1,6 @@
+/* The tick box wraps with its button, and only goes under it where both don't fit on a line. */
+.plan-controls { display: flex; flex-wrap: wrap; align-items: center; gap: 0.5rem 0.75rem }
+
 .board {
   display: grid;
   grid-template-columns: minmax(0, 1fr) 18rem;

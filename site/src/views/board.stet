@@ -56,14 +56,7 @@ pub view Board() {
     >
       <Icon name={icons.list_ordered}/>"Load all in lifting order"
     </button>
-    <button
-      class="primary"
-      disabled={desk.job.pieces.is_empty() or planning.plan.running or advice.make_all.running}
-      data-tip="Loads everything afresh on few trailers, with no extra lift or long on short."
-      on.click={planning.plan()}
-    >
-      <Icon name={icons.wand_sparkles}/>"Plan clean loads"
-    </button>
+    <PlanControls/>
   </div>
   <div class="board">
     <div class="trailers">
@@ -94,6 +87,31 @@ pub view Board() {
     </aside>
   </div>
   <FlagKey/>
+}
+
+view PlanControls() {
+  live is_ticked = planning.scope == :only_unloaded
+  live what = if @is_ticked { "the unloaded pieces" } else { "everything afresh" }
+
+  <div class="plan-controls">
+    <button
+      class="primary"
+      disabled={desk.job.pieces.is_empty() or planning.plan.running or advice.make_all.running}
+      data-tip="Loads {@what} on few trailers, with no extra lift or long on short."
+      on.click={planning.plan()}
+    >
+      <Icon name={icons.wand_sparkles}/>"Plan clean loads"
+    </button>
+    <label>
+      <input
+        type="checkbox"
+        autocomplete="off"
+        checked={@is_ticked}
+        on.change={planning.set_scope(if checked { :only_unloaded } else { :whole_job })}
+      />
+      "Only unloaded pieces"
+    </label>
+  </div>
 }
 
 view TrailerCard(load: Load, board: sortable.board<ChipFacts, Text>) {

@@ -2,8 +2,9 @@
 import json
 import test_tabs { BrowserTab, becomes_true, css, open_tab, wait }
 import ../browsing { figures, kept_job, layers, open_job, over_limits }
-import ../rules/helpers { loads, set_lengths, set_weights, stacked, stand }
-import ../rules/steel { Trailer }
+import ../rules/helpers { at, loads, set_lengths, set_weights, stacked, stand }
+import ../rules/job { Job }
+import ../rules/steel { Length, Trailer }
 
 with test_tabs
 
@@ -146,4 +147,179 @@ test "planning and making all that help never run at once" {
   expect tab.is_disabled("Plan clean loads")
   tab.click("Stop")
   expect tab.is_enabled("Plan clean loads")
+}
+
+const box = "Only unloaded pieces"
+
+const no_clean_plan = "No clean plan keeps the loaded trailers as they are, so nothing was changed."
+
+// Makes a job as `stacked` does, of pieces that weigh 1,000 kg and have these lengths.
+fn job_of(lengths: [Length], trailers: [Str]) -> Job {
+  var job = stacked(lengths.size, trailers)
+  set_lengths(edit job, lengths)
+  set_weights(edit job, lengths.map(_ => 1000))
+  job
+}
+
+fn open_ticked(job: Job) -> BrowserTab {
+  tab = open_job(job)
+  tab.click(box)
+  tab
+}
+
+test "with the box ticked, a loaded trailer gains nothing, and one Undo leaves the box ticked" {
+  job = job_of([6; 3], ["1 2"])
+  tab = open_ticked(job)
+  expect kept_job(tab) == job and tab.is_disabled("Undo")
+  plan(tab)
+  expect layers(tab, 1) == "B1 B2" and layers(tab, 2) == "B3"
+  expect tab.is_visible("Planned clean loads. 2 trailers carry steel, and 1 was added. 1 was kept.")
+  tab.click("Undo")
+  expect kept_job(tab) == job and tab.is_disabled("Undo") and tab.is_checked(box)
+
+  tab.click(box)
+  plan(tab)
+  expect kept_job(tab).map(loads) == ["1 2 3"]
+  expect tab.is_visible("Planned clean loads. 1 trailer carries steel, and 0 were added.")
+}
+
+test "with the box ticked, the message names a kept trailer that's copied, and counts what's left" {
+  var job = job_of([17, 17, 19], ["1", ""])
+  job.change_trailer(1, Trailer { max_length: 18 })
+  tab = open_ticked(job)
+  plan(tab)
+  expect kept_job(tab).map(loads) == ["1", "", "2"] and tab.texts(css("#unloaded strong")) == ["B3"]
+  expect tab.is_visible(
+    "Planned clean loads. 2 trailers carry steel, and 1 was added. 1 was kept. Trailer 3 is like trailer 1. None of the job's trailers can carry 1 piece."
+  )
+}
+
+test "with the box ticked and nothing loaded, the message says nothing of kept trailers" {
+  tab = open_ticked(job_of([6; 2], [""]))
+  plan(tab)
+  expect tab.is_visible("Planned clean loads. 1 trailer carries steel, and 0 were added.")
+}
+
+test "with the box ticked and nothing to load, planning says why and changes nothing" {
+  (job, message) = each(
+    (job_of([6; 2], ["1", "2"]), "No piece is unloaded, so nothing was changed."),
+    (
+      job_of([6, 6, 19], ["1", "2"]),
+      "Nothing was changed. None of the job's trailers can carry 1 piece.",
+    ),
+  )
+
+  tab = open_ticked(job)
+  plan(tab)
+  expect tab.is_visible(message) and kept_job(tab) == job and tab.is_disabled("Undo")
+  tab.click(box)
+  plan(tab)
+  expect kept_job(tab).map(loads) == ["1 2", ""]
+}
+
+test "if no clean plan keeps the loaded trailers, planning names the cause and changes nothing" {
+  var one_bay = job_of([6; 4], ["1 3"])
+  one_bay.site.bays = 1
+  (job, cause) = each(
+    (job_of([6; 3], ["", "2 | 1"]), "B1 (lift 1) is buried on trailer 2."),
+    (job_of([7, 6, 6], ["1 | 2"]), "B1 is 7 m long, and rests on 6 m at most, on trailer 1."),
+    (job_of([6; 5], ["1 4", "2 5"]), "B3 (lift 3) is due while trailers 1 and 2 take every bay."),
+    (one_bay, "B2 (lift 2) is due while trailer 1 takes the only bay."),
+  )
+
+  tab = open_ticked(job)
+  plan(tab)
+  wait(1m)
+  expect tab.is_visible("{no_clean_plan} {cause}")
+  expect kept_job(tab) == job and tab.is_disabled("Undo")
+}
+
+test "a new trailer is delivered before a kept one, if its piece is lifted first" {
+  tab = open_ticked(job_of([6; 3], ["2 3"]))
+  plan(tab)
+  expect layers(tab, 1) == "B2 B3" and layers(tab, 2) == "B1"
+  tab.click("Print sheets")
+  expect tab.texts(css("#sheet-2 dd"))[0] == "1 of 2"
+    and tab.texts(css("#sheet-1 dd"))[0] == "2 of 2"
+}
+
+// Two trailers carry the first two pieces, which planning afresh would put on one.
+fn begun_stand() -> Job {
+  var job = stand(40)
+  job.add_trailer(Trailer {})
+  for index in 0..2 { job.move(index, at(index + 1, 1)) }
+  job
+}
+
+fn begin_planning_the_rest(is_ticked: Bool) -> BrowserTab {
+  tab = if is_ticked { open_ticked(begun_stand()) } else { open_job(begun_stand()) }
+  tab.click("Plan clean loads")
+  expect becomes_true(1s, () => tab.count(css(".planning progress:not([value='0'])")) == 1)
+  tab
+}
+
+test "planning goes by how the box stood at the press" {
+  was_ticked = each(true, false)
+  tab = begin_planning_the_rest(was_ticked)
+  tab.click(box)
+  expect tab.is_visible("Stop")
+  wait_for_the_end(tab)
+  expect figures(tab)[4] == "0" and tab.is_checked(box) != was_ticked
+  expect (layers(tab, 1) == "B1" and layers(tab, 2) == "B2") == was_ticked
+  expect tab.has_text(css(".toast"), "2 were kept.") == was_ticked
+}
+
+test "with the box ticked, Stop changes nothing" {
+  tab = begin_planning_the_rest(true)
+  tab.click("Stop")
+  wait(1s)
+  expect tab.is_visible("Planning was stopped, and nothing was changed.")
+  expect kept_job(tab) == begun_stand() and tab.is_disabled("Undo")
+}
+
+test "with the box ticked, a piece that another tab loads meanwhile stays where it's put" {
+  tab = begin_planning_the_rest(true)
+  var changed = begun_stand()
+  changed.move(2, at(2, 1))
+  tab.store(:unsent, "job", json.encode(changed), is_heard: each(true, false))
+  wait_for_the_end(tab)
+  expect tab.is_visible(job_changed) and kept_job(tab) == changed and tab.is_disabled("Undo")
+}
+
+test "no other button heeds the box, which lasts from stage to stage but not through a reload" {
+  tab = open_ticked(job_of([6; 2], ["1"]))
+  tab.click("Load all in lifting order")
+  expect kept_job(tab).map(loads) == ["1 2"]
+  tab.click("List pieces")
+  tab.click("Load trailers")
+  expect tab.is_checked(box)
+  tab.reload()
+  expect not tab.is_checked(box)
+}
+
+test "the keys reach the box from its button, tick it, and still undo from there" {
+  job = job_of([6; 2], ["1"])
+  tab = open_job(job)
+  tab.focus("Plan clean loads")
+  tab.press("tab")
+  tab.press("space")
+  expect tab.is_checked(box)
+  plan(tab)
+  expect layers(tab, 2) == "B2"
+  tab.press_in(box, "ctrl+z")
+  expect kept_job(tab) == job and tab.is_checked(box)
+}
+
+test "the box's label is shown in full, next to its button or just under it" {
+  tab = open_tab("/")
+  for width in [320, 390, 600, 800, 1400] {
+    tab.resize(width, 800)
+    button = tab.bounding_box("Plan clean loads")
+    label = tab.bounding_box(css("label", text: box))
+    is_beside = 0.0 <= label.x - button.x - button.width <= 16.0
+      and button.y <= label.y + label.height / 2.0 <= button.y + button.height
+    is_under = label.x == button.x and 0.0 <= label.y - button.y - button.height <= 16.0
+    expect (is_beside or is_under) and label.x + label.width <= F64(width)
+    expect not tab.overflows_horizontally(css("html, .plan-controls label"))
+  }
 }
