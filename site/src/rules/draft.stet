@@ -74,7 +74,8 @@ pub data Offer { kind: Size, is_added: Bool }
 // Returns each way to load one more piece, on a pile that's there or on one of these trailers.
 pub fn Draft.ways_to_load(self, item: Item, offers: [Offer], shop: Shop) -> List<Draft> {
   if @piles.size > item.lasting_bays {
-    return @ways_to_make_room(item.lasting_bays, 0).flat_map(it => it.ways_to_load(item, offers, shop))
+    return @ways_to_make_room(item.lasting_bays, 0)
+      .flat_map(it => it.ways_to_load(item, offers, shop))
   }
 
   var ways = List<Draft>()
@@ -117,8 +118,8 @@ pub fn Draft.ways_to_load(self, item: Item, offers: [Offer], shop: Shop) -> List
   ways
 }
 
-// Returns each way to finish piles, from this one on, until only so many are left. The kept trailers
-// need the other bays.
+// Returns each way to finish piles, from this one on, until only so many are left. The kept
+// trailers need the other bays.
 fn Draft.ways_to_make_room(self, most: Int, from: Size) -> List<Draft> {
   if @piles.size <= most { return [self] }
   var ways = List<Draft>()

@@ -68,8 +68,14 @@ fn load_kind(edit job: Job, limits: Trailer, cargoes: [Cargo], settled: Job) {
   numbers = job.trailer_numbers()
     .filter(number => job.trailers[number] == limits and not settled.carries_steel(number))
   for at, cargo in cargoes.sorted_by(cargo => cargo.first_lift()) {
+    invariant keeps_its_loads(job, settled)
+
     for below, layer in cargo.layers {
+      invariant keeps_its_loads(job, settled)
+
       for index in layer {
+        invariant keeps_its_loads(job, settled)
+
         if job.pieces[index].place is not none { panic("a search only proposes unloaded pieces") }
         job.move(index, Place { trailer: numbers[at], layer: below + 1 })
       }
@@ -128,4 +134,18 @@ pub proof fn is_fit_to_send(plan: Plan) {
   }
 
   unloading.direct_lifts_bury_nothing(job)
+}
+
+// The sheets that the shop has still list just what's on their trailers, and the right limits.
+pub proof fn sheets_stay_true(plan: Plan) {
+  require plan.scope == :only_unloaded
+  claim every sent in plan.start.pieces {
+    if sent.place is some(place) {
+      plan.job.trailers.get(place.trailer) == plan.start.trailers.get(place.trailer)
+        and every index, was in plan.start.pieces {
+          now = plan.job.pieces[index]
+          if was.is_on(place.trailer) or now.is_on(place.trailer) { now == was }
+        }
+    }
+  }
 }
