@@ -21,11 +21,22 @@ const unlike = Array.from({ length: 59 }, (_, i) => [
 ]);
 const mixed = { ...stand, site: { bays: 4 }, trailers: [...unlike, [60, { max_length: 3 }]] };
 
+// Every fifth piece is loaded, so the new loads have to keep giving up bays. Each of those trailers
+// has two pieces, and shares the site with one other.
+const keptCount = 60;
+const keptPlace = (k) => ({ trailer: 60 + 2 * Math.floor(k / 4) + [0, 1, 1, 0][k % 4], layer: 1 });
+const partlyLoaded = {
+  ...mixed,
+  trailers: [...unlike, ...Array.from({ length: keptCount }, (_, i) => [60 + i, {}]), [120, { max_length: 3 }]],
+  pieces: mixed.pieces.map((piece, i) => (i % 5 == 0 ? { ...piece, place: keptPlace(i / 5) } : piece)),
+};
+
 async function open(startBrowser, job) {
   const page = await startBrowser();
   await page.step("first visit", page.visit, ".trailer");
   await page.run(`localStorage.job = ${JSON.stringify(JSON.stringify(job))}`);
-  await page.step("opening", page.visit, "#unloaded li:nth-child(600)");
+  const unloaded = job.pieces.filter((piece) => !piece.place).length;
+  await page.step("opening", page.visit, `#unloaded li:nth-child(${unloaded})`);
   return page;
 }
 
@@ -65,4 +76,15 @@ await withSite(async (startBrowser) => {
 await withSite(async (startBrowser) => {
   const { click, step } = await open(startBrowser, mixed);
   await step("planning on 60 unlike trailers", () => click("Plan clean loads"), clean);
+});
+
+await withSite(async (startBrowser) => {
+  const { run, texts, click, step, send } = await open(startBrowser, partlyLoaded);
+  const keptLoads = async () => (await texts(".trailer .layers")).slice(unlike.length, unlike.length + keptCount);
+  const before = await keptLoads();
+  await step("ticking the box", () => run(`document.querySelector("[type=checkbox]").click()`), ":checked");
+  await step("planning around 60 kept trailers", () => click("Plan clean loads"), clean);
+  assert.deepEqual(await keptLoads(), before);
+  assert.match((await texts(".toast")).join("\n"), /60 were kept/);
+  await step("reloading", () => send("Page.reload"), "[type=checkbox]:not(:checked)");
 });
