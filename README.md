@@ -133,6 +133,8 @@ don't rule out a panic or say how long anything takes.
 | "Load all in lifting order" keeps every piece and trailer, keeps to the weight and length limits, and puts no piece over an earlier one. It loads every piece that one of the job's trailers could carry alone, or that the usual kind could if the job has none. | packing.stet |
 | A plan that "Plan clean loads" makes has the job's pieces in their order, its site, and each of its trailers with the same limits. | plans.stet |
 | Such a plan unloads in the site's bays with nothing buried or set down. It has no long on short, and breaks no limit on weight, length, pieces across or layers. It leaves a piece only if none of the job's trailers could carry it alone. All that is checked on every call: the check is proved, and the search isn't. | plans.stet, clean.stet |
+| A plan of only the unloaded pieces is all of that too. It leaves each loaded piece on its trailer and in its layer, and puts no other piece on those trailers. That the search offers no loaded piece is checked on every call. | plans.stet, kept.stet |
+| Before such a plan, it finds that no piece is unloaded, or that none of those can be carried, just when that's so. A fault that it blames is really there, and it finds nothing in the way only if there's no fault. | obstacles.stet |
 | A new plan is taken just when yours isn't clean, or the new one has no special order and fewer trailers that carry steel. Counting those two is only tested. | plans.stet |
 | A file that opens has the pieces, trailers and site that it lists, with the usual value for a limit that it leaves out, each mark as it would be if typed, and no trailer below 1. That's checked as each file is read. | job_file.stet |
 | A pasted list only adds pieces at the end, and adds none if it's refused. | pasting.stet |
@@ -149,15 +151,20 @@ The rest is only tested.
 - That "Plan clean loads" always finds a plan that passes its check, and the same one each time, and how
   it numbers, adds and reports trailers. Its cost is compared with a plain model's cheapest on generated
   jobs of up to six pieces and three trailers, and with known plans on stands of 160 and 600 pieces.
+- That "Only unloaded pieces" goes ahead just when there's something to load and a clean plan exists, and
+  the buried piece or the trailers in the bays that it blames if none does. That and its cost are compared
+  with the same model, on small jobs that also have up to five loaded pieces. A checksum of 13 plans holds planning
+  with the box clear to what it gave before there was one, and generated jobs with nothing loaded are
+  planned both ways.
 - Reading typed or pasted numbers and a job's name, that marks which print alike are one mark, and that a
   good file opens.
 - All that the page draws and does, which is where the proofs stop. That includes showing the proved
-  answers, making the exchange that it offered, going on with "Make all that help" until none is found,
+  answers, heeding the tick box, making the exchange that it offered, going on with "Make all that help" until none is found,
   and keeping its exchanges at Stop. Flags are measured at eight window widths, and the numbers on the
   ground in generated jobs. test/largest_job.mjs also takes a job of 600 pieces through the built page,
-  stops its exchanges and prints its sheets. test/largest_plan.mjs plans 600 pieces within a minute, and
-  also stops the planning and changes the job under it. test/crash.mjs kills the browser, and checks that
-  the work comes back.
+  stops its exchanges and prints its sheets. test/largest_plan.mjs plans 600 pieces within a minute, also
+  around 60 kept trailers, and stops the planning and changes the job under it. test/crash.mjs kills the
+  browser, and checks that the work comes back.
 
 ## The code
 
@@ -166,7 +173,8 @@ has the pictures' geometry, state/ has what the page remembers, and views/ has w
 
 "Plan clean loads" runs in a worker. draft.stet loads one more piece in every way that keeps a plan
 clean. cheapest.stet follows all of those ways on a small job, and search.stet follows the ones that
-ranking.stet puts first. plans.stet then numbers the trailers, and checks the result.
+ranking.stet puts first. plans.stet then numbers the trailers, and checks the result. kept.stet
+says which loads stay and when they take a bay, and obstacles.stet says if they rule out a clean plan.
 
 It uses Stet's look, data_table, sortable, zoomable, undo, uploads, icons, dialog, toasts, tabs,
 menus, tooltips and shortcuts. It leaves out data_table's grid, since a piece's size, turn and place
