@@ -71,11 +71,7 @@ fn load_kind(edit job: Job, limits: Trailer, cargoes: [Cargo], settled: Job) {
     invariant keeps_its_loads(job, settled)
 
     for below, layer in cargo.layers {
-      invariant keeps_its_loads(job, settled)
-
       for index in layer {
-        invariant keeps_its_loads(job, settled)
-
         if job.pieces[index].place is not none { panic("a search only proposes unloaded pieces") }
         job.move(index, Place { trailer: numbers[at], layer: below + 1 })
       }
