@@ -113,55 +113,61 @@ numbers can be read, and any more are piled over them.
 
 ## The rules that it keeps
 
-These are proved for every job, in site/src/rules. The proofs are about calls that return, so they
-don't rule out a panic or say how long anything takes.
+These are proved for every job, in site/src/rules. The proofs are about the answers that the rules
+give. They don't rule out an error in place of an answer, say how long one takes, or cover what the
+page does with it. A rule that's *checked on every call* holds because the code tests its own answer
+first, and gives none that fails.
 
 | Rule | Where |
 |-|-|
 | Every piece is on exactly one of the job's trailers, or is unloaded, and is listed once, in that place. None is over an empty layer. | job.stet, loads.stet |
 | Moving or exchanging pieces never changes their marks, weights, lengths or lifting order, or a trailer's limits. | loading.stet |
-| Removing a piece leaves the others in their order, on their trailers and over the same pieces. Editing a piece or a trailer's limits changes no other. | listing.stet |
+| Removing a piece leaves the others in their order, on their trailers and over the same pieces. Correcting a piece's mark or size, or a trailer's limits, changes no other piece or trailer. | listing.stet |
 | A trailer's weight is the exact sum of its pieces. The trailers and the unloaded pieces add up to the whole list. | loads.stet |
 | The list of faults has every overweight trailer, trailer that's stacked too high, piece that's too long, crowded layer and long on short, once each, and nothing else. Over limits and Long on short count all of it between them. Each piece's flags match that list and the unloading. | faults.stet, score.stet, flags.stet |
 | A piece comes off its trailer once, and only after every piece in the layers above it. Every loaded piece is erected once, in lifting order. | unloading.stet |
 | A trailer comes once, to a free bay, and is only unloaded while it's there. It only leaves when it's empty. | unloading.stet |
-| A piece is only set down if it's over the piece that's due, or if its trailer has to make room for that piece's, with every bay taken. | unloading.stet |
+| A piece is only set down if it's over the piece that's due, or if every bay is taken and its trailer has to make way for another. | unloading.stet |
 | A piece is picked up from the ground only after it was set down. Ground space is the most that lies there at any step, and extra lifts are the pieces set down. | unloading.stet, tally.stet |
-| An exchange trades the two pieces' places, and changes nothing else. It's accepted just when both trailers end within their weight and length limits, which is checked on every call. No other trailer is put over one. | exchanges.stet |
-| The exchange that's found for a piece helps, and takes ground space neither over the site's room nor further over it. It's the piece's best that keeps to the limits and the ground, on its own trailer or within 24 lifts. If none is found, none of those helps. | exchanges.stet, score.stet |
-| However many exchanges "Make all that help" makes, no piece is lost or unloaded, each trailer that it changes is within its weight and length limits, ground space is at most the site's room or what it was, and the plan is better, in the order above. | series.stet |
+| An exchange trades the two pieces' places, and changes nothing else. It's allowed just when both trailers end within their weight and length limits, which is checked on every call. | exchanges.stet |
+| The exchange that's found for a piece helps, and keeps to the limits and the ground. It's the best such exchange with a piece on the same trailer or within 24 lifts, and none is found only if there's none. | exchanges.stet, score.stet |
+| However many exchanges "Make all that help" makes, no piece is lost or unloaded, and each trailer that it changes is within its weight and length limits. Ground space is at most the site's room or what it was, and the plan is better, by the order under "An exchange helps". | series.stet |
 | "Load all in lifting order" keeps every piece and trailer, keeps to the weight and length limits, and puts no piece over an earlier one. It loads every piece that one of the job's trailers could carry alone, or that the usual kind could if the job has none. | packing.stet |
-| A plan that "Plan clean loads" makes has the job's pieces in their order, its site, and each of its trailers with the same limits. | plans.stet |
-| Such a plan unloads in the site's bays with nothing buried or set down. It has no long on short, and breaks no limit on weight, length, pieces across or layers. It leaves a piece only if none of the job's trailers could carry it alone. All that is checked on every call: the check is proved, and the search isn't. | plans.stet, clean.stet |
-| A plan of only the unloaded pieces is all of that too. It leaves each loaded piece on its trailer and in its layer, and puts no other piece on those trailers. That the search offers no loaded piece is checked on every call. | plans.stet, kept.stet |
-| Before such a plan, it finds that no piece is unloaded, or that none of those can be carried, just when that's so. A fault that it blames is really there, and it finds nothing in the way only if there's no fault. | obstacles.stet |
-| A new plan is taken just when yours isn't clean, or the new one has no special order and fewer trailers that carry steel. Counting those two is only tested. | plans.stet |
-| A file that opens has the pieces, trailers and site that it lists, with the usual value for a limit that it leaves out, each mark as it would be if typed, and no trailer below 1. That's checked as each file is read. | job_file.stet |
+| "Plan clean loads" leaves the pieces, their order and the site as they were, and keeps each of your trailers with its limits. | plans.stet |
+| Its plan is clean. It unloads in the site's bays with nothing buried or set down, has no long on short, and breaks no limit on weight, length, pieces across or layers. It leaves a piece only if none of the job's trailers could carry it alone. That's checked on every call. | plans.stet, clean.stet |
+| With "Only unloaded pieces" ticked, each loaded piece also keeps its trailer and its layer, which is checked on every call. No other piece is put on those trailers. | plans.stet, kept.stet |
+| With the box ticked, it finds that no piece is unloaded, or that none of those can be carried, just when that's so. It never goes ahead if a kept trailer has a fault, and a fault that it names is really there. | obstacles.stet |
+| A new plan counts as better than yours just when yours isn't clean, or the new one has no special order and fewer trailers that carry steel. | plans.stet |
+| Once a file has been decoded, opening it changes only the spelling of its marks and its name. Each mark is as it would be if typed, and no trailer's number is below 1. | job_file.stet |
 | A pasted list only adds pieces at the end, and adds none if it's refused. | pasting.stet |
 
 The rest is only tested.
 
-- Which trailer is emptied to free a bay, that an empty one leaves at once, and the count of buried
-  pieces. The extra lifts and ground space depend on the first two. The counts are compared with a plain
-  model on generated jobs of up to 90 pieces and nine trailers, with one to four bays.
-- That trying only the pieces on troubled trailers misses no helpful exchange, which is tried on jobs of
-  up to eight pieces, and which three suggestions are shown.
-- That "Load all in lifting order" crowds no layer, keeps to the layer limits and needs no extra lifts,
-  and which kind of trailer it adds and reports.
-- That "Plan clean loads" always finds a plan that passes its check, and the same one each time, and how
-  it numbers, adds and reports trailers. Its cost is compared with a plain model's cheapest on generated
-  jobs of up to six pieces and three trailers, and with known plans on stands of 160 and 600 pieces.
-- That "Only unloaded pieces" goes ahead just when there's something to load and a clean plan exists, and
-  the buried piece or the trailers in the bays that it blames if none does. That and its cost are compared
-  with the same model, on small jobs that also have up to five loaded pieces. A checksum of 13 plans holds planning
-  with the box clear to what it gave before there was one, and generated jobs with nothing loaded are
-  planned both ways.
-- Reading typed or pasted numbers and a job's name, that marks which print alike are one mark, and that a
-  good file opens.
-- All that the page draws and does, which is where the proofs stop. That includes showing the proved
-  answers, heeding the tick box, making the exchange that it offered, going on with "Make all that help" until none is found,
-  and keeping its exchanges at Stop. Flags are measured at eight window widths, and the numbers on the
-  ground in generated jobs. test/largest_job.mjs also takes a job of 600 pieces through the built page,
+- **Added trailers.** That both kinds of loading add a trailer like one of yours, pick the right kind and
+  name the special orders. The proofs hold a load to its trailer's limits, but don't say what an added
+  trailer's limits are.
+- **Unloading.** Which trailer is emptied to free a bay, that an empty one leaves at once, and the count of
+  buried pieces. The extra lifts and ground space depend on the first two. The counts are compared with a
+  plain model on generated jobs of up to 90 pieces and nine trailers, with one to four bays.
+- **Suggestions.** Which three are shown, and that none is missed by trying only the pieces on trailers
+  where something is wrong. That's tried on jobs of up to eight pieces.
+- **"Load all in lifting order".** That it crowds no layer, keeps to the layer limits and needs no extra lifts.
+- **"Plan clean loads".** That it always finds a plan, and the same one each time, how it numbers the trailers,
+  and how it counts the special orders and the trailers that carry steel. Nothing proves that a plan is cheap.
+  Its cost is compared with a plain model's cheapest on generated jobs of up to six pieces and three trailers,
+  and with known plans on stands of 160 and 600 pieces.
+- **"Only unloaded pieces".** That it goes ahead whenever there's something to load and a clean plan exists,
+  and that it's right when it blames a buried piece or full bays. That and its cost are compared with the
+  same model, on small jobs that also have up to five loaded pieces. With the box clear, 13 plans are checked
+  against what they were before there was a box. Generated jobs with nothing loaded are planned both ways.
+- **Reading.** That typed numbers, a job's name and each pasted line are read as they were written. That a good
+  file opens with what it lists, and with the usual value for a limit that it leaves out.
+- **Marks.** That two which differ only in capitals, spacing, invisible formatting or how an accent was typed
+  are one mark. Others can still print alike, such as "B-2" with two kinds of hyphen (see REVIEWS.md).
+- **All that the page draws and does.** That includes showing the proved answers, heeding the tick box, taking a
+  new plan only if it's better, making the exchange that it offered, going on with "Make all that help" until
+  none is found, and keeping its exchanges at Stop. Flags are measured at eight window widths, and the numbers
+  on the ground in generated jobs. test/largest_job.mjs also takes a job of 600 pieces through the built page,
   stops its exchanges and prints its sheets. test/largest_plan.mjs plans 600 pieces within a minute, also
   around 60 kept trailers, and stops the planning and changes the job under it. test/crash.mjs kills the
   browser, and checks that the work comes back.
