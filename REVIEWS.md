@@ -57,3 +57,57 @@ Each of these follows a rule or a gap that's written down, and could still hurt.
    asks, but takes 66 trailers. The plain stand takes 42, and so does this job with three bays.
 5. **One more bay can cost a trailer.** On 13 of 150 stands with a few long pieces, the search used one trailer
    more than it had with a bay fewer, though the earlier plan would still do. README.md says that it may fall short.
+
+## 2027-01-09, at d3c9454
+
+A second review of the same code, which looked where the first didn't. Two more bugs, both in dragging. The first
+review's bugs and questions still stand.
+
+### What was tried
+
+All of it was in the built page, in Chromium. The window is 1,400 by 900 px unless it says otherwise.
+
+- **Moving by hand,** with mouse, touch and key events: drops on and between layers, small slips of the mouse, a
+  scrolled page, and holding a piece through an Undo, a plan or another tab's change.
+- **The browser.** Coming back to the page after another tab has planned, full storage, and losing the network before
+  planning. The page caught up with the first, and announced the other two. A sheet in print layout looked right in
+  dark mode, with a message open.
+- **3,800 random presses in two tabs.** Nothing panicked, and the scoreboards agreed at every 200th.
+- **Input.** Sorting and searching the list, 21 odd pastes, and 17 odd files, with repeated keys, other encodings,
+  huge numbers and deep nesting.
+- **Size.** 600 pieces with four bays and up to 300 kinds of trailer were planned in under 3 s. With 600 light pieces
+  loaded in order, eight across and 12 high, "Looking for exchanges…" took 27 s, which goes with the first review's bug 2.
+
+### Bugs
+
+**1. A piece that's dropped on a trailer can be unloaded, or go on another trailer.**
+
+- Input: in the example, drag COL-1 from trailer 1, and let go on the picture of trailer 2.
+- Right: it goes on trailer 2, or stays where it was. With no trailers, the page says "Add one, and drag pieces onto
+  it", and nobody who drops a piece on one trailer means another place.
+- Seen: COL-1 goes to Unloaded, two columns away, and Unloaded rises from 2 to 3. It's the same at 1,280 and 1,920 px wide.
+- Likewise, drag the example's PUR-1 to the timber under trailer 1's layer 3, which misses that layer by 4 px. It goes
+  on layer 3 of *trailer 2*.
+- Or put A, B and C on trailers 1, 2 and 3, with trailer 4 empty and D unloaded, each 6 m and 1,000 kg. Drop D on the
+  heading "Trailer 4". It goes under B on *trailer 2*, and the scoreboard is all green. So a load that the shop
+  already has can change unnoticed.
+- A pale gap shows at the other place during the drag, and Undo takes the move back.
+
+**2. Once the page is scrolled, a dragged piece is drawn away from the pointer, or vanishes.**
+
+- Input: plan the stand's first 160 pieces, scroll down 700 px, and drag a piece from trailer 6 to trailer 5's "New
+  top layer".
+- Right: the piece follows the pointer, as it does when the page isn't scrolled.
+- Seen: it's drawn above the pointer by as much as the page is scrolled. Here that's 700 px, which is out of the
+  window, so only the gap shows. It still lands in the layer under the pointer. It's the same with a finger in a
+  window 390 px wide, where the trailers are in one column.
+
+### For the owner to decide
+
+1. **One light piece counts as support for a whole layer.** List A, B and C (12 m, 3,300 kg each), D (12 m, 190 kg),
+   and E and F (3 m, 140 kg each). Planning puts A, B and C side by side over D, E and F, and calls it clean, though
+   two of those beams have only a 3 m piece under them. That follows README.md's rule for long on short. Is it
+   how the shop loads?
+2. **A weight with three decimals and no length gets through a paste.** `C1,1,050` is refused, but `C1,1,050.125` is
+   added as 1 kg and 50.125 m. A weight may only have two decimals, so this keeps to the rule, but a spreadsheet may
+   give three. Should it be refused too?
