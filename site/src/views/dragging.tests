@@ -1,9 +1,12 @@
 // Dragging a piece with a mouse or a finger, which takes a real browser's layout.
-import test_tabs { BrowserTab, css, open_tab, wait }
+import random
+import test_tabs { BoundingBox, BrowserTab, css, wait }
 import ../browsing { kept_job, layers, open_job }
 import ../rules/example
 import ../rules/helpers { stacked }
 import ../rules/job { Job }
+import ../rules/loads
+import ../rules/slots { Slot }
 
 with test_tabs
 
@@ -69,4 +72,55 @@ test "the timber counts as the layer that lies on it, down to its lower edge" {
   hold(tab, "PUR-1", layer, 150.0, tab.bounding_box(layer).height - each(4.0, 0.5))
   tab.pointer_up()
   expect layers(tab, 1) == "COL-1 BM-1 PUR-1 | COL-3 BM-2 BR-2 | COL-2 COL-4 RAK-1"
+}
+
+fn is_inside(box: BoundingBox, x: F64, y: F64) -> Bool {
+  box.x <= x < box.x + box.width and box.y <= y < box.y + box.height
+}
+
+// Where the README says that a piece goes, if it's let go at this point of the window.
+fn place_at(tab: BrowserTab, job: Job, x: F64, y: F64) -> Slot? {
+  if is_inside(tab.bounding_box(css("#unloaded")), x, y) { return :unloaded }
+  card = try tab.bounding_boxes(css(".trailer")).find_where(box => is_inside(box, x, y))
+  load = copy loads.all_loads(job)[card]
+  places = tab.bounding_boxes(css("#trailer-{load.number} .layers > *"))
+  var nearest: Size = 0
+  for at in 1..places.size {
+    if y > (places[at - 1].y + places[at - 1].height + places[at].y) / 2.0 { nearest = at }
+  }
+
+  slots.of_load(load)[nearest]
+}
+
+// Its cards are of many heights, and a layer that loses a piece may lose a row or a flag's line.
+fn uneven_loads() -> Job {
+  stacked(19, ["3 | 1 2 | 4 5 6 7", "", "8", "12 | 9 10 11", "14 | 13", "", "15 16"])
+}
+
+test "wherever a piece is let go, it lands in the place at that point, where its gap was" {
+  set_time_limit(3m)
+  (width, seed) = each((1400, u32(1)), (800, u32(2)), (390, u32(3)))
+  var rng = random.new(seed), job = uneven_loads()
+  tab = open_job(job)
+  tab.resize(width, 900)
+  for _ in 0..15 {
+    index = rng.below(job.pieces.size)
+    tab.point_at("Move {job.pieces[index].mark}", 10.0, 10.0)
+    tab.pointer_down()
+
+    // The page would scroll if the pointer were at its top or bottom.
+    var place = slots.holding(job.pieces[index])
+    for _ in 0..2 {
+      (x, y) = (F64(rng.below(width)), F64(100 + rng.below(700)))
+      tab.point_at(css("body"), x, y - tab.bounding_box(css("body")).y)
+      wait(100ms)
+      place = place_at(tab, job, x, y) else slots.holding(job.pieces[index])
+      expect (x, y, gap(tab)) == (x, y, some(place.label()))
+    }
+
+    tab.pointer_up()
+    wait(400ms)
+    place.put(edit job, index)
+    expect kept_job(tab) == job
+  }
 }
