@@ -92,6 +92,10 @@ The brief leaves these open, so they're settled here.
   always gets the same plan, and with nothing loaded the box makes no difference to it.
 - **Planning changes nothing if you stop it,** or if the job changes meanwhile, even in another tab. It
   and "Make all that help" never run at once.
+- **A dragged piece** that's let go anywhere on a trailer's card goes on that trailer, in the nearest of its
+  places: a layer, "New top layer" or "New bottom layer". The timber counts as the layer that lies on it.
+  Anywhere on the Unloaded panel unloads it. Anywhere else, it stays where it was, and nothing is added to
+  undo. During the drag, the gap shows where it would land. A card counts even where a message covers it.
 - **You may overload a trailer, stack it too high or crowd a layer** while you work. It's flagged, on its
   sheet too.
 - **Over limits** counts each overweight trailer, trailer that's stacked too high, piece that's too long
@@ -181,6 +185,9 @@ has the pictures' geometry, state/ has what the page remembers, and views/ has w
 clean. cheapest.stet follows all of those ways on a small job, and search.stet follows the ones that
 ranking.stet puts first. plans.stet then numbers the trailers, and checks the result. kept.stet
 says which loads stay and when they take a bay, and obstacles.stet says if they rule out a clean plan.
+
+The sortable board puts a dragged piece in the nearest list, even one on another trailer. So
+views/aiming.stet picks the list, and board.css makes that one the nearest.
 
 It uses Stet's look, data_table, sortable, zoomable, undo, uploads, icons, dialog, toasts, tabs,
 menus, tooltips and shortcuts. It leaves out data_table's grid, since a piece's size, turn and place

@@ -53,7 +53,7 @@ aside {
   text-align: center;
 }
 
-.slot { position: relative }
+.slot { position: relative; display: grid; grid-template-columns: minmax(0, 1fr) }
 
 .slot :global(ul.sortable) {
   display: grid;
@@ -66,6 +66,17 @@ aside {
 
 .layer :global(ul.sortable) { min-height: 3rem }
 .slot :global(li) { position: relative; display: grid; align-items: stretch; min-width: 0; padding: 0; border: 0 }
+
+/* The board puts its gap in whichever list is nearest to the pointer, and can't be told another. So
+   the list that's aimed at reaches the pointer by a border that covers the page, and takes no room.
+   Its panel clips that, or there would be more page to scroll. */
+.aimed-at :global(ul.sortable) { box-sizing: content-box; margin: -1000000px; border: 1000000px solid transparent }
+.panel:has(.aimed-at) { overflow: clip }
+
+/* At the window's edge, the board would then scroll a long Unloaded list to its end before the page.
+   So during a drag that list is drawn as it was scrolled, but can't move. */
+#unloaded.held-still :global(ul.dragging) { overflow: clip }
+#unloaded.held-still :global(ul.dragging > li:not(.lifted)) { top: calc(-1 * var(--scrolled)) }
 
 /* The piece's number is its handle, which leaves its figures the whole width. */
 .slot :global(li > button) {

@@ -10,6 +10,7 @@ import ../state/desk
 import ../state/planning
 import ../state/reports
 import ../state/screen
+import ./aiming
 import ./chip { Chip, ChipFacts, FlagKey }
 import ./fault_list { FaultList }
 import ./side_view { SideView }
@@ -41,6 +42,7 @@ pub view Board() {
     flow: :across,
     on.move: drop_piece(value.id, @all_slots[value.to.list]),
   )
+  live aim = aiming.aim(@board)
 
   <div class="toolbar">
     <p class="muted">
@@ -60,13 +62,13 @@ pub view Board() {
   </div>
   <div class="board">
     <div class="trailers">
-      for load in desk.trailer_loads { <TrailerCard load={load} board={@board}/> }
+      for load in desk.trailer_loads { <TrailerCard load={load} board={@board} aim={@aim}/> }
       if desk.trailer_loads.is_empty() {
         <p class="empty">"There are no trailers yet. Add one, and drag pieces onto it."</p>
       }
     </div>
     <aside>
-      <section class="panel" id="unloaded">
+      <section class="panel" id="unloaded" class.held-still={@aim.list is not none}>
         <header>
           <h2>"Unloaded"</h2>
           <span class="muted">{figures.kg(desk.unloaded_weight)}</span>
@@ -74,6 +76,7 @@ pub view Board() {
         <Layer
           slot={:unloaded}
           board={@board}
+          aim={@aim}
           hint={
             if desk.job.pieces.is_empty() {
               "List some pieces first."
@@ -114,7 +117,7 @@ view PlanControls() {
   </div>
 }
 
-view TrailerCard(load: Load, board: sortable.board<ChipFacts, Text>) {
+view TrailerCard(load: Load, board: sortable.board<ChipFacts, Text>, aim: aiming.aim) {
   live limit = load.trailer.max_weight
 
   <section class="panel trailer" id="trailer-{load.number}">
@@ -144,13 +147,13 @@ view TrailerCard(load: Load, board: sortable.board<ChipFacts, Text>) {
         match slot {
           :in_layer(place) => <div class="layer">
             <span class="layer-number" aria-hidden="true">"{place.layer}"</span>
-            <Layer slot={slot} board={board}/>
+            <Layer slot={slot} board={board} aim={aim}/>
           </div>
           :on_top(_) if load.layers.is_empty() => <div class="layer">
-            <Layer slot={slot} board={board} hint="Drag a piece here."/>
+            <Layer slot={slot} board={board} aim={aim} hint="Drag a piece here."/>
           </div>
-          :on_top(_) => <Layer slot={slot} board={board} hint="New top layer"/>
-          else => <Layer slot={slot} board={board} hint="New bottom layer"/>
+          :on_top(_) => <Layer slot={slot} board={board} aim={aim} hint="New top layer"/>
+          else => <Layer slot={slot} board={board} aim={aim} hint="New bottom layer"/>
         }
       }
     </div>
@@ -159,11 +162,24 @@ view TrailerCard(load: Load, board: sortable.board<ChipFacts, Text>) {
 }
 
 // `hint` shows while there's nothing in it.
-view Layer(slot: Slot, board: sortable.board<ChipFacts, Text>, hint: Str = "") {
+view Layer(slot: Slot, board: sortable.board<ChipFacts, Text>, aim: aiming.aim, hint: Str = "") {
+  var scrolled = 0.0
+
   index = @all_slots.find(slot) else return
 
-  <div class="slot">
-    <sortable.Column board={board} index={index} label={slot.label()}>
+  <div
+    class="slot"
+    class.aimed-at={aim.list == index}
+    style.min-height="{aim.least_height(index)}px"
+    style.--scrolled="{@scrolled}px"
+    data-list={index}
+  >
+    <sortable.Column
+      board={board}
+      index={index}
+      label={slot.label()}
+      on.scroll={@scrolled = event.top}
+    >
       view row(facts) { <Chip facts={facts}/> }
     </sortable.Column>
     <span class="hint">{hint}</span>

@@ -124,3 +124,35 @@ test "wherever a piece is let go, it lands in the place at that point, where its
     expect kept_job(tab) == job
   }
 }
+
+test "the cards stay still when a piece leaves a layer that it made higher" {
+  tab = open_wide(stacked(4, ["1 2 3 4", "", "", ""]))
+  tab.point_at("Move B4", 10.0, 10.0)
+  before = tab.bounding_boxes(css(".trailer"))
+  hold(tab, "B4", css("#trailer-2"), 100.0, before[1].height - 5.0)
+  expect gap(tab) == "Trailer 2, on the deck" and tab.bounding_boxes(css(".trailer")) == before
+}
+
+fn list_scroll(tab: BrowserTab) -> F64 {
+  (tab.bounding_box(css("#unloaded .slot")).y - tab.bounding_box("Move B1").y).round()
+}
+
+test "holding a piece at the window's edge scrolls the page, and not a long list of unloaded ones" {
+  tab = open_wide(stacked(40, [""; 9]))
+  tab.scroll_by(css("#unloaded ul"), 0.0, 200.0)
+  wait(1s)
+  before = list_scroll(tab)
+  hold(tab, "B15", css("body"), 5.0, 895.0)
+  expect gap(tab) == "Unloaded" and tab.bounding_box(css("body")).y < -100.0
+  expect before > 100.0 and list_scroll(tab) == before
+  tab.pointer_up()
+  wait(1s)
+  expect list_scroll(tab) == before
+}
+
+test "a piece can be moved by pressing its number, and then its new place" {
+  tab = open_wide(three_loads())
+  tab.click("Move B1")
+  tab.click(css("[aria-label='Trailer 3, new top layer']"))
+  expect kept_job(tab) == stacked(4, ["", "2", "1 | 3", ""])
+}
