@@ -156,3 +156,40 @@ test "a piece can be moved by pressing its number, and then its new place" {
   tab.click(css("[aria-label='Trailer 3, new top layer']"))
   expect kept_job(tab) == stacked(4, ["", "2", "1 | 3", ""])
 }
+
+fn fifteen_loads() -> Job {
+  stacked(15, ["1", "2", "3", "4", "5", "6", "7", "8", "9", "10", "11", "12", "13", "14", "15"])
+}
+
+fn is_drawn_at(tab: BrowserTab, x: F64, y: F64) -> Bool {
+  is_inside(tab.bounding_box(css(".lifted .piece")), x, y)
+}
+
+test "on a scrolled page, a piece stays under the mouse, even while the page scrolls on" {
+  tab = open_wide(fifteen_loads())
+  tab.scroll_by(css(".scoreboard"), 0.0, 700.0)
+  wait(500ms)
+  expect tab.bounding_box(css("body")).y == -700.0
+  target = css("[aria-label='Trailer 8, new top layer']")
+  box = tab.bounding_box(target)
+  hold(tab, "B9", target, 150.0, 10.0)
+  expect is_drawn_at(tab, box.x + 150.0, box.y + 10.0)
+  tab.pointer_up()
+  expect layers(tab, 8) == "B9 | B8"
+
+  wait(500ms)
+  hold(tab, "B7", css("body"), 500.0, 700.0 + 895.0)
+  expect tab.bounding_box(css("body")).y < -750.0 and is_drawn_at(tab, 500.0, 895.0)
+}
+
+test "in a narrow window that's scrolled, a piece stays under the finger" {
+  tab = open_job(fifteen_loads())
+  tab.resize(390, 900)
+  tab.finger_down(css("#trailer-9 .piece"), 60.0, 30.0)
+  wait(600ms)
+  box = tab.bounding_box(css("#trailer-8 .weight"))
+  tab.finger_move(css("#trailer-8 .weight"), 150.0, 10.0)
+  expect tab.bounding_box(css("body")).y < -700.0 and is_drawn_at(tab, box.x + 150.0, box.y + 10.0)
+  tab.finger_up()
+  expect layers(tab, 8) == "B9 | B8"
+}
