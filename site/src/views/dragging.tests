@@ -78,6 +78,10 @@ fn is_inside(box: BoundingBox, x: F64, y: F64) -> Bool {
   box.x <= x < box.x + box.width and box.y <= y < box.y + box.height
 }
 
+fn is_drawn_at(tab: BrowserTab, x: F64, y: F64) -> Bool {
+  is_inside(tab.bounding_box(css(".lifted .piece")), x, y)
+}
+
 // Where the README says that a piece goes, if it's let go at this point of the window.
 fn place_at(tab: BrowserTab, job: Job, x: F64, y: F64) -> Slot? {
   if is_inside(tab.bounding_box(css("#unloaded")), x, y) { return :unloaded }
@@ -97,7 +101,7 @@ fn uneven_loads() -> Job {
   stacked(19, ["3 | 1 2 | 4 5 6 7", "", "8", "12 | 9 10 11", "14 | 13", "", "15 16"])
 }
 
-test "wherever a piece is let go, it lands in the place at that point, where its gap was" {
+test "wherever a piece is dragged, it's drawn there, and its gap and its drop are in that place" {
   set_time_limit(3m)
   (width, seed) = each((1400, u32(1)), (800, u32(2)), (390, u32(3)))
   var rng = random.new(seed), job = uneven_loads()
@@ -115,7 +119,7 @@ test "wherever a piece is let go, it lands in the place at that point, where its
       tab.point_at(css("body"), x, y - tab.bounding_box(css("body")).y)
       wait(100ms)
       place = place_at(tab, job, x, y) else slots.holding(job.pieces[index])
-      expect (x, y, gap(tab)) == (x, y, some(place.label()))
+      expect (x, y, gap(tab)) == (x, y, some(place.label())) and is_drawn_at(tab, x, y)
     }
 
     tab.pointer_up()
@@ -161,10 +165,6 @@ fn fifteen_loads() -> Job {
   stacked(15, ["1", "2", "3", "4", "5", "6", "7", "8", "9", "10", "11", "12", "13", "14", "15"])
 }
 
-fn is_drawn_at(tab: BrowserTab, x: F64, y: F64) -> Bool {
-  is_inside(tab.bounding_box(css(".lifted .piece")), x, y)
-}
-
 test "on a scrolled page, a piece stays under the mouse, even while the page scrolls on" {
   tab = open_wide(fifteen_loads())
   tab.scroll_by(css(".scoreboard"), 0.0, 700.0)
@@ -192,4 +192,13 @@ test "in a narrow window that's scrolled, a piece stays under the finger" {
   expect tab.bounding_box(css("body")).y < -700.0 and is_drawn_at(tab, box.x + 150.0, box.y + 10.0)
   tab.finger_up()
   expect layers(tab, 8) == "B9 | B8"
+}
+
+test "a piece that's moved by the keys is drawn at its gap, however far the page is scrolled" {
+  tab = open_wide(fifteen_loads())
+  tab.press_in(each("Move B1", "Move B14"), "space")
+  tab.press("down")
+  wait(500ms)
+  box = tab.bounding_box(css(".sortable-gap"))
+  expect is_drawn_at(tab, box.x + box.width / 2.0, box.y + box.height / 2.0)
 }
