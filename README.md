@@ -96,6 +96,7 @@ The brief leaves these open, so they're settled here.
   places: a layer, "New top layer" or "New bottom layer". The timber counts as the layer that lies on it.
   Anywhere on the Unloaded panel unloads it. Anywhere else, it stays where it was, and nothing is added to
   undo. During the drag, the gap shows where it would land. A card counts even where a message covers it.
+- **A held piece** stays under the mouse or the finger, however the page is scrolled.
 - **You may overload a trailer, stack it too high or crowd a layer** while you work. It's flagged, on its
   sheet too.
 - **Over limits** counts each overweight trailer, trailer that's stacked too high, piece that's too long

@@ -65,7 +65,10 @@ aside {
 }
 
 .layer :global(ul.sortable) { min-height: 3rem }
-.slot :global(li) { position: relative; display: grid; align-items: stretch; min-width: 0; padding: 0; border: 0 }
+.slot :global(li) { display: grid; align-items: stretch; min-width: 0; padding: 0; border: 0 }
+
+/* The board fixes a lifted piece to the window, which a position here would override. */
+.slot :global(li:not(.lifted)) { position: relative }
 
 /* The board puts its gap in whichever list is nearest to the pointer, and can't be told another. So
    the list that's aimed at reaches the pointer by a border that covers the page, and takes no room.
