@@ -33,6 +33,11 @@ pub spec fn keeps_its_trailers(now: Job, was: Job) -> Bool {
     and every number, trailer in was.trailers { now.trailers.get(number) == trailer }
 }
 
+// Whether "Add a trailer" would give the kind that it gave before.
+pub spec fn keeps_its_usual_kind(now: Job, was: Job) -> Bool {
+  now.usual_trailer() == was.usual_trailer()
+}
+
 spec fn can_take(trailer: Trailer, piece: Piece) -> Bool {
   piece.weight <= trailer.max_weight and piece.length <= trailer.max_length
 }
@@ -57,6 +62,7 @@ pub spec fn has_nothing_buried(pieces: [Piece]) -> Bool {
 pub fn load_in_order(edit job: Job) -> ignorable List<SpecialOrder> {
   claim succeeds
   claim is_same_steel(job.pieces, old job.pieces) and keeps_its_trailers(job, old job)
+  claim keeps_its_usual_kind(job, old job)
   claim every number, _ in job.trailers { is_legal(job, number) }
   claim has_nothing_buried(job.pieces)
 

@@ -6,7 +6,7 @@ import ./unloading
 import ./fleet { Cargo }
 import ./job { Job, is_same_setup, is_same_steel }
 import ./kept { Scope, keeps_its_loads }
-import ./packing { SpecialOrder, keeps_its_trailers }
+import ./packing { SpecialOrder, keeps_its_trailers, keeps_its_usual_kind }
 import ./steel { Place, Trailer }
 
 // `job` is `start`, with the pieces in `scope` loaded afresh.
@@ -18,6 +18,7 @@ pub type Plan {
 }
   claim is_same_steel(@job.pieces, @start.pieces) and keeps_its_trailers(@job, @start)
   claim @job.trailers.size >= @start.trailers.size
+  claim keeps_its_usual_kind(@job, @start)
   claim unloads_directly(@job)
   claim has_no_faults(@job)
   claim loads_all_it_can(@job, @start)
