@@ -61,22 +61,27 @@ The brief leaves these open, so they're settled here.
 - **An unloaded piece** isn't on any trailer. The crane skips it.
 - **A layer limit** is from 1 to 12 for each trailer. It's 5 unless you change it, also in a job that was
   saved before there were any. Both kinds of loading keep to it.
+- **The usual kind** of trailer, which "Add a trailer" gives, is like the highest-numbered. Special orders
+  are passed over, unless the job has no others. With no trailers, it takes 22,000 kg and 13.6 m.
+- **A special order** stays one until it's removed, even if you change its limits. Its card says so, and
+  that's saved with the job. In every other way it's like any trailer with its limits. Only the two kinds
+  of loading add one, and a job that was saved before they were marked has none.
 - **"Load all in lifting order"** fills the trailers in number order, and ignores long on short. When no
-  free trailer can take a piece, it adds one like the highest-numbered. If that couldn't carry the piece,
-  it adds one like the lowest-numbered that could. Both are chosen from the trailers that the job had
-  when you pressed the button, and a job with none gets the usual kind. A piece is only left unloaded
-  if none of those could carry it, even alone. The message names each trailer that was added in the
-  second way, and the one that it copies, and then stays until you dismiss it.
+  free trailer can take a piece, it adds one of the usual kind. If that couldn't carry the piece, it adds
+  a special order, like the lowest-numbered that could. Both are chosen from the trailers that the job had
+  when you pressed the button. A piece is only left unloaded if none of those could carry it, even alone.
+  The message names each special order that it added, and the trailer that it copies, and then stays
+  until you dismiss it.
 - **A plan is clean** if it has no buried piece, extra lift or long on short, nothing is over a limit, and
   every piece that one of the job's trailers could carry alone is loaded. A job with no trailers is
   judged by the usual kind.
-- **A plan is cheaper** if it's lower in the first of these that differs: special orders, trailers that
-  carry steel, trailers added. The trailers that a job already has are neither special nor added.
+- **A plan is cheaper** if it's lower in the first of these that differs: special orders that it adds,
+  trailers that carry steel, trailers added. A special order that the job already has costs nothing extra.
 - **"Plan clean loads"** loads the whole job afresh, as one Undo. It uses your trailers in any order,
-  removes none, and adds the kinds that "Load all in lifting order" adds. A special order is one that's
-  added in the second way, and each needs a piece of its own that calls for that kind. Among trailers
-  with the same limits, lower numbers are called in first, and empty ones come last. If your plan is
-  already clean and no cheaper one is found, it changes nothing.
+  removes none, and adds the kinds that "Load all in lifting order" adds. Each special order that it
+  adds needs a piece of its own that calls for that kind. Among trailers with the same limits, lower
+  numbers are called in first, and empty ones come last. If your plan is already clean and no cheaper
+  one is found, it changes nothing.
 - **With "Only unloaded pieces" ticked,** it keeps each trailer that carries steel: its pieces, layers and
   number stay, and it gains none. The unloaded pieces go on the empty trailers and on added ones, by the
   rules above, and a kept trailer can be copied. The message also says how many were kept, if any.
@@ -138,19 +143,21 @@ first, and gives none that fails.
 | The exchange that's found for a piece helps, and keeps to the limits and the ground. It's the best such exchange with a piece on the same trailer or within 24 lifts, and none is found only if there's none. | exchanges.stet, score.stet |
 | However many exchanges "Make all that help" makes, no piece is lost or unloaded, and each trailer that it changes is within its weight and length limits. Ground space is at most the site's room or what it was, and the plan is better, by the order under "An exchange helps". | series.stet |
 | "Load all in lifting order" keeps every piece and trailer, keeps to the weight and length limits, and puts no piece over an earlier one. It loads every piece that one of the job's trailers could carry alone, or that the usual kind could if the job has none. | packing.stet |
+| The usual kind is like the highest-numbered trailer that isn't a special order, or the highest of all if the job has only those. A special order stays one when its limits change, when pieces move and when either kind of loading runs. | listing.stet, loading.stet, packing.stet, plans.stet |
+| Each trailer that either kind of loading adds is the usual kind, or else is marked as a special order and is in the list for the message. Neither changes the usual kind, unless the job has only special orders. | packing.stet, plans.stet |
 | "Plan clean loads" leaves the pieces, their order and the site as they were, and keeps each of your trailers with its limits. | plans.stet |
 | Its plan is clean. It unloads in the site's bays with nothing buried or set down, has no long on short, and breaks no limit on weight, length, pieces across or layers. It leaves a piece only if none of the job's trailers could carry it alone. That's checked on every call. | plans.stet, clean.stet |
 | With "Only unloaded pieces" ticked, each loaded piece also keeps its trailer and its layer, which is checked on every call. No other piece is put on those trailers. | plans.stet, kept.stet |
 | With the box ticked, it finds that no piece is unloaded, or that none of those can be carried, just when that's so. It never goes ahead if a kept trailer has a fault, and a fault that it names is really there. | obstacles.stet |
-| A new plan counts as better than yours just when yours isn't clean, or the new one has no special order and fewer trailers that carry steel. | plans.stet |
+| A new plan counts as better than yours just when yours isn't clean, or the new one adds no special order and fewer trailers that carry steel. | plans.stet |
 | Once a file has been decoded, opening it changes only the spelling of its marks and its name. Each mark is as it would be if typed, and no trailer's number is below 1. | job_file.stet |
 | A pasted list only adds pieces at the end, and adds none if it's refused. | pasting.stet |
 
 The rest is only tested.
 
-- **Added trailers.** That both kinds of loading add a trailer like one of yours, pick the right kind and
-  name the special orders. The proofs hold a load to its trailer's limits, but don't say what an added
-  trailer's limits are.
+- **Special orders.** That both kinds of loading add one only for a piece that calls for it, copy the right
+  trailer and name that one. The proofs hold a load to its trailer's limits, but don't say what a special
+  order's limits are.
 - **Unloading.** Which trailer is emptied to free a bay, that an empty one leaves at once, and the count of
   buried pieces. The extra lifts and ground space depend on the first two. The counts are compared with a
   plain model on generated jobs of up to 90 pieces and nine trailers, with one to four bays.

@@ -15,6 +15,18 @@ pub fn keep_job(tab: BrowserTab, job: Job) { tab.store(:unsent, "job", json.enco
 
 pub fn kept_job(tab: BrowserTab) -> Job? { json.try_decode<Job>(try tab.stored(:unsent, "job")) }
 
+// Picks an item of the File menu.
+pub fn pick(tab: BrowserTab, item: Str) {
+  tab.click("File")
+  tab.click(item)
+}
+
+pub fn open_file(tab: BrowserTab, contents: [u8]) {
+  tab.add_file("job.json", "application/json", contents)
+  pick(tab, "Open a file…")
+  tab.drop_files(css(".drop-zone"), ["job.json"])
+}
+
 // The buried pieces, extra lifts, ground space, long beams on short ones and unloaded pieces.
 pub fn figures(tab: BrowserTab) -> List<Text> { tab.texts(css(".scoreboard .figure"))[..5] }
 

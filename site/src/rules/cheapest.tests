@@ -90,7 +90,8 @@ fn small_job(seed: u32) -> Job {
           across: Across(1 + rng.below(3)),
           max_layers: Layers(1 + rng.below(4)),
         }
-      }
+      },
+      is_special_order: rng.below(4) == 0,
     )
   }
 
@@ -132,7 +133,7 @@ fn partly_loaded_job(seed: u32) -> Job {
 // trailer for each share, and each way to split a share into layers. Loaded trailers are kept.
 fn cheapest_cost(job: Job) -> Cost? {
   owned = job.trailer_numbers().map(number => job.trailers[number])
-  usual = owned.last() else Trailer {}
+  usual = usual_kind(job)
   var waiting = List<Size>(), kept_shares = List<List<Size>>(), free = List<Trailer>()
   for index, piece in job.pieces {
     if piece.place is none and (takes(usual, piece) or owned.any(it => takes(it, piece))) {
@@ -156,6 +157,14 @@ fn cheapest_cost(job: Job) -> Cost? {
     )
     .min()
     .map(cost => Cost { ..cost, carrying: cost.carrying + kept_shares.size })
+}
+
+fn usual_kind(job: Job) -> Trailer {
+  for number in job.trailer_numbers().reversed() {
+    if not job.special_orders.has(number) { return job.trailers[number] }
+  }
+
+  job.trailer_numbers().last().map(number => job.trailers[number]) else Trailer {}
 }
 
 fn fit_the_bays(shares: [List<Size>], job: Job) -> Bool {
@@ -207,7 +216,7 @@ fn cheapest_for(shares: [List<Piece>], free: [Trailer], job: Job) -> Cost? {
   }
 
   owned = job.trailer_numbers().map(number => job.trailers[number])
-  usual = owned.last() else Trailer {}
+  usual = usual_kind(job)
   special = share
     .filter(piece => not takes(usual, piece))
     .filter_map(piece => copy owned.first_where(it => takes(it, piece)))

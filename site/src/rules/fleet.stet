@@ -13,8 +13,10 @@ pub const usual = 0
 // for a piece is the first here that could carry it.
 pub fn kinds_of(job: Job) -> List<Kind> {
   claim if job.trailers.is_empty() {
-    every kind in result { kind.trailer == Trailer {} }
+    every kind in result { kind.trailer == Trailer {} and kind.like is none }
   }
+
+  claim every kind in result { kind.like is not none or kind.trailer == job.usual_trailer() }
 
   var kinds: List<Kind> = [Kind { trailer: job.usual_trailer(), empty: 0, like: none }]
   for number in job.trailer_numbers() {

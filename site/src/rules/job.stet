@@ -10,12 +10,14 @@ part listing
 pub const max_pieces = 600
 
 // The pieces are in lifting order, and the trailers are kept by their numbers. A piece has one
-// place or none, so it can't be on two trailers.
+// place or none, so it can't be on two trailers. `special_orders` has the numbers of the trailers
+// that loading added for a piece that the usual kind couldn't carry.
 pub type Job {
   pub name: Text,
   pub site: Site,
   pub readonly pieces: List<Piece>,
   pub readonly trailers: Map<Int, Trailer>,
+  pub readonly special_orders: Set<Int> = Set(),
 } where pieces.size <= max_pieces
   claim are_marks_distinct(@pieces), "two pieces have the same mark"
   claim every piece in @pieces {

@@ -76,3 +76,22 @@ test "a removed trailer's pieces are unloaded, and the other trailers keep their
   expect job.pieces.map(piece => piece.place) == [none, none, at(2, 1)]
   expect job.add_trailer(Trailer {}) == 1
 }
+
+test "the usual trailer is the highest-numbered that isn't a special order, if there's one" {
+  var job = Job("Test")
+  job.add_trailer(Trailer { max_length: 20 }, is_special_order: true)
+  job.add_trailer(Trailer { max_length: 12 })
+  job.add_trailer(Trailer { max_length: 18 }, is_special_order: true)
+  expect job.usual_trailer().max_length == 12
+  job.remove_trailer(2)
+  expect job.usual_trailer().max_length == 18
+}
+
+test "a removed special order's number can go to an ordinary trailer" {
+  var job = Job("Test")
+  job.add_trailer(Trailer {}, is_special_order: true)
+  job.remove_trailer(1)
+  expect job == Job("Test")
+  job.add_trailer(Trailer {})
+  expect job == stacked(0, [""])
+}

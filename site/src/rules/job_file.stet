@@ -23,6 +23,7 @@ pub fn read(text: Str) -> Job {
     json.decode_strict<Job>(text) returns written
       and result.site == written.site
       and result.trailers == written.trailers
+      and result.special_orders == written.special_orders
       and result.pieces.size == written.pieces.size
       and every index, piece in result.pieces { is_as_typed(piece, written.pieces[index]) }
   }
@@ -36,6 +37,12 @@ pub fn read(text: Str) -> Job {
 
   if written.trailers.keys().first_where(number => number < 1) is some(number) {
     fail Mistake { message: "Trailers are numbered from 1, and that file has a trailer {number}." }
+  }
+
+  for number in written.special_orders {
+    if not written.trailers.has(number) {
+      fail Mistake { message: "That file has no trailer {number}, but calls it a special order." }
+    }
   }
 
   var job = copy written

@@ -104,6 +104,7 @@ test "each rule of a job that a file can break has its own reason" {
     (`"B2"`, `"B1"`, "two pieces have the same mark"),
     (`"trailer":1`, `"trailer":2`, "a piece is on a trailer that isn't listed"),
     (`"layer":1`, `"layer":2`, "a piece is over an empty layer"),
+    (`"special_orders":[]`, `"special_orders":[2]`, "no trailer 2, but calls it a special order"),
   ] {
     expect problem_with(saved.replace(good, bad)) is some(problem) and problem.contains(reason)
   }

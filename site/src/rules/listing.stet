@@ -16,30 +16,58 @@ pub fn Job.add_piece(edit self, mark: Str, weight: Weight, length: Length) {
 // Whether two jobs have the same name, site and trailers, leaving aside the one with this number.
 spec fn is_same_but_for_trailer(number: Int, a: Job, b: Job) -> Bool {
   a.name == b.name and a.site == b.site and every other: Int {
-    other == number or a.trailers.get(other) == b.trailers.get(other)
+    other == number
+      or (a.trailers.get(other) == b.trailers.get(other)
+        and a.special_orders.has(other) == b.special_orders.has(other))
   }
 }
 
 // Returns the new trailer's number, which is the lowest that's free.
-pub fn Job.add_trailer(edit self, trailer: Trailer) -> ignorable Int {
+pub fn Job.add_trailer(
+  edit self,
+  trailer: Trailer,
+  is_special_order: Bool = false,
+) -> ignorable Int {
   claim not (old @trailers).has(result) and @trailers.get(result) == trailer
+  claim @special_orders.has(result) == is_special_order
   claim result >= 1 and every lower in 1..result { (old @trailers).has(lower) }
   claim @pieces == old @pieces and is_same_but_for_trailer(result, self, old self)
 
   var number = 1
   while @trailers.has(number) { number += 1 }
   @trailers[number] = trailer
+  if is_special_order {
+    @special_orders.add(number)
+  } else {
+    _ = @special_orders.swap_remove(number)
+  }
+
   number
 }
 
+pub spec fn has_only_special_orders(job: Job) -> Bool {
+  not job.trailers.is_empty() and every number, _ in job.trailers { job.special_orders.has(number) }
+}
+
+spec fn is_ordinary(number: Int, job: Job) -> Bool {
+  not job.special_orders.has(number) or has_only_special_orders(job)
+}
+
 // The limits that a new trailer starts with, which are those of the one with the highest number.
+// Special orders are passed over, unless the job has no others.
 pub fn Job.usual_trailer(self) -> Trailer {
   claim if @trailers.is_empty() { result == Trailer {} }
-  claim every number, trailer in @trailers {
-    if @trailers.keys().all(other => other <= number) { result == trailer }
+  claim if not @trailers.is_empty() {
+    any number, trailer in @trailers {
+      result == trailer
+        and is_ordinary(number, self)
+        and every other, _ in @trailers { other <= number or not is_ordinary(other, self) }
+    }
   }
 
-  last = @trailers.keys().max() else return Trailer {}
+  numbers = @trailers.keys()
+  ordinary = numbers.filter(number => not @special_orders.has(number))
+  last = ordinary.max() else numbers.max() else return Trailer {}
   @trailers[last]
 }
 
@@ -84,6 +112,7 @@ pub fn Job.change_trailer(edit self, number: Int, trailer: Trailer) {
   claim succeeds == (old @trailers).has(number)
   claim if fails { identical(self, old self) } else { @trailers.get(number) == trailer }
   claim @pieces == old @pieces and is_same_but_for_trailer(number, self, old self)
+  claim identical(@special_orders, old @special_orders)
 
   if not @trailers.has(number) { fail Refusal.no_such_place }
   @trailers[number] = trailer
@@ -92,6 +121,7 @@ pub fn Job.change_trailer(edit self, number: Int, trailer: Trailer) {
 // What the trailer carried is left unloaded.
 pub fn Job.remove_trailer(edit self, number: Int) {
   claim is_same_steel(@pieces, old @pieces) and not @trailers.has(number)
+  claim not @special_orders.has(number)
   claim is_same_but_for_trailer(number, self, old self)
   claim every i in 0..@pieces.size {
     @pieces[i].place == if old @pieces[i].is_on(number) { none } else { old @pieces[i].place }
@@ -99,5 +129,6 @@ pub fn Job.remove_trailer(edit self, number: Int) {
 
   @pieces =
     @pieces.map(piece => if piece.is_on(number) { Piece { ..piece, place: none } } else { piece })
+  _ = @special_orders.swap_remove(number)
   @trailers.retain((other, _) => other != number)
 }

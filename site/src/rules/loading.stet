@@ -8,7 +8,10 @@ pub spec fn is_same_steel(a: [Piece], b: [Piece]) -> Bool {
 
 // Whether two jobs are alike in all but their pieces.
 pub spec fn is_same_setup(a: Job, b: Job) -> Bool {
-  a.name == b.name and a.site == b.site and identical(a.trailers, b.trailers)
+  a.name == b.name
+    and a.site == b.site
+    and identical(a.trailers, b.trailers)
+    and identical(a.special_orders, b.special_orders)
 }
 
 // Whether every piece but the one that was moved, if any, is on the trailer that it was on, over

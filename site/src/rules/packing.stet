@@ -1,7 +1,7 @@
 // Makes a first loading plan, in which every piece is on top when its turn comes. It takes no
 // account of long beams on short ones, which the exchanges can then mend.
 import ./exchanges { is_legal }
-import ./job { Job, is_same_setup, is_same_steel }
+import ./job { Job, has_only_special_orders, is_same_setup, is_same_steel }
 import ./steel { Kg, Piece, Place, Trailer }
 
 part packing_lemmas
@@ -25,17 +25,37 @@ fn Batch.has_room_for(self, piece: Piece) -> Bool {
     and @pieces.size < @trailer.across * @trailer.max_layers
 }
 
-// Whether a job has its name, its site and its trailers' limits as they were, with perhaps more
-// trailers.
+// Whether a job has its name, its site, its trailers' limits and its special orders as they were,
+// with perhaps more trailers.
 pub spec fn keeps_its_trailers(now: Job, was: Job) -> Bool {
-  now.name == was.name
-    and now.site == was.site
-    and every number, trailer in was.trailers { now.trailers.get(number) == trailer }
+  now.name == was.name and now.site == was.site and every number, trailer in was.trailers {
+    now.trailers.get(number) == trailer
+      and now.special_orders.has(number) == was.special_orders.has(number)
+  }
 }
 
-// Whether "Add a trailer" would give the kind that it gave before.
+// Whether "Add a trailer" would give the kind that it gave before, unless that had to be a special
+// order's.
 pub spec fn keeps_its_usual_kind(now: Job, was: Job) -> Bool {
-  now.usual_trailer() == was.usual_trailer()
+  has_only_special_orders(was) or now.usual_trailer() == was.usual_trailer()
+}
+
+// Whether each trailer that was added is either the usual kind, or a special order that's in this
+// list. A job that had no trailers has none to copy for a special order.
+pub spec fn adds_usual_or_listed(now: Job, was: Job, orders: [SpecialOrder]) -> Bool {
+  every number, trailer in now.trailers {
+    was.trailers.has(number)
+      or if orders.any(order => order.number == number) {
+        now.special_orders.has(number) and not was.trailers.is_empty()
+      } else {
+        not now.special_orders.has(number) and trailer == was.usual_trailer()
+      }
+  }
+}
+
+pub proof fn usual_kind_stays(now: Job, was: Job, orders: [SpecialOrder]) {
+  require keeps_its_trailers(now, was) and adds_usual_or_listed(now, was, orders)
+  claim keeps_its_usual_kind(now, was)
 }
 
 spec fn can_take(trailer: Trailer, piece: Piece) -> Bool {
@@ -60,8 +80,8 @@ pub spec fn has_nothing_buried(pieces: [Piece]) -> Bool {
 // Loads the whole job afresh, and adds trailers if it needs more. A piece that none of its
 // trailers could carry is left unloaded.
 pub fn load_in_order(edit job: Job) -> ignorable List<SpecialOrder> {
-  claim succeeds
   claim is_same_steel(job.pieces, old job.pieces) and keeps_its_trailers(job, old job)
+  claim succeeds and adds_usual_or_listed(job, old job, result)
   claim keeps_its_usual_kind(job, old job)
   claim every number, _ in job.trailers { is_legal(job, number) }
   claim has_nothing_buried(job.pieces)
@@ -93,6 +113,17 @@ pub fn load_in_order(edit job: Job) -> ignorable List<SpecialOrder> {
     } by {
       stays_legal(job, before, number)
     }
+  }
+
+  orders = orders_of(planned)
+  proof usual_kind_stays(job, old job, orders)
+  orders
+}
+
+fn orders_of(planned: [Batch]) -> List<SpecialOrder> {
+  claim every number: Int {
+    result.any(order => order.number == number)
+      == planned.any(batch => batch.number == number and batch.like is not none)
   }
 
   planned.filter_map(batch => batch.like.map(like => SpecialOrder { number: batch.number, like }))
@@ -146,7 +177,7 @@ fn batches(edit job: Job) -> List<Batch> {
     job.trailers.get(batch.number) == batch.trailer and fits(batch, job.pieces)
   }
 
-  claim are_in_turn(result)
+  claim are_in_turn(result) and adds_usual_or_listed(job, old job, orders_of(result))
   claim every index, piece in job.pieces {
     if could_be_carried(piece, old job) { result.any(batch => batch.pieces.has(index)) }
   }
@@ -164,7 +195,10 @@ fn batches(edit job: Job) -> List<Batch> {
         and batch.weight == 0
     }
 
-    invariant are_in_turn(spare) and are_in_turn(filled)
+    invariant are_in_turn(spare)
+      and are_in_turn(filled)
+      and adds_usual_or_listed(job, start, orders_of(filled))
+    invariant every batch in spare { start.trailers.has(batch.number) }
     invariant every batch in filled {
       every other in spare { batch.number != other.number }
     }
@@ -187,7 +221,11 @@ fn batches(edit job: Job) -> List<Batch> {
       } else {
         like = first_to_carry(piece, start) else continue
         trailer = start.trailers[like]
-        filled.push(Batch { number: job.add_trailer(trailer), trailer, like })
+        filled.push(Batch {
+          number: job.add_trailer(trailer, is_special_order: true),
+          trailer,
+          like,
+        })
       }
     }
 

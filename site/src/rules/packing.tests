@@ -137,3 +137,13 @@ test "each new trailer is the usual kind, or is reported with the first that cou
 
   expect orders == expected
 }
+
+test "a special order is filled and copied like any trailer, but isn't the usual kind" {
+  var job = stacked(4, [""])
+  job.add_trailer(Trailer { max_length: 18 }, is_special_order: true)
+  set_weights(edit job, [20_000; 4])
+  set_lengths(edit job, [6, 6, 6, 17])
+  expect load_in_order(edit job) == [SpecialOrder { number: 4, like: 2 }]
+  expect loads(job) == ["1", "2", "3", "4"] and decks(job) == [13.6, 18, 13.6, 18]
+  expect job.special_orders == Set.of([2, 4])
+}

@@ -6,7 +6,7 @@ import ./unloading
 import ./fleet { Cargo }
 import ./job { Job, is_same_setup, is_same_steel }
 import ./kept { Scope, keeps_its_loads }
-import ./packing { SpecialOrder, keeps_its_trailers, keeps_its_usual_kind }
+import ./packing { SpecialOrder, adds_usual_or_listed, keeps_its_trailers, keeps_its_usual_kind }
 import ./steel { Place, Trailer }
 
 // `job` is `start`, with the pieces in `scope` loaded afresh.
@@ -18,7 +18,7 @@ pub type Plan {
 }
   claim is_same_steel(@job.pieces, @start.pieces) and keeps_its_trailers(@job, @start)
   claim @job.trailers.size >= @start.trailers.size
-  claim keeps_its_usual_kind(@job, @start)
+  claim adds_usual_or_listed(@job, @start, @orders) and keeps_its_usual_kind(@job, @start)
   claim unloads_directly(@job)
   claim has_no_faults(@job)
   claim loads_all_it_can(@job, @start)
@@ -40,13 +40,15 @@ pub fn Plan.new(start: Job, cargoes: [Cargo], scope: Scope = :whole_job) -> Plan
   settled = scope.kept_of(start)
   var job = copy settled, orders = List<SpecialOrder>()
 
-  // The usual kind is added last, so that it keeps the highest number and stays the usual kind.
+  // The special orders are added first, so they get the lower numbers.
   for at, kind in reverse fleet.kinds_of(settled) {
     invariant has_only_added_trailers(job, start) and keeps_its_loads(job, settled)
+    invariant adds_usual_or_listed(job, start, orders)
+    invariant every order in orders { job.trailers.has(order.number) }
 
     theirs = cargoes.filter(cargo => cargo.kind == at)
     for _ in kind.empty..theirs.size {
-      number = job.add_trailer(kind.trailer)
+      number = job.add_trailer(kind.trailer, is_special_order: kind.like is not none)
       if kind.like is some(like) { orders.push(SpecialOrder { number, like }) }
     }
 
@@ -56,6 +58,7 @@ pub fn Plan.new(start: Job, cargoes: [Cargo], scope: Scope = :whole_job) -> Plan
   }
 
   if not clean.is_clean(job) { panic("a search only proposes clean loads") }
+  proof packing.usual_kind_stays(job, start, orders)
   Plan { start, scope, job, orders }
 }
 

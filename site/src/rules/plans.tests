@@ -23,6 +23,15 @@ test "new trailers fill the gaps in the numbers, and special orders name one tha
   expect plan.cost() == Cost { special_orders: 1, carrying: 4, added: 2 }
 }
 
+test "an old special order is like any trailer with its limits, and adds nothing to the cost" {
+  var job = stacked(3, [])
+  job.add_trailer(Trailer {}, is_special_order: true)
+  job.add_trailer(Trailer {})
+  plan = Plan(job, singly([0, 0, 0]))
+  expect loads(plan.job) == ["1", "2", "3"] and plan.job.special_orders == Set.of([1])
+  expect plan.orders.is_empty() and plan.cost() == Cost { carrying: 3, added: 1 }
+}
+
 test "a plan replaces one that isn't clean at any cost, and a clean one only if it's cheaper" {
   together = [Cargo { kind: 0, layers: [[0, 1]] }]
   expect Plan(stacked(2, ["2 | 1"]), singly([0, 0])).is_improvement()

@@ -5,7 +5,7 @@ import ./helpers { list_more_of_stand, loads, scattered, stacked, stand }
 import ./obstacles
 import ./packing
 import ./score
-import ./steel { Bays, Length, Trailer }
+import ./steel { Bays, Length, Piece, Site, Trailer }
 
 fn planned(job: Job, scope: Scope = :whole_job) -> Plan {
   var search = Search(job, scope: scope)
@@ -105,6 +105,14 @@ test "no trailer is added for a load that one of the job's empty ones would take
   }
 }
 
+// What a job had before it kept track of its special orders.
+data Loaded is json.Json {
+  name: Text,
+  site: Site,
+  pieces: List<Piece>,
+  trailers: Map<Int, Trailer>,
+}
+
 // The checksum is of the plans from before "Only unloaded pieces", which mustn't change them.
 test "whole jobs get the plans that they always have" {
   set_time_limit(3m)
@@ -113,7 +121,14 @@ test "whole jobs get the plans that they always have" {
     jobs.push(narrowly_planned(scattered(u32(seed), Bays(1 + seed % 4)), 1000).job)
   }
 
-  expect crc.crc32(0, json.encode(jobs)) == 1_407_475_687
+  loaded = jobs.map(job => Loaded {
+    name: job.name,
+    site: job.site,
+    pieces: job.pieces,
+    trailers: job.trailers,
+  })
+
+  expect crc.crc32(0, json.encode(loaded)) == 1_407_475_687
 }
 
 // The ticket allows 12 more. It says that 11 can be done.

@@ -29,6 +29,8 @@ aside {
 
 #unloaded :global(ul.sortable) { max-height: 45dvh; min-height: 3rem; overflow-y: auto }
 
+.trailer > .badge { align-self: start }
+
 .weight p { margin: 0; color: var(--muted-foreground); font-size: 0.85rem }
 .weight strong { color: var(--foreground); font-size: 1rem }
 .weight progress { display: block; width: 100%; margin-top: 0.25rem }

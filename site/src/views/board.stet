@@ -133,6 +133,9 @@ view TrailerCard(load: Load, board: sortable.board<ChipFacts, Text>, aim: aiming
         <Icon name={icons.pencil}/>
       </button>
     </header>
+    if desk.job.special_orders.has(load.number) {
+      <span class="badge warning">"Special order"</span>
+    }
     <SideView load={load}/>
     <div class="weight" class.over={load.weight > @limit}>
       <p><strong>{figures.kg(load.weight)}</strong>" of {figures.kg(@limit)}"</p>

@@ -1,20 +1,9 @@
-import test_tabs { BrowserTab, css, open_tab }
-import ../browsing { figures, keep_job, kept_job, layers, open_job, over_limits }
+import test_tabs { css, open_tab }
+import ../browsing { figures, keep_job, kept_job, layers, open_file, open_job, over_limits, pick }
 import ../rules/entry
 import ../rules/helpers { stacked }
 
 with test_tabs
-
-fn pick(tab: BrowserTab, item: Str) {
-  tab.click("File")
-  tab.click(item)
-}
-
-fn open_file(tab: BrowserTab, contents: [u8]) {
-  tab.add_file("job.json", "application/json", contents)
-  pick(tab, "Open a file…")
-  tab.drop_files(css(".drop-zone"), ["job.json"])
-}
 
 test "a new job asks before it replaces someone's work, and starts with nothing on any screen" {
   tab = open_job(stacked(2, ["2 | 1"]))

@@ -1,6 +1,6 @@
 // A trailer that was ordered specially, through the batches that follow.
-import test_tabs { BrowserTab, becomes_true, css }
-import ../browsing { open_job }
+import test_tabs { BrowserTab, becomes_true, css, open_tab }
+import ../browsing { kept_job, layers, open_file, open_job, pick }
 import ../rules/helpers { set_lengths, set_weights, stacked }
 import ../rules/steel { Trailer }
 
@@ -38,6 +38,14 @@ fn decks(tab: BrowserTab) -> Text {
   tab.texts(css(".trailer header .muted")).join(", ").replace(" m deck", "")
 }
 
+fn special_cards(tab: BrowserTab) -> List<Text> { tab.texts(css(".trailer:has(.badge) h2")) }
+
+fn edit_trailer(tab: BrowserTab, number: Int, length: Str) {
+  tab.click("Edit trailer {number}")
+  tab.type("Length limit in m", length)
+  tab.click("Save")
+}
+
 test "short steel gets usual trailers after a special order, from either kind of loading" {
   tab = after_first_batch()
   list_more(tab, "T;20000;6\nU;20000;6\nV;20000;6")
@@ -45,11 +53,78 @@ test "short steel gets usual trailers after a special order, from either kind of
   if way == "only unloaded" { tab.click(box) }
   if way == "in order" { tab.click("Load all in lifting order") } else { plan(tab) }
   expect decks(tab) == "18, 13.6, 18, 13.6, 13.6, 13.6"
-  expect not tab.has_text(css(".toast"), " like trailer")
+  expect not tab.has_text(css(".toast"), " like trailer") and special_cards(tab) == ["Trailer 3"]
 }
 
 test "a trailer that's added by hand after a special order is the usual kind" {
   tab = after_first_batch()
   tab.click("Add a trailer")
   expect decks(tab) == "18, 13.6, 18, 13.6"
+}
+
+test "only a special order's card says so, also after a reload and from its file" {
+  first = after_first_batch()
+  pick(first, "Save to a file")
+  elsewhere = open_tab("/", browser: "site")
+  open_file(elsewhere, first.downloads()[0].body)
+  first.reload()
+  expect kept_job(elsewhere) == kept_job(first)
+  for tab in [first, elsewhere] {
+    expect special_cards(tab) == ["Trailer 3"]
+      and tab.texts(css(".trailer .badge")) == ["Special order"]
+    tab.click("Add a trailer")
+    expect decks(tab) == "18, 13.6, 18, 13.6"
+  }
+}
+
+test "another long piece gets another special order, and the message names only that one" {
+  tab = after_first_batch()
+  list_more(tab, "N;20000;17")
+  tab.click(box)
+  plan(tab)
+  expect layers(tab, 4) == "N" and decks(tab) == "18, 13.6, 18, 18"
+  expect special_cards(tab) == ["Trailer 3", "Trailer 4"]
+  expect tab.is_visible(
+    "Planned clean loads. 4 trailers carry steel, and 1 was added. 3 were kept. Trailer 4 is like trailer 1."
+  )
+}
+
+test "a special order stays one when its limits are changed" {
+  tab = after_first_batch()
+  edit_trailer(tab, 3, "20")
+  tab.click("Add a trailer")
+  expect decks(tab) == "18, 13.6, 20, 13.6" and special_cards(tab) == ["Trailer 3"]
+}
+
+test "if a job has only a special order, a new trailer is like it, but isn't one" {
+  tab = after_first_batch()
+  for number in [1, 2] {
+    tab.click("Edit trailer {number}")
+    tab.click("Remove trailer")
+  }
+
+  tab.click("Add a trailer")
+  expect decks(tab) == "18, 18" and special_cards(tab) == ["Trailer 3"]
+}
+
+test "a trailer that's made longer by hand isn't a special order, and is copied" {
+  tab = open_job(stacked(0, ["", ""]))
+  edit_trailer(tab, 2, "18")
+  tab.click("Add a trailer")
+  expect decks(tab) == "13.6, 18, 18" and special_cards(tab).is_empty()
+}
+
+test "a job from before special orders were saved opens with none" {
+  saved = `{"name":"Old","site":{},"pieces":[],"trailers":`
+    + `[[1,{"max_length":18.000}],[2,{"max_length":13.600}],[3,{"max_length":18.000}]]}`
+  tab = open_tab("/")
+  if each(true, false) {
+    open_file(tab, saved)
+  } else {
+    tab.store(:unsent, "job", saved)
+    tab.reload()
+  }
+
+  tab.click("Add a trailer")
+  expect decks(tab) == "18, 13.6, 18, 18" and special_cards(tab).is_empty()
 }
