@@ -238,9 +238,40 @@ test "a new trailer is delivered before a kept one, if its piece is lifted first
   tab = open_ticked(job_of([6; 3], ["2 3"]))
   plan(tab)
   expect layers(tab, 1) == "B2 B3" and layers(tab, 2) == "B1"
+  expect tab.has_text(
+    css(".toast"),
+    "Reprint the sheet of trailer 1, since its delivery number changed.",
+  )
   tab.click("Print sheets")
   expect tab.texts(css("#sheet-2 dd"))[0] == "1 of 2"
     and tab.texts(css("#sheet-1 dd"))[0] == "2 of 2"
+}
+
+fn delivery(tab: BrowserTab, trailer: Int) -> Text { tab.texts(css("#sheet-{trailer} dd"))[0] }
+
+const three_kept = "Planned clean loads. 4 trailers carry steel, and 1 was added. 3 were kept."
+
+test "the kept trailers that come later than they did are named until the message is dismissed" {
+  tab = open_ticked(job_of([6; 4], ["1", "3", "4"]))
+  plan(tab)
+  expect layers(tab, 4) == "B2"
+  message =
+    "{three_kept} Reprint the sheets of trailers 2 and 3, since their delivery numbers changed."
+  wait(1m)
+  expect tab.texts(css(".toast")).size == 1 and tab.has_text(css(".toast"), message)
+  tab.click("Dismiss")
+  wait(1s)
+  expect tab.count(css(".toast")) == 0
+  tab.click("Print sheets")
+  expect [1, 4, 2, 3].map(it => delivery(tab, it)) == ["1 of 4", "2 of 4", "3 of 4", "4 of 4"]
+}
+
+test "if only the number of deliveries changes, no sheet is named, and the message goes by itself" {
+  tab = open_ticked(job_of([6; 4], ["1", "2", "3"]))
+  plan(tab)
+  expect tab.is_visible(three_kept)
+  wait(10s)
+  expect tab.count(css(".toast")) == 0
 }
 
 // Two trailers carry the first two pieces, which planning afresh would put on one.
