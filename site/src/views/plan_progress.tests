@@ -1,5 +1,6 @@
 // "Plan clean loads", from the press of its button to its message.
 import json
+import random
 import test_tabs { BrowserTab, becomes_true, css, open_tab, wait }
 import ../browsing { figures, kept_job, layers, open_job, over_limits }
 import ../rules/helpers { at, loads, set_lengths, set_weights, stacked, stand }
@@ -272,6 +273,31 @@ test "if only the number of deliveries changes, no sheet is named, and the messa
   expect tab.is_visible(three_kept)
   wait(10s)
   expect tab.count(css(".toast")) == 0
+}
+
+// Trailers 2 to 5 carry a piece each, in any order, and the other three pieces fall between them.
+fn shuffled_loads(seed: u32) -> Job {
+  var rng = random.new(seed), job = job_of([6; 7], [""; 5])
+  set_weights(edit job, [if rng.below(2) == 0 { 1000 } else { 20_000 }; 7])
+  var indexes = List.filled_by(7, index => Size(index))
+  rng.shuffle(edit indexes)
+  for number in 2..=5 { job.move(indexes[number], at(number, 1)) }
+  job
+}
+
+test "the sheets to reprint are just those that read differently, apart from their totals" {
+  tab = open_ticked(shuffled_loads(u32(each(0..10))))
+  tab.click("Print sheets")
+  before = [2, 3, 4, 5].map(number => Text(delivery(tab, number).cut(' ').0))
+  tab.click("Load trailers")
+  plan(tab)
+  message = tab.texts(css(".toast"))[0]
+  named = (message.cut_text("Reprint").1 else "").words()
+    .list()
+    .filter_map(word => word.replace(",", "").to_int())
+  tab.click("Print sheets")
+  expect named
+    == [2, 3, 4, 5].filter(number => delivery(tab, number).cut(' ').0 != before[number - 2])
 }
 
 // Two trailers carry the first two pieces, which planning afresh would put on one.
