@@ -86,7 +86,9 @@ The brief leaves these open, so they're settled here.
   number stay, and it gains none. The unloaded pieces go on the empty trailers and on added ones, by the
   rules above, and a kept trailer can be copied. The message also says how many were kept, if any.
 - **A kept trailer takes a bay** from its first lift to its last, and the new loads use the bays that are
-  left. A new load may come before it, so the delivery number on its sheet may change.
+  left. A new load may come before it, so the delivery number on its sheet may change. The message then
+  names each such trailer, says to reprint its sheet, and stays until you dismiss it. A change in the total
+  alone, as from "1 of 3" to "1 of 4", names none.
 - **With the box ticked, it loads nothing and says why** if no piece is unloaded, if none of those can be
   carried, or if no clean plan keeps the loaded trailers. That last message names the first thing in the
   way, and stays until you dismiss it. None of these adds anything to undo.
@@ -148,6 +150,7 @@ first, and gives none that fails.
 | "Plan clean loads" leaves the pieces, their order and the site as they were, and keeps each of your trailers with its limits. | plans.stet |
 | Its plan is clean. It unloads in the site's bays with nothing buried or set down, has no long on short, and breaks no limit on weight, length, pieces across or layers. It leaves a piece only if none of the job's trailers could carry it alone. That's checked on every call. | plans.stet, clean.stet |
 | With "Only unloaded pieces" ticked, each loaded piece also keeps its trailer and its layer, which is checked on every call. No other piece is put on those trailers. | plans.stet, kept.stet |
+| With the box ticked, the sheets to reprint are just the kept trailers whose delivery number changes. That number is a trailer's place among those that are called in. | plans.stet, steps.stet |
 | With the box ticked, it finds that no piece is unloaded, or that none of those can be carried, just when that's so. It never goes ahead if a kept trailer has a fault, and a fault that it names is really there. | obstacles.stet |
 | A new plan counts as better than yours just when yours isn't clean, or the new one adds no special order and fewer trailers that carry steel. | plans.stet |
 | Once a file has been decoded, opening it changes only the spelling of its marks and its name. Each mark is as it would be if typed, and no trailer's number is below 1. | job_file.stet |

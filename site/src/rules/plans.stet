@@ -8,6 +8,7 @@ import ./job { Job, is_same_setup, is_same_steel }
 import ./kept { Scope, keeps_its_loads }
 import ./packing { SpecialOrder, adds_usual_or_listed, keeps_its_trailers, keeps_its_usual_kind }
 import ./steel { Place, Trailer }
+import ./steps { delivery_number }
 
 // `job` is `start`, with the pieces in `scope` loaded afresh.
 pub type Plan {
@@ -93,6 +94,24 @@ pub fn Plan.cost(self) -> Cost {
 
 pub fn Plan.count_kept(self) -> Int {
   if @scope == :only_unloaded { clean.count_carrying(@start) } else { 0 }
+}
+
+// Returns the kept trailers whose sheets have the wrong delivery number now, lowest first.
+pub fn Plan.renumbered(self) -> List<Int> {
+  claim every number: Int {
+    result.has(number)
+      == (@scope == :only_unloaded
+        and @start.carries_steel(number)
+        and delivery_number(number, unloading.play(@job))
+          != delivery_number(number, unloading.play(@start)))
+  }
+
+  if @scope == :whole_job { return [] }
+  (before, after) = (unloading.play(@start), unloading.play(@job))
+  @start.trailer_numbers().filter(number => {
+    @start.carries_steel(number)
+      and delivery_number(number, before) != delivery_number(number, after)
+  })
 }
 
 // A job that's already clean orders and adds nothing, so it's only replaced to save a trailer.

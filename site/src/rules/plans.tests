@@ -55,3 +55,10 @@ test "a kept trailer is copied, whether it's the usual kind or a special order" 
   expect plan.orders == [SpecialOrder { number: 3, like: 1 }]
   expect plan.cost() == Cost { special_orders: 1, carrying: 4, added: 2 } and plan.count_kept() == 2
 }
+
+test "only a kept trailer counts as renumbered, and only if a new load comes before it" {
+  job = stacked(4, ["4", "1", "3"])
+  cargo = Cargo { kind: 0, layers: [[1]] }
+  expect Plan(job, [cargo], scope: :only_unloaded).renumbered() == [1, 3]
+  expect Plan(job, singly([0, 0, 0, 0])).renumbered().is_empty()
+}

@@ -44,3 +44,16 @@ pub spec fn is_on_ground(piece: Size, steps: [Step]) -> Bool {
 pub fn Step.lifts(self) -> Size? {
   if self is :set_down(piece) { piece } else { @erects() }
 }
+
+// The number on a trailer's sheet, which counts the trailers as they're called in.
+pub fn delivery_number(trailer: Int, steps: [Step]) -> Int? {
+  claim (result is none) == not steps.has(:arrive(trailer))
+  claim if result is some(number) {
+    any at, step in steps {
+      step == :arrive(trailer) and number == 1 + steps[..at].count(earlier => earlier is :arrive(_))
+    }
+  }
+
+  at = try steps.find(:arrive(trailer))
+  1 + steps[..at].count(step => step is :arrive(_))
+}

@@ -84,6 +84,15 @@ expect of_special_orders([
   SpecialOrder { number: 8, like: 1 },
 ]) == "Trailers 4, 7 and 8 are like trailer 1. Trailer 5 is like trailer 2."
 
+// `trailers` has at least one.
+pub fn of_renumbered(trailers: [Int]) -> Text {
+  if trailers is [only] {
+    "Reprint the sheet of trailer {only}, since its delivery number changed."
+  } else {
+    "Reprint the sheets of trailers {listed(trailers)}, since their delivery numbers changed."
+  }
+}
+
 pub fn of_step(step: Step, job: Job) -> Text {
   match step {
     :arrive(trailer) => "Trailer {trailer} backs in under the crane."

@@ -6,6 +6,7 @@ import ../rules/figures
 import ../rules/job { max_pieces }
 import ../rules/loads { Load }
 import ../rules/steel { Kg, Meters }
+import ../rules/steps
 import ../state/desk
 import ./fault_list { FaultList }
 import ./side_view { SideView }
@@ -43,7 +44,9 @@ pub view Sheets() {
 }
 
 view Sheet(load: Load) {
-  live arrivals = desk.steps.filter(step => step is :arrive(_))
+  live delivery =
+    steps.delivery_number(load.number, desk.steps) else panic("a loaded trailer is called in")
+  live deliveries = desk.steps.count(step => step is :arrive(_))
   live indexes = load.layers.flat_map(layer => layer)
 
   <article class="sheet light" id="sheet-{load.number}">
@@ -51,7 +54,7 @@ view Sheet(load: Load) {
     <dl>
       <div>
         <dt>"Delivery"</dt>
-        <dd>"{(@arrivals.find(:arrive(load.number)) else 0) + 1} of {@arrivals.size}"</dd>
+        <dd>"{@delivery} of {@deliveries}"</dd>
       </div>
       <div><dt>"Pieces"</dt><dd>"{@indexes.size}"</dd></div>
       <div><dt>"Load"</dt><dd>{figures.kg(load.weight)}</dd></div>
