@@ -40,6 +40,14 @@ test "a mark is put in capitals, as it is when it's typed" {
   expect read(file_of([" b-1 ", "B-2"])).pieces.map(piece => piece.mark) == ["B-1", "B-2"]
 }
 
+test "a mark's hyphen becomes a plain one, and the file is refused if two marks then clash" {
+  expect read(file_of(["B\u{2011}2"])).pieces[0].mark == "B-2"
+  expect problem_with(file_of(["B-2", "B\u{2011}2"]))
+    == "Lift 2 in that file: There's already a piece marked B-2."
+  expect problem_with(file_of(["B\u{2011}2", "B-2"]))
+    == "Lift 1 in that file: There's already a piece marked B-2."
+}
+
 test "trailers are numbered from 1, and may skip numbers" {
   expect problem_with(file_of([], trailers: [1, -3]))
     == "Trailers are numbered from 1, and that file has a trailer -3."

@@ -70,3 +70,20 @@ test "a piece can't be listed twice under marks that look the same" {
 
   expect problem_with("\u{200b}\t900\t11") == "Line 1: Give the piece a mark, such as B-12."
 }
+
+test "a mark is taken if it differs only in its kind of hyphen, or by a control character" {
+  for dash in ["\u{2011}", "\u{2013}", "\u{2212}"] {
+    expect problem_with("B-2, 1000, 6\nB{dash}2, 1000, 6")
+      == "Line 2: There's already a piece marked B-2."
+  }
+
+  expect problem_with("C1, 1000, 6\nC1\u{1d}, 1000, 6")
+    == "Line 2: There's already a piece marked C1."
+  expect problem_with("\u{1d}, 1000, 6") == "Line 1: Give the piece a mark, such as B-12."
+}
+
+test "a hyphen is listed as a plain one, and still tells marks apart, as another alphabet does" {
+  var job = stacked(2, [])
+  add_pieces(edit job, "b\u{2011}2, 1000, 6\n\u{412}1, 1000, 6")
+  expect job.pieces.map(piece => piece.mark) == ["B1", "B2", "B-2", "\u{412}1"]
+}

@@ -157,6 +157,17 @@ test "saving a job that an older version let in says that its file won't open" {
   )
 }
 
+test "a kept job whose marks differ only in their hyphens opens as it is, but its file won't" {
+  var job = stacked(0, [])
+  for mark in ["B-2", "B\u{2011}2"] { job.add_piece(mark, 1000, 6) }
+  tab = open_job(job)
+  expect tab.texts(css("#unloaded strong")) == ["B-2", "B\u{2011}2"]
+  pick(tab, "Save to a file")
+  expect tab.is_visible(
+    "That file won't open again, so mend this and save another. Lift 2 in that file: There's already a piece marked B-2."
+  )
+}
+
 test "a saved file comes with a warning just when it won't open" {
   saved = json.encode(stacked(2, ["1", ""]))
   (good, other) = each(
