@@ -50,8 +50,50 @@ test "text that would print the same is the same mark" (left: Text, right: Text)
   expect painted("{start}e\u{301}{end}") == painted("{start}É{end}")
 }
 
+fn chars_with(property: Str) -> List<Char> {
+  var chars = List<Char>()
+  for range in (unicode.property_ranges(property) else panic("it's one of Unicode's")).chunks(2) {
+    for code in range[0]..=range[1] { chars.push(Char.of(code) else panic("it's a character")) }
+  }
+
+  chars
+}
+
+test "every hyphen, dash and minus sign is a plain hyphen, wherever it is" (
+  left: Text,
+  right: Text,
+) {
+  (start, end) = (left.first_bytes(8), right.first_bytes(8))
+  for dash in chars_with("Dash") + ['\u{2d7}', '\u{2043}', '\u{2052}', '\u{2796}'] {
+    expect painted("{start}{dash}{end}") == painted("{start}-{end}")
+  }
+}
+
+test "every control character is dropped, unless it's spacing" (left: Text, right: Text) {
+  (start, end) = (left.first_bytes(8), right.first_bytes(8))
+  spacing = chars_with("White_Space")
+  for control in chars_with("Cc") {
+    gap = if spacing.has(control) { " " } else { "" }
+    expect painted("{start}{control}{end}") == painted("{start}{gap}{end}")
+  }
+}
+
 test "marks that would print differently stay apart" {
-  for text in ["B1", "B 1", "B-1", "B.1", "B01", "B1'", "E1", "É1", "Б1", "梁1"] {
+  for text in [
+    "B1",
+    "B 1",
+    "B-1",
+    "B.1",
+    "B01",
+    "B1'",
+    "E1",
+    "É1",
+    "Б1",
+    "\u{412}1",
+    "梁1",
+    "B+1",
+    "B_1",
+  ] {
     expect mark(text) == text
   }
 }

@@ -1,5 +1,5 @@
 import test_tabs { BrowserTab, css, open_tab }
-import ../browsing { figures, open_job }
+import ../browsing { figures, kept_job, open_job }
 import ../rules/helpers { stacked }
 
 with test_tabs
@@ -59,4 +59,26 @@ test "both of RAK-2's flags fit in a window 1,400 px wide" {
   tab.click("List pieces")
   cell = css("td:has(.flag + .flag)")
   expect tab.count(cell) == 1 and not tab.overflows_horizontally(cell)
+}
+
+test "a mark that an older version let in is still taken, however it's spelled or entered" {
+  (kept, typed) = each(("B\u{2011}2", "B\u{2011}2"), ("B\u{2011}2", "B-2"), ("b-2\u{1d}", "B-2"))
+  var job = stacked(1, [])
+  job.add_piece(kept, 1000, 6)
+  tab = open_job(job)
+  tab.click("List pieces")
+  taken = "There's already a piece marked B-2."
+  add(tab, typed, "1000", "6")
+  expect tab.texts(css(".alert")) == [taken]
+
+  tab.click("Paste a list")
+  tab.type(css("textarea"), "{typed}, 1000, 6")
+  tab.click("Add pieces")
+  expect tab.texts(css("dialog .alert")) == ["Line 1: {taken}"]
+  tab.click("Cancel")
+
+  tab.click("Edit B1")
+  tab.type(css("#mark"), typed)
+  tab.click("Save")
+  expect tab.texts(css("dialog .alert")) == [taken] and kept_job(tab) == job
 }
