@@ -38,13 +38,18 @@ The brief leaves these open, so they're settled here.
 - **Units** are kilograms, to two decimals, and meters, to three. A job has up to 600 pieces, and no
   two share a mark.
 - **A mark** has 1 to 20 characters, and is put in capitals, so "b1" and "B1" are the same piece.
-  Its spaces become single ones, and characters that don't print are dropped. A job's name has up to 80.
+  Its spaces, tabs and line breaks become single spaces, and every hyphen, dash or minus sign becomes a
+  plain hyphen. Other control characters are dropped, as is whatever else doesn't print, such as a soft
+  hyphen. A job's name has up to 80 characters.
+- **Letters of different alphabets stay different,** even if they look alike. So "B1" with a Latin B and
+  "В1" with a Cyrillic one are two marks, and a sheet can list both.
 - **A pasted line** such as `C1,1,050` is refused, since it could be a weight with no length.
 - **A job file** is read by the same rules as what's typed, and its trailers are numbered from 1. One
   that breaks a rule, or has a field that the page doesn't know, is refused, with the reason. A limit
   that it leaves out gets its usual value, such as 22,000 kg, and a piece with no place is unloaded.
 - **The job that the browser keeps** isn't checked again for marks and trailer numbers, so that one which
-  an older version let in isn't lost. Saving such a job to a file warns that the file won't open.
+  an older version let in isn't lost. Saving such a job to a file warns that the file won't open. Its
+  marks count as taken in today's spelling too, so "B-2" is refused beside one with another hyphen.
 - **Two things aren't rescued.** What's typed in a form but not saved is lost on a reload. A kept job
   that can't be read is announced, but the page can't download it.
 - **A layer's** pieces lie side by side, and layer 1 is on the deck. To lift a piece, every piece in
@@ -177,8 +182,8 @@ The rest is only tested.
   against what they were before there was a box. Generated jobs with nothing loaded are planned both ways.
 - **Reading.** That typed numbers, a job's name and each pasted line are read as they were written. That a good
   file opens with what it lists, and with the usual value for a limit that it leaves out.
-- **Marks.** That two which differ only in capitals, spacing, invisible formatting or how an accent was typed
-  are one mark. Others can still print alike, such as "B-2" with two kinds of hyphen (see REVIEWS.md).
+- **Marks.** That two which differ only in capitals, spacing, the kind of hyphen, characters that don't print
+  or how an accent was typed are one mark. Each of Unicode's dashes and control characters is tried.
 - **All that the page draws and does.** That includes showing the proved answers, heeding the tick box, taking a
   new plan only if it's better, making the exchange that it offered, going on with "Make all that help" until
   none is found, and keeping its exchanges at Stop. Flags are measured at eight window widths, and the numbers

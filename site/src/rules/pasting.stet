@@ -1,6 +1,6 @@
 // Reads a list of pieces that was copied from a spreadsheet or a CSV file.
 import csv
-import ./entry { Mistake }
+import ./entry { Mistake, TakenMarks }
 import ./job { Job, is_same_setup }
 
 // Adds each line's piece to the end of the lifting order. If any line is wrong, none is added.
@@ -9,10 +9,10 @@ pub fn add_pieces(edit job: Job, text: Str) {
   claim job.pieces.starts_with(old job.pieces) and is_same_setup(job, old job)
 
   var longer = copy job
-  separator = separator_of(text)
+  (separator, taken) = (separator_of(text), TakenMarks(job.pieces))
   for index, line in text.lines() {
     if line.is_blank() { continue }
-    if entry.problem_in(() => add_line(edit longer, line, separator)) is some(problem) {
+    if entry.problem_in(() => add_line(edit longer, line, separator, taken)) is some(problem) {
       fail Mistake { message: "Line {index + 1}: {problem}" }
     }
   }
@@ -29,7 +29,7 @@ fn separator_of(text: Str) -> csv.Separator {
   if text.has('\t') { '\t' } else if text.has(';') { ';' } else { ',' }
 }
 
-fn add_line(edit job: Job, line: Str, separator: csv.Separator) {
+fn add_line(edit job: Job, line: Str, separator: csv.Separator, taken: TakenMarks) {
   rows = csv.rows(line, separator) catch _ {
     fail Mistake { message: "A quotation mark is out of place." }
   }
@@ -47,6 +47,7 @@ fn add_line(edit job: Job, line: Str, separator: csv.Separator) {
     }
   }
 
+  taken.check(piece.mark)
   job.add_piece(piece.mark, piece.weight, piece.length)
 }
 

@@ -87,3 +87,17 @@ test "Place always shows what was chosen, whatever another tab does to the job" 
     }
   }
 }
+
+test "in a kept job with older marks, a piece that keeps its own mark can be saved" {
+  var job = stacked(0, [])
+  for mark in ["B-2", "B\u{2011}2", "C\u{2011}3"] { job.add_piece(mark, 1000, 6) }
+  tab = open_job(job)
+  for mark in ["B-2", "C\u{2011}3"] {
+    open_form(tab, mark)
+    tab.type(css("#weight"), "5")
+    tab.click("Save")
+  }
+
+  expect tab.texts(css("tbody tr")).map(row => row.replace(" 6 m Unloaded", ""))
+    == ["B-2 1 5 kg", "B\u{2011}2 2 1,000 kg", "C-3 3 5 kg"]
+}
