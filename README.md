@@ -24,13 +24,6 @@ It's written in Stet, whose pages are experimental. It has only been tried in Ch
     stet test --thorough --scripts   # needs Node 22.15 and Chromium
     stet release                     # writes the site to site/dist
 
-## An open question
-
-**Should "Only unloaded pieces" load anything when the whole plan can't be clean?** That happens if a
-loaded trailer already has a fault or needs an extra lift, as in the example, or if the loaded trailers
-take every bay when an unloaded piece is due. "Plan clean loads" has to make a clean plan, and may not
-leave out a piece that a trailer could carry. So for now it loads nothing, and names what's in the way.
-
 ## How it counts
 
 The brief leaves these open, so they're settled here.
@@ -95,8 +88,9 @@ The brief leaves these open, so they're settled here.
   names each such trailer, says to reprint its sheet, and stays until you dismiss it. A change in the total
   alone, as from "1 of 3" to "1 of 4", names none.
 - **With the box ticked, it loads nothing and says why** if no piece is unloaded, if none of those can be
-  carried, or if no clean plan keeps the loaded trailers. That last message names the first thing in the
-  way, and stays until you dismiss it. None of these adds anything to undo.
+  carried, or if no clean plan keeps the loaded trailers. That happens if one of them has a fault or needs
+  an extra lift, or if they take every bay when an unloaded piece is due. Its message names the first thing
+  in the way, and stays until you dismiss it. None of these adds anything to undo.
 - **The box** is clear when the page opens, and is no part of the job or of Undo. Only "Plan clean loads"
   heeds it, as it stood at the press.
 - **It may fall short of the cheapest plan** on a job of more than six pieces or three trailers. Up to
