@@ -178,11 +178,13 @@ The rest is only tested.
   file opens with what it lists, and with the usual value for a limit that it leaves out.
 - **Marks.** That two which differ only in capitals, spacing, the kind of hyphen, characters that don't print
   or how an accent was typed are one mark. Each of Unicode's dashes and control characters is tried.
+- **Dragging.** That a piece is drawn at the pointer, and that its gap and its drop are where the rule says. That's
+  tried in Chromium at random points and three window widths, and once with a finger.
 - **All that the page draws and does.** That includes showing the proved answers, heeding the tick box, taking a
   new plan only if it's better, making the exchange that it offered, going on with "Make all that help" until
   none is found, and keeping its exchanges at Stop. Flags are measured at eight window widths, and the numbers
   on the ground in generated jobs. test/largest_job.mjs also takes a job of 600 pieces through the built page,
-  stops its exchanges and prints its sheets. test/largest_plan.mjs plans 600 pieces within a minute, also
+  drags one, stops its exchanges and prints its sheets. test/largest_plan.mjs plans 600 pieces within a minute, also
   around 60 kept trailers, and stops the planning and changes the job under it. test/crash.mjs kills the
   browser, and checks that the work comes back.
 

@@ -36,6 +36,16 @@ await withSite(async (startBrowser) => {
   assert.equal(atob(data).match(/\/Type \/Page\b/g).length, 50, "each trailer prints on one page");
 
   await step("trailers", () => click("Load trailers"), "#trailer-50");
+
+  // The mouse jumps and lets go at once, so the page has no frame in which to catch up.
+  const corner = (selector) => run(`document.querySelector("${selector}").getBoundingClientRect().toJSON()`);
+  const mouse = (type, { x, y }) => send("Input.dispatchMouseEvent", { type, x: x + 10, y: y + 10, button: "left" });
+  await send("Emulation.setDeviceMetricsOverride", { width: 1400, height: 900, deviceScaleFactor: 1, mobile: false });
+  const [from, to] = [await corner("[aria-label='Move B10']"), await corner("#trailer-3 h2")];
+  const flick = () => Promise.all([mouse("mousePressed", from), mouse("mouseMoved", to), mouse("mouseReleased", to)]);
+  await step("dragging", flick, "[aria-label='Trailer 3, layer 5'] [aria-label='Move B10']");
+  await step("undoing it", () => run(`document.querySelector("[aria-label=Undo]").click()`), "#suggestions li");
+
   await step("exchanging", () => click("Make all that help"), "#suggestions [role=status]");
   while ((await texts("#suggestions p"))[0].startsWith("Found 0 ")) await sleep(20);
   await step("stopping", () => click("Stop"), ".toast");
