@@ -151,7 +151,7 @@ first, and gives none that fails.
 | With "Only unloaded pieces" ticked, each loaded piece also keeps its trailer and its layer, which is checked on every call. No other piece is put on those trailers. | plans.stet, kept.stet |
 | With the box ticked, the sheets to reprint are just the kept trailers whose delivery number changes. That number is a trailer's place among those that are called in. | plans.stet, steps.stet |
 | With the box ticked, it finds that no piece is unloaded, or that none of those can be carried, just when that's so. It never goes ahead if a kept trailer has a fault, and a fault that it names is really there. | obstacles.stet |
-| A new plan counts as better than yours just when yours isn't clean, or the new one adds no special order and fewer trailers that carry steel. | plans.stet |
+| A new plan counts as better than yours just when yours isn't clean, or the new one adds no special order and has fewer trailers that carry steel. | plans.stet |
 | Once a file has been decoded, opening it changes only the spelling of its marks and its name. Each mark is as it would be if typed, and no trailer's number is below 1. | job_file.stet |
 | A pasted list only adds pieces at the end, and adds none if it's refused. | pasting.stet |
 

@@ -36,6 +36,8 @@ pub fn Job.add_trailer(
   var number = 1
   while @trailers.has(number) { number += 1 }
   @trailers[number] = trailer
+
+  // Job has no claim that a special order's trailer is there, so a free number is cleared too.
   if is_special_order {
     @special_orders.add(number)
   } else {
@@ -49,6 +51,7 @@ pub spec fn has_only_special_orders(job: Job) -> Bool {
   not job.trailers.is_empty() and every number, _ in job.trailers { job.special_orders.has(number) }
 }
 
+// Whether a trailer counts in the search for the highest number.
 spec fn is_ordinary(number: Int, job: Job) -> Bool {
   not job.special_orders.has(number) or has_only_special_orders(job)
 }

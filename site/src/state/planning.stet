@@ -65,7 +65,11 @@ fn keep(found: Plan) {
   if not is_current {
     toasts.show(job_changed)
   } else if is_improvement {
-    reports.show_loading(wording.of_plan(found.cost(), found.count_kept()), found.orders, renumbered: found.renumbered())
+    reports.show_loading(
+      wording.of_plan(found.cost(), found.count_kept()),
+      found.orders,
+      renumbered: found.renumbered(),
+    )
   } else {
     reports.show_loading(
       "Your plan is already clean, and no cheaper one was found, so nothing was changed.",

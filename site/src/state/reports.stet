@@ -14,7 +14,8 @@ pub fn show_loading(summary: Str, orders: [SpecialOrder], renumbered: [Int] = []
     report += " None of the job's trailers can carry {left.with_noun("piece", "pieces")}."
   }
 
-  // Nothing else says which trailers to order specially or which sheets to reprint, so those stay until they're dismissed.
+  // Nothing else says which trailers to order specially or which sheets to reprint, so those stay
+  // until they're dismissed.
   duration = if orders.is_empty() and renumbered.is_empty() { 5s } else { 0s }
   toasts.show(report, kind: if left > 0 { :warning } else { :success }, duration: duration)
 }
