@@ -122,6 +122,9 @@ It knows nothing of axle loads, load heights, strapping or the crane's reach. Th
 picture isn't drawn from the pieces' real sizes. The picture's ground has room for 25 pieces whose
 numbers can be read, and any more are piled over them.
 
+It knows nothing of bearing. Long on short goes only by the longest piece underneath, however light
+that is. Undo goes back 200 changes. "Make all that help" can take over a minute on 600 pieces.
+
 ## The rules that it keeps
 
 These are proved for every job, in site/src/rules. The proofs are about the answers that the rules
