@@ -57,6 +57,14 @@ pub fn set_weights(edit job: Job, weights: [Weight]) {
   }
 }
 
+// Gives the first pieces these marks.
+pub fn set_marks(edit job: Job, marks: [Str]) {
+  for index, mark in marks {
+    piece = copy job.pieces[index]
+    job.change_piece(index, mark, piece.weight, piece.length)
+  }
+}
+
 // The ranges are small, so that generated pieces often share a layer or meet a limit exactly.
 pub data Draw {
   tonnes: Int where 1 <= it <= 4,

@@ -36,6 +36,13 @@ test "marks that would be painted alike are refused" {
   }
 }
 
+test "if neither of two such marks is spelled as it's painted, the later is named" {
+  expect problem_with(file_of(["a", " a"]))
+    == "Lift 2 in that file: There's already a piece marked A."
+  expect problem_with(file_of(["a", "", " a"]))
+    == "Lift 2 in that file: Give the piece a mark, such as B-12."
+}
+
 test "a mark is put in capitals, as it is when it's typed" {
   expect read(file_of([" b-1 ", "B-2"])).pieces.map(piece => piece.mark) == ["B-1", "B-2"]
 }

@@ -41,6 +41,20 @@ test "a piece that's dropped on a panel's heading goes there, and nothing else m
   expect kept_job(tab) == stacked(4, after)
 }
 
+test "on its own trailer's heading, a piece goes on top, which changes nothing if it's alone there" {
+  job = stacked(2, ["1 | 2"])
+  tab = open_wide(job)
+  heading = css("h2", text: "Trailer 1")
+  hold(tab, "B1", heading, 20.0, 10.0)
+  tab.pointer_up()
+  wait(1s)
+  expect kept_job(tab) == job and tab.is_disabled("Undo")
+
+  hold(tab, "B2", heading, 20.0, 10.0)
+  tab.pointer_up()
+  expect kept_job(tab) == stacked(2, ["2 | 1"])
+}
+
 test "a piece that's dropped on the scoreboard, the suggestions or between two cards stays" {
   tab = open_wide(three_loads())
   for (target, x, y) in [

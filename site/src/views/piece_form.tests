@@ -1,6 +1,6 @@
 import test_tabs { BrowserTab, css, open_tab }
 import ../browsing { figures, keep_job, kept_job, layers, open_job }
-import ../rules/helpers { stacked }
+import ../rules/helpers { set_marks, stacked }
 
 with test_tabs
 
@@ -100,4 +100,27 @@ test "in a kept job with older marks, a piece that keeps its own mark can be sav
 
   expect tab.texts(css("tbody tr")).map(row => row.replace(" 6 m Unloaded", ""))
     == ["B-2 1 5 kg", "B\u{2011}2 2 1,000 kg", "C-3 3 5 kg"]
+}
+
+test "saving a piece's own mark in another spelling changes nothing" {
+  var job = stacked(1, [])
+  set_marks(edit job, ["B-2"])
+  tab = open_job(job)
+  open_form(tab, "B-2")
+  tab.type(css("#mark"), "b\u{2013}2")
+  tab.click("Save")
+  expect tab.count(css("dialog")) == 0 and kept_job(tab) == job and tab.is_disabled("Undo")
+}
+
+test "Undo goes back 200 changes, and no further" {
+  set_time_limit(3m)
+  tab = open_job(stacked(1, []))
+  for weight in 1..=201 {
+    tab.double_click(css(".piece strong"))
+    tab.type(css("#weight"), "{weight}")
+    tab.click("Save")
+  }
+
+  for _ in 0..200 { tab.click("Undo") }
+  expect tab.is_disabled("Undo") and tab.texts(css(".piece")) == ["1 B1 10 m 1 kg"]
 }

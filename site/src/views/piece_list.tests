@@ -82,3 +82,32 @@ test "a mark that an older version let in is still taken, however it's spelled o
   tab.click("Save")
   expect tab.texts(css("dialog .alert")) == [taken] and kept_job(tab) == job
 }
+
+const full = "A job can have at most 600 pieces. Start another for the rest."
+
+test "a full job refuses a mark as taken if it is, and otherwise for being full" {
+  set_time_limit(2m)
+  tab = open_job(stacked(600, []))
+  tab.click("List pieces")
+  for (mark, problem) in [("b1", "There's already a piece marked B1."), ("N1", full)] {
+    add(tab, mark, "1000", "6")
+    expect tab.texts(css(".alert")) == [problem]
+  }
+}
+
+test "so does a pasted line that would overfill a job, and the lines before it aren't added" {
+  set_time_limit(2m)
+  job = stacked(599, [])
+  tab = open_job(job)
+  tab.click("List pieces")
+  tab.click("Paste a list")
+  for (mark, problem) in [
+    ("N2", full),
+    ("b1", "There's already a piece marked B1."),
+    ("n1", "There's already a piece marked N1."),
+  ] {
+    tab.type(css("textarea"), "N1, 1000, 6\n{mark}, 1000, 6")
+    tab.click("Add pieces")
+    expect tab.texts(css("dialog .alert")) == ["Line 2: {problem}"] and kept_job(tab) == job
+  }
+}

@@ -3,9 +3,9 @@ import json
 import random
 import test_tabs { BrowserTab, becomes_true, css, open_tab, wait }
 import ../browsing { figures, kept_job, layers, open_job, over_limits }
-import ../rules/helpers { at, loads, set_lengths, set_weights, stacked, stand }
+import ../rules/helpers { at, loads, set_lengths, set_marks, set_weights, stacked, stand }
 import ../rules/job { Job }
-import ../rules/steel { Length, Trailer }
+import ../rules/steel { Length, Trailer, Weight }
 
 with test_tabs
 
@@ -233,6 +233,38 @@ test "if no clean plan keeps the loaded trailers, planning names the cause and c
   wait(1m)
   expect tab.is_visible("{no_clean_plan} {cause}")
   expect kept_job(tab) == job and tab.is_disabled("Undo")
+}
+
+test "of several things in the way, planning names the gravest" {
+  var job = job_of([6, 7, 6, 6], ["2 | 1", "3"])
+  set_marks(edit job, ["A", "B", "C", "D"])
+  (limit, length, cause) = each<(Weight, Length, Text)>(
+    (900, 7, "Trailer 2 is 100 kg over its limit of 900 kg."),
+    (22_000, 7, "B is 7 m long, and rests on 6 m at most, on trailer 1."),
+    (22_000, 6, "A (lift 1) is buried on trailer 1."),
+  )
+
+  job.change_trailer(2, Trailer { max_weight: limit })
+  set_lengths(edit job, [6, length])
+  tab = open_ticked(job)
+  plan(tab)
+  expect tab.is_visible("{no_clean_plan} {cause}") and kept_job(tab) == job
+}
+
+test "one message has the special orders, the sheets to reprint and what's left, and it stays" {
+  var job = job_of([17, 17, 19], ["2", ""])
+  job.change_trailer(1, Trailer { max_length: 18 })
+  tab = open_ticked(job)
+  plan(tab)
+  wait(1m)
+  expect tab.count(css(".toast")) == 1
+    and tab.is_visible(
+      "Planned clean loads. 2 trailers carry steel, and 1 was added. 1 was kept. Trailer 3 is like trailer 1. Reprint the sheet of trailer 1, since its delivery number changed. None of the job's trailers can carry 1 piece."
+    )
+
+  tab.click("Dismiss")
+  wait(1s)
+  expect tab.count(css(".toast")) == 0
 }
 
 test "a new trailer is delivered before a kept one, if its piece is lifted first" {

@@ -1,7 +1,7 @@
 // A trailer that was ordered specially, through the batches that follow.
 import test_tabs { BrowserTab, becomes_true, css, open_tab }
 import ../browsing { kept_job, layers, open_file, open_job, pick }
-import ../rules/helpers { set_lengths, set_weights, stacked }
+import ../rules/helpers { loads, set_lengths, set_weights, stacked }
 import ../rules/steel { Trailer }
 
 with test_tabs
@@ -127,4 +127,47 @@ test "a job from before special orders were saved opens with none" {
 
   tab.click("Add a trailer")
   expect decks(tab) == "18, 13.6, 18, 18" and special_cards(tab).is_empty()
+}
+
+test "with special orders of two kinds, each kind of loading numbers them in its own way" {
+  var job = stacked(6, ["", "", ""])
+  job.change_trailer(1, Trailer { max_length: 18 })
+  job.change_trailer(2, Trailer { max_length: 20 })
+  set_weights(edit job, [20_000; 6])
+  set_lengths(edit job, [6, 6, 17, 17, 19, 19])
+  tab = open_job(job)
+  plan(tab)
+  expect kept_job(tab).map(loads) == ["3", "5", "1", "6", "4", "2"]
+  expect special_cards(tab) == ["Trailer 4", "Trailer 5"]
+  expect tab.is_visible(
+    "Planned clean loads. 6 trailers carry steel, and 3 were added. Trailer 4 is like trailer 2. Trailer 5 is like trailer 1."
+  )
+
+  tab.click("Undo")
+  tab.click("Load all in lifting order")
+  expect kept_job(tab).map(loads) == ["1", "2", "", "3", "4", "5", "6"]
+  expect special_cards(tab) == ["Trailer 4", "Trailer 5", "Trailer 6", "Trailer 7"]
+  expect tab.is_visible(
+    "Loaded in lifting order. Added 4 trailers. Trailers 4 and 5 are like trailer 1. Trailers 6 and 7 are like trailer 2."
+  )
+}
+
+test "a special order that Undo or Redo brings back is still one" {
+  var job = stacked(3, ["", "", ""])
+  for number in [1, 2] { job.change_trailer(number, Trailer { max_length: 18 }) }
+  set_weights(edit job, [20_000; 3])
+  set_lengths(edit job, [17; 3])
+  tab = open_job(job)
+  plan(tab)
+  expect layers(tab, 4) == "B3" and tab.has_text(css(".toast"), "Trailer 4 is like trailer 1.")
+  tab.click("Undo")
+  expect decks(tab) == "18, 18, 13.6"
+  tab.click("Redo")
+  expect special_cards(tab) == ["Trailer 4"]
+
+  tab.click("Edit trailer 4")
+  tab.click("Remove trailer")
+  expect tab.texts(css("#unloaded strong")) == ["B3"]
+  tab.click("Undo")
+  expect layers(tab, 4) == "B3" and special_cards(tab) == ["Trailer 4"]
 }
