@@ -38,10 +38,10 @@ pub fn is_clean(job: Job) -> Bool {
 
   faults.find_all(job).is_empty()
     and not unloading.play(job).any(step => step is :find_buried(_) | :set_down(_))
-    and job.pieces.all(piece => piece.place is not none or not can_carry(job, piece))
+    and job.pieces.all(piece => piece.place is not none or not has_trailer_for(job, piece))
 }
 
-pub fn can_carry(job: Job, piece: Piece) -> Bool {
+pub fn has_trailer_for(job: Job, piece: Piece) -> Bool {
   claim result == could_be_carried(piece, job)
 
   if job.trailers.is_empty() { return could_carry(Trailer {}, piece) }

@@ -13,13 +13,14 @@ const reach = 24
 // `after` is the score that the job would have.
 pub data Exchange { first: Size, second: Size, after: Score }
 
-// Whether a trailer's load meets both of its limits. This is kept apart from the check that the
-// code makes, so that one slip can't change both.
-pub spec fn is_legal(job: Job, number: Int) -> Bool { can_carry(job, number, job.pieces) }
+// Whether a trailer's load meets its weight and length limits, whatever its layers are like. This
+// stays apart from the check that the code makes, so that one slip can't change both.
+pub spec fn meets_weight_and_length(job: Job, number: Int) -> Bool {
+  would_meet_weight_and_length(job, number, job.pieces)
+}
 
-// Whether one of the job's trailers would meet both of its limits, were the pieces loaded like
-// this.
-spec fn can_carry(job: Job, number: Int, pieces: [Piece]) -> Bool {
+// Whether one of the job's trailers would meet those two limits, were the pieces loaded like this.
+spec fn would_meet_weight_and_length(job: Job, number: Int, pieces: [Piece]) -> Bool {
   job.trailers.get(number) is some(trailer)
     and pieces.filter(piece => piece.is_on(number)).sum(piece => piece.weight) <= trailer.max_weight
     and every piece in pieces {
@@ -34,8 +35,8 @@ spec fn traded(pieces: [Piece], first: Size, second: Size) -> [Piece] {
     .with_item_at(second, Piece { ..pieces[second], place: pieces[first].place })
 }
 
-// Returns the job with two pieces exchanged, unless either trailer would then be over a limit.
-// Every suggestion is both found and made through this.
+// Returns the job with two pieces exchanged, unless either trailer would then be over its weight or
+// length limit. Every suggestion is both found and made through this.
 pub fn exchanged(job: Job, first: Size, second: Size) -> Job? {
   require first < job.pieces.size and second < job.pieces.size
 
@@ -44,30 +45,30 @@ pub fn exchanged(job: Job, first: Size, second: Size) -> Job? {
     after.pieces == traded(job.pieces, first, second) and is_same_setup(after, job)
   }
 
-  // Every legal exchange of two loaded pieces is accepted, and no other is.
+  // Every exchange of two loaded pieces that keeps to those limits is accepted, and no other is.
   claim (result is not none) == every index in [first, second] {
     job.pieces[index].place is some(place)
-      and can_carry(job, place.trailer, traded(job.pieces, first, second))
+      and would_meet_weight_and_length(job, place.trailer, traded(job.pieces, first, second))
   }
 
   claim if result is some(after) {
     every index in [first, second] {
-      after.pieces[index].place is some(place) and is_legal(after, place.trailer)
+      after.pieces[index].place is some(place) and meets_weight_and_length(after, place.trailer)
     }
   }
 
-  // No trailer is ever put over a limit, whether or not it's one of the two.
+  // No trailer is ever put over either limit, whether or not it's one of the two.
   claim if result is some(after) {
     every number, _ in job.trailers {
-      if is_legal(job, number) { is_legal(after, number) }
+      if meets_weight_and_length(job, number) { meets_weight_and_length(after, number) }
     }
   }
 
   (one, other) = (try job.pieces[first].place, try job.pieces[second].place)
   var after = copy job
   after.exchange(first, second)
-  if not faults.is_within_limits(after, one.trailer) { return none }
-  if not faults.is_within_limits(after, other.trailer) { return none }
+  if not faults.is_within_weight_and_length(after, one.trailer) { return none }
+  if not faults.is_within_weight_and_length(after, other.trailer) { return none }
   after
 }
 

@@ -222,7 +222,7 @@ fn longest_by_layer(pieces: [Piece]) -> Map<Place, Meters> {
 }
 
 // Whether a trailer carries no more weight than it may, and no piece that's too long for it.
-pub fn is_within_limits(job: Job, number: Int) -> Bool {
+pub fn is_within_weight_and_length(job: Job, number: Int) -> Bool {
   trailer = job.trailers.get(number) else return false
   loads.weight_on(job, number) <= trailer.max_weight
     and job.pieces.all(piece => not piece.is_on(number) or piece.length <= trailer.max_length)

@@ -4,14 +4,14 @@ import ./steel { Layers, Trailer }
 test "a trailer may carry exactly its limits, and not a hair more" {
   var job = stacked(3, ["1 2 3"])
   job.change_trailer(1, Trailer { max_weight: 600, max_length: 10 })
-  expect find_all(job) == [] and is_within_limits(job, 1)
+  expect find_all(job) == [] and is_within_weight_and_length(job, 1)
 
   job.change_trailer(1, Trailer { max_weight: 599.99, max_length: 10 })
-  expect find_all(job) == [:overweight(1)] and not is_within_limits(job, 1)
+  expect find_all(job) == [:overweight(1)] and not is_within_weight_and_length(job, 1)
 
   job.change_trailer(1, Trailer { max_weight: 600, max_length: 10 })
   set_lengths(edit job, [10, 10.001])
-  expect find_all(job) == [:too_long(1)] and not is_within_limits(job, 1)
+  expect find_all(job) == [:too_long(1)] and not is_within_weight_and_length(job, 1)
 }
 
 test "a layer with more pieces than fit across is flagged" {

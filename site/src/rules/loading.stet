@@ -29,7 +29,7 @@ spec fn are_others_undisturbed(now: [Piece], was: [Piece], moved: Int?) -> Bool 
 // the layers above come down.
 pub fn Job.move(edit self, index: Size, to: Place?) {
   require index < @pieces.size
-  claim succeeds == if to is some(place) { old @can_take(place) } else { true }
+  claim succeeds == if to is some(place) { old @has_place(place) } else { true }
   claim if fails { identical(self, old self) } else { @pieces[index].place?.trailer == to?.trailer }
   claim is_same_steel(@pieces, old @pieces) and is_same_setup(self, old self)
   claim are_others_undisturbed(@pieces, old @pieces, index)
@@ -48,14 +48,15 @@ pub fn Job.move(edit self, index: Size, to: Place?) {
     }
   }
 
-  if to is some(place) and not @can_take(place) { fail Refusal.no_such_place }
+  if to is some(place) and not @has_place(place) { fail Refusal.no_such_place }
   from = replace(edit @pieces[index].place, to)
   if from is some(left) and not is_occupied(@pieces, left.trailer, left.layer) {
     @pieces = @pieces.map(piece => shifted(piece, left, -1))
   }
 }
 
-fn Job.can_take(self, place: Place) -> Bool {
+// Whether the job has this trailer, and the layer is its deck or lies on steel.
+fn Job.has_place(self, place: Place) -> Bool {
   claim result
     == (@trailers.has(place.trailer)
       and (place.layer == 1

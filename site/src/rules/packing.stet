@@ -1,6 +1,6 @@
 // Makes a first loading plan, in which every piece is on top when its turn comes. It takes no
 // account of long beams on short ones, which the exchanges can then mend.
-import ./exchanges { is_legal }
+import ./exchanges { meets_weight_and_length }
 import ./job { Job, has_only_special_orders, is_same_setup, is_same_steel }
 import ./steel { Kg, Piece, Place, Trailer }
 
@@ -58,14 +58,14 @@ pub proof fn usual_kind_stays(now: Job, was: Job, orders: [SpecialOrder]) {
   claim keeps_its_usual_kind(now, was)
 }
 
-spec fn can_take(trailer: Trailer, piece: Piece) -> Bool {
+spec fn is_light_and_short_enough(trailer: Trailer, piece: Piece) -> Bool {
   piece.weight <= trailer.max_weight and piece.length <= trailer.max_length
 }
 
 // Whether one of a job's trailers could carry a piece alone. A job with none has the usual kind.
 pub spec fn could_be_carried(piece: Piece, job: Job) -> Bool {
-  if job.trailers.is_empty() { return can_take(Trailer {}, piece) }
-  any _, trailer in job.trailers { can_take(trailer, piece) }
+  if job.trailers.is_empty() { return is_light_and_short_enough(Trailer {}, piece) }
+  any _, trailer in job.trailers { is_light_and_short_enough(trailer, piece) }
 }
 
 // Whether every piece is lifted before all those that it lies over.
@@ -83,7 +83,7 @@ pub fn load_in_order(edit job: Job) -> ignorable List<SpecialOrder> {
   claim is_same_steel(job.pieces, old job.pieces) and keeps_its_trailers(job, old job)
   claim succeeds and adds_usual_or_listed(job, old job, result)
   claim keeps_its_usual_kind(job, old job)
-  claim every number, _ in job.trailers { is_legal(job, number) }
+  claim every number, _ in job.trailers { meets_weight_and_length(job, number) }
   claim has_nothing_buried(job.pieces)
 
   // A piece is only left behind if it's too much for each of the job's trailers, even by itself.
@@ -99,7 +99,7 @@ pub fn load_in_order(edit job: Job) -> ignorable List<SpecialOrder> {
 
     // The plan is sound after each batch, since the next has an empty trailer to itself.
     invariant has_nothing_buried(job.pieces)
-      and every number, _ in job.trailers { is_legal(job, number) }
+      and every number, _ in job.trailers { meets_weight_and_length(job, number) }
     invariant every done in 0..at {
       every index in planned[done].pieces { job.pieces[index].place is not none }
     }
@@ -109,9 +109,9 @@ pub fn load_in_order(edit job: Job) -> ignorable List<SpecialOrder> {
     spec before = job
     load_batch(edit job, batch)
     prove every number, _ in job.trailers {
-      if number != batch.number { is_legal(job, number) }
+      if number != batch.number { meets_weight_and_length(job, number) }
     } by {
-      stays_legal(job, before, number)
+      still_meets_weight_and_length(job, before, number)
     }
   }
 
@@ -140,7 +140,7 @@ pub fn unload_all(edit job: Job) {
 fn load_batch(edit job: Job, batch: Batch) {
   proved require job.trailers.get(batch.number) == batch.trailer
   proved require fits(batch, job.pieces) and is_waiting(batch, job.pieces)
-  claim succeeds and is_legal(job, batch.number)
+  claim succeeds and meets_weight_and_length(job, batch.number)
   claim is_same_steel(job.pieces, old job.pieces) and is_same_setup(job, old job)
   claim every index, piece in job.pieces {
     if batch.pieces.has(index) { piece.is_on(batch.number) } else { piece == old job.pieces[index] }
@@ -244,11 +244,11 @@ pub fn could_carry(trailer: Trailer, piece: Piece) -> Bool {
 // Returns the lowest number of a trailer that could carry this piece alone.
 fn first_to_carry(piece: Piece, job: Job) -> Int? {
   claim if result is some(first) {
-    job.trailers.get(first) is some(trailer) and can_take(trailer, piece)
+    job.trailers.get(first) is some(trailer) and is_light_and_short_enough(trailer, piece)
   }
 
   claim every number, trailer in job.trailers {
-    if can_take(trailer, piece) { result is some(first) and first <= number }
+    if is_light_and_short_enough(trailer, piece) { result is some(first) and first <= number }
   }
 
   job.trailers.keys().filter(number => could_carry(job.trailers[number], piece)).min()

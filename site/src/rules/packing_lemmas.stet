@@ -30,14 +30,14 @@ spec fn is_waiting(batch: Batch, pieces: [Piece]) -> Bool {
     and not pieces.any(piece => piece.is_on(batch.number))
 }
 
-// A trailer that was legal still is, if it carries the same pieces.
-proof fn stays_legal(now: Job, was: Job, number: Int) {
+// A trailer that met those two limits still does, if it carries the same pieces.
+proof fn still_meets_weight_and_length(now: Job, was: Job, number: Int) {
   require is_same_steel(now.pieces, was.pieces)
     and is_same_setup(now, was)
-    and is_legal(was, number)
+    and meets_weight_and_length(was, number)
   require every index, piece in now.pieces {
     piece.is_on(number) == was.pieces[index].is_on(number)
   }
 
-  claim is_legal(now, number)
+  claim meets_weight_and_length(now, number)
 }

@@ -1,10 +1,11 @@
 // Exchanges that are made one after another, for "Make all that help".
-import ./exchanges { is_legal, keeps_to_the_ground }
+import ./exchanges { meets_weight_and_length, keeps_to_the_ground }
 import ./job { Job, is_same_setup, is_same_steel }
 import ./score
 
 // Whether a job has been reloaded without harm: no steel is lost or taken off, a trailer that has
-// gained, lost or moved a piece is within its limits, and no other has been put over one.
+// gained, lost or moved a piece meets its weight and length limits, and no other has been put over
+// one of those.
 pub spec fn is_safely_reloaded(now: Job, was: Job) -> Bool {
   is_same_steel(now.pieces, was.pieces)
     and is_same_setup(now, was)
@@ -12,7 +13,8 @@ pub spec fn is_safely_reloaded(now: Job, was: Job) -> Bool {
       (piece.place is none) == (was.pieces[index].place is none)
     })
     and every number, _ in was.trailers {
-      is_legal(now, number) or not is_legal(was, number) and is_untouched(number, now, was)
+      meets_weight_and_length(now, number)
+        or not meets_weight_and_length(was, number) and is_untouched(number, now, was)
     }
 }
 
@@ -50,6 +52,6 @@ pub fn Series.improve(edit self, index: Size) {
   }
 
   best = exchanges.best_for(@job, index) else return
-  @job = exchanges.exchanged(@job, best.first, best.second) else panic("a suggestion is legal")
+  @job = exchanges.exchanged(@job, best.first, best.second) else panic("a suggestion is allowed")
   @count += 1
 }
