@@ -1,8 +1,7 @@
 // Whether a plan is fit to send to the shop, and what it costs.
 import ./faults { Fault, is_fault }
+import ./fleet { could_be_carried }
 import ./job { Job }
-import ./packing { could_be_carried, could_carry }
-import ./steel { Piece, Trailer }
 import ./unloading
 
 // Lower is cheaper, in the first of these that differs.
@@ -38,14 +37,7 @@ pub fn is_clean(job: Job) -> Bool {
 
   faults.find_all(job).is_empty()
     and not unloading.play(job).any(step => step is :find_buried(_) | :set_down(_))
-    and job.pieces.all(piece => piece.place is not none or not has_trailer_for(job, piece))
-}
-
-pub fn has_trailer_for(job: Job, piece: Piece) -> Bool {
-  claim result == could_be_carried(piece, job)
-
-  if job.trailers.is_empty() { return could_carry(Trailer {}, piece) }
-  job.trailers.any((_, trailer) => could_carry(trailer, piece))
+    and job.pieces.all(piece => piece.place is not none or not fleet.has_trailer_for(job, piece))
 }
 
 // Returns how many trailers carry steel.

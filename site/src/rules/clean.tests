@@ -1,4 +1,5 @@
 import ./helpers { set_lengths, stacked }
+import ./steel { Trailer }
 
 test "a clean plan may work from as many trailers at once as there are bays" {
   var job = stacked(4, ["1 | 3", "", "2 | 4"])

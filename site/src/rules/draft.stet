@@ -1,10 +1,10 @@
 // A clean plan in the making. The pieces are loaded as the shop would load them, with the last to
 // be lifted first, and each goes on top of a trailer that has a bay. So none is ever buried.
+import ./cargoes { Cargo }
 import ./clean { Cost }
-import ./fleet { Cargo, Kind }
+import ./fleet { Kind }
 import ./job { Job }
 import ./kept { Stays }
-import ./packing { could_carry }
 import ./steel { Kg, Meters, Piece, Site }
 
 // A piece, with its index in the lifting order and the kind of trailer that would be added for it.
@@ -30,7 +30,7 @@ pub fn Shop.new(job: Job) -> Shop {
     bays = job.site.bays - stays.at(index).size
     lasting_bays = min(lasting_bays, bays)
     if piece.place is not none { continue }
-    kind = kinds.find_where(it => could_carry(it.trailer, piece)) else continue
+    kind = kinds.find_where(it => it.trailer.could_carry(piece)) else continue
     items.push(Item { index, piece, kind, bays, lasting_bays })
     lasting_bays = bays
   }
@@ -104,7 +104,7 @@ pub fn Draft.ways_to_load(self, item: Item, offers: [Offer], shop: Shop) -> List
   }
 
   for offer in offers {
-    if not could_carry(shop.kinds[offer.kind].trailer, item.piece) { continue }
+    if not shop.kinds[offer.kind].trailer.could_carry(item.piece) { continue }
     if @piles.size < item.bays {
       ways.push(@starting(item, offer, @piles.size, shop))
       continue

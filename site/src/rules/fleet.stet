@@ -1,5 +1,6 @@
-// The kinds of trailer that a plan can use. Trailers with the same limits are of one kind.
-import ./job { Job }
+// What both kinds of loading know about a job's trailers: which pieces they could carry, and which
+// may be added. Trailers with the same limits are of one kind.
+import ./job { Job, has_only_special_orders }
 import ./steel { Piece, Trailer }
 
 // `empty` is how many the job has that carry nothing. `like` is the lowest number of any that it
@@ -32,35 +33,55 @@ pub fn kinds_of(job: Job) -> List<Kind> {
   kinds
 }
 
-// What's to go on one trailer, which has no number yet. `kind` is an index among the job's kinds.
-// `layers` runs from the deck up, and has each piece's index in the lifting order.
-pub data Cargo { kind: Size, layers: List<List<Size>> }
+// A trailer that was added for a piece that the usual kind couldn't carry, and the one it copies.
+pub data SpecialOrder { number: Int, like: Int }
 
-pub fn Cargo.first_lift(self) -> Size {
-  @layers.flat_map(layer => layer).min() else panic("a cargo has a piece")
-}
-
-fn Cargo.fits(self, trailer: Trailer, pieces: [Piece]) -> Bool {
-  indexes = @layers.flat_map(layer => layer)
-  @layers.size <= trailer.max_layers
-    and @layers.all(layer => layer.size <= trailer.across)
-    and indexes.all(index => pieces[index].length <= trailer.max_length)
-    and indexes.sum(index => pieces[index].weight) <= trailer.max_weight
-}
-
-// Moves each cargo that would need a new trailer to one that would stand empty, if it fits one.
-// Special orders get the first pick.
-pub fn use_spare_trailers(edit cargoes: List<Cargo>, kinds: [Kind], pieces: [Piece]) {
-  var spare = kinds.map(kind => kind.empty)
-  for cargo in cargoes { spare[cargo.kind] -= 1 }
-  cargoes.sort_by(cargo => cargo.kind == usual)
-  for edit cargo in cargoes {
-    for at, kind in kinds {
-      if spare[cargo.kind] >= 0 { break }
-      if spare[at] <= 0 or not cargo.fits(kind.trailer, pieces) { continue }
-      spare[cargo.kind] += 1
-      spare[at] -= 1
-      cargo.kind = at
-    }
+// Whether a job has its name, its site, its trailers' limits and its special orders as they were,
+// with perhaps more trailers.
+pub spec fn keeps_its_trailers(now: Job, was: Job) -> Bool {
+  now.name == was.name and now.site == was.site and every number, trailer in was.trailers {
+    now.trailers.get(number) == trailer
+      and now.special_orders.has(number) == was.special_orders.has(number)
   }
+}
+
+// Whether "Add a trailer" would give the kind that it gave before, unless that had to be a special
+// order's.
+pub spec fn keeps_its_usual_kind(now: Job, was: Job) -> Bool {
+  has_only_special_orders(was) or now.usual_trailer() == was.usual_trailer()
+}
+
+// Whether each trailer that was added is either the usual kind, or a special order that's in this
+// list. A job that had no trailers has none to copy for a special order.
+pub spec fn adds_usual_or_listed(now: Job, was: Job, orders: [SpecialOrder]) -> Bool {
+  every number, trailer in now.trailers {
+    was.trailers.has(number)
+      or if orders.any(order => order.number == number) {
+        now.special_orders.has(number) and not was.trailers.is_empty()
+      } else {
+        not now.special_orders.has(number) and trailer == was.usual_trailer()
+      }
+  }
+}
+
+pub proof fn usual_kind_stays(now: Job, was: Job, orders: [SpecialOrder]) {
+  require keeps_its_trailers(now, was) and adds_usual_or_listed(now, was, orders)
+  claim keeps_its_usual_kind(now, was)
+}
+
+pub spec fn is_light_and_short_enough(trailer: Trailer, piece: Piece) -> Bool {
+  piece.weight <= trailer.max_weight and piece.length <= trailer.max_length
+}
+
+// Whether one of a job's trailers could carry a piece alone. A job with none has the usual kind.
+pub spec fn could_be_carried(piece: Piece, job: Job) -> Bool {
+  if job.trailers.is_empty() { return is_light_and_short_enough(Trailer {}, piece) }
+  any _, trailer in job.trailers { is_light_and_short_enough(trailer, piece) }
+}
+
+pub fn has_trailer_for(job: Job, piece: Piece) -> Bool {
+  claim result == could_be_carried(piece, job)
+
+  if job.trailers.is_empty() { return Trailer {}.could_carry(piece) }
+  job.trailers.any((_, trailer) => trailer.could_carry(piece))
 }

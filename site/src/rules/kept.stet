@@ -1,7 +1,6 @@
 // The loads that planning leaves alone. A trailer is kept if it carries steel and only the unloaded
 // pieces are being planned.
 import ./job { Job, is_same_setup, is_same_steel }
-import ./packing
 
 // Which pieces are planned.
 pub type Scope = whole_job | only_unloaded
@@ -15,9 +14,7 @@ pub fn Scope.kept_of(self, start: Job) -> Job {
   }
 
   var job = copy start
-  if self == :whole_job {
-    packing.unload_all(edit job) catch _ { panic("a piece can always be taken off") }
-  }
+  if self == :whole_job { job.unload_all() }
 
   job
 }

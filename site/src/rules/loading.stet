@@ -92,6 +92,13 @@ fn shifted(piece: Piece, over: Place, layers: Int) -> Piece {
   Piece { ..piece, place: Place { trailer: over.trailer, layer: piece.layer() + layers } }
 }
 
+pub fn Job.unload_all(edit self) {
+  claim @pieces.all(piece => piece.place is none)
+  claim is_same_steel(@pieces, old @pieces) and is_same_setup(self, old self)
+
+  @pieces = @pieces.map(piece => Piece { ..piece, place: none })
+}
+
 // Two pieces trade places.
 pub fn Job.exchange(edit self, first: Size, second: Size) {
   require first < @pieces.size and second < @pieces.size

@@ -2,9 +2,9 @@
 // trailers may rule that out.
 import ./clean { has_no_faults }
 import ./faults { Fault, is_fault }
+import ./fleet { could_be_carried }
 import ./job { Job }
 import ./kept { Stays }
-import ./packing { could_be_carried }
 import ./unloading
 
 // `no_bay` has the kept trailers that take every bay when a piece is due.
@@ -24,7 +24,7 @@ pub fn find(job: Job) -> Obstacle? {
   claim if result is none { has_no_faults(job) }
 
   if job.pieces.all(piece => piece.place is not none) { return :all_loaded }
-  if not job.pieces.any(piece => piece.place is none and clean.has_trailer_for(job, piece)) {
+  if not job.pieces.any(piece => piece.place is none and fleet.has_trailer_for(job, piece)) {
     return :none_can_be_carried
   }
 
@@ -38,7 +38,7 @@ pub fn find(job: Job) -> Obstacle? {
   stays = Stays(job)
   for index, piece in job.pieces {
     others = stays.at(index).filter(number => not piece.is_on(number))
-    if others.size >= job.site.bays and clean.has_trailer_for(job, piece) {
+    if others.size >= job.site.bays and fleet.has_trailer_for(job, piece) {
       return :no_bay(index, others)
     }
   }

@@ -1,8 +1,13 @@
-// Makes a first loading plan, in which every piece is on top when its turn comes. It takes no
-// account of long beams on short ones, which the exchanges can then mend.
+// "Load all in lifting order" makes a first plan, in which every piece is on top when its turn
+// comes. It takes no account of long beams on short ones, which the exchanges can then mend.
 import ./exchanges { meets_weight_and_length }
-import ./job { Job, has_only_special_orders, is_same_setup, is_same_steel }
+import ./fleet {
+  SpecialOrder, adds_usual_or_listed, could_be_carried, is_light_and_short_enough,
+  keeps_its_trailers, keeps_its_usual_kind,
+}
+import ./job { Job, is_same_setup, is_same_steel }
 import ./steel { Kg, Piece, Place, Trailer }
+import ./unloading { has_nothing_buried }
 
 part packing_lemmas
 
@@ -16,65 +21,10 @@ type Batch {
   weight: Kg = 0,
 }
 
-// A trailer that was added for a piece that the usual kind couldn't carry, and the one it copies.
-pub data SpecialOrder { number: Int, like: Int }
-
 fn Batch.has_room_for(self, piece: Piece) -> Bool {
   @weight + piece.weight <= @trailer.max_weight
     and piece.length <= @trailer.max_length
     and @pieces.size < @trailer.across * @trailer.max_layers
-}
-
-// Whether a job has its name, its site, its trailers' limits and its special orders as they were,
-// with perhaps more trailers.
-pub spec fn keeps_its_trailers(now: Job, was: Job) -> Bool {
-  now.name == was.name and now.site == was.site and every number, trailer in was.trailers {
-    now.trailers.get(number) == trailer
-      and now.special_orders.has(number) == was.special_orders.has(number)
-  }
-}
-
-// Whether "Add a trailer" would give the kind that it gave before, unless that had to be a special
-// order's.
-pub spec fn keeps_its_usual_kind(now: Job, was: Job) -> Bool {
-  has_only_special_orders(was) or now.usual_trailer() == was.usual_trailer()
-}
-
-// Whether each trailer that was added is either the usual kind, or a special order that's in this
-// list. A job that had no trailers has none to copy for a special order.
-pub spec fn adds_usual_or_listed(now: Job, was: Job, orders: [SpecialOrder]) -> Bool {
-  every number, trailer in now.trailers {
-    was.trailers.has(number)
-      or if orders.any(order => order.number == number) {
-        now.special_orders.has(number) and not was.trailers.is_empty()
-      } else {
-        not now.special_orders.has(number) and trailer == was.usual_trailer()
-      }
-  }
-}
-
-pub proof fn usual_kind_stays(now: Job, was: Job, orders: [SpecialOrder]) {
-  require keeps_its_trailers(now, was) and adds_usual_or_listed(now, was, orders)
-  claim keeps_its_usual_kind(now, was)
-}
-
-spec fn is_light_and_short_enough(trailer: Trailer, piece: Piece) -> Bool {
-  piece.weight <= trailer.max_weight and piece.length <= trailer.max_length
-}
-
-// Whether one of a job's trailers could carry a piece alone. A job with none has the usual kind.
-pub spec fn could_be_carried(piece: Piece, job: Job) -> Bool {
-  if job.trailers.is_empty() { return is_light_and_short_enough(Trailer {}, piece) }
-  any _, trailer in job.trailers { is_light_and_short_enough(trailer, piece) }
-}
-
-// Whether every piece is lifted before all those that it lies over.
-pub spec fn has_nothing_buried(pieces: [Piece]) -> Bool {
-  every upper, piece in pieces {
-    every lower, other in pieces {
-      if piece.is_above(other) { upper < lower }
-    }
-  }
 }
 
 // Loads the whole job afresh, and adds trailers if it needs more. A piece that none of its
@@ -91,7 +41,7 @@ pub fn load_in_order(edit job: Job) -> ignorable List<SpecialOrder> {
     if could_be_carried(piece, old job) { piece.place is not none }
   }
 
-  unload_all(edit job)
+  job.unload_all()
   planned = batches(edit job)
   spec empty = job
   for at, batch in planned {
@@ -116,7 +66,7 @@ pub fn load_in_order(edit job: Job) -> ignorable List<SpecialOrder> {
   }
 
   orders = orders_of(planned)
-  proof usual_kind_stays(job, old job, orders)
+  proof fleet.usual_kind_stays(job, old job, orders)
   orders
 }
 
@@ -127,13 +77,6 @@ fn orders_of(planned: [Batch]) -> List<SpecialOrder> {
   }
 
   planned.filter_map(batch => batch.like.map(like => SpecialOrder { number: batch.number, like }))
-}
-
-pub fn unload_all(edit job: Job) {
-  claim succeeds and job.pieces.all(piece => piece.place is none)
-  claim is_same_steel(job.pieces, old job.pieces) and is_same_setup(job, old job)
-
-  for index in 0..job.pieces.size { job.move(index, none) }
 }
 
 // The last piece to be lifted goes on the deck.
@@ -216,7 +159,7 @@ fn batches(edit job: Job) -> List<Batch> {
     if not (filled.last() is some(current) and current.has_room_for(piece)) {
       if spare.find_where(batch => batch.has_room_for(piece)) is some(at) {
         filled.push(spare.remove(at))
-      } else if could_carry(usual, piece) {
+      } else if usual.could_carry(piece) {
         filled.push(Batch { number: job.add_trailer(usual), trailer: usual })
       } else {
         like = first_to_carry(piece, start) else continue
@@ -237,10 +180,6 @@ fn batches(edit job: Job) -> List<Batch> {
   filled
 }
 
-pub fn could_carry(trailer: Trailer, piece: Piece) -> Bool {
-  piece.weight <= trailer.max_weight and piece.length <= trailer.max_length
-}
-
 // Returns the lowest number of a trailer that could carry this piece alone.
 fn first_to_carry(piece: Piece, job: Job) -> Int? {
   claim if result is some(first) {
@@ -251,5 +190,5 @@ fn first_to_carry(piece: Piece, job: Job) -> Int? {
     if is_light_and_short_enough(trailer, piece) { result is some(first) and first <= number }
   }
 
-  job.trailers.keys().filter(number => could_carry(job.trailers[number], piece)).min()
+  job.trailers.keys().filter(number => job.trailers[number].could_carry(piece)).min()
 }

@@ -1,14 +1,14 @@
 // Turns the cargoes that a search proposes into a loaded job. The search needs no proof, since
 // only a clean job can become a Plan.
+import ./cargoes { Cargo }
 import ./clean { Cost, has_no_faults, loads_all_it_can, unloads_directly }
 import ./faults { is_fault }
-import ./unloading
-import ./fleet { Cargo }
+import ./fleet { SpecialOrder, adds_usual_or_listed, keeps_its_trailers, keeps_its_usual_kind }
 import ./job { Job, is_same_setup, is_same_steel }
 import ./kept { Scope, keeps_its_loads }
-import ./packing { SpecialOrder, adds_usual_or_listed, keeps_its_trailers, keeps_its_usual_kind }
 import ./steel { Place, Trailer }
 import ./steps { delivery_number }
+import ./unloading
 
 // `job` is `start`, with the pieces in `scope` loaded afresh.
 pub type Plan {
@@ -59,7 +59,7 @@ pub fn Plan.new(start: Job, cargoes: [Cargo], scope: Scope = :whole_job) -> Plan
   }
 
   if not clean.is_clean(job) { panic("a search only proposes clean loads") }
-  proof packing.usual_kind_stays(job, start, orders)
+  proof fleet.usual_kind_stays(job, start, orders)
   Plan { start, scope, job, orders }
 }
 
@@ -141,7 +141,7 @@ pub proof fn is_fit_to_send(plan: Plan) {
     every piece in job.pieces { not faults.rests_on_short(job, piece) }
   }
 
-  claim if unloading.play(job) returns _ { packing.has_nothing_buried(job.pieces) }
+  claim if unloading.play(job) returns _ { unloading.has_nothing_buried(job.pieces) }
 
   prove every index, piece in job.pieces {
     if piece.place is some(place) {

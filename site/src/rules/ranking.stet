@@ -6,7 +6,6 @@ import ./clean { Cost }
 import ./draft { Draft, Item, Shop }
 import ./fleet
 import ./outlook { Outlook, whole }
-import ./packing { could_carry }
 
 // How far back a draft is put for each special order that it has made.
 const order_handicap = whole / 2
@@ -42,7 +41,7 @@ fn demands_of(rest: [Item], shop: Shop) -> List<Demand> {
   awkward = rest.filter(item => item.kind != fleet.usual)
   var demands = List<Demand>()
   for at, kind in shop.kinds {
-    items = awkward.filter(item => could_carry(kind.trailer, item.piece))
+    items = awkward.filter(item => kind.trailer.could_carry(item.piece))
     if not items.is_empty() {
       demands.push(Demand { kind: at, count: items.size, ahead: Outlook(items) })
     }

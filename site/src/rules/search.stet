@@ -1,5 +1,6 @@
 // Plans a job of any size, a piece at a time. It's a beam search: each piece is loaded in every way
 // onto the drafts that look best so far, and the other drafts are dropped.
+import ./cargoes { use_spare_trailers }
 import ./cheapest
 import ./clean { Cost }
 import ./draft { Draft, Item, Offer, Shop }
@@ -7,7 +8,6 @@ import ./fleet
 import ./job { Job }
 import ./kept { Scope }
 import ./outlook { Outlook, horizon }
-import ./packing { could_carry }
 import ./plans { Plan }
 import ./ranking
 import ./steel { Meters }
@@ -65,7 +65,7 @@ pub fn Search.finish(edit self) -> Plan {
   allowed = @drafts.filter(draft => draft.is_allowed())
   best = allowed.min_by(draft => draft.cost) else panic("a draft that's allowed is always kept")
   var cargoes = best.cargoes()
-  fleet.use_spare_trailers(edit cargoes, @shop.kinds, @start.pieces)
+  use_spare_trailers(edit cargoes, @shop.kinds, @start.pieces)
   Plan(@start, cargoes, scope: @scope)
 }
 
@@ -95,7 +95,7 @@ fn roomiest_first(rest: [Item], shop: Shop) -> List<Size> {
   ahead = Outlook(rest)
   var kinds = List<Size>()
   for at, kind in shop.kinds {
-    if at != fleet.usual and could_carry(kind.trailer, rest[0].piece) { kinds.push(at) }
+    if at != fleet.usual and kind.trailer.could_carry(rest[0].piece) { kinds.push(at) }
   }
 
   kinds.sorted_by(at => -ahead.room_on(shop.kinds[at].trailer))

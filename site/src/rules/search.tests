@@ -3,7 +3,6 @@ import json
 import random
 import ./helpers { list_more_of_stand, loads, scattered, stacked, stand }
 import ./obstacles
-import ./packing
 import ./score
 import ./steel { Bays, Length, Piece, Site, Trailer }
 
@@ -152,7 +151,7 @@ test "with nothing loaded, keeping the loaded trailers makes no difference" (
 ) {
   set_time_limit(3m)
   var job = scattered(seed, bays)
-  packing.unload_all(edit job)
+  job.unload_all()
   plan = narrowly_planned(job, breadth, scope: :only_unloaded)
   expect plan.job == narrowly_planned(job, breadth).job and plan.count_kept() == 0
 }

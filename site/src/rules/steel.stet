@@ -48,6 +48,11 @@ pub data Trailer is Json {
   max_layers: Layers = 5,
 }
 
+// Whether it could carry this piece, if it carried nothing else.
+pub fn Trailer.could_carry(self, piece: Piece) -> Bool {
+  piece.weight <= @max_weight and piece.length <= @max_length
+}
+
 pub type Bays = Int where 1 <= it <= 4, "must be from 1 to 4"
 pub type Room = Meters where 0 <= it <= 100_000, "must be from 0 to 100,000 m"
 

@@ -140,6 +140,15 @@ pub fn play(job: Job) -> List<Step> {
   crane.steps
 }
 
+// Whether every piece is lifted before all those that it lies over.
+pub spec fn has_nothing_buried(pieces: [Piece]) -> Bool {
+  every upper, piece in pieces {
+    every lower, other in pieces {
+      if piece.is_above(other) { upper < lower }
+    }
+  }
+}
+
 // If the crane sets nothing down, each piece lies only over those that are lifted after it.
 pub proof fn direct_lifts_bury_nothing(job: Job) {
   claim if play(job) returns steps and steps.all(step => step is not :set_down(_)) {

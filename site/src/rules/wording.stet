@@ -3,10 +3,10 @@
 import ./clean { Cost }
 import ./faults { Fault }
 import ./figures { kg, meters }
+import ./fleet { SpecialOrder }
 import ./job { Job }
 import ./loads
 import ./obstacles { Obstacle }
-import ./packing { SpecialOrder }
 import ./steps { Step }
 
 pub fn of_fault(fault: Fault, job: Job) -> Text {

@@ -1,7 +1,7 @@
 // The message that follows either kind of loading.
 import widgets/toasts
+import ../rules/fleet { SpecialOrder }
 import ../rules/obstacles { Obstacle }
-import ../rules/packing { SpecialOrder }
 import ../rules/wording
 import ./desk
 
