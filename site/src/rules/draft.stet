@@ -30,7 +30,7 @@ pub fn Shop.new(job: Job) -> Shop {
     bays = job.site.bays - stays.at(index).size
     lasting_bays = min(lasting_bays, bays)
     if piece.place is not none { continue }
-    kind = kinds.find_where(it => it.trailer.could_carry(piece)) else continue
+    kind = fleet.kind_to_add(piece, kinds) else continue
     items.push(Item { index, piece, kind, bays, lasting_bays })
     lasting_bays = bays
   }

@@ -10,17 +10,38 @@ pub data Kind { trailer: Trailer, empty: Int, like: Int? }
 // Where the usual kind comes among a job's kinds.
 pub const usual = 0
 
-// The usual kind is first, and the others follow by their lowest numbers. So the kind that's added
-// for a piece is the first here that could carry it.
-pub fn kinds_of(job: Job) -> List<Kind> {
-  claim if job.trailers.is_empty() {
-    every kind in result { kind.trailer == Trailer {} and kind.like is none }
-  }
+// Whether the usual kind is first, and each of the others is like one of the job's trailers.
+spec fn are_usual_then_copies(kinds: [Kind], job: Job) -> Bool {
+  kinds.size > 0
+    and kinds[0].like is none
+    and kinds[0].trailer == job.usual_trailer()
+    and every at in 1..kinds.size {
+      kinds[at].like is some(like) and job.trailers.get(like) == kinds[at].trailer
+    }
+}
 
-  claim every kind in result { kind.like is not none or kind.trailer == job.usual_trailer() }
+// Whether this trailer's kind is listed, and none up to there is like a higher-numbered trailer.
+spec fn is_listed_in_turn(number: Int, kinds: [Kind], job: Job) -> Bool {
+  any at, kind in kinds {
+    kind.trailer == job.trailers[number] and every earlier in 0..=at {
+      if kinds[earlier].like is some(like) { like <= number }
+    }
+  }
+}
+
+// The usual kind is first, and the others follow by their lowest numbers.
+pub fn kinds_of(job: Job) -> List<Kind> {
+  claim are_usual_then_copies(result, job)
+  claim every number, _ in job.trailers { is_listed_in_turn(number, result, job) }
 
   var kinds: List<Kind> = [Kind { trailer: job.usual_trailer(), empty: 0, like: none }]
-  for number in job.trailer_numbers() {
+  numbers = job.trailer_numbers()
+  for done, number in numbers {
+    invariant every earlier in numbers[..done] { is_listed_in_turn(earlier, kinds, job) }
+    invariant every kind in kinds {
+      if kind.like is some(like) { numbers[done..].all(later => like <= later) }
+    }
+
     trailer = job.trailers[number]
     empty = if job.carries_steel(number) { 0 } else { 1 }
     if kinds.find_where(kind => kind.trailer == trailer) is some(at) {
@@ -31,6 +52,30 @@ pub fn kinds_of(job: Job) -> List<Kind> {
   }
 
   kinds
+}
+
+// Returns which of a job's kinds is added for a piece that needs a new trailer.
+pub fn kind_to_add(piece: Piece, kinds: [Kind]) -> Size? {
+  kinds.find_where(kind => kind.trailer.could_carry(piece))
+}
+
+// It's the usual kind if that could carry the piece, and otherwise a special order that's like the
+// lowest-numbered trailer that could. There's none only if none of the job's trailers could.
+pub proof fn the_right_kind_is_added(piece: Piece, job: Job) {
+  spec kinds = kinds_of(job)
+  claim (kind_to_add(piece, kinds) is not none) == could_be_carried(piece, job)
+  claim if kind_to_add(piece, kinds) is some(at) {
+    is_light_and_short_enough(kinds[at].trailer, piece)
+      and if kinds[at].like is some(like) {
+        not is_light_and_short_enough(job.usual_trailer(), piece)
+          and job.trailers.get(like) == kinds[at].trailer
+          and every number, trailer in job.trailers {
+            if is_light_and_short_enough(trailer, piece) { like <= number }
+          }
+      } else {
+        kinds[at].trailer == job.usual_trailer()
+      }
+  }
 }
 
 // A trailer that was added for a piece that the usual kind couldn't carry, and the one it copies.
@@ -69,7 +114,7 @@ pub proof fn usual_kind_stays(now: Job, was: Job, orders: [SpecialOrder]) {
   claim keeps_its_usual_kind(now, was)
 }
 
-pub spec fn is_light_and_short_enough(trailer: Trailer, piece: Piece) -> Bool {
+spec fn is_light_and_short_enough(trailer: Trailer, piece: Piece) -> Bool {
   piece.weight <= trailer.max_weight and piece.length <= trailer.max_length
 }
 

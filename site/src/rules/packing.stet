@@ -2,8 +2,8 @@
 // comes. It takes no account of long beams on short ones, which the exchanges can then mend.
 import ./exchanges { meets_weight_and_length }
 import ./fleet {
-  SpecialOrder, adds_usual_or_listed, could_be_carried, is_light_and_short_enough,
-  keeps_its_trailers, keeps_its_usual_kind,
+  Kind, SpecialOrder, adds_usual_or_listed, could_be_carried, keeps_its_trailers,
+  keeps_its_usual_kind,
 }
 import ./job { Job, is_same_setup, is_same_steel }
 import ./steel { Kg, Piece, Place, Trailer }
@@ -127,7 +127,7 @@ fn batches(edit job: Job) -> List<Batch> {
 
   // A new trailer may get a low number that was free, so only those that were here are copied.
   start = copy job
-  usual = start.usual_trailer()
+  kinds = fleet.kinds_of(start)
   var spare = job.trailer_numbers().map(number => Batch { number, trailer: job.trailers[number] })
   var filled = List<Batch>()
   for index, piece in start.pieces {
@@ -159,16 +159,10 @@ fn batches(edit job: Job) -> List<Batch> {
     if not (filled.last() is some(current) and current.has_room_for(piece)) {
       if spare.find_where(batch => batch.has_room_for(piece)) is some(at) {
         filled.push(spare.remove(at))
-      } else if usual.could_carry(piece) {
-        filled.push(Batch { number: job.add_trailer(usual), trailer: usual })
       } else {
-        like = first_to_carry(piece, start) else continue
-        trailer = start.trailers[like]
-        filled.push(Batch {
-          number: job.add_trailer(trailer, is_special_order: true),
-          trailer,
-          like,
-        })
+        Kind { trailer, like, .. } = kinds[fleet.kind_to_add(piece, kinds) else continue]
+        number = job.add_trailer(trailer, is_special_order: like is not none)
+        filled.push(Batch { number, trailer, like })
       }
     }
 
@@ -178,17 +172,4 @@ fn batches(edit job: Job) -> List<Batch> {
   }
 
   filled
-}
-
-// Returns the lowest number of a trailer that could carry this piece alone.
-fn first_to_carry(piece: Piece, job: Job) -> Int? {
-  claim if result is some(first) {
-    job.trailers.get(first) is some(trailer) and is_light_and_short_enough(trailer, piece)
-  }
-
-  claim every number, trailer in job.trailers {
-    if is_light_and_short_enough(trailer, piece) { result is some(first) and first <= number }
-  }
-
-  job.trailers.keys().filter(number => job.trailers[number].could_carry(piece)).min()
 }
