@@ -1,9 +1,9 @@
 // Reads what the foreman types. Anything that could be read in two ways is refused.
 import unicode
 import ./job { Refusal, max_pieces }
+import ./marks { as_painted, is_mark }
 import ./steel { Kg, Length, Meters, Piece, Room, Weight }
 
-const longest_mark = 20
 pub const longest_name = 80
 
 // `message` is a sentence to show beside the form.
@@ -17,48 +17,6 @@ pub fn piece(mark_text: Str, weight_text: Str, length_text: Str) -> Piece {
   }
 }
 
-pub spec fn is_mark(text: Str) -> Bool { not text.is_empty() and text.char_count() <= 20 }
-
-// Marks are painted in capitals, so "b1" and "B1" are the same piece. Nor can the shop tell two
-// apart by their spacing, by their kind of hyphen, by a character that doesn't print, or by how an
-// accent was typed.
-fn as_painted(text: Str) -> Text {
-  var seen = ""
-  for char in text.chars {
-    if not is_unprinted(char) {
-      seen.push_char(if is_dash(char) { '-' } else { char })
-    }
-  }
-
-  unicode.nfc(unicode.upper(unicode.nfd(unicode.words(seen).list().join(" "))))
-}
-
-fn is_unprinted(char: Char) -> Bool {
-  unicode.is_default_ignorable(char) or (unicode.category(char) == :control and not char.is_space())
-}
-
-// The minus signs, the hyphen bullet and the swung dash, which Unicode files under other
-// categories.
-const other_dashes: List<Char> = [
-  '\u{2d7}', '\u{2043}', '\u{2052}', '\u{2053}', '\u{207b}', '\u{208b}', '\u{2212}', '\u{2796}',
-]
-
-fn is_dash(char: Char) -> Bool {
-  unicode.category(char) == :dash_punctuation or other_dashes.has(char)
-}
-
-// A job only compares marks as they're spelled, and one that the browser kept from an older version
-// may spell them otherwise than they're painted.
-pub type TakenMarks { painted: Set<Text> }
-
-pub fn TakenMarks.new(pieces: [Piece]) -> TakenMarks {
-  TakenMarks { painted: Set.of(pieces.map(piece => as_painted(piece.mark))) }
-}
-
-pub fn TakenMarks.check(self, mark: Str) {
-  if @painted.has(mark) { fail Refusal.mark_taken(mark) }
-}
-
 pub fn mark(text: Str) -> Text {
   claim succeeds == is_mark(as_painted(text))
   claim if succeeds { result == as_painted(text) }
@@ -68,8 +26,8 @@ pub fn mark(text: Str) -> Text {
     fail Mistake { message: "Give the piece a mark, such as B-12." }
   }
 
-  if painted.char_count() > longest_mark {
-    fail Mistake { message: "A mark can have at most {longest_mark} characters." }
+  if painted.char_count() > marks.longest {
+    fail Mistake { message: "A mark can have at most {marks.longest} characters." }
   }
 
   painted

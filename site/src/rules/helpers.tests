@@ -1,6 +1,6 @@
 // Short ways to write the jobs that tests use.
 import random
-import ./job { Job }
+import ./job { Job, PieceAdder }
 import ./steel { Across, Bays, Kg, Layers, Length, Meters, Place, Trailer, Weight }
 
 pub fn at(trailer: Int, layer: Int) -> Place { Place { trailer, layer } }
@@ -9,8 +9,9 @@ pub fn at(trailer: Int, layer: Int) -> Place { Place { trailer, layer } }
 // from the top down, and its pieces by their lift numbers. Piece 3 has the mark "B3", weighs 300 kg
 // and is 10 m long. A piece that's named nowhere is unloaded.
 pub fn stacked(count: Int, trailers: [Str]) -> Job {
-  var job = Job("Test")
-  for lift in 1..=count { job.add_piece("B{lift}", Weight(Kg(lift * 100)), 10) }
+  var adder = PieceAdder(Job("Test"))
+  for lift in 1..=count { adder.add("B{lift}", Weight(Kg(lift * 100)), 10) }
+  var job = copy adder.job
   for text in trailers {
     number = job.add_trailer(Trailer {})
     for below, layer in text.split('|').list().reversed() {
@@ -129,8 +130,11 @@ pub fn stand(count: Int) -> Job {
 }
 
 pub fn list_more_of_stand(edit job: Job, count: Int) {
+  var adder = PieceAdder(job)
   for index in job.pieces.size..job.pieces.size + count {
     (length, weight) = bay_of_a_stand[index % 16]
-    job.add_piece("B{index + 1}", weight, length)
+    adder.add("B{index + 1}", weight, length)
   }
+
+  job = copy adder.job
 }

@@ -1,6 +1,7 @@
 // A job is the list of pieces, the trailers, and where each piece rides. Other files can only
 // change one through the methods here, so the claims on the type hold wherever there's a Job.
 import json { Json }
+import ./marks { as_painted, is_taken }
 import ./steel { Kg, Length, Piece, Place, Site, Trailer, Weight }
 
 part loading

@@ -6,6 +6,18 @@ test "a mark can't be listed twice" {
   expect job.pieces.size == 2
 }
 
+test "a mark that an older version spelled otherwise is taken, by each way of giving one" {
+  var job = stacked(1, [])
+  job.add_piece("b\u{2011}2", 50, 4)
+  expect job.add_piece("B-2", 50, 4) fails :mark_taken("B-2")
+  expect job.change_piece(0, "B-2", 50, 4) fails :mark_taken("B-2")
+
+  var adder = PieceAdder(job)
+  expect adder.add("B-2", 50, 4) fails :mark_taken("B-2")
+  job.change_piece(1, "B-2", 50, 4)
+  expect job.pieces.map(piece => piece.mark) == ["B1", "B-2"]
+}
+
 test "a job holds 600 pieces, and no more" {
   pieces = List.filled_by(599, i => Piece { mark: "B{i}", weight: 1, length: 1 })
   var job = Job { ..Job("Large"), pieces }

@@ -2,6 +2,7 @@
 import json { Json, RawJson }
 import ./entry { Mistake }
 import ./job { Job, max_pieces }
+import ./marks
 import ./steel { Piece }
 
 // Whether this is the file's piece, with its mark as it would be had someone typed it.
@@ -15,7 +16,7 @@ pub fn read(text: Str) -> Job {
   }
 
   claim if succeeds {
-    every piece in result.pieces { entry.is_mark(piece.mark) }
+    every piece in result.pieces { marks.is_mark(piece.mark) }
   }
 
   // Only the spelling of its marks and its name can differ from the file's.
@@ -50,9 +51,8 @@ pub fn read(text: Str) -> Job {
   for index, piece in written.pieces {
     invariant every later in index..job.pieces.size { job.pieces[later] == written.pieces[later] }
 
-    if entry.problem_in(
-      () => job.change_piece(index, entry.mark(piece.mark), piece.weight, piece.length)
-    ) is some(problem) {
+    found = entry.problem_in(() => if entry.mark(piece.mark) != piece.mark { job.respell(index) })
+    if found is some(problem) {
       fail Mistake { message: "Lift {index + 1} in that file: {problem}" }
     }
   }

@@ -3,14 +3,47 @@ part of job
 
 // The new piece is unloaded, and is lifted last.
 pub fn Job.add_piece(edit self, mark: Str, weight: Weight, length: Length) {
-  claim succeeds == (old @find(mark) is none and old @pieces.size < max_pieces)
+  claim succeeds == (not is_taken(mark, old @pieces) and old @pieces.size < max_pieces)
   claim if succeeds { @pieces == old @pieces + [Piece { mark, weight, length }] }
   claim if fails { identical(self, old self) }
   claim is_same_setup(self, old self)
 
-  if @find(mark) is not none { fail Refusal.mark_taken(mark) }
-  if @pieces.size == max_pieces { fail Refusal.too_many_pieces }
-  @pieces.push(Piece { mark, weight, length })
+  var adder = PieceAdder(self)
+  adder.add(mark, weight, length)
+  self = take adder.job
+}
+
+// Adds pieces to a copy of a job. Finding the marks that are taken is slow, so for a long list this
+// does it once, where `add_piece` would do it for each.
+pub type PieceAdder { pub readonly job: Job, taken: Set<Text> }
+  claim every piece in @job.pieces { @taken.has(piece.mark) }
+
+// `new` makes this true, and `add` leaves it so. As a claim on the type, it would have every proof
+// about a job assume that `as_painted` returns.
+spec fn knows_what_is_taken(adder: PieceAdder) -> Bool {
+  every mark: Text { adder.taken.has(mark) == is_taken(mark, adder.job.pieces) }
+}
+
+pub fn PieceAdder.new(job: Job) -> PieceAdder {
+  claim identical(result.job, job) and knows_what_is_taken(result)
+
+  PieceAdder { job, taken: marks.taken_by(job.pieces) }
+}
+
+pub fn PieceAdder.add(edit self, mark: Str, weight: Weight, length: Length) {
+  claim succeeds == (not (old @taken).has(mark) and old @job.pieces.size < max_pieces)
+  claim if knows_what_is_taken(old self) { knows_what_is_taken(self) }
+  claim if succeeds {
+    @job.pieces == old @job.pieces + [Piece { mark, weight, length }]
+  }
+
+  claim if fails { identical(self, old self) }
+  claim is_same_setup(@job, old @job)
+
+  if @taken.has(mark) { fail Refusal.mark_taken(mark) }
+  if @job.pieces.size == max_pieces { fail Refusal.too_many_pieces }
+  @job.pieces.push(Piece { mark, weight, length })
+  marks.take_up(edit @taken, mark)
 }
 
 // Whether two jobs have the same name, site and trailers, leaving aside the one with this number.
@@ -74,10 +107,12 @@ pub fn Job.usual_trailer(self) -> Trailer {
   @trailers[last]
 }
 
-// Corrects a piece's mark, weight and length, and leaves it where it is.
+// Corrects a piece's mark, weight and length, and leaves it where it is. It may always keep the
+// mark that it has.
 pub fn Job.change_piece(edit self, index: Size, mark: Str, weight: Weight, length: Length) {
   require index < @pieces.size
-  claim succeeds == every other, piece in old @pieces { other == index or piece.mark != mark }
+  claim succeeds
+    == (mark == old @pieces[index].mark or not is_taken(mark, (old @pieces).without(index)))
   claim if fails { identical(self, old self) }
   claim is_same_setup(self, old self)
   claim if succeeds {
@@ -85,8 +120,29 @@ pub fn Job.change_piece(edit self, index: Size, mark: Str, weight: Weight, lengt
       and @pieces.without(index) == (old @pieces).without(index)
   }
 
-  if @find(mark) is some(other) and other != index { fail Refusal.mark_taken(mark) }
+  own = copy @pieces[index].mark
+  if mark != own and marks.taken_by(@pieces.filter(other => other.mark != own)).has(mark) {
+    fail Refusal.mark_taken(mark)
+  }
+
   @pieces[index] = Piece { mark, weight, length, place: @pieces[index].place }
+}
+
+// Spells a piece's mark as it's painted, unless another is spelled so already. It's the same mark
+// still, so this never makes two alike that weren't.
+pub fn Job.respell(edit self, index: Size) {
+  require index < @pieces.size
+  spec mark = as_painted(old @pieces[index].mark)
+  claim succeeds == every other, piece in old @pieces { other == index or piece.mark != mark }
+  claim if fails { identical(self, old self) }
+  claim is_same_setup(self, old self)
+  claim if succeeds {
+    @pieces == (old @pieces).with_item_at(index, Piece { ..old @pieces[index], mark })
+  }
+
+  painted = as_painted(@pieces[index].mark)
+  if @find(painted) is some(other) and other != index { fail Refusal.mark_taken(painted) }
+  @pieces[index].mark = painted
 }
 
 // Moves a piece to another turn in the lifting order. The others keep their order.

@@ -1,27 +1,27 @@
 // Reads a list of pieces that was copied from a spreadsheet or a CSV file.
 import csv
-import ./entry { Mistake, TakenMarks }
-import ./job { Job, is_same_setup }
+import ./entry { Mistake }
+import ./job { Job, PieceAdder, is_same_setup }
 
 // Adds each line's piece to the end of the lifting order. If any line is wrong, none is added.
 pub fn add_pieces(edit job: Job, text: Str) {
   claim if fails { identical(job, old job) } else { job.pieces.size > old job.pieces.size }
   claim job.pieces.starts_with(old job.pieces) and is_same_setup(job, old job)
 
-  var longer = copy job
-  (separator, taken) = (separator_of(text), TakenMarks(job.pieces))
+  var adder = PieceAdder(job)
+  separator = separator_of(text)
   for index, line in text.lines() {
     if line.is_blank() { continue }
-    if entry.problem_in(() => add_line(edit longer, line, separator, taken)) is some(problem) {
+    if entry.problem_in(() => add_line(edit adder, line, separator)) is some(problem) {
       fail Mistake { message: "Line {index + 1}: {problem}" }
     }
   }
 
-  if longer.pieces.size == job.pieces.size {
+  if adder.job.pieces.size == job.pieces.size {
     fail Mistake { message: "There are no pieces here to add." }
   }
 
-  job = longer
+  job = copy adder.job
 }
 
 // A weight may have a comma in it, so commas only separate the cells when nothing else does.
@@ -29,7 +29,7 @@ fn separator_of(text: Str) -> csv.Separator {
   if text.has('\t') { '\t' } else if text.has(';') { ';' } else { ',' }
 }
 
-fn add_line(edit job: Job, line: Str, separator: csv.Separator, taken: TakenMarks) {
+fn add_line(edit adder: PieceAdder, line: Str, separator: csv.Separator) {
   rows = csv.rows(line, separator) catch _ {
     fail Mistake { message: "A quotation mark is out of place." }
   }
@@ -47,8 +47,7 @@ fn add_line(edit job: Job, line: Str, separator: csv.Separator, taken: TakenMark
     }
   }
 
-  taken.check(piece.mark)
-  job.add_piece(piece.mark, piece.weight, piece.length)
+  adder.add(piece.mark, piece.weight, piece.length)
 }
 
 // A heading in another order or with other units isn't skipped, so that its list is refused.

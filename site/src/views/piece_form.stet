@@ -1,5 +1,5 @@
 // Corrects a piece, or changes its turn or its place without dragging.
-import ../rules/entry { TakenMarks }
+import ../rules/entry
 import ../rules/figures
 import ../rules/job { Refusal }
 import ../rules/slots { Slot }
@@ -79,10 +79,6 @@ pub view PieceForm(piece: Piece, lift: Int) {
 fn save_piece(mark: Str, typed: Piece, new_index: Size?, new_slot: Slot?) {
   desk.change(job => {
     index = job.index_of(mark)
-    if typed.mark != mark {
-      TakenMarks(job.pieces.filter(other => other.mark != mark)).check(typed.mark)
-    }
-
     job.change_piece(index, typed.mark, typed.weight, typed.length)
     if new_slot is some(slot) { slot.put(edit job, index) }
     if new_index is some(to) { job.reorder(index, to) }

@@ -2,7 +2,7 @@
 import fields
 import icons { Icon }
 import extra/data_table
-import ../rules/entry { TakenMarks }
+import ../rules/entry
 import ../rules/figures
 import ../rules/steel { Kg, Meters }
 import ../state/desk
@@ -88,11 +88,7 @@ view NewPiece() {
   // The weight and the length stay in the form, since the next piece is often the same.
   fn add() {
     piece = entry.piece(@mark, @weight, @length)
-    desk.change(job => {
-      TakenMarks(job.pieces).check(piece.mark)
-      job.add_piece(piece.mark, piece.weight, piece.length)
-    })
-
+    desk.change(job => job.add_piece(piece.mark, piece.weight, piece.length))
     @mark = ""
     Window.focus("new-mark")
   }
