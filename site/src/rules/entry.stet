@@ -43,27 +43,22 @@ pub fn job_name(text: Str) -> Text {
 }
 
 pub fn weight(text: Str, subject: Str) -> Weight {
-  if Kg.read(plain_number(text, "kg", 2)) is some(number) and Weight.of(number) is some(valid) {
-    return valid
-  }
-
-  fail Mistake { message: "{subject} has to be from 0.01 to 500,000 kg, written like 1,840.5." }
+  measure<Kg, Weight>(text, "kg", number => Weight.of(number))
+    else fail out_of_range(subject, "0.01 to 500,000 kg", "1,840.5")
 }
 
 pub fn length(text: Str, subject: Str) -> Length {
-  if Meters.read(plain_number(text, "m", 3)) is some(number) and Length.of(number) is some(valid) {
-    return valid
-  }
-
-  fail Mistake { message: "{subject} has to be from 0.001 to 100 m, written like 11.5." }
+  measure<Meters, Length>(text, "m", number => Length.of(number))
+    else fail out_of_range(subject, "0.001 to 100 m", "11.5")
 }
 
 pub fn room(text: Str, subject: Str) -> Room {
-  if Meters.read(plain_number(text, "m", 3)) is some(number) and Room.of(number) is some(valid) {
-    return valid
-  }
+  measure<Meters, Room>(text, "m", number => Room.of(number))
+    else fail out_of_range(subject, "0 to 100,000 m", "11.5")
+}
 
-  fail Mistake { message: "{subject} has to be from 0 to 100,000 m, written like 11.5." }
+fn out_of_range(subject: Str, range: Str, example: Str) -> Mistake {
+  Mistake { message: "{subject} has to be from {range}, written like {example}." }
 }
 
 // Reads a lift number, and returns it as an index among `count` pieces.
@@ -72,16 +67,17 @@ pub fn turn(text: Str, count: Size) -> Size {
   fail Mistake { message: "The lift number has to be from 1 to {count}." }
 }
 
-// Returns the number without its unit and its thousands' commas, or "" if it has a comma elsewhere
-// or too many decimals. So a weight of "1.840" or "18,40" isn't taken for some other weight.
-fn plain_number(text: Str, unit: Str, places: Int) -> Text {
+// Reads a number that may have its unit and its thousands' commas. It's none if it has a comma
+// elsewhere or too many decimals, so a weight of "1.840" or "18,40" isn't taken for another weight.
+fn measure<T: Decimal, Valid: Owned>(text: Str, unit: Str, in_range: fn(T) -> Valid?) -> Valid? {
   lower = unicode.trim(text).lower_ascii()
   (whole, fraction) = unicode.trim(lower.strip_suffix(unit) else lower).cut('.')
   (digits, decimals) = (whole.replace(",", ""), fraction else "")
-  if digits.is_empty() and decimals.is_empty() { return "" }
-  if not "{digits}{decimals}".bytes.all(byte => byte.is_digit()) { return "" }
-  if whole.has(',') and digits.to_int().map(number => number.with_commas()) != whole { return "" }
-  if decimals.size > places { "" } else { "0{digits}.{decimals.pad_end(places, fill: '0')}" }
+  if digits.is_empty() and decimals.is_empty() { return none }
+  if not "{digits}{decimals}".bytes.all(byte => byte.is_digit()) { return none }
+  if whole.has(',') and digits.to_int().map(number => number.with_commas()) != whole { return none }
+  if decimals.size > T.places { return none }
+  in_range(try T.read("0{digits}.{decimals.pad_end(T.places, fill: '0')}"))
 }
 
 // Does some work with what was typed, and returns a sentence about what went wrong, if anything

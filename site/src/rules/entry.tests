@@ -25,6 +25,15 @@ test "a site may have no room, but a blank doesn't say so" {
   for text in ["", ".", "m"] { expect room(text, "It") fails Mistake { .. } }
 }
 
+test "each kind of number is refused with its own range" {
+  expect problem_in(() => _ = weight("0", "It"))
+    == "It has to be from 0.01 to 500,000 kg, written like 1,840.5."
+  expect problem_in(() => _ = length("0", "It"))
+    == "It has to be from 0.001 to 100 m, written like 11.5."
+  expect problem_in(() => _ = room("100,001", "It"))
+    == "It has to be from 0 to 100,000 m, written like 11.5."
+}
+
 test "a mark can't be blank or very long" {
   for text in ["", "\u{a0} ", "B".repeat(21)] { expect mark(text) fails Mistake { .. } }
 }
