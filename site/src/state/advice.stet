@@ -1,9 +1,6 @@
-// Keeps the suggested exchanges up to date, and makes them.
-import widgets/toasts
+// Keeps the suggested exchanges up to date, and makes the one that's chosen.
 import ../rules/exchanges { Exchange }
 import ../rules/job { Job }
-import ../rules/score
-import ../rules/series { Series }
 import ./desk
 import ./planning
 
@@ -11,8 +8,6 @@ const shown_count = 3
 
 // A search stops once it has this many to choose from, so that a large job gets its advice soon.
 const enough = 24
-
-const job_changed = "The job changed, so no exchanges were made."
 
 // The last search's results, which only make sense for the job that it searched.
 var finished: (Job, List<Exchange>)? = none
@@ -24,8 +19,6 @@ pub live suggestions: List<Exchange>? = if @finished is some((searched, found))
 } else {
   none
 }
-
-pub live present_score = score.of_job(desk.job)
 
 // The suggestion that the pointer or the focus is on, by its rank, and so the pieces to light up.
 var pointed_rank: Size? = none
@@ -57,7 +50,7 @@ task search {
 
 // Lets the page draw and hear its events between pieces. The larger the job, the longer each piece
 // takes to try, so the more often this waits.
-fn give_way(tried: Size, job: Job) {
+pub fn give_way(tried: Size, job: Job) {
   batch = max(1, 20_000 / (job.pieces.size * job.pieces.size))
   if (tried + 1) % batch == 0 { await sleep(1ms) }
 }
@@ -69,49 +62,4 @@ pub fn make(exchange: Exchange) {
       desk.replace_job(after)
     }
   }
-}
-
-// The exchanges that `make_all` has found so far, which aren't in the job until it ends.
-var series = Series(desk.job)
-pub live made_count = @series.count
-
-// Goes on making exchanges until it finds no more that help. Undo takes them all back at once.
-pub action make_all() {
-  skip if running
-
-  if planning.plan.running { return }
-  @series = Series(desk.job)
-  loop {
-    count_before = @series.count
-    for tried, index in exchanges.suspects(@series.job) {
-      await give_way(tried, @series.job)
-      if desk.job != @series.start { return toasts.show(job_changed) }
-      @series.improve(index)
-    }
-
-    if @series.count == count_before { break }
-  }
-
-  keep(@series)
-}
-
-pub fn stop_making_all() {
-  make_all.stop()
-  keep(@series)
-}
-
-fn keep(found: Series) {
-  if found.count == 0 {
-    return toasts.show("No exchanges had been found, so none were made.")
-  }
-
-  // Another tab may have saved a change that this one hasn't heard of yet.
-  is_kept = desk.change(job => {
-    if job != found.start { return false }
-    job = copy found.job
-    true
-  })
-
-  if not is_kept { return toasts.show(job_changed) }
-  toasts.show("Made {found.count.with_noun("exchange", "exchanges")}.", kind: :success)
 }

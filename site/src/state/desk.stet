@@ -6,6 +6,7 @@ import ../rules/faults
 import ../rules/flags
 import ../rules/job { Job }
 import ../rules/loads
+import ../rules/score
 import ../rules/tally
 import ../rules/unloading
 
@@ -30,6 +31,7 @@ pub live unloaded_weight = loads.unloaded_weight(@job)
 pub live found_faults = faults.find_all(@job)
 pub live steps = unloading.play(@job)
 pub live totals = tally.count(@steps, @job.pieces)
+pub live present_score = score.of_job(@job)
 pub live piece_flags = flags.by_piece(@job.pieces.size, @found_faults, @steps)
 pub live can_undo = @history.can_undo()
 pub live can_redo = @history.can_redo()
@@ -47,6 +49,17 @@ pub fn change<R: Owned, E>(make_change: pure fn(edit Job) -> R fails E) -> ignor
 }
 
 pub fn replace_job(next: Job) { change(job => job = copy next) }
+
+// Returns whether the job is still the one that a long run started from, and only then saves the
+// run's result, if it has one. That goes by what's stored, since another tab may have saved a change
+// that this one hasn't heard of yet.
+pub fn replace_if_still(start: Job, outcome: Job?) -> Bool {
+  change(job => {
+    if job != start { return false }
+    if outcome is some(next) { job = copy next }
+    true
+  })
+}
 
 pub fn undo_change() {
   var restored = copy @job

@@ -1,4 +1,5 @@
-// Runs "Plan clean loads". The search is in a worker, so the page goes on responding.
+// Runs "Plan clean loads". Start it through long_runs.stet. The search is in a worker, so the page
+// goes on responding.
 import worker
 import widgets/toasts
 import ../rules/kept { Scope }
@@ -6,7 +7,6 @@ import ../rules/obstacles
 import ../rules/plans { Plan }
 import ../rules/search { Search }
 import ../rules/wording
-import ./advice
 import ./desk
 import ./reports
 
@@ -26,7 +26,6 @@ pub fn set_scope(next: Scope) { @scope = next }
 pub action plan() {
   skip if running
 
-  if advice.make_all.running { return }
   (start, chosen) = (copy desk.job, @scope)
   if chosen == :only_unloaded and obstacles.find(start) is some(obstacle) {
     return reports.show_obstacle(obstacle)
@@ -44,7 +43,7 @@ pub action plan() {
     @done_count = start.pieces.size - left
   }
 
-  keep(await searcher.run(it => it.finish()))
+  finish(await searcher.run(it => it.finish()))
 }
 
 pub fn stop() {
@@ -52,17 +51,9 @@ pub fn stop() {
   toasts.show("Planning was stopped, and nothing was changed.")
 }
 
-fn keep(found: Plan) {
+fn finish(found: Plan) {
   is_improvement = found.is_improvement()
-
-  // Another tab may have saved a change that this one hasn't heard of yet.
-  is_current = desk.change(job => {
-    if job != found.start { return false }
-    if is_improvement { job = copy found.job }
-    true
-  })
-
-  if not is_current {
+  if not desk.replace_if_still(found.start, if is_improvement { found.job } else { none }) {
     toasts.show(job_changed)
   } else if is_improvement {
     reports.show_loading(

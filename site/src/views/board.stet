@@ -5,8 +5,8 @@ import ../rules/figures
 import ../rules/loads { Load }
 import ../rules/packing
 import ../rules/slots { Slot }
-import ../state/advice
 import ../state/desk
+import ../state/long_runs
 import ../state/planning
 import ../state/reports
 import ../state/screen
@@ -99,9 +99,9 @@ view PlanControls() {
   <div class="plan-controls">
     <button
       class="primary"
-      disabled={desk.job.pieces.is_empty() or planning.plan.running or advice.make_all.running}
+      disabled={desk.job.pieces.is_empty() or long_runs.is_busy}
       data-tip="Loads {@what} on few trailers, with no extra lift or long on short."
-      on.click={planning.plan()}
+      on.click={long_runs.start_planning()}
     >
       <Icon name={icons.wand_sparkles}/>"Plan clean loads"
     </button>

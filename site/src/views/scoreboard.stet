@@ -1,13 +1,12 @@
 // The figures that say how good the loading plan is.
 import ../rules/figures
-import ../state/advice
 import ../state/desk
 
 pub view Scoreboard() {
   live totals = desk.totals
   live room = desk.job.site.ground
-  live long_on_short = advice.present_score.long_on_short
-  live over_limits = advice.present_score.over_limits
+  live long_on_short = desk.present_score.long_on_short
+  live over_limits = desk.present_score.over_limits
   live lifts = @totals.erected + @totals.extra_lifts
 
   <dl class="scoreboard" aria-label="How the plan unloads">

@@ -5,16 +5,17 @@ import ../rules/figures
 import ../rules/score { Score }
 import ../state/advice
 import ../state/desk
-import ../state/planning
+import ../state/exchanging
+import ../state/long_runs
 
 pub view Suggestions() {
   <section class="panel" id="suggestions" tabindex="-1">
     <header><h2>"Suggested exchanges"</h2></header>
-    if advice.make_all.running {
+    if exchanging.make_all.running {
       <p class="muted" role="status">
-        "Found {advice.made_count.with_noun("exchange", "exchanges")} so far…"
+        "Found {exchanging.made_count.with_noun("exchange", "exchanges")} so far…"
       </p>
-      <button on.click={advice.stop_making_all()}>"Stop"</button>
+      <button on.click={exchanging.stop()}>"Stop"</button>
     } else if advice.suggestions is some(offered) {
       if offered.is_empty() {
         <p class="muted">{why_none()}</p>
@@ -24,7 +25,7 @@ pub view Suggestions() {
             <Suggestion exchange={exchange} rank={rank}/>
           }
         </ol>
-        <button disabled={planning.plan.running} on.click={advice.make_all()}>
+        <button disabled={long_runs.is_busy} on.click={long_runs.start_exchanging()}>
           <Icon name={icons.sparkles}/>"Make all that help"
         </button>
       }
@@ -68,7 +69,7 @@ view Suggestion(exchange: Exchange, rank: Size) {
       <Icon name={icons.arrow_up_down}/>"Exchange"
     </button>
     <div class="effects">
-      for effect in effects(advice.present_score, exchange.after) key effect.text {
+      for effect in effects(desk.present_score, exchange.after) key effect.text {
         <span class="badge" class.success={effect.is_gain} class.warning={not effect.is_gain}>
           {effect.text}
         </span>
