@@ -1,14 +1,13 @@
-// Runs "Plan clean loads". Start it through long_runs.stet. The search is in a worker, so the page
-// goes on responding.
+// Runs the two kinds of loading, and shows the report that follows each.
 import worker
 import widgets/toasts
 import ../rules/kept { Scope }
 import ../rules/obstacles
+import ../rules/packing
 import ../rules/plans { Plan }
+import ../rules/reports { Report }
 import ../rules/search { Search }
-import ../rules/wording
 import ./desk
-import ./reports
 
 // How many pieces the worker places before it says how far it has got.
 const pieces_per_report = 10
@@ -23,12 +22,20 @@ pub var scope = Scope.whole_job
 
 pub fn set_scope(next: Scope) { @scope = next }
 
+pub fn load_in_order() {
+  trailers_before = desk.job.trailers.size
+  orders = desk.change(job => packing.load_in_order(edit job))
+  show(reports.of_loading_in_order(desk.job, desk.job.trailers.size - trailers_before, orders))
+}
+
+// Runs "Plan clean loads". Start it through long_runs.stet. The search is in a worker, so the page
+// goes on responding.
 pub action plan() {
   skip if running
 
   (start, chosen) = (copy desk.job, @scope)
   if chosen == :only_unloaded and obstacles.find(start) is some(obstacle) {
-    return reports.show_obstacle(obstacle)
+    return show(reports.of_obstacle(obstacle, start))
   }
 
   @done_count = 0
@@ -56,15 +63,16 @@ fn finish(found: Plan) {
   if not desk.replace_if_still(found.start, if is_improvement { found.job } else { none }) {
     toasts.show(job_changed)
   } else if is_improvement {
-    reports.show_loading(
-      wording.of_plan(found.cost(), found.count_kept()),
-      found.orders,
-      renumbered: found.renumbered(),
-    )
+    show(reports.of_plan(found))
   } else {
-    reports.show_loading(
-      "Your plan is already clean, and no cheaper one was found, so nothing was changed.",
-      [],
-    )
+    show(reports.of_no_improvement(found.start))
   }
+}
+
+fn show(report: Report) {
+  toasts.show(
+    report.text,
+    kind: if report.is_warning { :warning } else { :success },
+    duration: if report.stays { 0s } else { 5s },
+  )
 }

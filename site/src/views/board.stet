@@ -3,12 +3,10 @@ import icons { Icon }
 import extra/sortable
 import ../rules/figures
 import ../rules/loads { Load }
-import ../rules/packing
 import ../rules/slots { Slot }
 import ../state/desk
 import ../state/long_runs
 import ../state/planning
-import ../state/reports
 import ../state/screen
 import ./aiming
 import ./chip { Chip, ChipFacts, FlagKey }
@@ -24,15 +22,6 @@ fn facts_of(index: Size) -> ChipFacts {
 }
 
 fn drop_piece(mark: Str, slot: Slot) { desk.change(job => slot.put(edit job, job.index_of(mark))) }
-
-fn load_in_order() {
-  trailers_before = desk.job.trailers.size
-  orders = desk.change(job => packing.load_in_order(edit job))
-  var report = "Loaded in lifting order."
-  added = desk.job.trailers.size - trailers_before
-  if added > 0 { report += " Added {added.with_noun("trailer", "trailers")}." }
-  reports.show_loading(report, orders)
-}
 
 pub view Board() {
   live board = sortable.board(
@@ -54,7 +43,7 @@ pub view Board() {
     <button
       disabled={desk.job.pieces.is_empty()}
       data-tip="Starts the loading over. Undo takes it back."
-      on.click={load_in_order()}
+      on.click={planning.load_in_order()}
     >
       <Icon name={icons.list_ordered}/>"Load all in lifting order"
     </button>
