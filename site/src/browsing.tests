@@ -1,6 +1,6 @@
 // Steps that the page's tests share.
 import json
-import test_tabs { BrowserTab, css, open_tab }
+import test_tabs { BrowserTab, becomes_true, css, open_tab }
 import ./rules/job { Job }
 
 pub fn open_job(job: Job) -> BrowserTab {
@@ -25,6 +25,23 @@ pub fn open_file(tab: BrowserTab, contents: [u8]) {
   tab.add_file("job.json", "application/json", contents)
   pick(tab, "Open a file…")
   tab.drop_files(css(".drop-zone"), ["job.json"])
+}
+
+pub const box = "Only unloaded pieces"
+
+pub fn open_ticked(job: Job) -> BrowserTab {
+  tab = open_job(job)
+  tab.click(box)
+  tab
+}
+
+pub fn wait_for_planning(tab: BrowserTab) {
+  expect becomes_true(1m, () => tab.count(css(".planning")) == 0)
+}
+
+pub fn plan(tab: BrowserTab) {
+  tab.click("Plan clean loads")
+  wait_for_planning(tab)
 }
 
 // The buried pieces, extra lifts, ground space, long beams on short ones and unloaded pieces.

@@ -1,41 +1,24 @@
 import random
 import ./clean { Cost }
-import ./helpers { loads, set_lengths, set_weights, stacked }
+import ./helpers { job_of, loads, planned, set_lengths, stacked }
 import ./job { Job }
-import ./kept { Scope }
 import ./obstacles
-import ./plans { Plan }
-import ./search { Search }
 import ./steel { Across, Bays, Kg, Layers, Length, Meters, Piece, Trailer, Weight }
 
-// This goes the way that the page does, so it also tests which jobs are searched in full.
-fn planned(job: Job, scope: Scope = :whole_job) -> Plan {
-  var search = Search(job, scope: scope)
-  search.finish()
-}
-
-fn one_trailer(trailer: Trailer, lengths: [Length]) -> Job {
-  var job = stacked(lengths.size, [""])
-  job.change_trailer(1, trailer)
-  set_lengths(edit job, lengths)
-  set_weights(edit job, lengths.map(_ => Weight(1000)))
-  job
-}
-
 test "long and short pieces ride apart, if there's a bay for each" {
-  var job = one_trailer(Trailer { across: 1 }, [12, 6, 12, 6])
+  var job = job_of([12, 6, 12, 6], [""], limits: Trailer { across: 1 })
   expect loads(planned(job).job) == ["1 | 3", "2 | 4"]
   job.site.bays = 1
   expect loads(planned(job).job) == ["1", "2 | 3", "4"]
 }
 
 test "a piece may overhang by just what the site allows" {
-  expect loads(planned(one_trailer(Trailer { across: 1 }, [6.5, 6])).job) == ["1 | 2"]
-  expect loads(planned(one_trailer(Trailer { across: 1 }, [6.501, 6])).job) == ["1", "2"]
+  expect loads(planned(job_of([6.5, 6], [""], limits: Trailer { across: 1 })).job) == ["1 | 2"]
+  expect loads(planned(job_of([6.501, 6], [""], limits: Trailer { across: 1 })).job) == ["1", "2"]
 }
 
 test "layers are left short to save a trailer, within the layer limit" {
-  var job = one_trailer(Trailer { across: 2, max_layers: 4 }, [6, 12, 6, 6, 12, 12])
+  var job = job_of([6, 12, 6, 6, 12, 12], [""], limits: Trailer { across: 2, max_layers: 4 })
   expect loads(planned(job).job) == ["1 | 2 3 | 4 5 | 6"]
   job.change_trailer(1, Trailer { across: 2, max_layers: 3 })
   expect planned(job).cost() == Cost { carrying: 2, added: 1 }

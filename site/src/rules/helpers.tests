@@ -1,6 +1,9 @@
-// Short ways to write the jobs that tests use.
+// Short ways to write the jobs that tests use, and to plan them.
 import random
 import ./job { Job, PieceAdder }
+import ./kept { Scope }
+import ./plans { Plan }
+import ./search { Search }
 import ./steel { Across, Bays, Kg, Layers, Length, Meters, Place, Trailer, Weight }
 
 pub fn at(trailer: Int, layer: Int) -> Place { Place { trailer, layer } }
@@ -23,6 +26,22 @@ pub fn stacked(count: Int, trailers: [Str]) -> Job {
   }
 
   job
+}
+
+// Makes a job as `stacked` does, of pieces that weigh 1,000 kg and have these lengths. Every trailer
+// has these limits.
+pub fn job_of(lengths: [Length], trailers: [Str], limits: Trailer = Trailer {}) -> Job {
+  var job = stacked(lengths.size, trailers)
+  for number in job.trailer_numbers() { job.change_trailer(number, limits) }
+  set_lengths(edit job, lengths)
+  set_weights(edit job, lengths.map(_ => 1000))
+  job
+}
+
+// This goes the way that the page does, so it also tests which jobs are searched in full.
+pub fn planned(job: Job, scope: Scope = :whole_job) -> Plan {
+  var search = Search(job, scope: scope)
+  search.finish()
 }
 
 // Writes a job's loads as `stacked` reads them.

@@ -1,15 +1,10 @@
 import crc
 import json
 import random
-import ./helpers { list_more_of_stand, loads, scattered, stacked, stand }
+import ./helpers { list_more_of_stand, loads, planned, scattered, stacked, stand }
 import ./obstacles
 import ./score
 import ./steel { Bays, Length, Piece, Site, Trailer }
-
-fn planned(job: Job, scope: Scope = :whole_job) -> Plan {
-  var search = Search(job, scope: scope)
-  search.finish()
-}
 
 // A narrow search is quicker, and likelier to lose its last draft that can be finished.
 type Breadth = Int where 0 <= it <= 1000
@@ -19,7 +14,7 @@ fn narrowly_planned(job: Job, breadth: Breadth, scope: Scope = :whole_job) -> Pl
   search.finish()
 }
 
-// The ticket allows 14, 23 and 52. These are what it says can be done.
+// Each row has the pieces, the bays, and the trailers of a clean plan that's known for them.
 test "a stand goes on few trailers, and planning it again finds nothing cheaper" {
   set_time_limit(3m)
   (count, bays, most) = each((160, 2, 12), (160, 1, 21), (600, 2, 45))
@@ -130,7 +125,7 @@ test "whole jobs get the plans that they always have" {
   expect crc.crc32(0, json.encode(loaded)) == 1_407_475_687
 }
 
-// The ticket allows 12 more. It says that 11 can be done.
+// The second batch is like the first, so it should take 11 trailers too.
 test "a stand's second batch goes on few trailers, and the first stays where it was" {
   set_time_limit(3m)
   first = planned(stand(160), scope: :only_unloaded)

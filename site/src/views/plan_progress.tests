@@ -2,8 +2,10 @@
 import json
 import random
 import test_tabs { BrowserTab, becomes_true, css, open_tab, wait }
-import ../browsing { figures, kept_job, layers, open_job, over_limits }
-import ../rules/helpers { at, loads, set_lengths, set_marks, set_weights, stacked, stand }
+import ../browsing {
+  box, figures, kept_job, layers, open_job, open_ticked, over_limits, plan, wait_for_planning,
+}
+import ../rules/helpers { at, job_of, loads, set_lengths, set_marks, set_weights, stacked, stand }
 import ../rules/job { Job }
 import ../rules/steel { Length, Trailer, Weight }
 
@@ -13,15 +15,6 @@ const unchanged =
   "Your plan is already clean, and no cheaper one was found, so nothing was changed."
 
 const job_changed = "The job changed, so planning stopped and changed nothing."
-
-fn wait_for_the_end(tab: BrowserTab) {
-  expect becomes_true(1m, () => tab.count(css(".planning")) == 0)
-}
-
-fn plan(tab: BrowserTab) {
-  tab.click("Plan clean loads")
-  wait_for_the_end(tab)
-}
 
 test "the main button leaves nothing wrong with the example, and the keys can undo it" {
   tab = open_tab("/")
@@ -115,7 +108,7 @@ test "a weight that's changed while planning stays, and nothing is loaded" {
   tab.click("Edit B1")
   tab.type(css("#weight"), "950")
   tab.click("Save")
-  wait_for_the_end(tab)
+  wait_for_planning(tab)
   var changed = stand(40)
   set_weights(edit changed, [950])
   expect tab.is_visible(job_changed) and kept_job(tab) == changed
@@ -126,7 +119,7 @@ test "planning doesn't erase another tab's change, whether or not this tab has h
   var changed = stand(40)
   changed.site.bays = 1
   tab.store(:unsent, "job", json.encode(changed), is_heard: each(true, false))
-  wait_for_the_end(tab)
+  wait_for_planning(tab)
   expect tab.is_visible(job_changed) and kept_job(tab) == changed and tab.is_disabled("Undo")
 }
 
@@ -150,23 +143,7 @@ test "planning and making all that help never run at once" {
   expect tab.is_enabled("Plan clean loads")
 }
 
-const box = "Only unloaded pieces"
-
 const no_clean_plan = "No clean plan keeps the loaded trailers as they are, so nothing was changed."
-
-// Makes a job as `stacked` does, of pieces that weigh 1,000 kg and have these lengths.
-fn job_of(lengths: [Length], trailers: [Str]) -> Job {
-  var job = stacked(lengths.size, trailers)
-  set_lengths(edit job, lengths)
-  set_weights(edit job, lengths.map(_ => 1000))
-  job
-}
-
-fn open_ticked(job: Job) -> BrowserTab {
-  tab = open_job(job)
-  tab.click(box)
-  tab
-}
 
 test "with the box ticked, a loaded trailer gains nothing, and one Undo leaves the box ticked" {
   job = job_of([6; 3], ["1 2"])
@@ -352,7 +329,7 @@ test "planning goes by how the box stood at the press" {
   tab = begin_planning_the_rest(was_ticked)
   tab.click(box)
   expect tab.is_visible("Stop")
-  wait_for_the_end(tab)
+  wait_for_planning(tab)
   expect figures(tab)[4] == "0" and tab.is_checked(box) != was_ticked
   expect (layers(tab, 1) == "B1" and layers(tab, 2) == "B2") == was_ticked
   expect tab.has_text(css(".toast"), "2 were kept.") == was_ticked
@@ -371,7 +348,7 @@ test "with the box ticked, a piece that another tab loads meanwhile stays where 
   var changed = begun_stand()
   changed.move(2, at(2, 1))
   tab.store(:unsent, "job", json.encode(changed), is_heard: each(true, false))
-  wait_for_the_end(tab)
+  wait_for_planning(tab)
   expect tab.is_visible(job_changed) and kept_job(tab) == changed and tab.is_disabled("Undo")
 }
 

@@ -1,17 +1,10 @@
 // A trailer that was ordered specially, through the batches that follow.
-import test_tabs { BrowserTab, becomes_true, css, open_tab }
-import ../browsing { kept_job, layers, open_file, open_job, pick }
+import test_tabs { BrowserTab, css, open_tab }
+import ../browsing { box, kept_job, layers, open_file, open_job, pick, plan }
 import ../rules/helpers { loads, set_lengths, set_weights, stacked }
 import ../rules/steel { Trailer }
 
 with test_tabs
-
-const box = "Only unloaded pieces"
-
-fn plan(tab: BrowserTab) {
-  tab.click("Plan clean loads")
-  expect becomes_true(1m, () => tab.count(css(".planning")) == 0)
-}
 
 // Trailer 1 takes 18 m, trailer 2 is usual, and planning has added trailer 3, like trailer 1.
 fn after_first_batch() -> BrowserTab {
