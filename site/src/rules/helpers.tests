@@ -28,8 +28,8 @@ pub fn stacked(count: Int, trailers: [Str]) -> Job {
   job
 }
 
-// Makes a job as `stacked` does, of pieces that weigh 1,000 kg and have these lengths. Every trailer
-// has these limits.
+// Makes a job as `stacked` does, of pieces that weigh 1,000 kg and have these lengths. Every
+// trailer has these limits.
 pub fn job_of(lengths: [Length], trailers: [Str], limits: Trailer = Trailer {}) -> Job {
   var job = stacked(lengths.size, trailers)
   for number in job.trailer_numbers() { job.change_trailer(number, limits) }
