@@ -1,6 +1,6 @@
 import json
 import test_tabs { css, open_tab }
-import ./browsing { figures, keep_job, layers, open_job, over_limits }
+import ./browsing { Figures, figures, keep_job, layers, open_job }
 import ./rules/flags { Flag }
 import ./rules/helpers { scattered, set_lengths, set_weights, stacked }
 import ./rules/steel { Trailer }
@@ -16,7 +16,7 @@ test "the scoreboard has each figure" {
   var job = stacked(11, ["2 | 1", "4 5 6 | 3", "7"])
   set_lengths(edit job, [12, 7, 12, 11, 10.5, 9])
   tab = open_job(job)
-  expect figures(tab) == ["2", "4", "30.5 m", "0", "4"]
+  expect figures(tab) == Figures { buried: "2", extra_lifts: "4", ground: "30.5 m", unloaded: "4" }
   expect tab.is_visible("11 lifts for 7 pieces") and tab.is_visible("over the 30 m on site")
   expect tab.texts(css(".scoreboard .bad dt"))
     == ["Buried pieces", "Extra lifts", "Ground space", "Unloaded"]
@@ -26,7 +26,9 @@ test "ground space that just fits isn't marked as bad" {
   var job = stacked(4, ["2 3 4 | 1"])
   set_lengths(edit job, [9])
   tab = open_job(job)
-  expect figures(tab) == ["1", "3", "30 m", "3", "0"] and tab.is_visible("of 30 m on site")
+  expect figures(tab)
+      == Figures { buried: "1", extra_lifts: "3", ground: "30 m", long_on_short: "3" }
+    and tab.is_visible("of 30 m on site")
   expect tab.texts(css(".scoreboard .bad dt")) == ["Buried pieces", "Extra lifts", "Long on short"]
 }
 
@@ -67,17 +69,18 @@ test "a crowded layer counts once in Over limits, beside an overweight trailer" 
   set_lengths(edit job, [5; 8])
   set_weights(edit job, [1000; 8])
   tab = open_job(job)
-  expect over_limits(tab) == "1" and tab.texts(css(".scoreboard .bad dt")) == ["Over limits"]
+  expect figures(tab).over_limits == "1"
+    and tab.texts(css(".scoreboard .bad dt")) == ["Over limits"]
 
   set_weights(edit job, [3000; 8])
   keep_job(tab, job)
-  expect over_limits(tab) == "2"
+  expect figures(tab).over_limits == "2"
 }
 
 test "the scoreboard counts every warning that's shown under a trailer" {
   tab = open_job(scattered(each<u32>(1, 2, 3), 2))
-  expect over_limits(tab) == "{tab.count(css(".faults [data-flag=over_limit]"))}"
-  expect figures(tab)[3] == "{tab.count(css(".faults [data-flag=long_on_short]"))}"
+  expect figures(tab).over_limits == "{tab.count(css(".faults [data-flag=over_limit]"))}"
+  expect figures(tab).long_on_short == "{tab.count(css(".faults [data-flag=long_on_short]"))}"
 }
 
 test "on every screen, a tooltip that the focus can't reach is also written out" {

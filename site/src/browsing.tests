@@ -44,10 +44,22 @@ pub fn plan(tab: BrowserTab) {
   wait_for_planning(tab)
 }
 
-// The buried pieces, extra lifts, ground space, long beams on short ones and unloaded pieces.
-pub fn figures(tab: BrowserTab) -> List<Text> { tab.texts(css(".scoreboard .figure"))[..5] }
+// The scoreboard's six figures, as they're shown. `Figures {}` is a plan with nothing wrong.
+pub data Figures {
+  buried: Text = "0",
+  extra_lifts: Text = "0",
+  ground: Text = "0 m",
+  long_on_short: Text = "0",
+  unloaded: Text = "0",
+  over_limits: Text = "0",
+}
 
-pub fn over_limits(tab: BrowserTab) -> Text { tab.texts(css(".scoreboard .figure"))[5] }
+pub fn figures(tab: BrowserTab) -> Figures {
+  shown = tab.texts(css(".scoreboard .figure"))
+  [buried, extra_lifts, ground, long_on_short, unloaded, over_limits] = shown
+    else panic("the scoreboard has six figures")
+  Figures { buried, extra_lifts, ground, long_on_short, unloaded, over_limits }
+}
 
 // The marks on a trailer's card from the top down, as in "B1 | B2 B3".
 pub fn layers(tab: BrowserTab, trailer: Int) -> Text {

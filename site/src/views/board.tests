@@ -1,5 +1,5 @@
 import test_tabs { css, open_tab, wait }
-import ../browsing { figures, kept_job, layers, open_job }
+import ../browsing { Figures, figures, kept_job, layers, open_job }
 import ../rules/helpers { set_lengths, set_weights, stacked }
 import ../rules/steel { Trailer }
 
@@ -24,7 +24,7 @@ test "a trailer shows its weight, and its layers from the top down" {
 test "dragging a piece moves it, and the figures follow" {
   tab = open_job(stacked(4, ["2 | 1", ""]))
   tab.drag("Move B1", slot("Trailer 1, new top layer"))
-  expect layers(tab, 1) == "B1 | B2" and figures(tab) == ["0", "0", "0 m", "0", "2"]
+  expect layers(tab, 1) == "B1 | B2" and figures(tab) == Figures { unloaded: "2" }
   tab.drag("Move B4", slot("Trailer 1, new bottom layer"))
   tab.drag("Move B3", slot("Trailer 1, layer 2"))
   expect layers(tab, 1) == "B1 | B2 B3 | B4"
@@ -112,7 +112,8 @@ test "a trailer that has to be ordered specially is named until the message is d
   tab = open_job(job)
   tab.click("Load all in lifting order")
   expect [1, 2, 3].map(number => layers(tab, number)) == ["B1 B2", "", "B3"]
-  expect tab.texts(css("#trailer-3 header .muted")) == ["18 m deck"] and figures(tab)[4] == "0"
+  expect tab.texts(css("#trailer-3 header .muted")) == ["18 m deck"]
+    and figures(tab).unloaded == "0"
 
   message = "Loaded in lifting order. Added 1 trailer. Trailer 3 is like trailer 1."
   wait(1m)
@@ -131,7 +132,7 @@ test "a piece that no trailer could carry is reported, and no trailer is added f
   tab = open_job(job)
   tab.click("Load all in lifting order")
   expect tab.is_visible("Loaded in lifting order. None of the job's trailers can carry 1 piece.")
-  expect figures(tab)[4] == "1" and tab.count(css(".trailer")) == 2
+  expect figures(tab).unloaded == "1" and tab.count(css(".trailer")) == 2
 }
 
 test "a message that names hundreds of trailers stays within a small window" {

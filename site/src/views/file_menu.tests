@@ -1,5 +1,5 @@
 import test_tabs { css, open_tab }
-import ../browsing { figures, keep_job, kept_job, layers, open_file, open_job, over_limits, pick }
+import ../browsing { Figures, figures, keep_job, kept_job, layers, open_file, open_job, pick }
 import ../rules/entry
 import ../rules/helpers { stacked }
 
@@ -12,7 +12,7 @@ test "a new job asks before it replaces someone's work, and starts with nothing 
   expect layers(tab, 1) == "B2 | B1"
   pick(tab, "New job")
   tab.click("Replace")
-  expect figures(tab) == ["0", "0", "0 m", "0", "0"] and tab.is_visible("0 pieces, 0 kg")
+  expect figures(tab) == Figures {} and tab.is_visible("0 pieces, 0 kg")
   tab.click("Load trailers")
   expect tab.is_visible("Put some pieces on a trailer first.")
     and tab.is_visible("List some pieces first.")
@@ -52,7 +52,7 @@ test "a job from before layer limits opens as it was, with a limit of five" {
   }
 
   warning = "Trailer 1 has 6 layers, and its limit is 5."
-  expect layers(tab, 1) == "B | A | C | D | E | F" and over_limits(tab) == "1"
+  expect layers(tab, 1) == "B | A | C | D | E | F" and figures(tab).over_limits == "1"
   expect tab.texts(css("#trailer-1 .faults li")) == [warning]
   tab.click("Exchange A and B")
   expect layers(tab, 1) == "A | B | C | D | E | F"
@@ -68,7 +68,7 @@ test "a trailer that's stacked too high counts once, by the limit that's in its 
   expect tab.value("Layer limit") == "5"
   tab.type("Layer limit", limit)
   tab.click("Save")
-  expect over_limits(tab) == count
+  expect figures(tab).over_limits == count
   tab.click("Print sheets")
   expect tab.texts(css("#sheet-1 dl div")).last() == "Layer limit {limit}"
 }

@@ -46,7 +46,7 @@ test "a double click on a trailer's piece opens its form, where it can be remove
   tab = open_job(stacked(3, ["1 | 2 | 3"]))
   tab.double_click(css(".piece strong", text: "B2"))
   tab.click("Remove piece")
-  expect layers(tab, 1) == "B1 | B3" and figures(tab)[4] == "0"
+  expect layers(tab, 1) == "B1 | B3" and figures(tab).unloaded == "0"
 }
 
 test "a form says so if another tab has removed its piece" {

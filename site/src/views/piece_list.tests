@@ -24,7 +24,9 @@ test "a new piece is lifted last, and is unloaded" {
   tab.click("List pieces")
   add(tab, "r-7", "1,840.5", "11.5")
   expect tab.texts(css("tbody tr"))[1] == "R-7 2 1,840.5 kg 11.5 m Unloaded"
-  expect figures(tab)[4] == "1" and tab.is_focused("Piece mark") and tab.value("Piece mark") == ""
+  expect figures(tab).unloaded == "1"
+    and tab.is_focused("Piece mark")
+    and tab.value("Piece mark") == ""
 }
 
 test "a mistake is explained, and what was typed stays" {

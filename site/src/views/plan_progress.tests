@@ -56,7 +56,7 @@ test "of two tabs that plan at once, the second finds that the job changed" {
   second = open_tab("/")
   plan(second)
   expect second.is_visible(job_changed) and second.is_disabled("Undo")
-  expect figures(first)[4] == "0" and first.is_enabled("Undo")
+  expect figures(first).unloaded == "0" and first.is_enabled("Undo")
 }
 
 test "planning and making all that help never run at once" {
@@ -92,7 +92,7 @@ test "planning goes by how the box stood at the press" {
   tab.click(box)
   expect tab.is_visible("Stop")
   wait_for_planning(tab)
-  expect figures(tab)[4] == "0" and tab.is_checked(box) != was_ticked
+  expect figures(tab).unloaded == "0" and tab.is_checked(box) != was_ticked
   expect (layers(tab, 1) == "B1" and layers(tab, 2) == "B2") == was_ticked
   expect tab.has_text(css(".toast"), "2 were kept.") == was_ticked
 }

@@ -1,6 +1,6 @@
 // "Plan clean loads" on a whole job, from the press of its button to its message.
 import test_tabs { css, open_tab, wait }
-import ../browsing { figures, kept_job, layers, open_job, over_limits, plan }
+import ../browsing { Figures, figures, kept_job, layers, open_job, plan }
 import ../rules/helpers { loads, set_lengths, set_weights, stacked }
 import ../rules/steel { Trailer }
 
@@ -14,10 +14,16 @@ test "the main button leaves nothing wrong with the example, and the keys can un
   wait(1s)
   expect tab.texts(css("button.primary")) == ["Plan clean loads"]
   plan(tab)
-  expect figures(tab) == ["0", "0", "0 m", "0", "0"] and over_limits(tab) == "0"
+  expect figures(tab) == Figures {}
   expect tab.is_visible("Planned clean loads. 3 trailers carry steel, and 0 were added.")
   tab.press("ctrl+z")
-  expect figures(tab) == ["4", "10", "36.6 m", "1", "2"]
+  expect figures(tab) == Figures {
+    buried: "4",
+    extra_lifts: "10",
+    ground: "36.6 m",
+    long_on_short: "1",
+    unloaded: "2",
+  }
 }
 
 test "planning works from both bays, and one Undo takes it all back" {
@@ -40,7 +46,7 @@ test "planning only orders specially when it has to, and says what it ordered an
   tab = open_job(job)
   plan(tab)
   expect layers(tab, 1).contains("B3")
-    and figures(tab)[4] == "0"
+    and figures(tab).unloaded == "0"
     and tab.count(css(".trailer")) == 2
 
   tab.click("List pieces")

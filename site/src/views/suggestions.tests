@@ -1,6 +1,6 @@
 import json
 import test_tabs { BrowserTab, css, open_tab, wait }
-import ../browsing { figures, keep_job, kept_job, layers, open_job, over_limits }
+import ../browsing { Figures, figures, keep_job, kept_job, layers, open_job }
 import ../rules/helpers { set_lengths, stacked }
 import ../rules/job { Job }
 import ../rules/steel { Room, Trailer, Weight }
@@ -14,7 +14,7 @@ test "an exchange does what its card says" {
   expect tab.texts(css("#suggestions li:first-child .badge"))
     == ["Extra lifts 2 → 0", "Buried 1 → 0", "Ground 20 m → 0 m"]
   tab.click("Exchange B1 and B3")
-  expect layers(tab, 1) == "B1 | B2 | B3" and figures(tab) == ["0", "0", "0 m", "0", "0"]
+  expect layers(tab, 1) == "B1 | B2 | B3" and figures(tab) == Figures {}
   expect tab.has_text(css("#suggestions"), "None needed.")
 }
 
@@ -41,19 +41,32 @@ test "making all that help says how many were made" {
 test "a double click doesn't also make the suggestion that takes the first one's place" {
   tab = open_job(stacked(6, ["2 | 1", "4 | 3", "6 | 5"]))
   tab.double_click(css("#suggestions li:first-child button"))
-  expect figures(tab)[1] == "1"
+  expect figures(tab).extra_lifts == "1"
 }
 
 test "the example can be cured by exchanges, which one Undo takes back" {
   tab = open_tab("/")
   wait(1s)
-  expect figures(tab) == ["4", "10", "36.6 m", "1", "2"]
+  expect figures(tab) == Figures {
+    buried: "4",
+    extra_lifts: "10",
+    ground: "36.6 m",
+    long_on_short: "1",
+    unloaded: "2",
+  }
+
   tab.click("Make all that help")
   wait(1s)
-  expect figures(tab) == ["0", "0", "0 m", "0", "2"]
+  expect figures(tab) == Figures { unloaded: "2" }
   expect tab.count(css(".faults")) == 0
   tab.click("Undo")
-  expect figures(tab) == ["4", "10", "36.6 m", "1", "2"]
+  expect figures(tab) == Figures {
+    buried: "4",
+    extra_lifts: "10",
+    ground: "36.6 m",
+    long_on_short: "1",
+    unloaded: "2",
+  }
 }
 
 // With one bay, the last extra lift can only be saved by putting B3 and B4, 700 kg, on one trailer.
@@ -69,13 +82,13 @@ fn make_all_within(max_weight: Weight) -> BrowserTab {
 
 test "making all that help may fill a trailer to its limit" {
   tab = make_all_within(700)
-  expect figures(tab)[1] == "0"
+  expect figures(tab).extra_lifts == "0"
     and tab.texts(css(".weight strong")).sorted() == ["300 kg", "700 kg"]
 }
 
 test "making all that help never saves a lift by overloading a trailer" {
   tab = make_all_within(699.99)
-  expect figures(tab)[1] == "1" and tab.count(css(".weight.over")) == 0
+  expect figures(tab).extra_lifts == "1" and tab.count(css(".weight.over")) == 0
   expect tab.has_text(css("#suggestions"), "No exchange was found")
 }
 
@@ -113,7 +126,7 @@ test "stopping keeps the exchanges found so far, and one Undo takes them all bac
   wait_for_two_exchanges(tab)
   tab.click("Stop")
   wait(1s)
-  expect tab.is_visible("Made 2 exchanges.") and figures(tab)[1] == "1"
+  expect tab.is_visible("Made 2 exchanges.") and figures(tab).extra_lifts == "1"
   expect [1, 2, 3].map(number => layers(tab, number)) == ["B1 | B2", "B31 | B32", "B62 | B61"]
   tab.click("Undo")
   expect kept_job(tab) == long_job() and tab.is_disabled("Undo")
@@ -124,7 +137,7 @@ test "stopping before any exchange is found changes nothing" {
   tab.click("Stop")
   wait(1s)
   expect tab.is_visible("No exchanges had been found, so none were made.")
-  expect figures(tab)[1] == "3" and tab.is_disabled("Undo")
+  expect figures(tab).extra_lifts == "3" and tab.is_disabled("Undo")
 }
 
 test "a second run doesn't keep what the first one found" {
@@ -154,7 +167,7 @@ test "exchanging doesn't erase a change that's made meanwhile" {
   tab.click("Add a trailer")
   wait(1s)
   expect tab.is_visible("The job changed, so no exchanges were made.")
-  expect figures(tab)[1] == "3" and tab.count(css(".trailer")) == 4
+  expect figures(tab).extra_lifts == "3" and tab.count(css(".trailer")) == 4
 }
 
 test "a piece that's too long is offered a place on a longer trailer" {
@@ -175,7 +188,7 @@ fn open_long_on_short(ground: Room) -> BrowserTab {
 
 test "a long on short isn't cured with more ground than the site has" {
   tab = open_long_on_short(each<Room>(30, 35.999))
-  expect tab.count(css("#suggestions button")) == 0 and figures(tab)[3] == "1"
+  expect tab.count(css("#suggestions button")) == 0 and figures(tab).long_on_short == "1"
   expect tab.has_text(css("#suggestions"), "No exchange was found")
 }
 
@@ -188,7 +201,7 @@ test "when none is found, the panel names the site's ground and the trailers' li
 test "an exchange may use all of the site's ground" {
   tab = open_long_on_short(36)
   tab.click("Exchange B1 and B4")
-  expect figures(tab)[1..4] == ["3", "36 m", "0"]
+  expect figures(tab) == Figures { buried: "1", extra_lifts: "3", ground: "36 m" }
 }
 
 test "a plan that's already over the site's room is offered an exchange that leaves it less so" {
@@ -196,11 +209,11 @@ test "a plan that's already over the site's room is offered an exchange that lea
   set_lengths(edit job, [12, 12, 12, 12])
   job.site.ground = 10
   tab = open_job(job)
-  expect figures(tab)[2] == "36 m"
+  expect figures(tab).ground == "36 m"
   first = css("#suggestions li:first-child button")
   expect ["Exchange B1 and B3", "Exchange B1 and B4"].has(tab.name_of(first))
   tab.click(first)
-  expect figures(tab)[1..3] == ["1", "12 m"]
+  expect figures(tab).extra_lifts == "1" and figures(tab).ground == "12 m"
 }
 
 test "even a trailer that's over a limit is only cured within the site's ground" {
@@ -209,12 +222,12 @@ test "even a trailer that's over a limit is only cured within the site's ground"
   job.change_trailer(1, Trailer { max_length: 10 })
   job.site.ground = 10
   tab = open_job(job)
-  expect over_limits(tab) == "1" and tab.count(css("#suggestions button")) == 0
+  expect figures(tab).over_limits == "1" and tab.count(css("#suggestions button")) == 0
 
   job.site.ground = 10.5
   keep_job(tab, job)
   tab.click("Exchange B1 and B3")
-  expect over_limits(tab) == "0" and figures(tab)[2] == "10.5 m"
+  expect figures(tab).over_limits == "0" and figures(tab).ground == "10.5 m"
 }
 
 test "a crowded layer bars no exchange, and is counted in its figures" {
@@ -224,5 +237,5 @@ test "a crowded layer bars no exchange, and is counted in its figures" {
   tab = open_job(job)
   expect tab.texts(css("#suggestions .badge")) == ["Over limits 2 → 1"]
   tab.click("Exchange B1 and B5")
-  expect over_limits(tab) == "1"
+  expect figures(tab).over_limits == "1"
 }

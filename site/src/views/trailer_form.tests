@@ -27,7 +27,7 @@ test "removing a trailer leaves its pieces unloaded" {
   tab = open_job(stacked(3, ["1 | 2", "3"]))
   tab.click("Edit trailer 1")
   tab.click("Remove trailer")
-  expect tab.texts(css("#unloaded strong")) == ["B1", "B2"] and figures(tab)[4] == "2"
+  expect tab.texts(css("#unloaded strong")) == ["B1", "B2"] and figures(tab).unloaded == "2"
   expect tab.texts(css(".trailer h2")) == ["Trailer 2"] and layers(tab, 2) == "B3"
 }
 
