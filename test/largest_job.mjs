@@ -20,10 +20,8 @@ const job = {
 };
 
 await withSite(async (startBrowser) => {
-  const { send, run, visit, texts, click, step } = await startBrowser();
-  await step("first visit", visit, ".trailer");
-  await run(`localStorage.job = ${JSON.stringify(JSON.stringify(job))}`);
-  await step("opening", visit, "#trailer-50");
+  const { send, run, texts, click, undo, step, openJob } = await startBrowser();
+  await openJob(job, "#trailer-50");
   assert.deepEqual(await texts(".figure"), ["50", "450", "90 m", "0", "0", "0"]);
   assert.deepEqual(await texts(".weight strong"), Array(50).fill("12,001.2 kg"));
 
@@ -44,14 +42,14 @@ await withSite(async (startBrowser) => {
   const [from, to] = [await corner("[aria-label='Move B10']"), await corner("#trailer-3 h2")];
   const flick = () => Promise.all([mouse("mousePressed", from), mouse("mouseMoved", to), mouse("mouseReleased", to)]);
   await step("dragging", flick, "[aria-label='Trailer 3, layer 5'] [aria-label='Move B10']");
-  await step("undoing it", () => run(`document.querySelector("[aria-label=Undo]").click()`), "#suggestions li");
+  await step("undoing it", undo, "#suggestions li");
 
   await step("exchanging", () => click("Make all that help"), "#suggestions [role=status]");
   while ((await texts("#suggestions p"))[0].startsWith("Found 0 ")) await sleep(20);
   await step("stopping", () => click("Stop"), ".toast");
   assert.match((await texts(".toast"))[0], /^Made [1-9]\d* exchanges?\./);
   assert(Number((await texts(".figure"))[1]) < 450, "the exchanges that were kept save lifts");
-  await step("undoing", () => run(`document.querySelector("[aria-label=Undo]").click()`), "[aria-label=Undo]:disabled");
+  await step("undoing", undo, "[aria-label=Undo]:disabled");
   assert.deepEqual(await texts(".figure"), ["50", "450", "90 m", "0", "0", "0"]);
 
   await step("loading in order", () => click("Load all in lifting order"), ".scoreboard:not(:has(.bad))");

@@ -33,10 +33,8 @@ const partlyLoaded = {
 
 async function open(startBrowser, job) {
   const page = await startBrowser();
-  await page.step("first visit", page.visit, ".trailer");
-  await page.run(`localStorage.job = ${JSON.stringify(JSON.stringify(job))}`);
   const unloaded = job.pieces.filter((piece) => !piece.place).length;
-  await page.step("opening", page.visit, `#unloaded li:nth-child(${unloaded})`);
+  await page.openJob(job, `#unloaded li:nth-child(${unloaded})`);
   return page;
 }
 
@@ -44,15 +42,16 @@ const clean = ".scoreboard:not(:has(.bad))";
 const underWay = ".planning progress:not([value='0'])";
 
 await withSite(async (startBrowser) => {
-  const { run, texts, click, step } = await open(startBrowser, stand);
+  const { run, texts, click, undo, step } = await open(startBrowser, stand);
   const plan = () => click("Plan clean loads");
   const messages = async () => (await texts(".toast")).join("\n");
+  const unloadedFigure = async () => (await texts(".figure"))[4];
   const ended = "main:not(:has(.planning))";
 
   await step("starting", plan, underWay);
   await step("stopping", () => click("Stop"), ended);
   assert.match(await messages(), /Planning was stopped/);
-  assert.equal((await texts(".figure"))[4], "600");
+  assert.equal(await unloadedFigure(), "600");
   assert.equal((await texts(".trailer")).length, 1);
   assert.equal((await texts("[aria-label=Undo]:disabled")).length, 1);
 
@@ -63,8 +62,8 @@ await withSite(async (startBrowser) => {
   await step("changing a weight", () => click("Save"), ended);
   assert.match(await messages(), /The job changed/);
   assert.match((await texts(".piece"))[0], /1,901 kg/);
-  assert.equal((await texts(".figure"))[4], "600");
-  await step("undoing", () => run(`document.querySelector("[aria-label=Undo]").click()`), "[aria-label=Undo]:disabled");
+  assert.equal(await unloadedFigure(), "600");
+  await step("undoing", undo, "[aria-label=Undo]:disabled");
 
   await step("planning the stand", plan, clean);
   assert((await texts(".trailer")).length <= 45);

@@ -73,6 +73,7 @@ async function startBrowser(url, profile) {
   const texts = (selector) => run(`[...document.querySelectorAll("${selector}")].map(e => e.innerText)`);
   const click = (label) =>
     run(`[...document.querySelectorAll("button")].find(e => e.innerText.trim() == "${label}").click()`);
+  const undo = () => run(`document.querySelector("[aria-label=Undo]").click()`);
 
   // Takes a step, and waits until the page has an element that matches the selector.
   async function step(name, act, selector) {
@@ -86,6 +87,15 @@ async function startBrowser(url, profile) {
     console.log(`${name}: ${Date.now() - start} ms`);
   }
 
+  // Opens the page with this job, and waits for the selector. The job goes in the store of older
+  // versions, which the page reads until its first change. That one is plain local storage, so a
+  // script can write it, while today's store is Stet's own and is also copied to IndexedDB.
+  async function openJob(job, selector) {
+    await step("first visit", visit, ".trailer");
+    await run(`localStorage.job = ${JSON.stringify(JSON.stringify(job))}`);
+    await step("opening", visit, selector);
+  }
+
   async function close() {
     call("Browser.close");
     await closed;
@@ -97,5 +107,5 @@ async function startBrowser(url, profile) {
     await closed;
   }
 
-  return { send, run, visit, texts, click, step, close, kill };
+  return { send, run, visit, texts, click, undo, step, openJob, close, kill };
 }
