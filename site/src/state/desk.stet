@@ -53,7 +53,7 @@ pub fn replace_job(next: Job) { change(job => job = copy next) }
 // Returns whether the job is still the one that a long run started from, and only then saves the
 // run's result, if it has one. That goes by what's stored, since another tab may have saved a
 // change that this one hasn't heard of yet.
-pub fn replace_if_still(start: Job, outcome: Job?) -> Bool {
+pub fn replace_if_still(start: Job, outcome: read Job?) -> Bool {
   change(job => {
     if job != start { return false }
     if outcome is some(next) { job = copy next }
