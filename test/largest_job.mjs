@@ -48,7 +48,7 @@ await withSite(async (startBrowser) => {
   while ((await texts("#suggestions p"))[0].startsWith("Found 0 ")) await sleep(20);
   await step("stopping", () => click("Stop"), ".toast");
   assert.match((await texts(".toast"))[0], /^Made [1-9]\d* exchanges?\./);
-  assert(Number((await texts(".figure"))[1]) < 450, "the exchanges that were kept save lifts");
+  assert(Number((await texts(".figure"))[1]) < 450, "the exchanges that were made save lifts");
   await step("undoing", undo, "[aria-label=Undo]:disabled");
   assert.deepEqual(await texts(".figure"), ["50", "450", "90 m", "0", "0", "0"]);
 

@@ -1,6 +1,6 @@
 import json
 import test_tabs { css, open_tab }
-import ./browsing { Figures, figures, keep_job, layers, open_job }
+import ./browsing { Figures, figures, layers, open_job, store_job }
 import ./rules/flags { Flag }
 import ./rules/helpers { scattered, set_lengths, set_weights, stacked }
 import ./rules/steel { Trailer }
@@ -41,7 +41,7 @@ test "a saved job that can't be read isn't passed over in silence" {
     == ["The job that was saved in this browser can't be read, so this is the example."]
 }
 
-test "a job that an older version kept opens, and changes to it are kept" {
+test "a job that an older version stored opens, and changes to it are saved" {
   tab = open_tab("/")
   tab.store(:local, "job", json.encode(stacked(2, ["2 | 1"])))
   tab.reload()
@@ -73,7 +73,7 @@ test "a crowded layer counts once in Over limits, beside an overweight trailer" 
     and tab.texts(css(".scoreboard .bad dt")) == ["Over limits"]
 
   set_weights(edit job, [3000; 8])
-  keep_job(tab, job)
+  store_job(tab, job)
   expect figures(tab).over_limits == "2"
 }
 

@@ -5,15 +5,15 @@ import ./rules/job { Job }
 
 pub fn open_job(job: Job) -> BrowserTab {
   tab = open_tab("/")
-  keep_job(tab, job)
+  store_job(tab, job)
   tab.reload()
   tab
 }
 
 // Changes the browser's job, as another tab would.
-pub fn keep_job(tab: BrowserTab, job: Job) { tab.store(:unsent, "job", json.encode(job)) }
+pub fn store_job(tab: BrowserTab, job: Job) { tab.store(:unsent, "job", json.encode(job)) }
 
-pub fn kept_job(tab: BrowserTab) -> Job? { json.try_decode<Job>(try tab.stored(:unsent, "job")) }
+pub fn stored_job(tab: BrowserTab) -> Job? { json.try_decode<Job>(try tab.stored(:unsent, "job")) }
 
 // Picks an item of the File menu.
 pub fn pick(tab: BrowserTab, item: Str) {
@@ -56,8 +56,8 @@ pub data Figures {
 
 pub fn figures(tab: BrowserTab) -> Figures {
   shown = tab.texts(css(".scoreboard .figure"))
-  [buried, extra_lifts, ground, long_on_short, unloaded, over_limits] = shown
-    else panic("the scoreboard has six figures")
+  [buried, extra_lifts, ground, long_on_short, unloaded, over_limits] =
+    shown else panic("the scoreboard has six figures")
   Figures { buried, extra_lifts, ground, long_on_short, unloaded, over_limits }
 }
 

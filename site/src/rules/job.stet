@@ -10,7 +10,7 @@ part listing
 // The page replays the whole unloading after every change, and more pieces would make it crawl.
 pub const max_pieces = 600
 
-// The pieces are in lifting order, and the trailers are kept by their numbers. A piece has one
+// The pieces are in lifting order, and the trailers are found by their numbers. A piece has one
 // place or none, so it can't be on two trailers. `special_orders` has the numbers of the trailers
 // that loading added for a piece that the usual kind couldn't carry.
 pub type Job {

@@ -63,7 +63,7 @@ pub fn Search.advance(edit self, count: Size) -> ignorable Int {
 pub fn Search.finish(edit self) -> Plan {
   @advance(@shop.items.size)
   allowed = @drafts.filter(draft => draft.is_allowed())
-  best = allowed.min_by(draft => draft.cost) else panic("a draft that's allowed is always kept")
+  best = allowed.min_by(draft => draft.cost) else panic("a draft that's allowed is never dropped")
   var cargoes = best.cargoes()
   use_spare_trailers(edit cargoes, @shop.kinds, @start.pieces)
   Plan(@start, cargoes, scope: @scope)

@@ -15,11 +15,11 @@ pub proof fn ground_is_what_lies_there(job: Job, done: Size) {
 
   if unloading.play(job) returns steps and done <= steps.size {
     unloading.holds_throughout(steps, job.pieces, job.site.bays, done)
-    total_is_kept(steps[..done], job.pieces, job.site.bays)
+    total_matches_the_ground(steps[..done], job.pieces, job.site.bays)
   }
 }
 
-proof fn total_is_kept(steps: [Step], pieces: [Piece], bays: Bays) {
+proof fn total_matches_the_ground(steps: [Step], pieces: [Piece], bays: Bays) {
   require is_possible(steps, pieces, bays)
   claim every index: Size {
     if steps.has(:set_down(index)) { index < pieces.size }
@@ -29,7 +29,7 @@ proof fn total_is_kept(steps: [Step], pieces: [Piece], bays: Bays) {
 
   if steps.last() is some(step) {
     earlier = steps[..steps.size - 1]
-    total_is_kept(earlier, pieces, bays)
+    total_matches_the_ground(earlier, pieces, bays)
     if step is :set_down(moved) | :erect_from_ground(moved) {
       sum_differs_at(
         range_list(0, pieces.size),

@@ -12,7 +12,7 @@ import ../rules/unloading
 
 var history = undo.History<Job>.new(max_steps: 200)
 
-// Where older versions kept the job. It's only read, and stands in until the first change.
+// Where older versions stored the job. It's only read, and stands in until the first change.
 live older_store = storage.slot("job", example.north_stand)
 
 // `:unsent` is the area that outlasts a crash of the browser. Undo would erase what another tab has

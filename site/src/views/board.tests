@@ -1,5 +1,5 @@
 import test_tabs { css, open_tab, wait }
-import ../browsing { Figures, figures, kept_job, layers, open_job }
+import ../browsing { Figures, figures, layers, open_job, stored_job }
 import ../rules/helpers { set_lengths, set_weights, stacked }
 import ../rules/steel { Trailer }
 
@@ -44,7 +44,7 @@ test "a drag that's given up changes nothing" {
   expect layers(tab, 1) == "B2 | B1" and tab.is_disabled("Undo")
 }
 
-test "a move by the keys can be undone and redone, and is kept after a reload" {
+test "a move by the keys can be undone and redone, and lasts through a reload" {
   tab = open_job(stacked(2, ["2 | 1"]))
   tab.press_in("Move B2", "space")
   tab.press("down")
@@ -122,7 +122,7 @@ test "a trailer that has to be ordered specially is named until the message is d
   wait(1s)
   expect not tab.is_visible(message)
   tab.click("Undo")
-  expect kept_job(tab) == job and tab.is_disabled("Undo")
+  expect stored_job(tab) == job and tab.is_disabled("Undo")
 }
 
 test "a piece that no trailer could carry is reported, and no trailer is added for it" {

@@ -1,7 +1,7 @@
 // Dragging a piece with a mouse or a finger, which takes a real browser's layout.
 import random
 import test_tabs { BoundingBox, BrowserTab, css, wait }
-import ../browsing { kept_job, layers, open_job }
+import ../browsing { layers, open_job, stored_job }
 import ../rules/example
 import ../rules/helpers { stacked }
 import ../rules/job { Job }
@@ -38,7 +38,7 @@ test "a piece that's dropped on a panel's heading goes there, and nothing else m
   hold(tab, mark, css("h2", text: heading), 20.0, 10.0)
   expect gap(tab) == place
   tab.pointer_up()
-  expect kept_job(tab) == stacked(4, after)
+  expect stored_job(tab) == stacked(4, after)
 }
 
 test "on its own trailer's heading, a piece goes on top, which changes nothing if it's alone there" {
@@ -48,11 +48,11 @@ test "on its own trailer's heading, a piece goes on top, which changes nothing i
   hold(tab, "B1", heading, 20.0, 10.0)
   tab.pointer_up()
   wait(1s)
-  expect kept_job(tab) == job and tab.is_disabled("Undo")
+  expect stored_job(tab) == job and tab.is_disabled("Undo")
 
   hold(tab, "B2", heading, 20.0, 10.0)
   tab.pointer_up()
-  expect kept_job(tab) == stacked(2, ["2 | 1"])
+  expect stored_job(tab) == stacked(2, ["2 | 1"])
 }
 
 test "a piece that's dropped on the scoreboard, the suggestions or between two cards stays" {
@@ -67,7 +67,7 @@ test "a piece that's dropped on the scoreboard, the suggestions or between two c
     expect gap(tab) == "Trailer 1, layer 1"
     tab.pointer_up()
     wait(1s)
-    expect kept_job(tab) == three_loads() and tab.is_disabled("Undo")
+    expect stored_job(tab) == three_loads() and tab.is_disabled("Undo")
   }
 }
 
@@ -77,7 +77,7 @@ test "a piece that's dropped on a trailer's picture goes on top, and one Undo ta
   tab.pointer_up()
   expect layers(tab, 2) == "COL-1 | BR-1 RAK-2 | BM-3 BM-5 TIE-1 | BM-4 RAK-3 MAST-1"
   tab.click("Undo")
-  expect kept_job(tab) == example.north_stand and tab.is_disabled("Undo")
+  expect stored_job(tab) == example.north_stand and tab.is_disabled("Undo")
 }
 
 test "the timber counts as the layer that lies on it, down to its lower edge" {
@@ -139,7 +139,7 @@ test "wherever a piece is dragged, it's drawn there, and its gap and its drop ar
     tab.pointer_up()
     wait(400ms)
     place.put(edit job, index)
-    expect kept_job(tab) == job
+    expect stored_job(tab) == job
   }
 }
 
@@ -172,7 +172,7 @@ test "a piece can be moved by pressing its number, and then its new place" {
   tab = open_wide(three_loads())
   tab.click("Move B1")
   tab.click(css("[aria-label='Trailer 3, new top layer']"))
-  expect kept_job(tab) == stacked(4, ["", "2", "1 | 3", ""])
+  expect stored_job(tab) == stacked(4, ["", "2", "1 | 3", ""])
 }
 
 fn fifteen_loads() -> Job {

@@ -1,5 +1,5 @@
 import test_tabs { css, open_tab }
-import ../browsing { Figures, figures, keep_job, kept_job, layers, open_file, open_job, pick }
+import ../browsing { Figures, figures, layers, open_file, open_job, pick, store_job, stored_job }
 import ../rules/entry
 import ../rules/helpers { stacked }
 
@@ -136,12 +136,12 @@ test "any work at all is asked about, by each way of replacing a job" {
   set_time_limit(2m)
   tab = open_tab("/")
   for job in barely_begun() {
-    keep_job(tab, job)
+    store_job(tab, job)
     for way in ["New job", "Open the example", "a file"] {
       if way == "a file" { open_file(tab, json.encode(stacked(1, []))) } else { pick(tab, way) }
       expect tab.is_visible("Replace “{job.name}”?")
       tab.click("Cancel")
-      expect kept_job(tab) == job
+      expect stored_job(tab) == job
     }
   }
 }
@@ -157,7 +157,7 @@ test "saving a job that an older version let in says that its file won't open" {
   )
 }
 
-test "a kept job whose marks differ only in their hyphens opens as it is, but its file won't" {
+test "a stored job whose marks differ only in their hyphens opens as it is, but its file won't" {
   var job = stacked(0, [])
   for mark in ["B-2", "B\u{2011}2"] { job.add_piece(mark, 1000, 6) }
   tab = open_job(job)

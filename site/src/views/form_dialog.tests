@@ -1,6 +1,6 @@
 // What every form has to do when another tab changes the job while it's open.
 import test_tabs { BrowserTab, css, open_tab }
-import ../browsing { keep_job, kept_job, open_job }
+import ../browsing { open_job, store_job, stored_job }
 import ../rules/helpers { stacked }
 
 with test_tabs
@@ -50,14 +50,14 @@ test "two tabs that change different fields of a form end up with all of the cha
   // The mark says which piece a form is for, so it's the one field that's left out.
   expect first.count(css("dialog :is(input, select):not(#mark)")) == form.entries.size
   save(first, form.entries)
-  expected = kept_job(first)
+  expected = stored_job(first)
   expect expected is some(job) and job != start
 
   for entry in form.entries {
-    keep_job(first, start)
+    store_job(first, start)
     for tab in [first, second] { tab.click(form.button) }
     save(second, [entry])
     save(first, form.entries.filter(other => other != entry))
-    expect kept_job(first) == expected
+    expect stored_job(first) == expected
   }
 }

@@ -1,6 +1,6 @@
 // The "Only unloaded pieces" box, and planning with it ticked.
 import test_tabs { css, open_tab, wait }
-import ../browsing { box, kept_job, layers, open_job, open_ticked, plan }
+import ../browsing { box, layers, open_job, open_ticked, plan, stored_job }
 import ../rules/helpers { job_of, loads, set_lengths, set_marks }
 import ../rules/steel { Length, Trailer, Weight }
 
@@ -11,16 +11,16 @@ const no_clean_plan = "No clean plan keeps the loaded trailers as they are, so n
 test "with the box ticked, a loaded trailer gains nothing, and one Undo leaves the box ticked" {
   job = job_of([6; 3], ["1 2"])
   tab = open_ticked(job)
-  expect kept_job(tab) == job and tab.is_disabled("Undo")
+  expect stored_job(tab) == job and tab.is_disabled("Undo")
   plan(tab)
   expect layers(tab, 1) == "B1 B2" and layers(tab, 2) == "B3"
   expect tab.is_visible("Planned clean loads. 2 trailers carry steel, and 1 was added. 1 was kept.")
   tab.click("Undo")
-  expect kept_job(tab) == job and tab.is_disabled("Undo") and tab.is_checked(box)
+  expect stored_job(tab) == job and tab.is_disabled("Undo") and tab.is_checked(box)
 
   tab.click(box)
   plan(tab)
-  expect kept_job(tab).map(loads) == ["1 2 3"]
+  expect stored_job(tab).map(loads) == ["1 2 3"]
   expect tab.is_visible("Planned clean loads. 1 trailer carries steel, and 0 were added.")
 }
 
@@ -29,7 +29,8 @@ test "with the box ticked, the message names a kept trailer that's copied, and c
   job.change_trailer(1, Trailer { max_length: 18 })
   tab = open_ticked(job)
   plan(tab)
-  expect kept_job(tab).map(loads) == ["1", "", "2"] and tab.texts(css("#unloaded strong")) == ["B3"]
+  expect stored_job(tab).map(loads) == ["1", "", "2"]
+    and tab.texts(css("#unloaded strong")) == ["B3"]
   expect tab.is_visible(
     "Planned clean loads. 2 trailers carry steel, and 1 was added. 1 was kept. Trailer 3 is like trailer 1. None of the job's trailers can carry 1 piece."
   )
@@ -52,10 +53,10 @@ test "with the box ticked and nothing to load, planning says why and changes not
 
   tab = open_ticked(job)
   plan(tab)
-  expect tab.is_visible(message) and kept_job(tab) == job and tab.is_disabled("Undo")
+  expect tab.is_visible(message) and stored_job(tab) == job and tab.is_disabled("Undo")
   tab.click(box)
   plan(tab)
-  expect kept_job(tab).map(loads) == ["1 2", ""]
+  expect stored_job(tab).map(loads) == ["1 2", ""]
 }
 
 test "if no clean plan keeps the loaded trailers, planning names the cause and changes nothing" {
@@ -72,7 +73,7 @@ test "if no clean plan keeps the loaded trailers, planning names the cause and c
   plan(tab)
   wait(1m)
   expect tab.is_visible("{no_clean_plan} {cause}")
-  expect kept_job(tab) == job and tab.is_disabled("Undo")
+  expect stored_job(tab) == job and tab.is_disabled("Undo")
 }
 
 test "of several things in the way, planning names the gravest" {
@@ -88,13 +89,13 @@ test "of several things in the way, planning names the gravest" {
   set_lengths(edit job, [6, length])
   tab = open_ticked(job)
   plan(tab)
-  expect tab.is_visible("{no_clean_plan} {cause}") and kept_job(tab) == job
+  expect tab.is_visible("{no_clean_plan} {cause}") and stored_job(tab) == job
 }
 
 test "no other button heeds the box, which lasts from stage to stage but not through a reload" {
   tab = open_ticked(job_of([6; 2], ["1"]))
   tab.click("Load all in lifting order")
-  expect kept_job(tab).map(loads) == ["1 2"]
+  expect stored_job(tab).map(loads) == ["1 2"]
   tab.click("List pieces")
   tab.click("Load trailers")
   expect tab.is_checked(box)
@@ -112,7 +113,7 @@ test "the keys reach the box from its button, tick it, and still undo from there
   plan(tab)
   expect layers(tab, 2) == "B2"
   tab.press_in(box, "ctrl+z")
-  expect kept_job(tab) == job and tab.is_checked(box)
+  expect stored_job(tab) == job and tab.is_checked(box)
 }
 
 test "the box's label is shown in full, next to its button or just under it" {

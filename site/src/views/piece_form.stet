@@ -6,8 +6,8 @@ import ../rules/slots { Slot }
 import ../rules/steel { Piece }
 import ../state/desk
 import ../state/screen
-import ./drafts { draft }
 import ./form_dialog { FormDialog }
+import ./form_field { field }
 
 // `piece` and `lift` are as they were when the form opened, and stand in if another tab removes it.
 pub view PieceForm(piece: Piece, lift: Int) {
@@ -16,10 +16,10 @@ pub view PieceForm(piece: Piece, lift: Int) {
   live saved_turn = "{if @index is some(index) { index + 1 } else { lift }}"
   live saved_place = slots.holding(@saved).label()
   var mark = piece.mark
-  live weight = draft(figures.plain(@saved.weight))
-  live length = draft(figures.plain(@saved.length))
-  live turn = draft(@saved_turn)
-  live place = draft(@saved_place)
+  live weight = field(figures.plain(@saved.weight))
+  live length = field(figures.plain(@saved.length))
+  live turn = field(@saved_turn)
+  live place = field(@saved_place)
   var problem: Text? = none
   live choices = slots.all(desk.trailer_loads)
   live chosen = @choices.first_where(slot => slot.label() == @place.value)

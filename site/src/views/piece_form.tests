@@ -1,5 +1,5 @@
 import test_tabs { BrowserTab, css, open_tab }
-import ../browsing { figures, keep_job, kept_job, layers, open_job }
+import ../browsing { figures, layers, open_job, store_job, stored_job }
 import ../rules/helpers { set_marks, stacked }
 
 with test_tabs
@@ -65,13 +65,13 @@ test "a chosen place that another tab has done away with is still named, and is 
   tab = open_job(stacked(3, ["1 | 2"]))
   open_form(tab, "B3")
   tab.type("Place", "Trailer 1, layer 2")
-  keep_job(tab, stacked(3, ["1 2"]))
+  store_job(tab, stacked(3, ["1 2"]))
   expect tab.texts(css("option:checked")) == ["Trailer 1, layer 2 (no longer there)"]
   tab.click("Save")
   expect tab.is_visible("That trailer or layer is no longer there.")
   tab.type("Place", "Trailer 1, layer 1")
   tab.click("Save")
-  expect kept_job(tab) == stacked(3, ["1 2 3"])
+  expect stored_job(tab) == stacked(3, ["1 2 3"])
 }
 
 test "Place always shows what was chosen, whatever another tab does to the job" {
@@ -82,13 +82,13 @@ test "Place always shows what was chosen, whatever another tab does to the job" 
   for place in tab.texts(css("option")) {
     tab.type("Place", place)
     for changed in [stacked(3, ["1 2 3", ""]), stacked(3, []), stacked(0, []), start] {
-      keep_job(tab, changed)
+      store_job(tab, changed)
       expect tab.texts(css("option:checked")) is [shown] and shown.starts_with(place)
     }
   }
 }
 
-test "in a kept job with older marks, a piece that keeps its own mark can be saved" {
+test "in a stored job with older marks, a piece that keeps its own mark can be saved" {
   var job = stacked(0, [])
   for mark in ["B-2", "B\u{2011}2", "C\u{2011}3"] { job.add_piece(mark, 1000, 6) }
   tab = open_job(job)
@@ -109,7 +109,7 @@ test "saving a piece's own mark in another spelling changes nothing" {
   open_form(tab, "B-2")
   tab.type(css("#mark"), "b\u{2013}2")
   tab.click("Save")
-  expect tab.count(css("dialog")) == 0 and kept_job(tab) == job and tab.is_disabled("Undo")
+  expect tab.count(css("dialog")) == 0 and stored_job(tab) == job and tab.is_disabled("Undo")
 }
 
 test "Undo goes back 200 changes, and no further" {

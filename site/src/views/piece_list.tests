@@ -1,5 +1,5 @@
 import test_tabs { BrowserTab, css, open_tab }
-import ../browsing { figures, kept_job, open_job }
+import ../browsing { figures, open_job, stored_job }
 import ../rules/helpers { stacked }
 
 with test_tabs
@@ -64,9 +64,9 @@ test "both of RAK-2's flags fit in a window 1,400 px wide" {
 }
 
 test "a mark that an older version let in is still taken, however it's spelled or entered" {
-  (kept, typed) = each(("B\u{2011}2", "B\u{2011}2"), ("B\u{2011}2", "B-2"), ("b-2\u{1d}", "B-2"))
+  (older, typed) = each(("B\u{2011}2", "B\u{2011}2"), ("B\u{2011}2", "B-2"), ("b-2\u{1d}", "B-2"))
   var job = stacked(1, [])
-  job.add_piece(kept, 1000, 6)
+  job.add_piece(older, 1000, 6)
   tab = open_job(job)
   tab.click("List pieces")
   taken = "There's already a piece marked B-2."
@@ -82,7 +82,7 @@ test "a mark that an older version let in is still taken, however it's spelled o
   tab.click("Edit B1")
   tab.type(css("#mark"), typed)
   tab.click("Save")
-  expect tab.texts(css("dialog .alert")) == [taken] and kept_job(tab) == job
+  expect tab.texts(css("dialog .alert")) == [taken] and stored_job(tab) == job
 }
 
 const full = "A job can have at most 600 pieces. Start another for the rest."
@@ -110,6 +110,6 @@ test "so does a pasted line that would overfill a job, and the lines before it a
   ] {
     tab.type(css("textarea"), "N1, 1000, 6\n{mark}, 1000, 6")
     tab.click("Add pieces")
-    expect tab.texts(css("dialog .alert")) == ["Line 2: {problem}"] and kept_job(tab) == job
+    expect tab.texts(css("dialog .alert")) == ["Line 2: {problem}"] and stored_job(tab) == job
   }
 }

@@ -3,7 +3,7 @@
 import json
 import test_tabs { BrowserTab, becomes_true, css, open_tab, wait }
 import ../browsing {
-  box, figures, kept_job, layers, open_job, open_ticked, plan, wait_for_planning,
+  box, figures, layers, open_job, open_ticked, plan, stored_job, wait_for_planning,
 }
 import ../rules/helpers { at, set_weights, stacked, stand }
 import ../rules/job { Job }
@@ -27,7 +27,7 @@ test "Stop is offered at every stage, and changes nothing" {
   tab.click("Stop")
   wait(1s)
   expect tab.is_visible("Planning was stopped, and nothing was changed.")
-  expect kept_job(tab) == stand(40) and tab.is_disabled("Undo")
+  expect stored_job(tab) == stand(40) and tab.is_disabled("Undo")
 }
 
 test "a weight that's changed while planning stays, and nothing is loaded" {
@@ -39,7 +39,7 @@ test "a weight that's changed while planning stays, and nothing is loaded" {
   wait_for_planning(tab)
   var changed = stand(40)
   set_weights(edit changed, [950])
-  expect tab.is_visible(job_changed) and kept_job(tab) == changed
+  expect tab.is_visible(job_changed) and stored_job(tab) == changed
 }
 
 test "planning doesn't erase another tab's change, whether or not this tab has heard of it" {
@@ -48,7 +48,7 @@ test "planning doesn't erase another tab's change, whether or not this tab has h
   changed.site.bays = 1
   tab.store(:unsent, "job", json.encode(changed), is_heard: each(true, false))
   wait_for_planning(tab)
-  expect tab.is_visible(job_changed) and kept_job(tab) == changed and tab.is_disabled("Undo")
+  expect tab.is_visible(job_changed) and stored_job(tab) == changed and tab.is_disabled("Undo")
 }
 
 test "of two tabs that plan at once, the second finds that the job changed" {
@@ -102,7 +102,7 @@ test "with the box ticked, Stop changes nothing" {
   tab.click("Stop")
   wait(1s)
   expect tab.is_visible("Planning was stopped, and nothing was changed.")
-  expect kept_job(tab) == begun_stand() and tab.is_disabled("Undo")
+  expect stored_job(tab) == begun_stand() and tab.is_disabled("Undo")
 }
 
 test "with the box ticked, a piece that another tab loads meanwhile stays where it's put" {
@@ -111,5 +111,5 @@ test "with the box ticked, a piece that another tab loads meanwhile stays where 
   changed.move(2, at(2, 1))
   tab.store(:unsent, "job", json.encode(changed), is_heard: each(true, false))
   wait_for_planning(tab)
-  expect tab.is_visible(job_changed) and kept_job(tab) == changed and tab.is_disabled("Undo")
+  expect tab.is_visible(job_changed) and stored_job(tab) == changed and tab.is_disabled("Undo")
 }

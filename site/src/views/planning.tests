@@ -1,6 +1,6 @@
 // "Plan clean loads" on a whole job, from the press of its button to its message.
 import test_tabs { css, open_tab, wait }
-import ../browsing { Figures, figures, kept_job, layers, open_job, plan }
+import ../browsing { Figures, figures, layers, open_job, plan, stored_job }
 import ../rules/helpers { loads, set_lengths, set_weights, stacked }
 import ../rules/steel { Trailer }
 
@@ -35,7 +35,7 @@ test "planning works from both bays, and one Undo takes it all back" {
   expect layers(tab, 1) == "B1 | B3" and layers(tab, 2) == "B2 | B4"
   expect tab.is_visible("Planned clean loads. 2 trailers carry steel, and 1 was added.")
   tab.click("Undo")
-  expect kept_job(tab) == job and tab.is_disabled("Undo")
+  expect stored_job(tab) == job and tab.is_disabled("Undo")
 }
 
 test "planning only orders specially when it has to, and says what it ordered and what it left" {
@@ -70,16 +70,16 @@ test "a job with no trailers gets the usual kind" {
   tab = open_job(stacked(2, []))
   plan(tab)
   expect tab.is_visible("Planned clean loads. 1 trailer carries steel, and 1 was added.")
-  expect kept_job(tab) is some(job) and job.trailers.values() == [Trailer {}]
+  expect stored_job(tab) is some(job) and job.trailers.values() == [Trailer {}]
 }
 
 test "a clean plan is left as it is, unless a cheaper one is found" {
   job = stacked(2, ["", "", "1 2"])
   tab = open_job(job)
   plan(tab)
-  expect tab.is_visible(unchanged) and kept_job(tab) == job and tab.is_disabled("Undo")
+  expect tab.is_visible(unchanged) and stored_job(tab) == job and tab.is_disabled("Undo")
 
   other = open_job(stacked(2, ["", "1", "2"]))
   plan(other)
-  expect kept_job(other).map(loads) == ["1 2", "", ""]
+  expect stored_job(other).map(loads) == ["1 2", "", ""]
 }

@@ -4,14 +4,14 @@ import ../rules/figures
 import ../rules/steel { Bays, Site }
 import ../state/desk
 import ../state/screen
-import ./drafts { draft }
 import ./form_dialog { FormDialog }
+import ./form_field { field }
 
 pub view SiteForm() {
-  live name = draft(desk.job.name)
-  live bays = draft<Bays>(desk.job.site.bays)
-  live ground = draft(figures.plain(desk.job.site.ground))
-  live overhang = draft(figures.plain(desk.job.site.overhang))
+  live name = field(desk.job.name)
+  live bays = field<Bays>(desk.job.site.bays)
+  live ground = field(figures.plain(desk.job.site.ground))
+  live overhang = field(figures.plain(desk.job.site.overhang))
   var problem: Text? = none
 
   fn save() {

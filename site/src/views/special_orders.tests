@@ -1,6 +1,6 @@
 // A trailer that was ordered specially, through the batches that follow.
 import test_tabs { BrowserTab, css, open_tab }
-import ../browsing { box, kept_job, layers, open_file, open_job, pick, plan }
+import ../browsing { box, layers, open_file, open_job, pick, plan, stored_job }
 import ../rules/helpers { loads, set_lengths, set_weights, stacked }
 import ../rules/steel { Trailer }
 
@@ -61,7 +61,7 @@ test "only a special order's card says so, also after a reload and from its file
   elsewhere = open_tab("/", browser: "site")
   open_file(elsewhere, first.downloads()[0].body)
   first.reload()
-  expect kept_job(elsewhere) == kept_job(first)
+  expect stored_job(elsewhere) == stored_job(first)
   for tab in [first, elsewhere] {
     expect special_cards(tab) == ["Trailer 3"]
       and tab.texts(css(".trailer .badge")) == ["Special order"]
@@ -130,7 +130,7 @@ test "with special orders of two kinds, each kind of loading numbers them in its
   set_lengths(edit job, [6, 6, 17, 17, 19, 19])
   tab = open_job(job)
   plan(tab)
-  expect kept_job(tab).map(loads) == ["3", "5", "1", "6", "4", "2"]
+  expect stored_job(tab).map(loads) == ["3", "5", "1", "6", "4", "2"]
   expect special_cards(tab) == ["Trailer 4", "Trailer 5"]
   expect tab.is_visible(
     "Planned clean loads. 6 trailers carry steel, and 3 were added. Trailer 4 is like trailer 2. Trailer 5 is like trailer 1."
@@ -138,7 +138,7 @@ test "with special orders of two kinds, each kind of loading numbers them in its
 
   tab.click("Undo")
   tab.click("Load all in lifting order")
-  expect kept_job(tab).map(loads) == ["1", "2", "", "3", "4", "5", "6"]
+  expect stored_job(tab).map(loads) == ["1", "2", "", "3", "4", "5", "6"]
   expect special_cards(tab) == ["Trailer 4", "Trailer 5", "Trailer 6", "Trailer 7"]
   expect tab.is_visible(
     "Loaded in lifting order. Added 4 trailers. Trailers 4 and 5 are like trailer 1. Trailers 6 and 7 are like trailer 2."

@@ -1,6 +1,6 @@
 import json
 import test_tabs { BrowserTab, css, open_tab, wait }
-import ../browsing { Figures, figures, keep_job, kept_job, layers, open_job }
+import ../browsing { Figures, figures, layers, open_job, store_job, stored_job }
 import ../rules/helpers { set_lengths, stacked }
 import ../rules/job { Job }
 import ../rules/steel { Room, Trailer, Weight }
@@ -129,7 +129,7 @@ test "stopping keeps the exchanges found so far, and one Undo takes them all bac
   expect tab.is_visible("Made 2 exchanges.") and figures(tab).extra_lifts == "1"
   expect [1, 2, 3].map(number => layers(tab, number)) == ["B1 | B2", "B31 | B32", "B62 | B61"]
   tab.click("Undo")
-  expect kept_job(tab) == long_job() and tab.is_disabled("Undo")
+  expect stored_job(tab) == long_job() and tab.is_disabled("Undo")
 }
 
 test "stopping before any exchange is found changes nothing" {
@@ -147,7 +147,7 @@ test "a second run doesn't keep what the first one found" {
   wait(1s)
   tab.click("Make all that help")
   tab.click("Stop")
-  expect kept_job(tab) == long_job() and tab.is_disabled("Undo") and tab.is_enabled("Redo")
+  expect stored_job(tab) == long_job() and tab.is_disabled("Undo") and tab.is_enabled("Redo")
 }
 
 test "stopping doesn't erase another tab's change, whether or not this tab has heard of it" {
@@ -159,7 +159,7 @@ test "stopping doesn't erase another tab's change, whether or not this tab has h
   tab.click("Stop")
   wait(1s)
   expect tab.is_visible("The job changed, so no exchanges were made.")
-  expect kept_job(tab) == changed and tab.is_disabled("Undo")
+  expect stored_job(tab) == changed and tab.is_disabled("Undo")
 }
 
 test "exchanging doesn't erase a change that's made meanwhile" {
@@ -225,7 +225,7 @@ test "even a trailer that's over a limit is only cured within the site's ground"
   expect figures(tab).over_limits == "1" and tab.count(css("#suggestions button")) == 0
 
   job.site.ground = 10.5
-  keep_job(tab, job)
+  store_job(tab, job)
   tab.click("Exchange B1 and B3")
   expect figures(tab).over_limits == "0" and figures(tab).ground == "10.5 m"
 }

@@ -4,16 +4,16 @@ import ../rules/figures
 import ../rules/steel { Across, Layers, Trailer }
 import ../state/desk
 import ../state/screen
-import ./drafts { draft }
 import ./form_dialog { FormDialog }
+import ./form_field { field }
 
 // `trailer` is as it was when the form opened, and stands in if another tab removes it.
 pub view TrailerForm(number: Int, trailer: Trailer) {
   live saved = desk.job.trailers.get(number) else trailer
-  live weight = draft(figures.plain(@saved.max_weight))
-  live length = draft(figures.plain(@saved.max_length))
-  live across = draft<Across>(@saved.across)
-  live layers = draft<Layers>(@saved.max_layers)
+  live weight = field(figures.plain(@saved.max_weight))
+  live length = field(figures.plain(@saved.max_length))
+  live across = field<Across>(@saved.across)
+  live layers = field<Layers>(@saved.max_layers)
   var problem: Text? = none
 
   fn save() {
