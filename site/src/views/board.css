@@ -78,8 +78,7 @@ aside {
 .aimed-at :global(ul.sortable) { box-sizing: content-box; margin: -1000000px; border: 1000000px solid transparent }
 .panel:has(.aimed-at) { overflow: clip }
 
-/* At the window's edge, the board would then scroll a long Unloaded list to its end before the page.
-   So during a drag that list is drawn as it was scrolled, but can't move. */
+/* During a drag this list is drawn as it was scrolled, but can't move. UnloadedPanel says why. */
 #unloaded.held-still :global(ul.dragging) { overflow: clip }
 #unloaded.held-still :global(ul.dragging > li:not(.lifted)) { top: calc(-1 * var(--scrolled)) }
 

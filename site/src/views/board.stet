@@ -57,24 +57,7 @@ pub view Board() {
       }
     </div>
     <aside>
-      <section class="panel" id="unloaded" class.held-still={@aim.list is not none}>
-        <header>
-          <h2>"Unloaded"</h2>
-          <span class="muted">{figures.kg(desk.unloaded_weight)}</span>
-        </header>
-        <Layer
-          slot={:unloaded}
-          board={@board}
-          aim={@aim}
-          hint={
-            if desk.job.pieces.is_empty() {
-              "List some pieces first."
-            } else {
-              "Every piece is on a trailer."
-            }
-          }
-        />
-      </section>
+      <UnloadedPanel board={@board} aim={@aim}/>
       <Suggestions/>
     </aside>
   </div>
@@ -139,13 +122,13 @@ view TrailerCard(load: Load, board: sortable.board<ChipFacts, Text>, aim: aiming
         match slot {
           :in_layer(place) => <div class="layer">
             <span class="layer-number" aria-hidden="true">"{place.layer}"</span>
-            <Layer slot={slot} board={board} aim={aim}/>
+            <SlotList slot={slot} board={board} aim={aim}/>
           </div>
           :on_top(_) if load.layers.is_empty() => <div class="layer">
-            <Layer slot={slot} board={board} aim={aim} hint="Drag a piece here."/>
+            <SlotList slot={slot} board={board} aim={aim} hint="Drag a piece here."/>
           </div>
-          :on_top(_) => <Layer slot={slot} board={board} aim={aim} hint="New top layer"/>
-          else => <Layer slot={slot} board={board} aim={aim} hint="New bottom layer"/>
+          :on_top(_) => <SlotList slot={slot} board={board} aim={aim} hint="New top layer"/>
+          else => <SlotList slot={slot} board={board} aim={aim} hint="New bottom layer"/>
         }
       }
     </div>
@@ -153,24 +136,53 @@ view TrailerCard(load: Load, board: sortable.board<ChipFacts, Text>, aim: aiming
   </section>
 }
 
-// `hint` shows while there's nothing in it.
-view Layer(slot: Slot, board: sortable.board<ChipFacts, Text>, aim: aiming.aim, hint: Str = "") {
+// At the window's edge, the board would scroll a long Unloaded list to its end before the page. So
+// while a piece is pressed, board.css stops the list from scrolling. That would put it back at its
+// top, so its rows are drawn higher by as much as it was `scrolled`.
+view UnloadedPanel(board: sortable.board<ChipFacts, Text>, aim: aiming.aim) {
   var scrolled = 0.0
+  live hint = if desk.job.pieces.is_empty() {
+    "List some pieces first."
+  } else {
+    "Every piece is on a trailer."
+  }
 
+  <section
+    class="panel"
+    id="unloaded"
+    class.held-still={aim.list is not none}
+    style.--scrolled="{@scrolled}px"
+  >
+    <header>
+      <h2>"Unloaded"</h2>
+      <span class="muted">{figures.kg(desk.unloaded_weight)}</span>
+    </header>
+    <SlotList slot={:unloaded} board={board} aim={aim} hint={@hint} on.scroll={@scrolled = value}/>
+  </section>
+}
+
+// The pieces in one slot, which may be a layer, a place for a new one, or Unloaded. `hint` shows
+// while there are none.
+view SlotList(
+  slot: Slot,
+  board: sortable.board<ChipFacts, Text>,
+  aim: aiming.aim,
+  on.scroll: F64,
+  hint: Str = "",
+) {
   index = @all_slots.find(slot) else return
 
   <div
     class="slot"
     class.aimed-at={aim.list == index}
     style.min-height="{aim.least_height(index)}px"
-    style.--scrolled="{@scrolled}px"
     data-list={index}
   >
     <sortable.Column
       board={board}
       index={index}
       label={slot.label()}
-      on.scroll={@scrolled = event.top}
+      on.scroll={on.scroll(event.top)}
     >
       view row(facts) { <Chip facts={facts}/> }
     </sortable.Column>
