@@ -52,6 +52,10 @@ pub data Pile {
   awaits_piece: Bool = false,
 }
 
+fn Pile.with_new_layer(self) -> Pile {
+  Pile { ..self, height: @height + 1, on_top: 0, longest_beside: @longest_over, longest_over: 0 }
+}
+
 // Where a piece went. Drafts that began alike share their earlier placings.
 pub data Placing { index: Size, pile: Pile, earlier: Frozen<Placing>? }
 
@@ -71,7 +75,8 @@ pub fn Draft.is_allowed(self) -> Bool { @piles.all(pile => not pile.awaits_piece
 // Where the trailer for a new pile comes from.
 pub data Offer { kind: Size, is_added: Bool }
 
-// Returns each way to load one more piece, on a pile that's there or on one of these trailers.
+// Returns each way to load one more piece, on a pile that's there or on one of these trailers. The
+// order of the ways settles ties, so changing it changes plans.
 pub fn Draft.ways_to_load(self, item: Item, offers: [Offer], shop: Shop) -> List<Draft> {
   if @piles.size > item.lasting_bays {
     return @ways_to_make_room(item.lasting_bays, 0)
@@ -79,43 +84,34 @@ pub fn Draft.ways_to_load(self, item: Item, offers: [Offer], shop: Shop) -> List
   }
 
   var ways = List<Draft>()
-  for bay, pile in @piles {
-    trailer = shop.kinds[pile.kind].trailer
-    length = item.piece.length
-    if pile.weight + item.piece.weight > trailer.max_weight or length > trailer.max_length {
-      continue
-    }
-
-    if pile.on_top < trailer.across and length <= pile.longest_beside {
-      ways.push(@loading(item, pile, bay, shop))
-    }
-
-    if pile.height < trailer.max_layers and length <= pile.longest_over {
-      higher = Pile {
-        ..pile,
-        height: pile.height + 1,
-        on_top: 0,
-        longest_beside: pile.longest_over,
-        longest_over: 0,
-      }
-
-      ways.push(@loading(item, higher, bay, shop))
-    }
-  }
-
-  for offer in offers {
-    if not shop.kinds[offer.kind].trailer.could_carry(item.piece) { continue }
-    if @piles.size < item.bays {
-      ways.push(@starting(item, offer, @piles.size, shop))
-      continue
-    }
-
-    for bay, pile in @piles {
-      if not pile.awaits_piece { ways.push(@starting(item, offer, bay, shop)) }
-    }
-  }
-
+  for bay in 0..@piles.size { @add_ways_to_stack(item, bay, shop, edit ways) }
+  for offer in offers { @add_ways_to_start(item, offer, shop, edit ways) }
   ways
+}
+
+// The piece may go in the top layer of the pile in this bay, or in a new layer over that.
+fn Draft.add_ways_to_stack(self, item: Item, bay: Size, shop: Shop, edit ways: List<Draft>) {
+  pile = @piles[bay]
+  trailer = shop.kinds[pile.kind].trailer
+  length = item.piece.length
+  if pile.weight + item.piece.weight > trailer.max_weight or length > trailer.max_length { return }
+
+  if pile.on_top < trailer.across and length <= pile.longest_beside {
+    ways.push(@loading(item, pile, bay, shop))
+  }
+
+  if pile.height < trailer.max_layers and length <= pile.longest_over {
+    ways.push(@loading(item, pile.with_new_layer(), bay, shop))
+  }
+}
+
+// A new pile takes a free bay if there's one, and otherwise that of any pile that may be finished.
+fn Draft.add_ways_to_start(self, item: Item, offer: Offer, shop: Shop, edit ways: List<Draft>) {
+  if not shop.kinds[offer.kind].trailer.could_carry(item.piece) { return }
+  if @piles.size < item.bays { return ways.push(@starting(item, offer, @piles.size, shop)) }
+  for bay, pile in @piles {
+    if not pile.awaits_piece { ways.push(@starting(item, offer, bay, shop)) }
+  }
 }
 
 // Returns each way to finish piles, from this one on, until only so many are left. The kept

@@ -10,21 +10,33 @@ import ./outlook { Outlook, whole }
 // How far back a draft is put for each special order that it has made.
 const order_handicap = whole / 2
 
+// These two are compared field by field, and lower is better. `at` is the draft's place in its
+// list, so drafts that tie stay in their order.
+data Guess { shortage: Int, spent: Int, at: Size }
+Guess is Ordered
+
+data Rank { behind: Int, shortage: Int, cost: Cost, at: Size }
+Rank is Ordered
+
 pub fn best_first(drafts: [Draft], rest: [Item], shop: Shop) -> List<Draft> {
   (ahead, demands) = (Outlook(rest), demands_of(rest, shop))
-  var guesses = List<(Int, Int, Size)>()
-  for at, draft in drafts {
-    guesses.push((shortage(draft, demands, shop), trailers_spent(draft, ahead, shop), at))
+  guesses = List.filled_by(drafts.size, at => Guess {
+    shortage: shortage(drafts[at], demands, shop),
+    spent: trailers_spent(drafts[at], ahead, shop),
+    at,
+  })
+
+  // The most sparing come first. So `least_spent` is the least of any draft that's as sparing as
+  // this one, and a draft is behind by what it has spent over that.
+  var ranks = List<Rank>(), least_spent = Int.max_value()
+  for guess in guesses.sorted() {
+    least_spent = min(least_spent, guess.spent)
+    cost = drafts[guess.at].cost
+    behind = guess.spent - least_spent + cost.special_orders * order_handicap
+    ranks.push(Rank { behind, shortage: guess.shortage, cost, at: guess.at })
   }
 
-  var ranks = List<(Int, Int, Cost, Size)>(), least = Int.max_value()
-  for (short, spent, at) in guesses.sorted() {
-    least = min(least, spent)
-    cost = drafts[at].cost
-    ranks.push((spent - least + cost.special_orders * order_handicap, short, cost, at))
-  }
-
-  ranks.sorted().map(((_, _, _, at)) => drafts[at])
+  ranks.sorted().map(rank => drafts[rank.at])
 }
 
 // The trailers that a draft has begun, less most of the room on them, since not all of it will be
