@@ -25,14 +25,11 @@ pub type Plan {
   claim loads_all_it_can(@job, @start)
   claim if @scope == :only_unloaded { keeps_its_loads(@job, @start) }
 
-// Whether a job has the steel and the trailers that it had, and only the usual kind if it had none.
+// Whether a job has the steel and the trailers that it had, with perhaps more trailers.
 spec fn has_only_added_trailers(now: Job, was: Job) -> Bool {
   is_same_steel(now.pieces, was.pieces)
     and keeps_its_trailers(now, was)
     and now.trailers.size >= was.trailers.size
-    and if was.trailers.is_empty() {
-      every _, trailer in now.trailers { trailer == Trailer {} }
-    }
 }
 
 pub fn Plan.new(start: Job, cargoes: [Cargo], scope: Scope = :whole_job) -> Plan {
@@ -41,12 +38,17 @@ pub fn Plan.new(start: Job, cargoes: [Cargo], scope: Scope = :whole_job) -> Plan
   settled = scope.kept_of(start)
   var job = copy settled, orders = List<SpecialOrder>()
 
-  // The special orders are added first, so they get the lower numbers.
+  // Each new trailer gets the lowest number that's free, so this order sets their numbers. The
+  // special orders come first, starting with those that copy the highest-numbered trailer, and the
+  // usual kind comes last. So if trailers 1 to 3 are unlike and each is copied once, 4 is like 2, 5
+  // is like 1 and 6 is the usual kind. Any order would be as clean, but a job's plan mustn't
+  // change.
   for at, kind in reverse fleet.kinds_of(settled) {
     invariant has_only_added_trailers(job, start) and keeps_its_loads(job, settled)
     invariant adds_usual_or_listed(job, start, orders)
     invariant every order in orders { job.trailers.has(order.number) }
 
+    // The job's empty trailers take the first cargoes, and each of the rest needs a new one.
     theirs = cargoes.filter(cargo => cargo.kind == at)
     for _ in kind.empty..theirs.size {
       number = job.add_trailer(kind.trailer, is_special_order: kind.like is not none)
