@@ -36,6 +36,7 @@ pub fn kinds_of(job: Job) -> List<Kind> {
 
   var kinds: List<Kind> = [Kind { trailer: job.usual_trailer(), empty: 0, like: none }]
   numbers = job.trailer_numbers()
+  loaded = Set.of(job.pieces.filter_map(piece => piece.place?.trailer))
   for done, number in numbers {
     invariant every earlier in numbers[..done] { is_listed_in_turn(earlier, kinds, job) }
     invariant every kind in kinds {
@@ -43,7 +44,7 @@ pub fn kinds_of(job: Job) -> List<Kind> {
     }
 
     trailer = job.trailers[number]
-    empty = if job.carries_steel(number) { 0 } else { 1 }
+    empty = if loaded.has(number) { 0 } else { 1 }
     if kinds.find_where(kind => kind.trailer == trailer) is some(at) {
       kinds[at].empty += empty
     } else {
