@@ -1,6 +1,6 @@
 import json
 import test_tabs { css, open_tab }
-import ./browsing { Figures, figures, layers, open_job, store_job }
+import ./browsing { Figures, figures, layers, open_job, pick, plan, store_job }
 import ./rules/flags { Flag }
 import ./rules/helpers { scattered, set_lengths, set_weights, stacked }
 import ./rules/steel { Trailer }
@@ -10,6 +10,43 @@ with test_tabs
 test "a first visit opens the example" {
   tab = open_tab("/")
   expect tab.is_visible("North stand")
+}
+
+test "the README's example runs as shown" {
+  tab = open_tab("/")
+  pick(tab, "New job")
+  tab.click("Paste a list")
+  lines = """
+    COL-1, 7000, 9
+    COL-2, 7000, 9
+    RAK-1, 6500, 12
+    RAK-2, 6500, 12
+    TR-1, 9000, 13
+    BM-1, 2000, 6
+    BM-2, 2000, 6
+    """
+
+  tab.type(css("textarea"), lines)
+  tab.click("Add pieces")
+  expect figures(tab) == Figures { unloaded: "7" }
+
+  tab.click("Load trailers")
+  plan(tab)
+  expect tab.is_visible("Planned clean loads. 2 trailers carry steel, and 1 was added.")
+  expect figures(tab) == Figures {}
+
+  tab.click("Print sheets")
+  expect tab.texts(css(".sheet h2")) == ["Trailer 1", "Trailer 2"]
+  expect tab.texts(css("#sheet-1 dd"))[..3] == ["1 of 2", "3", "18,000 kg"]
+  expect tab.texts(css("#sheet-1 tbody tr"))
+    == ["1 COL-1 1 9 m 7,000 kg", "1 TR-1 5 13 m 9,000 kg", "1 BM-2 7 6 m 2,000 kg"]
+  expect tab.texts(css("#sheet-2 dd"))[..3] == ["2 of 2", "4", "22,000 kg"]
+  expect tab.texts(css("#sheet-2 tbody tr")) == [
+    "1 RAK-1 3 12 m 6,500 kg",
+    "1 RAK-2 4 12 m 6,500 kg",
+    "1 BM-1 6 6 m 2,000 kg",
+    "2 COL-2 2 9 m 7,000 kg",
+  ]
 }
 
 test "the scoreboard has each figure" {
