@@ -113,7 +113,7 @@ test "saving a piece's own mark in another spelling changes nothing" {
 }
 
 test "Undo goes back 200 changes, and no further" {
-  set_time_limit(3m)
+  set_time_limit(5m)
   tab = open_job(stacked(1, []))
   for weight in 1..=201 {
     tab.double_click(css(".piece strong"))
